@@ -1,0 +1,24 @@
+# Notes
+
+## Open questions
+SPEC.md is a short brief. These are the readings that the program takes, for the owner to confirm.
+
+- **What is a contracted share a share of?** Of the places granted, when requests of one priority
+  compete. It's not a cap, and seats that a contract doesn't ask for go to others.
+- **What is emergency capacity?** Seats in the cage: some on every trip, and more during given
+  periods. To keep room underground for rescuers, lower the underground limit.
+- **Does a guide count as a school group's adult?** No. Every part has one of the group's own adults.
+  The same goes for any other party, since a tour may have children too.
+- **Do small parties that share a cage also share a guide?** No. Each party has its own.
+- **May a ride up end at the very minute of closing?** Yes. Crews have to be up by then too.
+- **May a grant be moved to make room for a later request?** No. So a request can be refused although
+  some other arrangement of the whole day would have carried everyone.
+
+## Rules that must always hold
+1. Everyone who is sent down, guides included, has a place on a later ride up that ends by closing.
+2. No cage carries more than its capacity, and no emergency seat is ever assigned.
+3. There are never more people underground than the limit at that time.
+4. Each part of a divided school group travels with one of its adults, in consecutive cages.
+5. Every visiting party has its guides, and no guide is with two parties at once, or off duty.
+6. Nobody is refused while there's room for them, or to make room for a lower priority.
+7. An alternative time that's offered could really be granted, on top of the plan.
