@@ -1,0 +1,58 @@
+import ./samples { at, guide, party, small_day, small_mine }
+
+const source = """
+  \{"mine": \{"cage_capacity": 12, "emergency_seats": 2, "underground_limit": 50,
+    "emergency_holds": [\{"from": "13:00", "until": "13:30", "seats": 11}],
+    "descents": ["09:00", "09:20"], "ascents": ["10:10"], "ride_minutes": 5, "closing": "17:00",
+    "visitors_per_guide": 30},
+   "requests": [\{"id": "a", "kind": "school", "adults": 3, "earliest": "9:00", "latest": "9:30",
+    "stay_minutes": 45}]}
+  """
+
+fn error_after(replaced: Str, replacement: Str) -> Text {
+  _ = Day.from_json(source.replace(replaced, replacement)) catch e { return "{e}" }
+  "accepted"
+}
+
+test "a day is read from JSON" {
+  day = Day.from_json(source)
+  expect day.mine.descents == [at("09:00"), at("09:20")]
+  expect day.requests == [party("a", :school, 3, latest: "09:30", stay: 45)]
+}
+
+test "a value that makes no sense is rejected, with its place" {
+  expect error_after("09:20", "09:00") == `"mine.descents": must be in order, with no repeats`
+  expect error_after("17:00", "5pm") == `"mine.closing": must be a time from 00:00 to 47:59`
+  expect error_after("13:30", "13:00") == `"mine.emergency_holds[0]": must end after it starts`
+  expect error_after(": 2,", ": 13,") == `"mine": can't keep more emergency seats than the cage has`
+  expect error_after(": 11", ": 13") == `"mine": can't keep more emergency seats than the cage has`
+  expect error_after(": 3,", ": 0,") == `"requests[0]": must be for at least one person`
+  expect error_after(": 3,", ": -3,") == `"requests[0].adults": must be 0 to 1000000000`
+  expect error_after("9:30", "8:30") == "\"requests[0]\": has `earliest` after `latest`"
+  expect error_after("emergency_holds", "emergency_hold").contains("emergency_hold")
+}
+
+test "names have to be distinct, and contracts have to exist" {
+  tour = party("a", :tour, 4)
+  half = Contract { name: "x", percent: 50 }
+  expect Day {
+    ..small_day(),
+    guides: [guide("Ana"), guide("Ana")],
+  }.validate() fails :repeated_guide("Ana")
+
+  expect Day { ..small_day(), contracts: [half, half] }.validate() fails :repeated_contract("x")
+  expect small_day([tour, tour]).validate() fails :repeated_request("a")
+  expect small_day([Request { ..tour, contract: "x" }]).validate() fails :unknown_contract("a", "x")
+  expect Day {
+    ..small_day(),
+    contracts: [half, Contract { name: "y", percent: 51 }],
+  }.validate() fails :shares_exceed_whole(101)
+
+  Day { ..small_day(), contracts: [half, Contract { name: "y", percent: 50 }] }.validate()
+}
+
+test "visitors need a guide for every so many of them, and crews need none" {
+  expect small_mine().guides_needed(party("a", :school, 2, 28)) == 1
+  expect small_mine().guides_needed(party("a", each(Kind.tour, Kind.event), 31)) == 2
+  expect small_mine().guides_needed(party("a", :crew, 31)) == 0
+}
