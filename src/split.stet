@@ -1,0 +1,149 @@
+// Divides a party among consecutive cages.
+//
+// Every part has one of the party's own adults, and a guide is the first down and the last up. The
+// rest go down as late and come up as early as the seats allow, so that no other way to use the
+// same cages has fewer people underground at any time.
+import ./clock { Time }
+import ./day { Count }
+import ./visit { Direction, Part }
+
+// One trip of the cage, and the seats on it that can still be assigned.
+pub data Cage { at: Time, free: Count }
+
+pub data Party { adults: Count, children: Count, guides: Count }
+
+fn Party.heads(self) -> Int { @adults + @children + @guides }
+
+// The seats that have to be kept for a guide in the first cage down, or the last cage up.
+fn Party.lead_guides(self) -> Int { min(@guides, 1) }
+
+fn lead_cage(cage_count: Int, direction: Direction) -> Int {
+  match direction {
+    :down => 0
+    :up => cage_count - 1
+  }
+}
+
+pub spec fn has_seats(cages: [Cage], party: Party, direction: Direction) -> Bool {
+  cages.size >= 1
+    and cages.all(cage => cage.free >= 1)
+    and (party.guides == 0 or cages[if direction is :down { 0 } else { cages.size - 1 }].free >= 2)
+    and cages.sum(cage => cage.free) >= party.adults + party.children + party.guides
+}
+
+// Returns how many of the last of these cages it takes to seat the party on its way down.
+pub fn cages_to_descend(cages: [Cage], party: Party) -> Size? {
+  claim if result is some(count) {
+    count <= cages.size and has_seats(cages[cages.size - count..], party, :down)
+  }
+
+  var seats = 0
+  for i, cage in reverse cages {
+    invariant seats == cages[i..].sum(each => each.free)
+    invariant cages[i..].all(each => each.free >= 1)
+
+    if cage.free == 0 { break }
+    seats += cage.free
+    if seats >= party.heads() and cage.free > party.lead_guides() { return cages.size - i }
+  }
+
+  none
+}
+
+// Returns how many of the first of these cages it takes to seat the party on its way up.
+pub fn cages_to_ascend(cages: [Cage], party: Party) -> Size? {
+  claim if result is some(count) {
+    count <= cages.size and has_seats(cages[..count], party, :up)
+  }
+
+  var seats = 0
+  for i, cage in cages {
+    invariant seats == cages[..i].sum(each => each.free)
+    invariant cages[..i].all(each => each.free >= 1)
+
+    if cage.free == 0 { break }
+    seats += cage.free
+    if seats >= party.heads() and cage.free > party.lead_guides() { return i + 1 }
+  }
+
+  none
+}
+
+// Returns how many of `seats` go to `some_people`, who are among `everyone`, by their proportion.
+fn portion(seats: Count, some_people: Count, everyone: Int) -> Count {
+  require seats <= everyone and some_people <= everyone
+  claim result <= min(seats, some_people)
+  claim seats - result <= everyone - some_people
+
+  if everyone == 0 { 0 } else { seats * some_people / everyone }
+}
+
+// Takes `seats` people out of this party, in the same mix as the party has.
+fn Party.board(edit self, seats: Count) -> Party {
+  require seats <= @heads()
+  claim result.heads() == seats
+  claim @adults + result.adults == old @adults
+  claim @children + result.children == old @children
+  claim @guides + result.guides == old @guides
+
+  guides = portion(seats, @guides, @heads())
+  children = portion(seats - guides, @children, @adults + @children)
+  adults = seats - guides - children
+  @guides -= guides
+  @children -= children
+  @adults -= adults
+  Party { adults, children, guides }
+}
+
+// Returns one part for each of the cages.
+pub fn divide(party: Party, cages: [Cage], direction: Direction) -> List<Part> {
+  proved require has_seats(cages, party, direction) and cages.size <= party.adults
+  claim result.size == cages.size
+  claim every i, part in result {
+    part.at == cages[i].at and part.riders() <= cages[i].free and part.adults >= 1
+  }
+
+  claim result.sum(part => part.adults) == party.adults
+  claim result.sum(part => part.children) == party.children
+  claim result.sum(part => part.guides) == party.guides
+  claim if party.guides >= 1 { result[lead_cage(cages.size, direction)].guides >= 1 }
+
+  // Set aside an adult for each cage and the lead guide, and then share out everyone else.
+  lead = lead_cage(cages.size, direction)
+  var waiting = Party {
+    adults: party.adults - cages.size,
+    children: party.children,
+    guides: party.guides - party.lead_guides(),
+  }
+
+  var spare_later = cages.sum(cage => cage.free) - cages.size - party.lead_guides()
+  var parts = List<Part>()
+  for i, cage in cages {
+    spec guides_aside = if i <= lead { party.lead_guides() } else { 0 }
+
+    invariant spare_later == cages[i..].sum(each => each.free - 1) - guides_aside
+    invariant waiting.heads() <= spare_later
+    invariant parts.size == i
+    invariant parts.sum(part => part.adults) + waiting.adults + cages.size - i == party.adults
+    invariant parts.sum(part => part.children) + waiting.children == party.children
+    invariant parts.sum(part => part.guides) + waiting.guides + guides_aside == party.guides
+    invariant if i > lead { parts[lead].guides >= party.lead_guides() }
+
+    lead_guides = if i == lead { party.lead_guides() } else { 0 }
+    spare = cage.free - 1 - lead_guides
+    spare_later -= spare
+    boarding = waiting.board(match direction {
+      :down => max(waiting.heads() - spare_later, 0)
+      :up => min(waiting.heads(), spare)
+    })
+
+    parts.push(Part {
+      at: cage.at,
+      adults: boarding.adults + 1,
+      children: boarding.children,
+      guides: boarding.guides + lead_guides,
+    })
+  }
+
+  parts
+}
