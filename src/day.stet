@@ -1,6 +1,7 @@
 // What the planner is given: the mine, its guides and contracts, and the requests for one day.
 import json { Json }
 import ./clock { Minute, Time }
+import ./safety
 
 // The bound only keeps sums and products of counts from overflowing.
 pub type Count = Int where 0 <= it <= 1_000_000_000
@@ -80,6 +81,33 @@ pub fn Request.people(self) -> Int { @adults + @children }
 
 pub fn Mine.guides_needed(self, request: Request) -> Int {
   if request.kind.is_guided { request.people().ceil_div(@visitors_per_guide) } else { 0 }
+}
+
+// The seats that may be assigned on a ride that leaves at this time.
+pub fn Mine.assignable_seats(self, at: Time) -> Count {
+  claim every people: Int { (people <= result) == safety.fits_cage(self, at, people) }
+
+  var reserved = @emergency_seats
+  for hold in @emergency_holds {
+    if hold.from.minute < at.minute + @ride_minutes and at.minute < hold.until.minute {
+      reserved = max(reserved, hold.seats)
+    }
+  }
+
+  @cage_capacity - reserved
+}
+
+pub fn Mine.limit_at(self, minute: Int) -> Count {
+  claim every people: Int {
+    (people <= result) == safety.fits_underground(self, minute, people)
+  }
+
+  var limit = @underground_limit
+  for lower in @lower_limits {
+    if lower.from.minute <= minute < lower.until.minute { limit = min(limit, lower.limit) }
+  }
+
+  limit
 }
 
 // A mistake in how the parts of a Day refer to each other.

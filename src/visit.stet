@@ -1,6 +1,6 @@
 // What the planner grants: who rides in which cages, down and up again.
 import ./clock { Time }
-import ./day { Count, Request }
+import ./day { Count, Mine, Request }
 
 pub type Direction = down | up
 
@@ -16,8 +16,29 @@ pub fn Leg.first(self) -> Part { @parts[0] }
 
 pub fn Leg.last(self) -> Part { @parts[@parts.size - 1] }
 
+pub fn Leg.part_on(self, trip: Size) -> Part? { @parts.get(trip - @first_trip) }
+
+// How many people have left by this minute.
+pub fn Leg.departed(self, minute: Int) -> Int {
+  @parts.sum(part => if part.at.minute <= minute { part.riders() } else { 0 })
+}
+
 // `guides` are positions in the day's list of guides. They go down in this order, and come up in
 // the opposite one.
 pub data Visit { down: Leg, up: Leg, guides: List<Size> }
+
+// When the first cage leaves the surface.
+pub fn Visit.start(self) -> Int { @down.first().at.minute }
+
+// When the last cage is back at the surface.
+pub fn Visit.end(self, mine: Mine) -> Int { @up.last().at.minute + mine.ride_minutes }
+
+pub fn Visit.overlaps(self, mine: Mine, start: Int, end: Int) -> Bool {
+  @start() < end and start < @end(mine)
+}
+
+pub fn Visit.headcount(self, mine: Mine, minute: Int) -> Int {
+  @down.departed(minute) - @up.departed(minute - mine.ride_minutes)
+}
 
 pub data Grant { request: Request, visit: Visit }

@@ -1,0 +1,176 @@
+// The grants so far, and what they leave free. Nothing can be granted except through `Ledger.book`,
+// whose callers have to prove that the grant fits.
+import ./clock { Time, timeline_minutes }
+import ./day { Day, Mine, Request }
+import ./safety { are_compatible, departed_by, is_guided, is_round_trip, riders_on, underground }
+import ./split { Cage }
+import ./visit { Grant, Leg, Part, Visit }
+
+pub type Ledger {
+  pub readonly day: Day,
+  pub readonly grants: List<Grant>,
+  pub readonly descents: List<Cage>,
+  pub readonly ascents: List<Cage>,
+  room: List<Int>,  // How many more people may be underground, in each minute.
+}
+  claim follows(@descents, @day.mine.descents) and follows(@ascents, @day.mine.ascents)
+  claim every trip, cage in @descents {
+    taken = @grants.sum(grant => riders_on(grant.visit.down, trip))
+    cage.free == @day.mine.assignable_seats(cage.at) - taken
+  }
+  claim every trip, cage in @ascents {
+    taken = @grants.sum(grant => riders_on(grant.visit.up, trip))
+    cage.free == @day.mine.assignable_seats(cage.at) - taken
+  }
+  claim @room.size == timeline_minutes
+  claim every minute, room in @room {
+    below = @grants.sum(grant => underground(@day.mine, grant.visit, minute))
+    room >= 0 and room == @day.mine.limit_at(minute) - below
+  }
+  claim safety.everyone_returns(@day.mine, @grants)
+  claim safety.every_party_is_guided(@day, @grants)
+
+pub spec fn follows(cages: [Cage], timetable: [Time]) -> Bool {
+  cages.size == timetable.size and every trip, cage in cages { cage.at == timetable[trip] }
+}
+
+pub spec fn is_seated(leg: Leg, cages: [Cage]) -> Bool {
+  every trip, cage in cages { riders_on(leg, trip) <= cage.free }
+}
+
+pub spec fn Ledger.has_room(self, visit: Visit) -> Bool {
+  every minute, room in @room { underground(@day.mine, visit, minute) <= room }
+}
+
+// The visit is right for the request, and can be added to the grants so far.
+pub spec fn Ledger.admits(self, request: Request, visit: Visit) -> Bool {
+  is_round_trip(@day.mine, request, visit)
+    and is_guided(@day, request, visit)
+    and is_seated(visit.down, @descents)
+    and is_seated(visit.up, @ascents)
+    and @has_room(visit)
+    and every grant in @grants { are_compatible(@day.mine, visit, grant.visit) }
+}
+
+pub fn Ledger.new(day: Day) -> Ledger {
+  claim result.day == day and result.grants.is_empty()
+
+  Ledger {
+    day,
+    grants: [],
+    descents: day.mine.descents.map(at => Cage { at, free: day.mine.assignable_seats(at) }),
+    ascents: day.mine.ascents.map(at => Cage { at, free: day.mine.assignable_seats(at) }),
+    room: List.filled_by(timeline_minutes, minute => Int(day.mine.limit_at(minute))),
+  }
+}
+
+fn take_seats(edit cages: List<Cage>, leg: Leg) {
+  claim cages.size == old cages.size
+  claim every trip, cage in cages {
+    cage.at == (old cages)[trip].at and cage.free == (old cages)[trip].free - riders_on(leg, trip)
+  }
+
+  for trip in 0..cages.size {
+    if leg.part_on(trip) is some(part) { cages[trip].free -= part.riders() }
+  }
+}
+
+fn take_room(edit room: List<Int>, mine: Mine, visit: Visit) {
+  claim room.size == old room.size
+  claim every minute, left in room {
+    left == (old room)[minute] - underground(mine, visit, minute)
+  }
+
+  for minute in 0..room.size { room[minute] -= visit.headcount(mine, minute) }
+}
+
+pub fn Ledger.book(edit self, take grant: Grant) {
+  proved require @admits(grant.request, grant.visit)
+  claim @day == old @day and @grants == old @grants + [old grant]
+
+  take_seats(edit @descents, grant.visit.down)
+  take_seats(edit @ascents, grant.visit.up)
+  take_room(edit @room, @day.mine, grant.visit)
+  @grants.push(grant)
+}
+
+pub proof fn keeps_within_limits(ledger: Ledger) {
+  claim safety.no_cage_is_overfull(ledger.day.mine, ledger.grants)
+  claim safety.mine_is_never_overfull(ledger.day.mine, ledger.grants)
+}
+
+proof fn departed_in_full(parts: [Part], minute: Int) {
+  claim if parts.all(part => part.at.minute > minute) { departed_by(parts, minute) == 0 }
+  claim if parts.all(part => part.at.minute <= minute) {
+    departed_by(parts, minute)
+      == parts.sum(part => part.adults)
+        + parts.sum(part => part.children)
+        + parts.sum(part => part.guides)
+  }
+}
+
+// Nobody is underground before a round trip starts or after it ends.
+proof fn nobody_is_left(mine: Mine, request: Request, visit: Visit, minute: Int) {
+  require is_round_trip(mine, request, visit)
+  claim if not visit.start() <= minute < visit.end(mine) { underground(mine, visit, minute) == 0 }
+
+  departed_in_full(visit.down.parts, minute)
+  departed_in_full(visit.up.parts, minute - mine.ride_minutes)
+}
+
+pub fn Ledger.has_room_for(self, request: Request, visit: Visit) -> Bool {
+  proved require is_round_trip(@day.mine, request, visit)
+  claim result == @has_room(visit)
+
+  prove every minute in 0..timeline_minutes {
+    visit.start() <= minute < visit.end(@day.mine) or underground(@day.mine, visit, minute) == 0
+  } by {
+    nobody_is_left(@day.mine, request, visit, minute)
+  }
+
+  for minute in visit.start()..visit.end(@day.mine) {
+    if visit.headcount(@day.mine, minute) > @room[minute] { return false }
+  }
+
+  true
+}
+
+fn mark(edit is_busy: List<Bool>, guides: [Size]) {
+  claim is_busy.size == old is_busy.size
+  claim every guide, busy in is_busy { busy == ((old is_busy)[guide] or guides.has(guide)) }
+
+  for guide in guides { is_busy[guide] = true }
+}
+
+// Returns the guides who are on duty and have no party from `start` to `end`.
+pub fn Ledger.free_guides(self, start: Int, end: Int) -> List<Size> {
+  claim every guide in result {
+    result.count(other => other == guide) == 1
+      and guide < @day.guides.size
+      and @day.guides[guide].from.minute <= start
+      and end <= @day.guides[guide].until.minute
+      and every grant in @grants {
+        not (grant.visit.overlaps(@day.mine, start, end) and grant.visit.guides.has(guide))
+      }
+  }
+
+  var is_busy = List.filled(@day.guides.size, false)
+  for i, grant in @grants {
+    invariant every done in @grants[..i] {
+      if done.visit.overlaps(@day.mine, start, end) {
+        done.visit.guides.all(guide => is_busy[guide])
+      }
+    }
+
+    if grant.visit.overlaps(@day.mine, start, end) { mark(edit is_busy, grant.visit.guides) }
+  }
+
+  var free = List<Size>()
+  for i, guide in @day.guides {
+    invariant every each in free { each < i and free.count(other => other == each) == 1 }
+
+    if not is_busy[i] and guide.from.minute <= start and end <= guide.until.minute { free.push(i) }
+  }
+
+  free
+}

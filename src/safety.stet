@@ -1,0 +1,115 @@
+// What makes a plan safe. Only claims use these definitions, and they call none of the planner's
+// code, so that a slip there can't change what's being proved.
+import ./clock { Time, timeline_minutes }
+import ./day { Day, Mine, Request }
+import ./visit { Grant, Leg, Part, Visit }
+
+spec fn riders(part: Part) -> Int { part.adults + part.children + part.guides }
+
+spec fn start_of(visit: Visit) -> Int { visit.down.parts[0].at.minute }
+
+spec fn end_of(mine: Mine, visit: Visit) -> Int {
+  visit.up.parts[visit.up.parts.size - 1].at.minute + mine.ride_minutes
+}
+
+// The leg carries the whole party and its guides, on consecutive trips, with an adult on each.
+pub spec fn carries(leg: Leg, timetable: [Time], request: Request, guide_count: Int) -> Bool {
+  leg.first_trip + leg.parts.size <= timetable.size
+    and every i, part in leg.parts {
+      part.at == timetable[leg.first_trip + i] and part.adults >= 1
+    }
+    and leg.parts.sum(part => part.adults) == request.adults
+    and leg.parts.sum(part => part.children) == request.children
+    and leg.parts.sum(part => part.guides) == guide_count
+}
+
+// The same people go down and come up, after their stay and by closing.
+pub spec fn is_round_trip(mine: Mine, request: Request, visit: Visit) -> Bool {
+  carries(visit.down, mine.descents, request, visit.guides.size)
+    and carries(visit.up, mine.ascents, request, visit.guides.size)
+    and every up in visit.up.parts {
+      up.at.minute + mine.ride_minutes <= mine.closing.minute and every down in visit.down.parts {
+        down.at.minute + mine.ride_minutes + request.stay_minutes <= up.at.minute
+      }
+    }
+}
+
+// A party that isn't a crew has enough guides. One is the first down, and one the last up. They're
+// different people, and on duty throughout.
+pub spec fn is_guided(day: Day, request: Request, visit: Visit) -> Bool {
+  (request.kind is :crew
+      or visit.guides.size * day.mine.visitors_per_guide >= request.adults + request.children
+        and visit.down.parts[0].guides >= 1
+        and visit.up.parts[visit.up.parts.size - 1].guides >= 1)
+    and every guide in visit.guides {
+      visit.guides.count(other => other == guide) == 1
+        and guide < day.guides.size
+        and day.guides[guide].from.minute <= start_of(visit)
+        and end_of(day.mine, visit) <= day.guides[guide].until.minute
+    }
+}
+
+// The two visits don't need the same guide at once.
+pub spec fn are_compatible(mine: Mine, a: Visit, b: Visit) -> Bool {
+  end_of(mine, a) <= start_of(b)
+    or end_of(mine, b) <= start_of(a)
+    or every guide in a.guides { not b.guides.has(guide) }
+}
+
+pub spec fn riders_on(leg: Leg, trip: Int) -> Int {
+  if 0 <= trip - leg.first_trip < leg.parts.size {
+    riders(leg.parts[trip - leg.first_trip])
+  } else {
+    0
+  }
+}
+
+// A ride that leaves at this time with so many people still has all of its emergency seats free.
+pub spec fn fits_cage(mine: Mine, at: Time, people: Int) -> Bool {
+  people + mine.emergency_seats <= mine.cage_capacity and every hold in mine.emergency_holds {
+    at.minute + mine.ride_minutes <= hold.from.minute
+      or at.minute >= hold.until.minute
+      or people + hold.seats <= mine.cage_capacity
+  }
+}
+
+pub spec fn departed_by(parts: [Part], minute: Int) -> Int {
+  parts.sum(part => if part.at.minute <= minute { riders(part) } else { 0 })
+}
+
+// People count as underground from when their cage leaves the surface until it's back there.
+pub spec fn underground(mine: Mine, visit: Visit, minute: Int) -> Int {
+  departed_by(visit.down.parts, minute) - departed_by(visit.up.parts, minute - mine.ride_minutes)
+}
+
+pub spec fn fits_underground(mine: Mine, minute: Int, people: Int) -> Bool {
+  people <= mine.underground_limit and every lower in mine.lower_limits {
+    if lower.from.minute <= minute < lower.until.minute { people <= lower.limit }
+  }
+}
+
+pub spec fn everyone_returns(mine: Mine, grants: [Grant]) -> Bool {
+  every grant in grants { is_round_trip(mine, grant.request, grant.visit) }
+}
+
+pub spec fn no_cage_is_overfull(mine: Mine, grants: [Grant]) -> Bool {
+  (every trip, at in mine.descents {
+    fits_cage(mine, at, grants.sum(grant => riders_on(grant.visit.down, trip)))
+  })
+    and every trip, at in mine.ascents {
+      fits_cage(mine, at, grants.sum(grant => riders_on(grant.visit.up, trip)))
+    }
+}
+
+pub spec fn mine_is_never_overfull(mine: Mine, grants: [Grant]) -> Bool {
+  every minute in 0..timeline_minutes {
+    fits_underground(mine, minute, grants.sum(grant => underground(mine, grant.visit, minute)))
+  }
+}
+
+pub spec fn every_party_is_guided(day: Day, grants: [Grant]) -> Bool {
+  every i, grant in grants {
+    is_guided(day, grant.request, grant.visit)
+      and every j in 0..i { are_compatible(day.mine, grant.visit, grants[j].visit) }
+  }
+}
