@@ -28,6 +28,7 @@ pub type Ledger {
     room >= 0 and room == @day.mine.limit_at(minute) - below
   }
   claim safety.everyone_returns(@day.mine, @grants)
+  claim safety.everyone_is_on_time(@day.mine, @grants)
   claim safety.every_party_is_guided(@day, @grants)
 
 pub spec fn follows(cages: [Cage], timetable: [Time]) -> Bool {
@@ -45,6 +46,7 @@ pub spec fn Ledger.has_room(self, visit: Visit) -> Bool {
 // The visit is right for the request, and can be added to the grants so far.
 pub spec fn Ledger.admits(self, request: Request, visit: Visit) -> Bool {
   is_round_trip(@day.mine, request, visit)
+    and safety.is_on_time(@day.mine, request, visit)
     and is_guided(@day, request, visit)
     and is_seated(visit.down, @descents)
     and is_seated(visit.up, @ascents)
@@ -142,10 +144,10 @@ fn mark(edit is_busy: List<Bool>, guides: [Size]) {
   for guide in guides { is_busy[guide] = true }
 }
 
-// Returns the guides who are on duty and have no party from `start` to `end`.
-pub fn Ledger.free_guides(self, start: Int, end: Int) -> List<Size> {
-  claim every guide in result {
-    result.count(other => other == guide) == 1
+// These are different guides, who are on duty and have no party from `start` to `end`.
+pub spec fn Ledger.are_free(self, guides: [Size], start: Int, end: Int) -> Bool {
+  every guide in guides {
+    guides.count(other => other == guide) == 1
       and guide < @day.guides.size
       and @day.guides[guide].from.minute <= start
       and end <= @day.guides[guide].until.minute
@@ -153,6 +155,10 @@ pub fn Ledger.free_guides(self, start: Int, end: Int) -> List<Size> {
         not (grant.visit.overlaps(@day.mine, start, end) and grant.visit.guides.has(guide))
       }
   }
+}
+
+pub fn Ledger.free_guides(self, start: Int, end: Int) -> List<Size> {
+  claim @are_free(result, start, end)
 
   var is_busy = List.filled(@day.guides.size, false)
   for i, grant in @grants {

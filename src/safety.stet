@@ -34,6 +34,19 @@ pub spec fn is_round_trip(mine: Mine, request: Request, visit: Visit) -> Bool {
     }
 }
 
+// The visit is within the request's times, and nobody waits too long for a cage.
+pub spec fn is_on_time(mine: Mine, request: Request, visit: Visit) -> Bool {
+  last_down = visit.down.parts[visit.down.parts.size - 1].at.minute
+  last_up = visit.up.parts[visit.up.parts.size - 1].at.minute
+  request.earliest.minute <= start_of(visit)
+    and last_down <= request.latest.minute
+    and (if request.back_by is some(back_by) { end_of(mine, visit) <= back_by.minute })
+    and if mine.max_wait_minutes is some(wait) {
+      last_down - start_of(visit) <= wait
+        and last_up - (last_down + mine.ride_minutes + request.stay_minutes) <= wait
+    }
+}
+
 // A party that isn't a crew has enough guides. One is the first down, and one the last up. They're
 // different people, and on duty throughout.
 pub spec fn is_guided(day: Day, request: Request, visit: Visit) -> Bool {
@@ -90,6 +103,10 @@ pub spec fn fits_underground(mine: Mine, minute: Int, people: Int) -> Bool {
 
 pub spec fn everyone_returns(mine: Mine, grants: [Grant]) -> Bool {
   every grant in grants { is_round_trip(mine, grant.request, grant.visit) }
+}
+
+pub spec fn everyone_is_on_time(mine: Mine, grants: [Grant]) -> Bool {
+  every grant in grants { is_on_time(mine, grant.request, grant.visit) }
 }
 
 pub spec fn no_cage_is_overfull(mine: Mine, grants: [Grant]) -> Bool {

@@ -16,6 +16,9 @@ pub fn Leg.first(self) -> Part { @parts[0] }
 
 pub fn Leg.last(self) -> Part { @parts[@parts.size - 1] }
 
+// The trip after the leg's last.
+pub fn Leg.end_trip(self) -> Int { @first_trip + @parts.size }
+
 pub fn Leg.part_on(self, trip: Size) -> Part? { @parts.get(trip - @first_trip) }
 
 // How many people have left by this minute.

@@ -1,0 +1,193 @@
+// Finds the ways to carry one request, given what has been granted already.
+//
+// There's one attempt for each descent that could be the party's last. It takes the fewest cages
+// down, and the first ride up that seats everyone. Any other choice would keep more people
+// underground or a guide busy for longer, so if every attempt fails, there's no way at all.
+import ./day { Count, Mine, Request }
+import ./ledger { Ledger, follows, is_seated }
+import ./split { Cage, Party }
+import ./visit { Direction, Leg, Visit }
+
+// Why a request can't be granted, in the order that an attempt meets them.
+pub table Reason   | message: Str {
+  no_descent       | "no cage goes down at the requested time"
+  no_seats_down    | "not enough seats down at the requested time"
+  too_few_adults   | "too few adults to put one in every cage"
+  no_ride_up       | "no ride back up in time"
+  no_guide         | "not enough guides are free"
+  underground_full | "too many people would be underground"
+}
+
+spec fn is_party_of(party: Party, request: Request) -> Bool {
+  party.adults == request.adults and party.children == request.children
+}
+
+// The leg seats the party in the cages, with a guide leading it down or bringing up the rear.
+spec fn is_leg_of(leg: Leg, cages: [Cage], party: Party, direction: Direction) -> Bool {
+  leg.first_trip + leg.parts.size <= cages.size
+    and (every i, part in leg.parts {
+      part.at == cages[leg.first_trip + i].at and part.adults >= 1
+    })
+    and is_seated(leg, cages)
+    and leg.parts.sum(part => part.adults) == party.adults
+    and leg.parts.sum(part => part.children) == party.children
+    and leg.parts.sum(part => part.guides) == party.guides
+    and (party.guides == 0
+      or leg.parts[if direction is :down { 0 } else { leg.parts.size - 1 }].guides >= 1)
+}
+
+spec fn is_in_order(cages: [Cage]) -> Bool {
+  every j in 0..cages.size {
+    every i in 0..j { cages[i].at.minute < cages[j].at.minute }
+  }
+}
+
+// Returns the first trip that leaves at or after this minute.
+fn first_trip_from(cages: [Cage], minute: Int) -> Size {
+  proved require is_in_order(cages)
+  claim result <= cages.size
+  claim every trip, cage in cages { (cage.at.minute < minute) == (trip < result) }
+
+  cages.partition_point(cage => cage.at.minute < minute)
+}
+
+fn leg_on(cages: [Cage], first: Size, end: Size, party: Party, direction: Direction) -> Leg {
+  proved require first < end <= cages.size and split.has_seats(cages[first..end], party, direction)
+  claim if succeeds {
+    is_leg_of(result, cages, party, direction)
+      and result.first_trip == first
+      and result.parts.size == end - first
+  }
+
+  if end - first > party.adults { fail Reason.too_few_adults }
+  Leg { first_trip: first, parts: split.divide(party, cages[first..end], direction) }
+}
+
+// Returns the shortest leg down that ends with the trip `last`, and starts no earlier than `from`.
+fn leg_down(cages: [Cage], party: Party, from: Int, last: Size) -> Leg {
+  proved require is_in_order(cages) and last < cages.size and from <= cages[last].at.minute
+  claim if succeeds {
+    is_leg_of(result, cages, party, :down)
+      and from <= result.first().at.minute
+      and result.last().at == cages[last].at
+      and result.parts.all(part => part.at.minute <= cages[last].at.minute)
+  }
+
+  end = last + 1
+  allowed = cages[first_trip_from(cages, from)..end]
+  count = split.cages_to_descend(allowed, party) else fail Reason.no_seats_down
+  leg_on(cages, end - count, end, party, :down)
+}
+
+// Returns the first leg up whose cages all leave from `from` to `until`.
+fn leg_up(cages: [Cage], party: Party, from: Int, until: Int) -> Leg {
+  proved require is_in_order(cages)
+  claim if succeeds {
+    is_leg_of(result, cages, party, :up)
+      and result.parts.all(part => from <= part.at.minute <= until)
+  }
+
+  end = first_trip_from(cages, until + 1)
+  var reason = Reason.no_ride_up
+  for first in first_trip_from(cages, from)..end {
+    count = split.cages_to_ascend(cages[first..end], party) else continue
+    if count <= party.adults { return leg_on(cages, first, first + count, party, :up) }
+    reason = :too_few_adults
+  }
+
+  fail reason
+}
+
+// Prefers the guides who go off duty first, to leave the others for later parties.
+fn choose_guides(ledger: Ledger, count: Count, start: Int, end: Int) -> List<Size> {
+  claim if succeeds { result.size == count and ledger.are_free(result, start, end) }
+
+  var guides = ledger.free_guides(start, end)
+  if guides.size < count { fail Reason.no_guide }
+  guides.sort_by(guide => ledger.day.guides[guide].until.minute)
+  guides.truncate(count)
+  guides
+}
+
+// Returns the visit whose last cage down is the trip `last`.
+fn attempt(ledger: Ledger, request: Request, party: Party, last: Size) -> Visit {
+  proved require is_party_of(party, request)
+    and party.guides == ledger.day.mine.guides_needed(request)
+  proved require last < ledger.descents.size
+    and request.earliest.minute <= ledger.descents[last].at.minute <= request.latest.minute
+  claim if succeeds { ledger.admits(request, result) }
+
+  mine = ledger.day.mine
+  last_down = ledger.descents[last].at.minute
+  stay_ends = last_down + mine.ride_minutes + request.stay_minutes
+  back_by = min(mine.closing.minute, (request.back_by else mine.closing).minute)
+  var down_from: Int = request.earliest.minute, up_until = back_by - mine.ride_minutes
+  if mine.max_wait_minutes is some(wait) {
+    down_from = max(down_from, last_down - wait)
+    up_until = min(up_until, stay_ends + wait)
+  }
+
+  down = leg_down(ledger.descents, party, down_from, last)
+  up = leg_up(ledger.ascents, party, stay_ends, up_until)
+  end = up.last().at.minute + mine.ride_minutes
+  guides = choose_guides(ledger, party.guides, down.first().at.minute, end)
+  var visit = Visit { down, up, guides }
+  if not ledger.has_room_for(request, visit) { fail Reason.underground_full }
+
+  // Where the same last cage still brings everyone up, start later and divide the party less.
+  for first in reverse up.first_trip + 1..up.end_trip() {
+    cages = ledger.ascents[first..up.end_trip()]
+    if split.cages_to_ascend(cages, party) != cages.size { continue }
+    closer = Visit { ..visit, up: leg_on(ledger.ascents, first, up.end_trip(), party, :up) }
+    if ledger.has_room_for(request, closer) { return closer }
+  }
+
+  visit
+}
+
+// Returns a visit for each time that works, in order of time. If there's none, it fails with the
+// reason of the attempt that got furthest.
+pub fn all_visits(ledger: Ledger, request: Request) -> List<Visit> {
+  claim if succeeds {
+    result.size >= 1 and result.all(visit => ledger.admits(request, visit))
+  }
+
+  guides = ledger.day.mine.guides_needed(request)
+  if guides > ledger.day.guides.size { fail Reason.no_guide }
+  party = Party { adults: request.adults, children: request.children, guides }
+
+  var visits = List<Visit>(), furthest = Reason.no_descent
+  end = first_trip_from(ledger.descents, request.latest.minute + 1)
+  for last in first_trip_from(ledger.descents, request.earliest.minute)..end {
+    visit = attempt(ledger, request, party, last) catch reason {
+      if Int(reason) > Int(furthest) { furthest = reason }
+      continue
+    }
+
+    visits.push(visit)
+  }
+
+  if visits.is_empty() { fail furthest }
+  visits
+}
+
+fn is_empty_cage(mine: Mine, cage: Cage) -> Bool { cage.free == mine.assignable_seats(cage.at) }
+
+// Lower is better: the fewest cages, then the shortest visit, and then the fewest cages that nobody
+// else uses. The last one combines small parties, and leaves whole cages for large ones.
+fn cost(ledger: Ledger, visit: Visit) -> (Int, Int, Int) {
+  mine = ledger.day.mine
+  down = ledger.descents[visit.down.first_trip..visit.down.end_trip()]
+  up = ledger.ascents[visit.up.first_trip..visit.up.end_trip()]
+  unshared =
+    down.count(cage => is_empty_cage(mine, cage)) + up.count(cage => is_empty_cage(mine, cage))
+  (down.size + up.size, visit.end(mine) - visit.start(), unshared)
+}
+
+// Returns the earliest of the best visits.
+pub fn best_visit(ledger: Ledger, request: Request) -> Visit {
+  claim if succeeds { ledger.admits(request, result) }
+
+  visits = all_visits(ledger, request)
+  visits.min_by(visit => cost(ledger, visit)) else panic("all_visits fails if there are none")
+}

@@ -1,0 +1,84 @@
+import ./day { Day, LowerLimit }
+import ./samples { at, guide, party, small_day, small_mine }
+import ./visit { Grant }
+
+// Books each request in turn, and says how the last one rides, as in "7@09:00 / 7@09:30".
+fn last_answer(day: Day) -> Text {
+  var ledger = Ledger.new(day), answer = ""
+  for request in day.requests {
+    visit = best_visit(ledger, request) catch reason { return reason.name }
+    answer = "{loads(visit.down)} / {loads(visit.up)}"
+    ledger.book(Grant { request, visit })
+  }
+
+  answer
+}
+
+fn loads(leg: Leg) -> Text { leg.parts.map(part => "{part.riders()}@{part.at}").join(" ") }
+
+fn crew(size: Count, time: Str, stay: Int = 20) -> Request {
+  party("crew", :crew, size, earliest: time, latest: time, stay: stay)
+}
+
+test "a party goes at the earliest time, and returns on the first ride after its stay" {
+  expect last_answer(small_day([party("a", :tour, 6, stay: 25)])) == "7@09:00 / 7@09:30"
+  expect last_answer(small_day([party("a", :tour, 6, stay: 26)])) == "7@09:00 / 7@09:50"
+}
+
+test "a large party takes consecutive cages, and its stay starts when all are down" {
+  expect last_answer(small_day([party("a", :school, 3, 20)]))
+    == "4@09:00 10@09:20 10@09:40 / 10@10:10 10@10:30 4@10:50"
+}
+
+test "a small party joins a cage that's already going" {
+  expect last_answer(small_day([crew(4, "10:00"), party("a", :tour, 5)])) == "6@10:00 / 6@10:30"
+}
+
+test "a party isn't divided if another time keeps it together" {
+  expect last_answer(small_day([crew(6, "09:00"), party("a", :tour, 5)])) == "6@09:20 / 6@09:50"
+}
+
+test "a party isn't divided on the way up unless that gets it out sooner" {
+  requests: List<Request> = [crew(7, "09:00", stay: 40), crew(6, "09:20")]
+  expect last_answer(small_day(requests)) == "6@09:20 / 6@10:10"
+
+  // Here some have to leave at 09:50, to make way for the lower limit.
+  lower = LowerLimit { from: at("09:55"), until: at("12:00"), limit: 3 }
+  expect last_answer(small_day(requests, Mine { ..small_mine(), lower_limits: [lower] }))
+    == "6@09:20 / 3@09:50 3@10:10"
+}
+
+test "nobody goes down without a ride up by closing" {
+  late = party("a", :tour, 4, earliest: "11:00", stay: 40)
+  expect last_answer(small_day([late], Mine { ..small_mine(), closing: at("11:55") }))
+    == "5@11:00 / 5@11:50"
+  expect last_answer(small_day([late], Mine { ..small_mine(), closing: at("11:54") }))
+    == "no_ride_up"
+  expect last_answer(small_day([crew(8, "10:40", stay: 60), late])) == "no_ride_up"
+  expect last_answer(small_day([Request { ..late, back_by: at("11:54") }])) == "no_ride_up"
+}
+
+test "nobody waits longer than the mine allows" {
+  mine = Mine { ..small_mine(), max_wait_minutes: 19 }
+  expect last_answer(small_day([party("a", :tour, 12)], mine)) == "no_seats_down"
+  expect last_answer(small_day([party("a", :tour, 4, stay: 26)], mine)) == "5@09:00 / 5@09:50"
+  expect last_answer(small_day([crew(10, "09:00", stay: 40), crew(1, "09:20")], mine))
+    == "no_ride_up"
+}
+
+test "each refusal has its reason" {
+  expect last_answer(small_day([crew(4, "09:10")])) == "no_descent"
+  expect last_answer(small_day([crew(11, "09:00")])) == "no_seats_down"
+  expect last_answer(small_day([party("a", :school, 2, 20)])) == "too_few_adults"
+  expect last_answer(small_day([party("a", :school, 0, 5)])) == "too_few_adults"
+  expect last_answer(Day { ..small_day([party("a", :tour, 4)]), guides: [] }) == "no_guide"
+  expect last_answer(small_day([party("a", :tour, 4)], Mine {
+    ..small_mine(),
+    underground_limit: 4,
+  })) == "underground_full"
+}
+
+test "the guide who leaves first is used first" {
+  day = Day { ..small_day(), guides: [guide("Ana"), guide("Ben", until: "10:00")] }
+  expect best_visit(Ledger.new(day), party("a", :tour, 4)).guides == [1]
+}
