@@ -130,3 +130,11 @@ pub spec fn every_party_is_guided(day: Day, grants: [Grant]) -> Bool {
       and every j in 0..i { are_compatible(day.mine, grant.visit, grants[j].visit) }
   }
 }
+
+pub spec fn is_safe(day: Day, grants: [Grant]) -> Bool {
+  everyone_returns(day.mine, grants)
+    and everyone_is_on_time(day.mine, grants)
+    and no_cage_is_overfull(day.mine, grants)
+    and mine_is_never_overfull(day.mine, grants)
+    and every_party_is_guided(day, grants)
+}

@@ -1,0 +1,60 @@
+import ./day { Contract, Count, Mine, Request }
+import ./samples { at, party, small_day, small_mine }
+
+// A request for the one cage at 09:00, which has ten seats.
+fn rival(id: Str, size: Count, contract: Text? = none, priority: Int = 0) -> Request {
+  Request { ..party(id, :crew, size, latest: "09:00"), contract, priority }
+}
+
+fn granted(requests: List<Request>, shares: [(Str, Int)] = []) -> Text {
+  contracts = shares.map(((name, percent)) => Contract { name, percent })
+  plan(Day { ..small_day(requests), contracts }).grants.map(grant => grant.request.id).join(" ")
+}
+
+// Ten requests for one person each.
+fn singles(prefix: Str, contract: Text?) -> List<Request> {
+  List.filled_by(10, i => rival("{prefix}{i}", 1, contract))
+}
+
+test "a day with no requests or no trips has an empty plan" {
+  expect granted([]) == ""
+  closed = small_day([rival("a", 1)], Mine { ..small_mine(), descents: [], ascents: [] })
+  expect plan(closed).grants.is_empty() and plan(closed).refusals.size == 1
+}
+
+test "a day that doesn't add up isn't planned" {
+  expect granted([rival("a", 1, "x")]) fails :unknown_contract("a", "x")
+}
+
+test "among equals the earlier request wins, and a later one may fill the gap" {
+  expect granted([rival("a", 6), rival("b", 6), rival("c", 4)]) == "a c"
+}
+
+test "priority comes before order and share" {
+  expect granted([rival("a", 6, "x"), rival("b", 6, priority: 1)], [("x", 100)]) == "b"
+  lowest = rival("a", 6, priority: Int.min_value())
+  expect granted([lowest, rival("b", 6, priority: Int.max_value())]) == "b"
+}
+
+test "scarce seats go by share, whoever asked first" {
+  expect granted(singles("y", "y") + singles("x", "x"), [("x", 70), ("y", 30)])
+    == "x0 x1 y0 x2 x3 y1 x4 x5 y2 x6"
+}
+
+test "requests without a contract share what the contracts leave" {
+  expect granted(singles("n", none) + singles("x", "x"), [("x", 80)]).count("n") == 2
+  expect granted(singles("n", none) + singles("x", "x"), [("x", 100)]).count("n") == 0
+}
+
+test "a share that isn't used goes to others" {
+  expect granted(singles("n", none) + [rival("x", 1, "x")], [("x", 100)]).count("n") == 9
+}
+
+test "a small share can't take the cage with one large party" {
+  expect granted([rival("y", 9, "y")] + singles("x", "x"), [("x", 90), ("y", 10)]).count("x") == 10
+}
+
+test "a request that no longer fits doesn't cost its contract its share" {
+  requests = [rival("large", 10, "x")] + singles("x", "x") + singles("y", "y")
+  expect granted(requests, [("x", 50), ("y", 50)]).count("x") == 5
+}
