@@ -1,16 +1,36 @@
 // The library's entry point: `plan` shares one day's trips among its requests.
-import ./day { Day }
-import ./ledger { Ledger, keeps_within_limits }
+import ./alternatives { alternatives }
+import ./day { Day, Request }
+import ./ledger { Ledger, keeps_within_limits, stays_safe }
 import ./safety { is_safe }
-import ./turns { Refused }
+import ./search { Reason }
+import ./turns
 import ./visit { Grant }
+
+// Any one of the alternatives could be added to the plan. They aren't held, so two of them, even
+// for different parties, may need the same seats.
+pub data Refusal { request: Request, reason: Reason, alternatives: List<Grant> }
 
 pub type Plan {
   pub readonly day: Day,
   pub readonly grants: List<Grant>,  // In the order that they were granted.
-  pub readonly refusals: List<Refused>,
+  pub readonly refusals: List<Refusal>,
 }
   claim is_safe(@day, @grants)
+  claim every refusal in @refusals {
+    every alternative in refusal.alternatives { is_safe(@day, @grants + [alternative]) }
+  }
+
+fn with_alternatives(ledger: Ledger, refused: turns.Refused) -> Refusal {
+  claim every grant in result.alternatives { is_safe(ledger.day, ledger.grants + [grant]) }
+
+  offers = alternatives(ledger, refused.request)
+  prove every grant in offers { is_safe(ledger.day, ledger.grants + [grant]) } by {
+    stays_safe(ledger, grant)
+  }
+
+  Refusal { request: refused.request, reason: refused.reason, alternatives: offers }
+}
 
 // Fails with a DayError if the day's names or shares don't add up.
 pub fn plan(day: Day) -> Plan {
@@ -20,7 +40,8 @@ pub fn plan(day: Day) -> Plan {
 
   day.validate()
   var ledger = Ledger.new(day)
-  refusals = turns.share_out(edit ledger)
+  refused = turns.share_out(edit ledger)
+  refusals = refused.map(each => with_alternatives(ledger, each))
   proof keeps_within_limits(ledger)
   Plan { day, grants: ledger.grants, refusals }
 }

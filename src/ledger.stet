@@ -101,6 +101,11 @@ pub proof fn keeps_within_limits(ledger: Ledger) {
   claim safety.mine_is_never_overfull(ledger.day.mine, ledger.grants)
 }
 
+pub proof fn stays_safe(ledger: Ledger, grant: Grant) {
+  require ledger.admits(grant.request, grant.visit)
+  claim safety.is_safe(ledger.day, ledger.grants + [grant])
+}
+
 proof fn departed_in_full(parts: [Part], minute: Int) {
   claim if parts.all(part => part.at.minute > minute) { departed_by(parts, minute) == 0 }
   claim if parts.all(part => part.at.minute <= minute) {
