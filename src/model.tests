@@ -1,0 +1,266 @@
+// Compares the planner with an exhaustive search on small, crowded days. The search is written from
+// the rules in NOTES.md, and calls none of the planner's code.
+import random
+import ./clock { Time }
+import ./day { Contract, Day, EmergencyHold, Guide, Kind, LowerLimit, Mine, Request }
+import ./hoist
+import ./search { Reason }
+import ./visit { Grant, Part }
+
+const minutes = 30
+
+fn time_in(edit rng: random.Rng, from: Int, until: Int) -> Time {
+  Time { minute: from + rng.below(until - from) }
+}
+
+fn timetable(edit rng: random.Rng, from: Int, until: Int) -> List<Time> {
+  var times = List<Time>()
+  for minute in from..until {
+    if rng.below(5) < 2 { times.push(Time { minute }) }
+  }
+
+  times
+}
+
+fn random_mine(edit rng: random.Rng) -> Mine {
+  cage_capacity = 2 + rng.below(5)
+  hold = time_in(edit rng, 0, 20)
+  lower = time_in(edit rng, 0, 20)
+  Mine {
+    cage_capacity,
+    emergency_seats: rng.below(2),
+    emergency_holds: [
+      EmergencyHold {
+        from: hold,
+        until: Time { minute: hold.minute + 2 },
+        seats: rng.below(cage_capacity + 1),
+      },
+    ],
+    underground_limit: 5 + rng.below(12),
+    lower_limits: [
+      LowerLimit { from: lower, until: Time { minute: lower.minute + 3 }, limit: rng.below(10) },
+    ],
+    descents: timetable(edit rng, 0, 16),
+    ascents: timetable(edit rng, 2, 26),
+    ride_minutes: 1 + rng.below(2),
+    closing: time_in(edit rng, 18, minutes),
+    visitors_per_guide: 2 + rng.below(6),
+    max_wait_minutes: if rng.below(2) == 0 { none } else { rng.below(10) },
+  }
+}
+
+fn random_request(edit rng: random.Rng, id: Str) -> Request {
+  earliest = time_in(edit rng, 0, 12)
+  children = rng.below(4)
+  Request {
+    id,
+    kind: Kind.all[rng.below(4)],
+    adults: max(rng.below(5), 1 - children),
+    children,
+    earliest,
+    latest: time_in(edit rng, earliest.minute, 20),
+    stay_minutes: rng.below(6),
+    back_by: if rng.below(4) == 0 { time_in(edit rng, 8, minutes) } else { none },
+    priority: rng.below(3),
+    contract: match rng.below(3) {
+      0 => "x"
+      1 => "y"
+      else => none
+    },
+  }
+}
+
+fn random_day(seed: u64) -> Day {
+  var rng = random.new(seed)
+  var guides = List<Guide>(), requests = List<Request>()
+  for i in 0..1 + rng.below(5) {
+    guides.push(Guide {
+      name: "g{i}",
+      from: time_in(edit rng, 0, 4),
+      until: time_in(edit rng, 12, minutes),
+    })
+  }
+
+  for i in 0..1 + rng.below(7) { requests.push(random_request(edit rng, "r{i}")) }
+  contracts: List<Contract> = [
+    Contract { name: "x", percent: 60 },
+    Contract { name: "y", percent: 1 + rng.below(40) },
+  ]
+  Day { mine: random_mine(edit rng), guides, contracts, requests }
+}
+
+// The number of people on the ride that leaves at a minute.
+data Load { minute: Int, people: Int }
+
+fn loads_of(parts: [Part]) -> List<Load> {
+  parts.map(part => Load {
+    minute: part.at.minute,
+    people: part.adults + part.children + part.guides,
+  })
+}
+
+fn free_seats(mine: Mine, taken: [Load], minute: Int) -> Int {
+  var reserved: Int = mine.emergency_seats
+  for hold in mine.emergency_holds {
+    for riding in minute..minute + mine.ride_minutes {
+      if hold.from.minute <= riding < hold.until.minute { reserved = max(reserved, hold.seats) }
+    }
+  }
+
+  mine.cage_capacity
+    - reserved
+    - taken.filter(load => load.minute == minute).sum(load => load.people)
+}
+
+// Every way to put the people on the first few of these trips, with somebody on each.
+fn seatings_from(mine: Mine, taken: [Load], trips: [Time], people: Int) -> List<List<Load>> {
+  var ways = List<List<Load>>()
+  if people == 0 { ways.push([]) }
+  trip = trips.first() else return ways
+  for count in 1..=min(people, free_seats(mine, taken, trip.minute)) {
+    for rest in seatings_from(mine, taken, trips[1..], people - count) {
+      var way: List<Load> = [Load { minute: trip.minute, people: count }]
+      ways.push(way + rest)
+    }
+  }
+
+  ways
+}
+
+fn seatings(mine: Mine, taken: [Load], trips: [Time], people: Int) -> List<List<Load>> {
+  var ways = List<List<Load>>()
+  for first in 0..trips.size {
+    ways.append(seatings_from(mine, taken, trips[first..], people))
+  }
+
+  ways
+}
+
+fn is_within_limits(mine: Mine, down: [Load], up: [Load]) -> Bool {
+  var below = 0
+  for minute in 0..minutes {
+    for load in down {
+      if load.minute == minute { below += load.people }
+    }
+
+    for load in up {
+      if load.minute + mine.ride_minutes == minute { below -= load.people }
+    }
+
+    if below > mine.underground_limit { return false }
+    for lower in mine.lower_limits {
+      if lower.from.minute <= minute < lower.until.minute and below > lower.limit { return false }
+    }
+  }
+
+  true
+}
+
+fn free_guide_count(day: Day, grants: [Grant], start: Int, end: Int) -> Int {
+  var count = 0
+  for position, guide in day.guides {
+    is_busy = grants.any(grant => {
+      leaves = grant.visit.down.parts[0].at.minute
+      returns =
+        grant.visit.up.parts[grant.visit.up.parts.size - 1].at.minute + day.mine.ride_minutes
+      grant.visit.guides.has(position) and max(leaves, start) < min(returns, end)
+    })
+
+    if not is_busy and guide.from.minute <= start and end <= guide.until.minute { count += 1 }
+  }
+
+  count
+}
+
+// Whether there's any way at all to carry the request as well as the grants.
+fn could_carry(day: Day, grants: [Grant], request: Request) -> Bool {
+  mine = day.mine
+  visitors = request.adults + request.children
+  var guides = 0
+  while request.kind is not :crew and guides * mine.visitors_per_guide < visitors { guides += 1 }
+
+  taken_down = grants.flat_map(grant => loads_of(grant.visit.down.parts))
+  taken_up = grants.flat_map(grant => loads_of(grant.visit.up.parts))
+  ways_up = seatings(mine, taken_up, mine.ascents, visitors + guides)
+  wait = mine.max_wait_minutes else minutes
+  for down in seatings(mine, taken_down, mine.descents, visitors + guides) {
+    start = down[0].minute
+    last_down = down[down.size - 1].minute
+    stay_ends = last_down + mine.ride_minutes + request.stay_minutes
+    if start < request.earliest.minute or last_down > request.latest.minute { continue }
+    if last_down - start > wait or down.size > request.adults { continue }
+    if guides > 0 and down[0].people < 2 { continue }
+
+    for up in ways_up {
+      last_up = up[up.size - 1]
+      end = last_up.minute + mine.ride_minutes
+      if up[0].minute < stay_ends or last_up.minute - stay_ends > wait { continue }
+      if up.size > request.adults or (guides > 0 and last_up.people < 2) { continue }
+      if end > mine.closing.minute or end > (request.back_by?.minute else end) { continue }
+      if free_guide_count(day, grants, start, end) < guides { continue }
+      if is_within_limits(mine, taken_down + down, taken_up + up) { return true }
+    }
+  }
+
+  false
+}
+
+fn check_refusals(plan: hoist.Plan) {
+  for refusal in plan.refusals {
+    ahead = plan.grants.filter(grant => grant.request.priority >= refusal.request.priority)
+    expect not could_carry(plan.day, ahead, refusal.request)
+
+    any_time = Request {
+      ..refusal.request,
+      earliest: Time { minute: 0 },
+      latest: Time { minute: minutes },
+      back_by: none,
+    }
+
+    expect could_carry(plan.day, plan.grants, any_time) == (refusal.alternatives.size > 0)
+  }
+}
+
+test "nobody is refused, or left with no alternative, while there's room" {
+  set_time_limit(120s)
+  var reasons = Set<Reason>(), divided = 0
+  for seed in 0..5000 {
+    plan = hoist.plan(random_day(u64(seed)))
+    check_refusals(plan)
+    for i, grant in plan.grants {
+      expect could_carry(plan.day, plan.grants[..i], grant.request)
+    }
+
+    for refusal in plan.refusals { reasons.add(refusal.reason) }
+    divided += plan.grants.count(grant => grant.visit.down.parts.size > 1)
+  }
+
+  // The days are varied enough to mean something.
+  expect reasons.size == Reason.all.size and divided > 300
+}
+
+test "each request gets exactly one answer" (seed: u64) {
+  day = random_day(seed)
+  plan = hoist.plan(day)
+  answered = plan.grants.map(grant => grant.request) + plan.refusals.map(refusal => refusal.request)
+  expect answered.sorted_by(request => request.id) == day.requests
+}
+
+test "a lower priority changes nothing for a higher one" (seed: u64) {
+  day = random_day(seed)
+  higher = Day { ..day, requests: day.requests.filter(request => request.priority > 0) }
+  expect hoist.plan(day).grants.filter(grant => grant.request.priority > 0)
+    == hoist.plan(higher).grants
+}
+
+test "a party that asks again for an alternative gets it, and displaces nobody" (seed: u64) {
+  day = random_day(seed)
+  plan = hoist.plan(day)
+  for refusal in plan.refusals {
+    for alternative in refusal.alternatives {
+      again = Request { ..alternative.request, id: "again", priority: -1 }
+      replanned = hoist.plan(Day { ..day, requests: day.requests + [again] })
+      expect replanned.grants == plan.grants + [Grant { request: again, visit: alternative.visit }]
+    }
+  }
+}
