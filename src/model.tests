@@ -70,7 +70,7 @@ fn random_request(edit rng: random.Rng, id: Str) -> Request {
   }
 }
 
-fn random_day(seed: u64) -> Day {
+pub fn random_day(seed: u64) -> Day {
   var rng = random.new(seed)
   var guides = List<Guide>(), requests = List<Request>()
   for i in 0..1 + rng.below(5) {
