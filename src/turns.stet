@@ -5,10 +5,22 @@ import ./search { Reason }
 import ./visit { Grant }
 
 // One contract's requests of one priority, as positions in the day's list.
-type Queue { percent: Int, waiting: Deque<Size> = Deque(), people_granted: Int = 0 }
+type Queue {
+  percent: Int,
+  waiting: Deque<Size> = Deque(),
+  people_granted: Int = 0,
+  // The first request, narrowed to the times at which it last fitted. It usually still fits there,
+  // which saves searching all of its times on every turn.
+  last_fit: Request? = none,
+}
+
+fn Queue.drop_first(edit self) {
+  _ = @waiting.pop_front()
+  @last_fit = none
+}
 
 // What a contract would have if its next request were granted.
-data Bid { people: Int, percent: Int, position: Size }
+data Bid { holder: Size, people: Int, percent: Int, position: Size }
 
 // The bid that uses less of its share goes first, and of two equal ones, the earlier request.
 fn Bid.goes_before(self, other: Bid) -> Bool {
@@ -30,43 +42,36 @@ fn queues_for(day: Day, positions: [Size]) -> List<Queue> {
 
 pub data Refused { request: Request, reason: Reason }
 
-// Returns a grant for the first request that still fits, and refuses those before it. Doing that
-// before the contracts are compared keeps a hopeless request from costing its contract a turn.
-fn Queue.next_grant(edit self, ledger: Ledger, edit refused: List<Refused>) -> Grant? {
-  claim if result is some(grant) {
-    ledger.admits(grant.request, grant.visit) and ledger.day.requests.has(grant.request)
-  }
+fn fits(ledger: Ledger, request: Request) -> Bool {
+  _ = search.all_visits(ledger, request) catch _ { return false }
+  true
+}
 
+// Refuses requests until the first one left is one that fits. Doing that before the contracts are
+// compared keeps a hopeless request from costing its contract a turn.
+fn Queue.refuse_hopeless(edit self, ledger: Ledger, edit refused: List<Refused>) {
+  if @last_fit is some(narrowed) and fits(ledger, narrowed) { return }
   while @waiting.first() is some(position) {
     request = ledger.day.requests[position]
     visit = search.best_visit(ledger, request) catch reason {
       refused.push(Refused { request, reason })
-      _ = @waiting.pop_front()
+      @drop_first()
       continue
     }
 
-    return Grant { request, visit }
+    @last_fit = Request { ..request, earliest: visit.down.first().at, latest: visit.down.last().at }
+    return
   }
-
-  none
 }
 
-data Turn { holder: Size, bid: Bid, grant: Grant }
-
-fn next_turn(edit queues: List<Queue>, ledger: Ledger, edit refused: List<Refused>) -> Turn? {
-  claim if result is some(turn) {
-    ledger.admits(turn.grant.request, turn.grant.visit)
-      and ledger.day.requests.has(turn.grant.request)
-  }
-
-  var best: Turn? = none
-  for holder in 0..queues.size {
-    edit queue = queues[holder]
-    grant = queue.next_grant(ledger, edit refused) else continue
-    people = queue.people_granted + grant.request.people()
-    bid = Bid { people, percent: queue.percent, position: queue.waiting[0] }
-    if best is some(turn) and turn.bid.goes_before(bid) { continue }
-    best = Turn { holder, bid, grant }
+fn winning_bid(day: Day, queues: [Queue]) -> Bid? {
+  var best: Bid? = none
+  for holder, queue in queues {
+    position = queue.waiting.first() else continue
+    people = queue.people_granted + day.requests[position].people()
+    bid = Bid { holder, people, percent: queue.percent, position }
+    if best is some(rival) and rival.goes_before(bid) { continue }
+    best = bid
   }
 
   best
@@ -86,10 +91,14 @@ pub fn share_out(edit ledger: Ledger) -> List<Refused> {
   var refused = List<Refused>()
   for equals in positions.chunks_by(position => day.requests[position].priority) {
     var queues = queues_for(day, equals)
-    while next_turn(edit queues, ledger, edit refused) is some(turn) {
-      ledger.book(turn.grant)
-      queues[turn.holder].people_granted = turn.bid.people
-      _ = queues[turn.holder].waiting.pop_front()
+    loop {
+      for edit queue in queues { queue.refuse_hopeless(ledger, edit refused) }
+      bid = winning_bid(day, queues) else break
+      request = day.requests[bid.position]
+      visit = search.best_visit(ledger, request) catch _ { panic("a request that bids fits") }
+      ledger.book(Grant { request, visit })
+      queues[bid.holder].people_granted = bid.people
+      queues[bid.holder].drop_first()
     }
   }
 
