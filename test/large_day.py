@@ -1,0 +1,85 @@
+#!/usr/bin/env python3
+"""Plans a day far busier than any real mine's, and checks the printed plan against the rules."""
+import json
+import os
+import random
+import subprocess
+from collections import Counter
+
+SEATS, RESERVED, LIMIT, RIDE, CLOSING = 36, 2, 600, 2, 24 * 60
+
+
+def text(minute):
+    return "%02d:%02d" % divmod(minute, 60)
+
+
+def minute_of(time):
+    return int(time[:2]) * 60 + int(time[3:])
+
+
+def random_request(rng, number):
+    earliest = rng.randrange(CLOSING - 120)
+    return {
+        "id": f"r{number}",
+        "kind": rng.choice(["tour", "school", "event", "crew"]),
+        "adults": rng.randint(1, 20),
+        "children": rng.randint(0, 60),
+        "earliest": text(earliest),
+        "latest": text(earliest + rng.randrange(120)),
+        "stay_minutes": rng.randint(30, 150),
+        "priority": rng.randrange(3),
+        "contract": f"c{rng.randrange(20)}",
+    }
+
+
+rng = random.Random(1)
+requests = [random_request(rng, number) for number in range(5000)]
+day = {
+    "mine": {
+        "cage_capacity": SEATS,
+        "emergency_seats": RESERVED,
+        "underground_limit": LIMIT,
+        "descents": [text(minute) for minute in range(0, CLOSING, 4)],
+        "ascents": [text(minute) for minute in range(2, CLOSING + 60, 4)],
+        "ride_minutes": RIDE,
+        "closing": text(CLOSING),
+        "visitors_per_guide": 30,
+    },
+    "guides": [{"name": f"g{i}", "from": "00:00", "until": "24:00"} for i in range(30)],
+    "contracts": [{"name": f"c{i}", "percent": 5} for i in range(20)],
+    "requests": requests,
+}
+output = subprocess.run(
+    [os.environ["PROGRAM"], "--json"], input=json.dumps(day), text=True, stdout=subprocess.PIPE, check=True
+)
+sheet = json.loads(output.stdout)
+
+answered = [answer["id"] for answer in sheet["granted"] + sheet["refused"]]
+assert sorted(answered) == sorted(request["id"] for request in requests)
+assert len(sheet["granted"]) > 200, len(sheet["granted"])
+
+carried = {"down": Counter(), "up": Counter()}
+change = Counter()
+for trip in sheet["trips"]:
+    people = 0
+    for party in trip["parties"]:
+        assert party["adults"] >= 1, trip
+        people += party["adults"] + party["children"] + len(party["guides"])
+        carried[trip["direction"]][party["id"]] += party["adults"] + party["children"]
+        carried[trip["direction"]].update(party["guides"])
+
+    assert people <= SEATS - RESERVED, trip
+    if trip["direction"] == "down":
+        change[minute_of(trip["at"])] += people
+    else:
+        change[minute_of(trip["at"]) + RIDE] -= people
+
+assert carried["down"] == carried["up"]
+sizes = {request["id"]: request["adults"] + request["children"] for request in requests}
+assert all(carried["down"][grant["id"]] == sizes[grant["id"]] for grant in sheet["granted"])
+
+below = 0
+for minute in range(CLOSING + 1):
+    below += change[minute]
+    assert 0 <= below <= LIMIT, text(minute)
+assert below == 0
