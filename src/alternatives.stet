@@ -11,6 +11,10 @@ fn with_times(request: Request, earliest: Time, latest: Time) -> Request {
   Request { ..request, earliest, latest, back_by: none }
 }
 
+pub spec fn differs_only_in_times(a: Request, b: Request) -> Bool {
+  Request { ..a, earliest: b.earliest, latest: b.latest, back_by: b.back_by } == b
+}
+
 // Lower is better: back by the time that the party asked for, and then nearest to its times down.
 fn inconvenience(ledger: Ledger, request: Request, visit: Visit) -> (Bool, Int) {
   is_back_late = request.back_by is some(back_by) and visit.end(ledger.day.mine) > back_by.minute
@@ -21,7 +25,9 @@ fn inconvenience(ledger: Ledger, request: Request, visit: Visit) -> (Bool, Int) 
 
 // Returns the best first. Each has the same party and stay, and a request with just its times.
 pub fn alternatives(ledger: Ledger, request: Request) -> List<Grant> {
-  claim every grant in result { ledger.admits(grant.request, grant.visit) }
+  claim every grant in result {
+    ledger.admits(grant.request, grant.visit) and differs_only_in_times(grant.request, request)
+  }
 
   any_time = with_times(request, Time { minute: 0 }, Time { minute: timeline_minutes - 1 })
   var visits = search.all_visits(ledger, any_time) catch _ { return [] }

@@ -1,5 +1,5 @@
 // The library's entry point: `plan` shares one day's trips among its requests.
-import ./alternatives { alternatives }
+import ./alternatives { alternatives, differs_only_in_times }
 import ./day { Day, Request }
 import ./ledger { Ledger, keeps_within_limits, stays_safe }
 import ./safety { is_safe }
@@ -18,7 +18,10 @@ pub type Plan {
 }
   claim is_safe(@day, @grants)
   claim every refusal in @refusals {
-    every alternative in refusal.alternatives { is_safe(@day, @grants + [alternative]) }
+    every alternative in refusal.alternatives {
+      is_safe(@day, @grants + [alternative])
+        and differs_only_in_times(alternative.request, refusal.request)
+    }
   }
 
 fn with_alternatives(ledger: Ledger, refused: turns.Refused) -> Refusal {
