@@ -45,6 +45,8 @@ pub fn plan(day: Day) -> Plan {
   var ledger = Ledger.new(day)
   refused = turns.share_out(edit ledger)
   refusals = refused.map(each => with_alternatives(ledger, each))
+
+  // The ledger never has less than no seats or room left, so the grants are within the limits.
   proof keeps_within_limits(ledger)
   Plan { day, grants: ledger.grants, refusals }
 }

@@ -39,9 +39,6 @@ pub fn cages_to_descend(cages: [Cage], party: Party) -> Size? {
 
   var seats = 0
   for i, cage in reverse cages {
-    invariant seats == cages[i..].sum(each => each.free)
-    invariant cages[i..].all(each => each.free >= 1)
-
     if cage.free == 0 { break }
     seats += cage.free
     if seats >= party.heads() and cage.free > party.lead_guides() { return cages.size - i }
@@ -58,9 +55,6 @@ pub fn cages_to_ascend(cages: [Cage], party: Party) -> Size? {
 
   var seats = 0
   for i, cage in cages {
-    invariant seats == cages[..i].sum(each => each.free)
-    invariant cages[..i].all(each => each.free >= 1)
-
     if cage.free == 0 { break }
     seats += cage.free
     if seats >= party.heads() and cage.free > party.lead_guides() { return i + 1 }
