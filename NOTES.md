@@ -22,3 +22,25 @@ SPEC.md is a short brief. These are the readings that the program takes, for the
 5. Every visiting party has its guides, and no guide is with two parties at once, or off duty.
 6. Nobody is refused while there's room for them, or to make room for a lower priority.
 7. An alternative time that's offered could really be granted, on top of the plan.
+
+## Other rules
+- A party gets the visit with the fewest cages, then the shortest time away, then the fewest cages
+  that nobody else uses, and then the earliest.
+- A party takes the first rides up that seat it. It's divided if that gets everyone out sooner.
+- A divided party fills its last cages down and its first cages up. Spare adults are spread in
+  proportion to the children.
+- A party can't skip a full cage, or one that's wholly held for emergencies.
+- A party with fewer adults than the cages it needs is refused, as is one with no adult.
+- Shares are counted afresh for each priority, in people without their guides. A tie goes to the
+  request that's listed first. If contracts take 100%, requests without one come last.
+- A request that no longer fits is refused at once, and doesn't use its contract's turn.
+- A guide is busy from the party's first cage down until its last is back, and may leave again in that
+  minute. Of the free guides, those whose shifts end first are used.
+- A refusal gives the reason that stopped the request's most nearly successful time, at its turn.
+- A refused party gets up to three alternatives: those that meet its `back_by` first, and then the
+  nearest to its times. They aren't held, so two parties may be offered the same seats.
+- A period includes `from` and not `until`. A hold covers any ride that overlaps it. Where periods
+  overlap, the strictest counts.
+- The timetable is taken as given, with no check that one cage could run it. A trip that would end
+  after closing is left unused.
+- A day with an unknown field, a repeated name, an unknown contract or shares over 100% is rejected.
