@@ -89,6 +89,28 @@ pub fn random_day(seed: u64) -> Day {
   Day { mine: random_mine(edit rng), guides, contracts, requests }
 }
 
+// A day on which many small parties of two priorities compete, under any mix of shares.
+pub fn contested_day(seed: u64) -> Day {
+  var rng = random.new(seed)
+  x = [10, 25, 50, 70][rng.below(4)]
+  y = if rng.below(3) == 0 { 100 - x } else { 5 + 5 * rng.below(5) }
+  var requests = List<Request>()
+  for i in 0..8 + rng.below(9) {
+    requests.push(Request {
+      ..random_request(edit rng, "r{i}"),
+      adults: 1 + rng.below(3),
+      children: rng.below(2),
+      priority: if rng.below(5) == 0 { 1 } else { 0 },
+    })
+  }
+
+  contracts: List<Contract> = [
+    Contract { name: "x", percent: x },
+    Contract { name: "y", percent: y },
+  ]
+  Day { ..random_day(seed), contracts, requests }
+}
+
 // The number of people on the ride that leaves at a minute.
 data Load { minute: Int, people: Int }
 
@@ -173,7 +195,7 @@ fn free_guide_count(day: Day, grants: [Grant], start: Int, end: Int) -> Int {
 }
 
 // Whether there's any way at all to carry the request as well as the grants.
-fn could_carry(day: Day, grants: [Grant], request: Request) -> Bool {
+pub fn could_carry(day: Day, grants: [Grant], request: Request) -> Bool {
   mine = day.mine
   visitors = request.adults + request.children
   var guides = 0
