@@ -1,5 +1,6 @@
 import ./day { Day, Mine }
 import ./hoist
+import ./model { Way, at_any_time, preferred_ways, random_day, try_everything }
 import ./samples { at, party, small_day, small_mine }
 
 // The times offered to the first party that's refused.
@@ -34,4 +35,33 @@ test "a party that needs two cages is offered both" {
 
 test "nothing is offered if no time works" {
   expect offers(small_day([crew_at_ten("a")], Mine { ..small_mine(), underground_limit: 9 })) == ""
+}
+
+// Every time that could be offered, in the order that NOTES.md gives.
+fn ranked_ways(plan: hoist.Plan, request: Request) -> List<Way> {
+  var ways = preferred_ways(try_everything(plan.day, plan.grants, at_any_time(request)).ways)
+  ways.dedup_by(way => way.first_down())
+  ways.sorted_by(way => {
+    back = way.last_up() + plan.day.mine.ride_minutes
+    minutes_off = (way.down.map(load => {
+      (load.minute - load.minute.clamp(request.earliest.minute, request.latest.minute)).abs()
+    })).max() else 0
+
+    (back > (request.back_by?.minute else back), minutes_off, way.first_down())
+  })
+}
+
+test "the alternatives are the three best of all the times that work" {
+  set_time_limit(120s)
+  var had_more = 0
+  for seed in 0..5000 {
+    plan = hoist.plan(random_day(u64(seed)))
+    for refusal in plan.refusals {
+      ways = ranked_ways(plan, refusal.request)
+      expect refusal.alternatives.map(grant => Way.of(grant.visit)) == ways.first_items(3)
+      if ways.size > 3 { had_more += 1 }
+    }
+  }
+
+  expect had_more > 300
 }

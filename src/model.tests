@@ -5,7 +5,7 @@ import ./clock { Time }
 import ./day { Contract, Day, EmergencyHold, Guide, Kind, LowerLimit, Mine, Request }
 import ./hoist
 import ./search { Reason }
-import ./visit { Grant, Part }
+import ./visit { Grant, Part, Visit }
 
 const minutes = 30
 
@@ -112,7 +112,7 @@ pub fn contested_day(seed: u64) -> Day {
 }
 
 // The number of people on the ride that leaves at a minute.
-data Load { minute: Int, people: Int }
+pub data Load { minute: Int, people: Int }
 
 fn loads_of(parts: [Part]) -> List<Load> {
   parts.map(part => Load {
@@ -178,8 +178,9 @@ fn is_within_limits(mine: Mine, down: [Load], up: [Load]) -> Bool {
   true
 }
 
-fn free_guide_count(day: Day, grants: [Grant], start: Int, end: Int) -> Int {
-  var count = 0
+// Returns their positions in the day's list.
+pub fn free_guides(day: Day, grants: [Grant], start: Int, end: Int) -> List<Size> {
+  var free = List<Size>()
   for position, guide in day.guides {
     is_busy = grants.any(grant => {
       leaves = grant.visit.down.parts[0].at.minute
@@ -188,14 +189,32 @@ fn free_guide_count(day: Day, grants: [Grant], start: Int, end: Int) -> Int {
       grant.visit.guides.has(position) and max(leaves, start) < min(returns, end)
     })
 
-    if not is_busy and guide.from.minute <= start and end <= guide.until.minute { count += 1 }
+    if not is_busy and guide.from.minute <= start and end <= guide.until.minute {
+      free.push(position)
+    }
   }
 
-  count
+  free
 }
 
-// Whether there's any way at all to carry the request as well as the grants.
-pub fn could_carry(day: Day, grants: [Grant], request: Request) -> Bool {
+// One way to carry a party down and up.
+pub data Way { down: List<Load>, up: List<Load> }
+
+pub fn Way.of(visit: Visit) -> Way {
+  Way { down: loads_of(visit.down.parts), up: loads_of(visit.up.parts) }
+}
+
+pub fn Way.first_down(self) -> Int { @down[0].minute }
+
+pub fn Way.last_down(self) -> Int { @down[@down.size - 1].minute }
+
+pub fn Way.last_up(self) -> Int { @up[@up.size - 1].minute }
+
+// Every way that works, and what stopped each of the others.
+pub data Search { ways: List<Way> = [], obstacles: Set<Reason> = Set() }
+
+// Tries every way to carry the request as well as the grants.
+pub fn try_everything(day: Day, grants: [Grant], request: Request) -> Search {
   mine = day.mine
   visitors = request.adults + request.children
   var guides = 0
@@ -203,42 +222,85 @@ pub fn could_carry(day: Day, grants: [Grant], request: Request) -> Bool {
 
   taken_down = grants.flat_map(grant => loads_of(grant.visit.down.parts))
   taken_up = grants.flat_map(grant => loads_of(grant.visit.up.parts))
-  ways_up = seatings(mine, taken_up, mine.ascents, visitors + guides)
+  descents =
+    mine.descents.filter(at => request.earliest.minute <= at.minute <= request.latest.minute)
   wait = mine.max_wait_minutes else minutes
-  for down in seatings(mine, taken_down, mine.descents, visitors + guides) {
-    start = down[0].minute
-    last_down = down[down.size - 1].minute
-    stay_ends = last_down + mine.ride_minutes + request.stay_minutes
-    if start < request.earliest.minute or last_down > request.latest.minute { continue }
-    if last_down - start > wait or down.size > request.adults { continue }
-    if guides > 0 and down[0].people < 2 { continue }
+  back_by = min(mine.closing.minute, request.back_by?.minute else minutes)
+  ways_down = seatings(mine, taken_down, descents, visitors + guides).filter(down => {
+    down[down.size - 1].minute - down[0].minute <= wait and (guides == 0 or down[0].people >= 2)
+  })
 
-    for up in ways_up {
-      last_up = up[up.size - 1]
-      end = last_up.minute + mine.ride_minutes
-      if up[0].minute < stay_ends or last_up.minute - stay_ends > wait { continue }
-      if up.size > request.adults or (guides > 0 and last_up.people < 2) { continue }
-      if end > mine.closing.minute or end > (request.back_by?.minute else end) { continue }
-      if free_guide_count(day, grants, start, end) < guides { continue }
-      if is_within_limits(mine, taken_down + down, taken_up + up) { return true }
+  ways_up = seatings(mine, taken_up, mine.ascents, visitors + guides).filter(up => {
+    last = up[up.size - 1]
+    last.minute + mine.ride_minutes <= back_by and (guides == 0 or last.people >= 2)
+  })
+
+  var search = Search {}
+  if descents.is_empty() { search.obstacles.add(:no_descent) }
+  if ways_down.is_empty() and not descents.is_empty() { search.obstacles.add(:no_seats_down) }
+  for down in ways_down {
+    if down.size > request.adults {
+      search.obstacles.add(:too_few_adults)
+      continue
+    }
+
+    stay_ends = down[down.size - 1].minute + mine.ride_minutes + request.stay_minutes
+    in_time =
+      ways_up.filter(up => stay_ends <= up[0].minute and up[up.size - 1].minute <= stay_ends + wait)
+    if in_time.is_empty() { search.obstacles.add(:no_ride_up) }
+    for up in in_time {
+      way = Way { down, up }
+      end = way.last_up() + mine.ride_minutes
+      if up.size > request.adults {
+        search.obstacles.add(:too_few_adults)
+      } else if free_guides(day, grants, way.first_down(), end).size < guides {
+        search.obstacles.add(:no_guide)
+      } else if not is_within_limits(mine, taken_down + down, taken_up + up) {
+        search.obstacles.add(:underground_full)
+      } else {
+        search.ways.push(way)
+      }
     }
   }
 
-  false
+  search
+}
+
+// Whether there's any way at all to carry the request as well as the grants.
+pub fn could_carry(day: Day, grants: [Grant], request: Request) -> Bool {
+  not try_everything(day, grants, request).ways.is_empty()
+}
+
+pub fn at_any_time(request: Request) -> Request {
+  Request {
+    ..request,
+    earliest: Time { minute: 0 },
+    latest: Time { minute: minutes },
+    back_by: none,
+  }
+}
+
+// Of the ways with the same last cage down, the one that NOTES.md has a party take. Everyone is out
+// soonest, in the fewest cages, and its last cages down and first cages up are the fullest.
+pub fn preferred_ways(ways: [Way]) -> List<Way> {
+  var ranked = ways.sorted_by(
+    way => (
+      way.last_down(),
+      way.last_up(),
+      way.down.size + way.up.size,
+      way.down.map(load => load.people),
+      way.up.map(load => -load.people),
+    )
+  )
+  ranked.dedup_by(way => way.last_down())
+  ranked
 }
 
 fn check_refusals(plan: hoist.Plan) {
   for refusal in plan.refusals {
     ahead = plan.grants.filter(grant => grant.request.priority >= refusal.request.priority)
     expect not could_carry(plan.day, ahead, refusal.request)
-
-    any_time = Request {
-      ..refusal.request,
-      earliest: Time { minute: 0 },
-      latest: Time { minute: minutes },
-      back_by: none,
-    }
-
+    any_time = at_any_time(refusal.request)
     expect could_carry(plan.day, plan.grants, any_time) == (refusal.alternatives.size > 0)
   }
 }

@@ -1,4 +1,6 @@
 import ./day { Day, LowerLimit }
+import ./hoist
+import ./model { Way, contested_day, preferred_ways, random_day, try_everything }
 import ./samples { at, guide, party, small_day, small_mine }
 import ./visit { Grant }
 
@@ -81,4 +83,52 @@ test "each refusal has its reason" {
 test "the guide who leaves first is used first" {
   day = Day { ..small_day(), guides: [guide("Ana"), guide("Ben", until: "10:00")] }
   expect best_visit(Ledger.new(day), party("a", :tour, 4)).guides == [1]
+}
+
+// How many of the way's cages carry nobody else.
+fn unshared_cages(way: Way, grants: [Grant]) -> Int {
+  others = grants.map(grant => Way.of(grant.visit))
+  down = others.flat_map(other => other.down.map(load => load.minute))
+  up = others.flat_map(other => other.up.map(load => load.minute))
+  way.down.count(load => not down.has(load.minute)) + way.up.count(load => not up.has(load.minute))
+}
+
+// Returns how many ways the grant was chosen from.
+fn check_choice(day: Day, earlier: [Grant], grant: Grant) -> Size {
+  ways = preferred_ways(try_everything(day, earlier, grant.request).ways)
+  best = ways.min_by(
+    way => (
+      way.down.size + way.up.size,
+      way.last_up() - way.first_down(),
+      unshared_cages(way, earlier),
+      way.first_down(),
+    )
+  )
+  expect best == Way.of(grant.visit)
+
+  free = model.free_guides(day, earlier, grant.visit.start(), grant.visit.end(day.mine))
+  by_shift_end = free.sorted_by(guide => day.guides[guide].until.minute)
+  needed = if grant.request.kind is :crew {
+    0
+  } else {
+    (grant.request.adults + grant.request.children).ceil_div(day.mine.visitors_per_guide)
+  }
+
+  expect grant.visit.guides == by_shift_end[..needed]
+  ways.size
+}
+
+test "each party gets the best of all the ways to carry it, and the guides who leave first" {
+  set_time_limit(120s)
+  var had_a_choice = 0
+  for seed in 0..3000 {
+    for day in [random_day(u64(seed)), contested_day(u64(seed))] {
+      grants = hoist.plan(day).grants
+      for turn, grant in grants {
+        if check_choice(day, grants[..turn], grant) > 1 { had_a_choice += 1 }
+      }
+    }
+  }
+
+  expect had_a_choice > 3000
 }
