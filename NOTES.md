@@ -37,6 +37,8 @@ SPEC.md is a short brief. These are the readings that the program takes, for the
 - A guide is busy from the party's first cage down until its last is back, and may leave again in that
   minute. Of the free guides, those whose shifts end first are used.
 - A refusal gives the reason that stopped the request's most nearly successful time, at its turn.
+  From least to most nearly, they're no descent, no seats down, too few adults, no ride up, no guide
+  and too many underground.
 - A refused party gets up to three alternatives: those that meet its `back_by` first, and then the
   nearest to its times. They aren't held, so two parties may be offered the same seats.
 - A period includes `from` and not `until`. A hold covers any ride that overlaps it. Where periods

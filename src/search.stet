@@ -3,7 +3,7 @@
 // There's one attempt for each descent that could be the party's last. It takes the fewest cages
 // down, and the first ride up that seats everyone. Any other choice would keep more people
 // underground or a guide busy for longer, so if every attempt fails, there's no way at all.
-import ./day { Count, Mine, Request }
+import ./day { Mine, Request }
 import ./ledger { Ledger, follows, is_seated }
 import ./split { Cage, Party }
 import ./visit { Direction, Leg, Visit }
@@ -99,7 +99,7 @@ fn leg_up(cages: [Cage], party: Party, from: Int, until: Int) -> Leg {
 }
 
 // Prefers the guides who go off duty first, to leave the others for later parties.
-fn choose_guides(ledger: Ledger, count: Count, start: Int, end: Int) -> List<Size> {
+fn choose_guides(ledger: Ledger, count: Size, start: Int, end: Int) -> List<Size> {
   claim if succeeds { result.size == count and ledger.are_free(result, start, end) }
 
   var guides = ledger.free_guides(start, end)
@@ -153,7 +153,6 @@ pub fn all_visits(ledger: Ledger, request: Request) -> List<Visit> {
   }
 
   guides = ledger.day.mine.guides_needed(request)
-  if guides > ledger.day.guides.size { fail Reason.no_guide }
   party = Party { adults: request.adults, children: request.children, guides }
 
   var visits = List<Visit>(), furthest = Reason.no_descent

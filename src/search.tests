@@ -1,4 +1,4 @@
-import ./day { Day, LowerLimit }
+import ./day { Count, Day, LowerLimit }
 import ./hoist
 import ./model { Way, contested_day, preferred_ways, random_day, try_everything }
 import ./samples { at, guide, party, small_day, small_mine }
@@ -78,6 +78,21 @@ test "each refusal has its reason" {
     ..small_mine(),
     underground_limit: 4,
   })) == "underground_full"
+}
+
+test "a lack of guides doesn't hide what would stop the party before that" {
+  unstaffed = Day {
+    ..small_day([party("a", :tour, 4, earliest: "11:30", latest: "12:00")]),
+    guides: [],
+  }
+
+  expect last_answer(unstaffed) == "no_descent"
+  expect last_answer(Day { ..unstaffed, requests: [party("a", :tour, 4, stay: 200)] })
+    == "no_ride_up"
+
+  largest = party("a", :school, 1_000_000_000, 1_000_000_000)
+  mine = Mine { ..small_mine(), cage_capacity: 1_000_000_000, visitors_per_guide: 1 }
+  expect last_answer(small_day([largest], mine)) == "no_ride_up"
 }
 
 test "the guide who leaves first is used first" {

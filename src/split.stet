@@ -10,7 +10,10 @@ import ./visit { Direction, Part }
 // One trip of the cage, and the seats on it that can still be assigned.
 pub data Cage { at: Time, free: Count }
 
-pub data Party { adults: Count, children: Count, guides: Count }
+// A party may need a guide for each of its adults and children.
+pub type GuideCount = Int where 0 <= it <= 2_000_000_000
+
+pub data Party { adults: Count, children: Count, guides: GuideCount }
 
 fn Party.heads(self) -> Int { @adults + @children + @guides }
 
@@ -64,7 +67,7 @@ pub fn cages_to_ascend(cages: [Cage], party: Party) -> Size? {
 }
 
 // Returns how many of `seats` go to `some_people`, who are among `everyone`, by their proportion.
-fn portion(seats: Count, some_people: Count, everyone: Int) -> Count {
+fn portion(seats: Count, some_people: GuideCount, everyone: Int) -> Count {
   require seats <= everyone and some_people <= everyone
   claim result <= min(seats, some_people)
   claim seats - result <= everyone - some_people

@@ -1,6 +1,6 @@
 // Replays plans turn by turn, with the order worked out from README.md and the exhaustive search.
 import ./hoist { Plan }
-import ./model { contested_day, could_carry, random_day }
+import ./model { contested_day, could_carry, random_day, try_everything }
 
 fn share_of(day: Day, request: Request) -> Int {
   own = day.contracts.first_where(contract => contract.name == request.contract)
@@ -65,4 +65,45 @@ test "each grant goes to the contract that would then have the fewest people for
   // The days are varied enough to mean something.
   expect seen.contested > 3000 and seen.stopped_fitting > 2000
   expect seen.tied > 100 and seen.shareless > 500
+}
+
+// The grants that had been made when a refused request was first in its queue, and didn't fit.
+fn grants_at_turn(plan: Plan, request: Request) -> List<Grant> {
+  position = plan.day.requests.find(request) else panic("the request is one of the day's")
+  queue = plan.day.requests[..=position].filter(other => is_same_queue(other, request))
+  for turn in plan.grants.count(
+    grant => grant.request.priority > request.priority
+  )..=plan.grants.size {
+    so_far = plan.grants[..turn]
+    waiting = queue.filter(other => not so_far.any(grant => grant.request == other))
+    if not waiting.any(other => could_carry(plan.day, so_far, other)) { return so_far }
+  }
+
+  panic("a refused request doesn't fit in the end")
+}
+
+test "a refusal gives what stopped its most nearly successful time, at its turn" {
+  set_time_limit(120s)
+  nearest_last: List<Reason> = [
+    :no_descent,
+    :no_seats_down,
+    :too_few_adults,
+    :no_ride_up,
+    :no_guide,
+    :underground_full,
+  ]
+  var reasons = Set<Reason>()
+  for seed in 0..2000 {
+    for day in [random_day(u64(seed)), contested_day(u64(seed))] {
+      plan = hoist.plan(day)
+      for refusal in plan.refusals {
+        obstacles =
+          try_everything(day, grants_at_turn(plan, refusal.request), refusal.request).obstacles
+        expect nearest_last.last_where(reason => obstacles.has(reason)) == refusal.reason
+        reasons.add(refusal.reason)
+      }
+    }
+  }
+
+  expect reasons.size == Reason.all.size
 }
