@@ -4,7 +4,7 @@ import ./clock { Time, timeline_minutes }
 import ./day { Day, Mine, Request }
 import ./visit { Grant, Leg, Part, Visit }
 
-spec fn riders(part: Part) -> Int { part.adults + part.children + part.guides }
+pub spec fn riders(part: Part) -> Int { part.adults + part.children + part.guides }
 
 spec fn start_of(visit: Visit) -> Int { visit.down.parts[0].at.minute }
 

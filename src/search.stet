@@ -5,8 +5,11 @@
 // underground or a guide busy for longer, so if every attempt fails, there's no way at all.
 import ./day { Mine, Request }
 import ./ledger { Ledger, follows, is_seated }
-import ./split { Cage, Party }
-import ./visit { Direction, Leg, Visit }
+import ./safety { departed_by, riders }
+import ./split { Cage, Party, fewest_riders, is_packed, riders_in, seats_in }
+import ./visit { Direction, Leg, Part, Visit }
+
+part proofs/search
 
 // Why a request can't be granted, in the order that an attempt meets them.
 pub table Reason   | message: Str {
@@ -57,7 +60,10 @@ fn leg_on(cages: [Cage], first: Size, end: Size, party: Party, direction: Direct
     is_leg_of(result, cages, party, direction)
       and result.first_trip == first
       and result.parts.size == end - first
+      and is_packed(result.parts, cages[first..end], party, direction)
   }
+
+  claim succeeds == (end - first <= party.adults)
 
   if end - first > party.adults { fail Reason.too_few_adults }
   Leg { first_trip: first, parts: split.divide(party, cages[first..end], direction) }
@@ -73,10 +79,38 @@ fn leg_down(cages: [Cage], party: Party, from: Int, last: Size) -> Leg {
       and result.parts.all(part => part.at.minute <= cages[last].at.minute)
   }
 
+  claim every rival: Leg {
+    if is_rival_down(rival, cages, party, from, last) {
+      succeeds and goes_down_no_sooner(result, rival)
+    }
+  }
+
   end = last + 1
-  allowed = cages[first_trip_from(cages, from)..end]
-  count = split.cages_to_descend(allowed, party) else fail Reason.no_seats_down
-  leg_on(cages, end - count, end, party, :down)
+  earliest = first_trip_from(cages, from)
+  fewest = split.cages_to_descend(cages[earliest..end], party)
+  prove every rival: Leg {
+    if is_rival_down(rival, cages, party, from, last) {
+      fewest is some(n) and n <= rival.parts.size <= party.adults
+    }
+  } by {
+    rival_has_seats(rival, cages, party, :down)
+    prove earliest <= rival.first_trip
+    prove split.has_seats(cages[earliest..end][rival.first_trip - earliest..], party, :down)
+  }
+
+  count = fewest else fail Reason.no_seats_down
+  leg = leg_on(cages, end - count, end, party, :down)
+  prove every rival: Leg {
+    if is_rival_down(rival, cages, party, from, last) { goes_down_no_sooner(leg, rival) }
+  } by {
+    prove every minute: Int {
+      departed_by(leg.parts, minute) <= departed_by(rival.parts, minute)
+    } by {
+      packed_down_is_least(leg, rival, cages, party, minute)
+    }
+  }
+
+  leg
 }
 
 // Returns the first leg up whose cages all leave from `from` to `until`.
@@ -87,12 +121,53 @@ fn leg_up(cages: [Cage], party: Party, from: Int, until: Int) -> Leg {
       and result.parts.all(part => from <= part.at.minute <= until)
   }
 
+  claim every rival: Leg {
+    if is_rival_up(rival, cages, party, from, until) {
+      succeeds and comes_up_no_later(result, rival)
+    }
+  }
+
   end = first_trip_from(cages, until + 1)
   var reason = Reason.no_ride_up
   for first in first_trip_from(cages, from)..end {
-    count = split.cages_to_ascend(cages[first..end], party) else continue
-    if count <= party.adults { return leg_on(cages, first, first + count, party, :up) }
-    reason = :too_few_adults
+    invariant every rival: Leg {
+      if is_rival_up(rival, cages, party, from, until) {
+        first <= rival.first_trip and end_of(rival) <= end
+      }
+    }
+
+    fewest = split.cages_to_ascend(cages[first..end], party)
+    prove every rival: Leg {
+      if is_rival_up(rival, cages, party, from, until) and rival.first_trip == first {
+        fewest is some(n) and n <= party.adults
+      }
+    } by {
+      rival_has_seats(rival, cages, party, :up)
+      prove split.has_seats(cages[first..end][..rival.parts.size], party, :up)
+    }
+
+    count = fewest else continue
+    if count > party.adults {
+      reason = :too_few_adults
+      continue
+    }
+
+    leg = leg_on(cages, first, first + count, party, :up)
+    prove every rival: Leg {
+      if is_rival_up(rival, cages, party, from, until) { comes_up_no_later(leg, rival) }
+    } by {
+      shortest_ends_first(rival, cages, party, first, count)
+      prove first + count <= end_of(rival)
+        or split.has_seats(cages[first..end][..end_of(rival) - first], party, :up)
+      prove first + count <= end_of(rival)
+      prove every minute: Int {
+        yet_to_leave(leg.parts, minute) <= yet_to_leave(rival.parts, minute)
+      } by {
+        packed_up_is_least(leg, rival, cages, party, minute)
+      }
+    }
+
+    return leg
   }
 
   fail reason

@@ -5,6 +5,7 @@
 // same cages has fewer people underground at any time.
 import ./clock { Time }
 import ./day { Count }
+import ./safety { riders }
 import ./visit { Direction, Part }
 
 // One trip of the cage, and the seats on it that can still be assigned.
@@ -40,6 +41,12 @@ pub fn cages_to_descend(cages: [Cage], party: Party) -> Size? {
     count <= cages.size and has_seats(cages[cages.size - count..], party, :down)
   }
 
+  claim every first in 0..cages.size {
+    if has_seats(cages[first..], party, :down) {
+      result is some(count) and count <= cages.size - first
+    }
+  }
+
   var seats = 0
   for i, cage in reverse cages {
     if cage.free == 0 { break }
@@ -54,6 +61,10 @@ pub fn cages_to_descend(cages: [Cage], party: Party) -> Size? {
 pub fn cages_to_ascend(cages: [Cage], party: Party) -> Size? {
   claim if result is some(count) {
     count <= cages.size and has_seats(cages[..count], party, :up)
+  }
+
+  claim every end in 1..=cages.size {
+    if has_seats(cages[..end], party, :up) { result is some(count) and count <= end }
   }
 
   var seats = 0
@@ -92,6 +103,28 @@ fn Party.board(edit self, seats: Count) -> Party {
   Party { adults, children, guides }
 }
 
+pub spec fn riders_in(parts: [Part]) -> Int { parts.sum(part => riders(part)) }
+
+pub spec fn seats_in(cages: [Cage]) -> Int { cages.sum(cage => cage.free) }
+
+// The fewest of a party who can be in some of its cages, which include the lead guide's. Each has
+// an adult, and between them they have everyone who has no seat in the others.
+pub spec fn fewest_riders(party: Party, cage_count: Int, other_seats: Int) -> Int {
+  max(cage_count + min(party.guides, 1), party.adults + party.children + party.guides - other_seats)
+}
+
+// Nobody goes down earlier, or comes up later, than they have to.
+pub spec fn is_packed(parts: [Part], cages: [Cage], party: Party, direction: Direction) -> Bool {
+  parts.size == cages.size and match direction {
+    :down => every cut in 1..=parts.size {
+      riders_in(parts[..cut]) <= fewest_riders(party, cut, seats_in(cages[cut..]))
+    }
+    :up => every cut in 0..parts.size {
+      riders_in(parts[cut..]) <= fewest_riders(party, parts.size - cut, seats_in(cages[..cut]))
+    }
+  }
+}
+
 // Returns one part for each of the cages.
 pub fn divide(party: Party, cages: [Cage], direction: Direction) -> List<Part> {
   proved require has_seats(cages, party, direction) and cages.size <= party.adults
@@ -104,6 +137,7 @@ pub fn divide(party: Party, cages: [Cage], direction: Direction) -> List<Part> {
   claim result.sum(part => part.children) == party.children
   claim result.sum(part => part.guides) == party.guides
   claim if party.guides >= 1 { result[lead_cage(cages.size, direction)].guides >= 1 }
+  claim is_packed(result, cages, party, direction)
 
   // Set aside an adult for each cage and the lead guide, and then share out everyone else.
   lead = lead_cage(cages.size, direction)
@@ -125,6 +159,24 @@ pub fn divide(party: Party, cages: [Cage], direction: Direction) -> List<Part> {
     invariant parts.sum(part => part.children) + waiting.children == party.children
     invariant parts.sum(part => part.guides) + waiting.guides + guides_aside == party.guides
     invariant if i > lead { parts[lead].guides >= party.lead_guides() }
+    invariant riders_in(parts) + waiting.heads() + cages.size - i + guides_aside == party.heads()
+    invariant spare_later == seats_in(cages[i..]) - (cages.size - i) - guides_aside
+    invariant if direction is :down {
+      every cut in 1..=i {
+        riders_in(parts[..cut]) <= fewest_riders(party, cut, seats_in(cages[cut..]))
+      }
+    }
+
+    invariant if direction is :up and i < cages.size {
+      waiting.heads() == 0 or riders_in(parts) == seats_in(cages[..i])
+    }
+
+    invariant if direction is :up {
+      every cut in 0..i {
+        party.heads() - riders_in(parts[..cut])
+          <= fewest_riders(party, cages.size - cut, seats_in(cages[..cut]))
+      }
+    }
 
     lead_guides = if i == lead { party.lead_guides() } else { 0 }
     spare = cage.free - 1 - lead_guides
