@@ -15,6 +15,15 @@ pub spec fn differs_only_in_times(a: Request, b: Request) -> Bool {
   Request { ..a, earliest: b.earliest, latest: b.latest, back_by: b.back_by } == b
 }
 
+// There's no way to add the party, with its stay, at any time of the day.
+pub spec fn has_no_other_time(ledger: Ledger, request: Request) -> Bool {
+  every grant: Grant {
+    if differs_only_in_times(grant.request, request) {
+      not ledger.admits(grant.request, grant.visit)
+    }
+  }
+}
+
 // Lower is better: back by the time that the party asked for, and then nearest to its times down.
 fn inconvenience(ledger: Ledger, request: Request, visit: Visit) -> (Bool, Int) {
   is_back_late = request.back_by is some(back_by) and visit.end(ledger.day.mine) > back_by.minute
@@ -29,7 +38,15 @@ pub fn alternatives(ledger: Ledger, request: Request) -> List<Grant> {
     ledger.admits(grant.request, grant.visit) and differs_only_in_times(grant.request, request)
   }
 
+  claim if result.is_empty() { has_no_other_time(ledger, request) }
+
   any_time = with_times(request, Time { minute: 0 }, Time { minute: timeline_minutes - 1 })
+  prove every grant: Grant {
+    if differs_only_in_times(grant.request, request) and ledger.admits(grant.request, grant.visit) {
+      ledger.admits(any_time, grant.visit)
+    }
+  }
+
   var visits = search.all_visits(ledger, any_time) catch _ { return [] }
   visits.dedup_by(visit => visit.start())
   visits.sort_by(visit => inconvenience(ledger, request, visit))

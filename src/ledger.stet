@@ -54,6 +54,11 @@ pub spec fn Ledger.admits(self, request: Request, visit: Visit) -> Bool {
     and every grant in @grants { are_compatible(@day.mine, visit, grant.visit) }
 }
 
+// There's no way at all to add the request.
+pub spec fn Ledger.is_full_for(self, request: Request) -> Bool {
+  every visit: Visit { not @admits(request, visit) }
+}
+
 pub fn Ledger.new(day: Day) -> Ledger {
   claim result.day == day and result.grants.is_empty()
 
@@ -149,21 +154,28 @@ fn mark(edit is_busy: List<Bool>, guides: [Size]) {
   for guide in guides { is_busy[guide] = true }
 }
 
-// These are different guides, who are on duty and have no party from `start` to `end`.
+// The guide is on duty and has no party from `start` to `end`.
+pub spec fn Ledger.is_free(self, guide: Size, start: Int, end: Int) -> Bool {
+  guide < @day.guides.size
+    and @day.guides[guide].from.minute <= start
+    and end <= @day.guides[guide].until.minute
+    and every grant in @grants {
+      not (grant.visit.overlaps(@day.mine, start, end) and grant.visit.guides.has(guide))
+    }
+}
+
+// These are different guides, who are all free.
 pub spec fn Ledger.are_free(self, guides: [Size], start: Int, end: Int) -> Bool {
   every guide in guides {
-    guides.count(other => other == guide) == 1
-      and guide < @day.guides.size
-      and @day.guides[guide].from.minute <= start
-      and end <= @day.guides[guide].until.minute
-      and every grant in @grants {
-        not (grant.visit.overlaps(@day.mine, start, end) and grant.visit.guides.has(guide))
-      }
+    guides.count(other => other == guide) == 1 and @is_free(guide, start, end)
   }
 }
 
 pub fn Ledger.free_guides(self, start: Int, end: Int) -> List<Size> {
   claim @are_free(result, start, end)
+  claim every guide in 0..@day.guides.size {
+    if @is_free(guide, start, end) { result.has(guide) }
+  }
 
   var is_busy = List.filled(@day.guides.size, false)
   for i, grant in @grants {
@@ -173,12 +185,19 @@ pub fn Ledger.free_guides(self, start: Int, end: Int) -> List<Size> {
       }
     }
 
+    invariant every guide, busy in is_busy {
+      if busy { not @is_free(guide, start, end) }
+    }
+
     if grant.visit.overlaps(@day.mine, start, end) { mark(edit is_busy, grant.visit.guides) }
   }
 
   var free = List<Size>()
   for i, guide in @day.guides {
     invariant every each in free { each < i and free.count(other => other == each) == 1 }
+    invariant every each in 0..i {
+      if @is_free(each, start, end) { free.has(each) }
+    }
 
     if not is_busy[i] and guide.from.minute <= start and end <= guide.until.minute { free.push(i) }
   }

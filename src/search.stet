@@ -3,9 +3,10 @@
 // There's one attempt for each descent that could be the party's last. It takes the fewest cages
 // down, and the first ride up that seats everyone. Any other choice would keep more people
 // underground or a guide busy for longer, so if every attempt fails, there's no way at all.
+import ./clock { timeline_minutes }
 import ./day { Mine, Request }
 import ./ledger { Ledger, follows, is_seated }
-import ./safety { departed_by, riders }
+import ./safety { departed_by, is_round_trip, riders, underground }
 import ./split { Cage, Party, fewest_riders, is_packed, riders_in, seats_in }
 import ./visit { Direction, Leg, Part, Visit }
 
@@ -176,8 +177,17 @@ fn leg_up(cages: [Cage], party: Party, from: Int, until: Int) -> Leg {
 // Prefers the guides who go off duty first, to leave the others for later parties.
 fn choose_guides(ledger: Ledger, count: Size, start: Int, end: Int) -> List<Size> {
   claim if succeeds { result.size == count and ledger.are_free(result, start, end) }
+  claim every rival: Visit {
+    if ledger.are_free(rival.guides, start, end) and rival.guides.size >= count { succeeds }
+  }
 
   var guides = ledger.free_guides(start, end)
+  prove every rival: Visit {
+    if ledger.are_free(rival.guides, start, end) { rival.guides.size <= guides.size }
+  } by {
+    no_more_than(rival.guides, guides)
+  }
+
   if guides.size < count { fail Reason.no_guide }
   guides.sort_by(guide => ledger.day.guides[guide].until.minute)
   guides.truncate(count)
@@ -191,6 +201,9 @@ fn attempt(ledger: Ledger, request: Request, party: Party, last: Size) -> Visit 
   proved require last < ledger.descents.size
     and request.earliest.minute <= ledger.descents[last].at.minute <= request.latest.minute
   claim if succeeds { ledger.admits(request, result) }
+  claim every rival: Visit {
+    if is_rival(rival, ledger, request, last) { succeeds }
+  }
 
   mine = ledger.day.mine
   last_down = ledger.descents[last].at.minute
@@ -202,11 +215,36 @@ fn attempt(ledger: Ledger, request: Request, party: Party, last: Size) -> Visit 
     up_until = min(up_until, stay_ends + wait)
   }
 
+  prove every rival: Visit {
+    if is_rival(rival, ledger, request, last) {
+      rival.guides.size >= party.guides
+        and is_rival_down(rival.down, ledger.descents, party, down_from, last)
+        and is_rival_up(rival.up, ledger.ascents, party, stay_ends, up_until)
+    }
+  } by {
+    seats_the_party(rival, ledger, request, party)
+  }
+
   down = leg_down(ledger.descents, party, down_from, last)
   up = leg_up(ledger.ascents, party, stay_ends, up_until)
   end = up.last().at.minute + mine.ride_minutes
+  prove every rival: Visit {
+    if is_rival(rival, ledger, request, last) {
+      ledger.are_free(rival.guides, down.first().at.minute, end)
+    }
+  } by {
+    prove goes_down_no_sooner(down, rival.down) and comes_up_no_later(up, rival.up)
+  }
+
   guides = choose_guides(ledger, party.guides, down.first().at.minute, end)
   var visit = Visit { down, up, guides }
+  prove is_round_trip(mine, request, visit)
+  prove every rival: Visit {
+    if is_rival(rival, ledger, request, last) { ledger.has_room(visit) }
+  } by {
+    needs_no_more_room(visit, rival, ledger, request)
+  }
+
   if not ledger.has_room_for(request, visit) { fail Reason.underground_full }
 
   // Where the same last cage still brings everyone up, start later and divide the party less.
@@ -227,12 +265,18 @@ pub fn all_visits(ledger: Ledger, request: Request) -> List<Visit> {
     result.size >= 1 and result.all(visit => ledger.admits(request, visit))
   }
 
+  claim if fails { ledger.is_full_for(request) }
+
   guides = ledger.day.mine.guides_needed(request)
   party = Party { adults: request.adults, children: request.children, guides }
 
   var visits = List<Visit>(), furthest = Reason.no_descent
   end = first_trip_from(ledger.descents, request.latest.minute + 1)
   for last in first_trip_from(ledger.descents, request.earliest.minute)..end {
+    invariant every rival: Visit {
+      if visits.is_empty() and ledger.admits(request, rival) { last < end_of(rival.down) <= end }
+    }
+
     visit = attempt(ledger, request, party, last) catch reason {
       if Int(reason) > Int(furthest) { furthest = reason }
       continue
@@ -260,7 +304,7 @@ fn cost(ledger: Ledger, visit: Visit) -> (Int, Int, Int) {
 
 // Returns the earliest of the best visits.
 pub fn best_visit(ledger: Ledger, request: Request) -> Visit {
-  claim if succeeds { ledger.admits(request, result) }
+  claim if succeeds { ledger.admits(request, result) } else { ledger.is_full_for(request) }
 
   visits = all_visits(ledger, request)
   visits.min_by(visit => cost(ledger, visit)) else panic("all_visits fails if there are none")

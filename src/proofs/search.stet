@@ -156,3 +156,68 @@ proof fn shortest_ends_first(rival: Leg, cages: [Cage], party: Party, first: Int
 
   rival_has_seats(rival, cages, party, :up)
 }
+
+spec fn is_rival(rival: Visit, ledger: Ledger, request: Request, last: Int) -> Bool {
+  ledger.admits(request, rival) and end_of(rival.down) == last + 1
+}
+
+proof fn no_more_than(guides: [Size], free: [Size]) {
+  require every guide in guides {
+    guides.count(other => other == guide) == 1 and free.has(guide)
+  }
+
+  claim guides.size <= free.size
+
+  pigeonhole(guides, guide => guide, free)
+}
+
+proof fn riders_by_kind(parts: [Part]) {
+  claim riders_in(parts)
+    == parts.sum(part => part.adults)
+      + parts.sum(part => part.children)
+      + parts.sum(part => part.guides)
+}
+
+proof fn seats_the_party(rival: Visit, ledger: Ledger, request: Request, party: Party) {
+  require ledger.admits(request, rival)
+  require is_party_of(party, request) and party.guides == ledger.day.mine.guides_needed(request)
+  claim rival.guides.size >= party.guides
+  claim could_seat(rival.down, ledger.descents, party, :down)
+  claim could_seat(rival.up, ledger.ascents, party, :up)
+
+  riders_by_kind(rival.down.parts)
+  riders_by_kind(rival.up.parts)
+}
+
+// Nobody starts up until everyone is down, so only one of the legs matters at a time.
+proof fn is_going_or_coming(mine: Mine, request: Request, visit: Visit, minute: Int) {
+  require is_round_trip(mine, request, visit)
+  claim underground(mine, visit, minute) == min(
+    departed_by(visit.down.parts, minute),
+    yet_to_leave(visit.up.parts, minute - mine.ride_minutes),
+  )
+
+  riders_by_kind(visit.down.parts)
+  riders_by_kind(visit.up.parts)
+  prove 0 <= departed_by(visit.down.parts, minute) <= riders_in(visit.down.parts)
+  prove departed_by(visit.up.parts, minute - mine.ride_minutes) >= 0
+  if visit.up.parts.all(part => part.at.minute > minute - mine.ride_minutes) {
+    departed_at_cut(visit.up.parts, 0, minute - mine.ride_minutes)
+  } else {
+    departed_at_cut(visit.down.parts, visit.down.parts.size, minute)
+  }
+}
+
+proof fn needs_no_more_room(visit: Visit, rival: Visit, ledger: Ledger, request: Request) {
+  require is_round_trip(ledger.day.mine, request, visit) and ledger.admits(request, rival)
+  require goes_down_no_sooner(visit.down, rival.down) and comes_up_no_later(visit.up, rival.up)
+  claim ledger.has_room(visit)
+
+  mine = ledger.day.mine
+  prove every minute in 0..timeline_minutes {
+    underground(mine, visit, minute) <= underground(mine, rival, minute)
+  } by {
+    is_going_or_coming(mine, request, visit, minute)
+    is_going_or_coming(mine, request, rival, minute)
+  }
+}
