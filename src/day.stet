@@ -1,6 +1,7 @@
 // What the planner is given: the mine, its guides and contracts, and the requests for one day.
 import json { Json }
 import ./clock { Minute, Time }
+import ./fairness
 import ./safety
 
 // The bound only keeps sums and products of counts from overflowing.
@@ -132,8 +133,13 @@ pub DayError is Shown {
 }
 
 fn first_repeat(names: [Text]) -> Text? {
+  claim (result is none) == names.all_distinct(name => name)
+
   var seen = Set<Text>()
-  for name in names {
+  for i, name in names {
+    invariant every each: Text { seen.has(each) == names[..i].has(each) }
+    invariant names[..i].all_distinct(each => each)
+
     if seen.has(name) { return name }
     seen.add(name)
   }
@@ -144,6 +150,8 @@ fn first_repeat(names: [Text]) -> Text? {
 pub fn Day.contracted_percent(self) -> Int { @contracts.sum(contract => contract.percent) }
 
 pub fn Day.validate(self) {
+  claim succeeds == fairness.adds_up(self)
+
   if first_repeat(@guides.map(guide => guide.name)) is some(name) {
     fail DayError.repeated_guide(name)
   }

@@ -1,6 +1,7 @@
 // The library's entry point: `plan` shares one day's trips among its requests.
 import ./alternatives { alternatives, differs_only_in_times }
 import ./day { Day, Request }
+import ./fairness { adds_up }
 import ./ledger { Ledger, keeps_within_limits, stays_safe }
 import ./safety { is_safe }
 import ./search { Reason }
@@ -16,7 +17,16 @@ pub type Plan {
   pub readonly grants: List<Grant>,  // In the order that they were granted.
   pub readonly refusals: List<Refusal>,
 }
+  claim adds_up(@day)
   claim is_safe(@day, @grants)
+  // Each request gets exactly one answer, and nothing else gets any.
+  claim every request in @day.requests {
+    @grants.count(grant => grant.request == request)
+        + @refusals.count(refusal => refusal.request == request)
+      == 1
+  }
+  claim every grant in @grants { @day.requests.has(grant.request) }
+  claim every refusal in @refusals { @day.requests.has(refusal.request) }
   claim every refusal in @refusals {
     every alternative in refusal.alternatives {
       is_safe(@day, @grants + [alternative])
@@ -37,9 +47,8 @@ fn with_alternatives(ledger: Ledger, refused: turns.Refused) -> Refusal {
 
 // Fails with a DayError if the day's names or shares don't add up.
 pub fn plan(day: Day) -> Plan {
-  claim if succeeds {
-    result.day == day and result.grants.all(grant => day.requests.has(grant.request))
-  }
+  claim succeeds == adds_up(day)
+  claim if succeeds { result.day == day }
 
   day.validate()
   var ledger = Ledger.new(day)

@@ -1,8 +1,11 @@
 // Decides whose request is granted next: by priority, and then by contracted share.
 import ./day { Day, Request }
+import ./fairness { adds_up }
 import ./ledger { Ledger }
 import ./search { Reason }
 import ./visit { Grant }
+
+part proofs/turns
 
 // One contract's requests of one priority, as positions in the day's list.
 type Queue {
@@ -29,9 +32,24 @@ fn Bid.goes_before(self, other: Bid) -> Bool {
 
 // Requests without a contract have the last queue, and the share that the contracts leave.
 fn queues_for(day: Day, positions: [Size]) -> List<Queue> {
+  proved require positions.size > 0 and is_group(day, positions, priority_at(day, positions[0]))
+  claim are_queues(result, day, priority_at(day, positions[0]))
+  claim every position in positions {
+    result[holder_of(day, day.requests[position])].waiting.items().has(position)
+  }
+
   var queues = day.contracts.map(contract => Queue { percent: contract.percent })
   queues.push(Queue { percent: 100 - day.contracted_percent() })
-  for position in positions {
+  for i, position in positions {
+    invariant are_queues(queues, day, priority_at(day, positions[0]))
+    invariant every queue in queues {
+      every each in queue.waiting.items() { positions[..i].has(each) }
+    }
+
+    invariant every each in positions[..i] {
+      queues[holder_of(day, day.requests[each])].waiting.items().has(each)
+    }
+
     name = day.requests[position].contract
     holder = day.contracts.find_where(contract => contract.name == name) else day.contracts.size
     queues[holder].waiting.push_back(position)
@@ -42,6 +60,10 @@ fn queues_for(day: Day, positions: [Size]) -> List<Queue> {
 
 pub data Refused { request: Request, reason: Reason }
 
+pub spec fn answers(grants: [Grant], refused: [Refused], request: Request) -> Int {
+  grants.count(grant => grant.request == request) + refused.count(each => each.request == request)
+}
+
 fn fits(ledger: Ledger, request: Request) -> Bool {
   _ = search.all_visits(ledger, request) catch _ { return false }
   true
@@ -50,8 +72,35 @@ fn fits(ledger: Ledger, request: Request) -> Bool {
 // Refuses requests until the first one left is one that fits. Doing that before the contracts are
 // compared keeps a hopeless request from costing its contract a turn.
 fn Queue.refuse_hopeless(edit self, ledger: Ledger, edit refused: List<Refused>) {
+  proved require adds_up(ledger.day) and is_ascending(@waiting.items())
+  proved require every position in @waiting.items() { position < ledger.day.requests.size }
+  spec before = (old @waiting).items()
+  spec refused_before = old refused
+  claim @waiting.size <= before.size and @waiting.items() == before[before.size - @waiting.size..]
+  claim every each in refused {
+    refused_before.has(each) or ledger.day.requests.has(each.request)
+  }
+
+  claim every position, request in ledger.day.requests {
+    refused.count(each => each.request == request)
+      == refused_before.count(each => each.request == request)
+        + Int(before.has(position) and not @waiting.items().has(position))
+  }
+
   if @last_fit is some(narrowed) and fits(ledger, narrowed) { return }
   while @waiting.first() is some(position) {
+    invariant @waiting.size <= before.size
+      and @waiting.items() == before[before.size - @waiting.size..]
+    invariant every each in refused {
+      refused_before.has(each) or ledger.day.requests.has(each.request)
+    }
+
+    invariant every at, request in ledger.day.requests {
+      refused.count(each => each.request == request)
+        == refused_before.count(each => each.request == request)
+          + Int(before.has(at) and not @waiting.items().has(at))
+    }
+
     request = ledger.day.requests[position]
     visit = search.best_visit(ledger, request) catch reason {
       refused.push(Refused { request, reason })
@@ -65,6 +114,11 @@ fn Queue.refuse_hopeless(edit self, ledger: Ledger, edit refused: List<Refused>)
 }
 
 fn winning_bid(day: Day, queues: [Queue]) -> Bid? {
+  claim (result is none) == queues.all(queue => queue.waiting.size == 0)
+  claim if result is some(bid) {
+    bid.holder < queues.size and queues[bid.holder].waiting.items().first() == bid.position
+  }
+
   var best: Bid? = none
   for holder, queue in queues {
     position = queue.waiting.first() else continue
@@ -77,29 +131,86 @@ fn winning_bid(day: Day, queues: [Queue]) -> Bid? {
   best
 }
 
-// Grants or refuses each of the day's requests, and returns the refused ones.
-pub fn share_out(edit ledger: Ledger) -> List<Refused> {
-  claim ledger.day == old ledger.day
-  claim every grant in ledger.grants {
-    (old ledger.grants).has(grant) or ledger.day.requests.has(grant.request)
+// Grants or refuses each request of one priority.
+fn share_among(edit ledger: Ledger, equals: [Size], edit refused: List<Refused>) {
+  spec priority = priority_at((old ledger).day, equals.first() else 0)
+  proved require adds_up(ledger.day) and equals.size > 0 and is_group(ledger.day, equals, priority)
+  proved require are_asked_for(ledger.day, ledger.grants, refused)
+  proved require every request in ledger.day.requests {
+    answers(ledger.grants, refused, request) == Int(request.priority > priority)
   }
 
-  day = copy ledger.day
+  claim ledger.day == old ledger.day and are_asked_for(ledger.day, ledger.grants, refused)
+  claim every request in ledger.day.requests {
+    answers(ledger.grants, refused, request) == Int(request.priority >= priority)
+  }
+
+  spec day = copy ledger.day
+  var queues = queues_for(ledger.day, equals)
+  loop {
+    invariant ledger.day == day and are_queues(queues, day, priority)
+    invariant are_asked_for(day, ledger.grants, refused)
+    invariant are_answered(day, ledger.grants, refused, queues, priority)
+
+    for holder in 0..queues.size {
+      invariant are_queues(queues, day, priority)
+      invariant are_asked_for(day, ledger.grants, refused)
+      invariant are_answered(day, ledger.grants, refused, queues, priority)
+
+      queues[holder].refuse_hopeless(ledger, edit refused)
+    }
+
+    bid = winning_bid(ledger.day, queues) else break
+    request = copy ledger.day.requests[bid.position]
+    visit = search.best_visit(ledger, request) catch _ { panic("a request that bids fits") }
+    ledger.book(Grant { request, visit })
+    queues[bid.holder].people_granted = bid.people
+    queues[bid.holder].drop_first()
+  }
+}
+
+// Returns the positions of each priority's requests, with the highest priority first.
+fn by_priority(day: Day) -> List<List<Size>> {
+  claim every group in result {
+    group.size > 0 and is_group(day, group, priority_at(day, group[0]))
+  }
+
+  claim every j in 0..result.size {
+    every i in 0..j {
+      priority_at(day, result[i][0]) > priority_at(day, result[j][0])
+    }
+  }
+
+  claim every request in day.requests {
+    any group in result { priority_at(day, group[0]) == request.priority }
+  }
+
   var positions = List.filled_by(day.requests.size, position => Size(position))
   positions.sort_with((a, b) => day.requests[a].priority > day.requests[b].priority)
+  prove every position in 0..day.requests.size { positions.has(position) }
+  proof runs_are_groups(day, positions)
+  prove positions.map(position => day.requests[position].priority)
+    == positions.map(position => priority_at(day, position))
+  positions.chunks_by(position => day.requests[position].priority).map(group => copy group)
+}
 
+// Grants or refuses each of the day's requests, and returns the refused ones.
+pub fn share_out(edit ledger: Ledger) -> List<Refused> {
+  proved require adds_up(ledger.day) and ledger.grants.is_empty()
+  claim ledger.day == old ledger.day and are_asked_for(ledger.day, ledger.grants, result)
+  claim every request in ledger.day.requests { answers(ledger.grants, result, request) == 1 }
+
+  spec day = copy ledger.day
+  groups = by_priority(ledger.day)
   var refused = List<Refused>()
-  for equals in positions.chunks_by(position => day.requests[position].priority) {
-    var queues = queues_for(day, equals)
-    loop {
-      for edit queue in queues { queue.refuse_hopeless(ledger, edit refused) }
-      bid = winning_bid(day, queues) else break
-      request = day.requests[bid.position]
-      visit = search.best_visit(ledger, request) catch _ { panic("a request that bids fits") }
-      ledger.book(Grant { request, visit })
-      queues[bid.holder].people_granted = bid.people
-      queues[bid.holder].drop_first()
+  for i, equals in groups {
+    invariant ledger.day == day and are_asked_for(day, ledger.grants, refused)
+    invariant every request in day.requests {
+      answers(ledger.grants, refused, request)
+        == Int(i > 0 and request.priority >= priority_at(day, groups[i - 1][0]))
     }
+
+    share_among(edit ledger, equals, edit refused)
   }
 
   refused
