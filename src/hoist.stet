@@ -1,8 +1,8 @@
 // The library's entry point: `plan` shares one day's trips among its requests.
 import ./alternatives { alternatives, differs_only_in_times }
 import ./day { Day, Request }
-import ./fairness { adds_up }
-import ./ledger { Ledger, keeps_within_limits, stays_safe }
+import ./fairness { adds_up, is_rightly_refused }
+import ./ledger { Ledger, admits_whatever_is_safe, keeps_within_limits, stays_safe }
 import ./safety { is_safe }
 import ./search { Reason }
 import ./turns
@@ -27,6 +27,9 @@ pub type Plan {
   }
   claim every grant in @grants { @day.requests.has(grant.request) }
   claim every refusal in @refusals { @day.requests.has(refusal.request) }
+  // Nobody is refused while there's room for them, or to make room for a lower priority.
+  claim every refusal in @refusals { is_rightly_refused(@day, @grants, refusal.request) }
+  claim every refusal in @refusals { is_offered_any_room(@day, @grants, refusal) }
   claim every refusal in @refusals {
     every alternative in refusal.alternatives {
       is_safe(@day, @grants + [alternative])
@@ -34,12 +37,26 @@ pub type Plan {
     }
   }
 
+// A party is only left with no alternative if it couldn't be added at any time of the day.
+spec fn is_offered_any_room(day: Day, grants: [Grant], refusal: Refusal) -> Bool {
+  refusal.alternatives.size >= 1 or every grant: Grant {
+    if differs_only_in_times(grant.request, refusal.request) { not is_safe(day, grants + [grant]) }
+  }
+}
+
 fn with_alternatives(ledger: Ledger, refused: turns.Refused) -> Refusal {
+  claim is_offered_any_room(ledger.day, ledger.grants, result)
   claim every grant in result.alternatives { is_safe(ledger.day, ledger.grants + [grant]) }
 
   offers = alternatives(ledger, refused.request)
   prove every grant in offers { is_safe(ledger.day, ledger.grants + [grant]) } by {
     stays_safe(ledger, grant)
+  }
+
+  prove every grant: Grant {
+    if is_safe(ledger.day, ledger.grants + [grant]) { ledger.admits(grant.request, grant.visit) }
+  } by {
+    admits_whatever_is_safe(ledger, grant)
   }
 
   Refusal { request: refused.request, reason: refused.reason, alternatives: offers }

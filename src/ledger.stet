@@ -2,6 +2,7 @@
 // whose callers have to prove that the grant fits.
 import ./clock { Time, timeline_minutes }
 import ./day { Day, Mine, Request }
+import ./fairness { could_add }
 import ./safety { are_compatible, departed_by, is_guided, is_round_trip, riders_on, underground }
 import ./split { Cage }
 import ./visit { Grant, Leg, Part, Visit }
@@ -111,13 +112,26 @@ pub proof fn stays_safe(ledger: Ledger, grant: Grant) {
   claim safety.is_safe(ledger.day, ledger.grants + [grant])
 }
 
-proof fn departed_in_full(parts: [Part], minute: Int) {
-  claim if parts.all(part => part.at.minute > minute) { departed_by(parts, minute) == 0 }
-  claim if parts.all(part => part.at.minute <= minute) {
-    departed_by(parts, minute)
-      == parts.sum(part => part.adults)
-        + parts.sum(part => part.children)
-        + parts.sum(part => part.guides)
+// The ledger asks no more of a grant than the rules do.
+pub proof fn admits_whatever_is_safe(ledger: Ledger, grant: Grant) {
+  require safety.is_safe(ledger.day, ledger.grants + [grant])
+  claim ledger.admits(grant.request, grant.visit)
+
+  prove (ledger.grants + [grant])[ledger.grants.size] == grant
+}
+
+pub proof fn is_full_by_the_rules(ledger: Ledger, request: Request) {
+  claim ledger.is_full_for(request) == not could_add(ledger.day, ledger.grants, request)
+
+  prove every visit: Visit {
+    ledger.admits(request, visit)
+      == safety.is_safe(ledger.day, ledger.grants + [Grant { request, visit }])
+  } by {
+    grant = Grant { request, visit }
+    if ledger.admits(request, visit) { stays_safe(ledger, grant) }
+    if safety.is_safe(ledger.day, ledger.grants + [grant]) {
+      admits_whatever_is_safe(ledger, grant)
+    }
   }
 }
 
@@ -126,8 +140,8 @@ proof fn nobody_is_left(mine: Mine, request: Request, visit: Visit, minute: Int)
   require is_round_trip(mine, request, visit)
   claim if not visit.start() <= minute < visit.end(mine) { underground(mine, visit, minute) == 0 }
 
-  departed_in_full(visit.down.parts, minute)
-  departed_in_full(visit.up.parts, minute - mine.ride_minutes)
+  safety.departed_in_full(visit.down.parts, minute)
+  safety.departed_in_full(visit.up.parts, minute - mine.ride_minutes)
 }
 
 pub fn Ledger.has_room_for(self, request: Request, visit: Visit) -> Bool {

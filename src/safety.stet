@@ -4,6 +4,8 @@ import ./clock { Time, timeline_minutes }
 import ./day { Day, Mine, Request }
 import ./visit { Grant, Leg, Part, Visit }
 
+part proofs/safety
+
 pub spec fn riders(part: Part) -> Int { part.adults + part.children + part.guides }
 
 spec fn start_of(visit: Visit) -> Int { visit.down.parts[0].at.minute }

@@ -1,7 +1,7 @@
 // Decides whose request is granted next: by priority, and then by contracted share.
 import ./day { Day, Request }
-import ./fairness { adds_up }
-import ./ledger { Ledger }
+import ./fairness { adds_up, could_add, is_rightly_refused, stays_refused }
+import ./ledger { Ledger, is_full_by_the_rules }
 import ./search { Reason }
 import ./visit { Grant }
 
@@ -64,6 +64,13 @@ pub spec fn answers(grants: [Grant], refused: [Refused], request: Request) -> In
   grants.count(grant => grant.request == request) + refused.count(each => each.request == request)
 }
 
+// Every answer is for one of the day's requests, and none was refused while there was room.
+pub spec fn are_justified(day: Day, grants: [Grant], refused: [Refused]) -> Bool {
+  grants.all(grant => day.requests.has(grant.request)) and every each in refused {
+    day.requests.has(each.request) and is_rightly_refused(day, grants, each.request)
+  }
+}
+
 fn fits(ledger: Ledger, request: Request) -> Bool {
   _ = search.all_visits(ledger, request) catch _ { return false }
   true
@@ -78,7 +85,7 @@ fn Queue.refuse_hopeless(edit self, ledger: Ledger, edit refused: List<Refused>)
   spec refused_before = old refused
   claim @waiting.size <= before.size and @waiting.items() == before[before.size - @waiting.size..]
   claim every each in refused {
-    refused_before.has(each) or ledger.day.requests.has(each.request)
+    refused_before.has(each) or is_hopeless(ledger, before, each.request)
   }
 
   claim every position, request in ledger.day.requests {
@@ -92,7 +99,7 @@ fn Queue.refuse_hopeless(edit self, ledger: Ledger, edit refused: List<Refused>)
     invariant @waiting.size <= before.size
       and @waiting.items() == before[before.size - @waiting.size..]
     invariant every each in refused {
-      refused_before.has(each) or ledger.day.requests.has(each.request)
+      refused_before.has(each) or is_hopeless(ledger, before, each.request)
     }
 
     invariant every at, request in ledger.day.requests {
@@ -103,6 +110,7 @@ fn Queue.refuse_hopeless(edit self, ledger: Ledger, edit refused: List<Refused>)
 
     request = ledger.day.requests[position]
     visit = search.best_visit(ledger, request) catch reason {
+      proof is_full_by_the_rules(ledger, request)
       refused.push(Refused { request, reason })
       @drop_first()
       continue
@@ -135,12 +143,14 @@ fn winning_bid(day: Day, queues: [Queue]) -> Bid? {
 fn share_among(edit ledger: Ledger, equals: [Size], edit refused: List<Refused>) {
   spec priority = priority_at((old ledger).day, equals.first() else 0)
   proved require adds_up(ledger.day) and equals.size > 0 and is_group(ledger.day, equals, priority)
-  proved require are_asked_for(ledger.day, ledger.grants, refused)
+  proved require are_justified(ledger.day, ledger.grants, refused)
+  proved require every grant in ledger.grants { grant.request.priority >= priority }
   proved require every request in ledger.day.requests {
     answers(ledger.grants, refused, request) == Int(request.priority > priority)
   }
 
-  claim ledger.day == old ledger.day and are_asked_for(ledger.day, ledger.grants, refused)
+  claim ledger.day == old ledger.day and are_justified(ledger.day, ledger.grants, refused)
+  claim every grant in ledger.grants { grant.request.priority >= priority }
   claim every request in ledger.day.requests {
     answers(ledger.grants, refused, request) == Int(request.priority >= priority)
   }
@@ -149,20 +159,34 @@ fn share_among(edit ledger: Ledger, equals: [Size], edit refused: List<Refused>)
   var queues = queues_for(ledger.day, equals)
   loop {
     invariant ledger.day == day and are_queues(queues, day, priority)
-    invariant are_asked_for(day, ledger.grants, refused)
+    invariant are_justified(day, ledger.grants, refused)
     invariant are_answered(day, ledger.grants, refused, queues, priority)
+    invariant every grant in ledger.grants { grant.request.priority >= priority }
 
     for holder in 0..queues.size {
       invariant are_queues(queues, day, priority)
-      invariant are_asked_for(day, ledger.grants, refused)
+      invariant are_justified(day, ledger.grants, refused)
       invariant are_answered(day, ledger.grants, refused, queues, priority)
 
+      spec before = copy refused
       queues[holder].refuse_hopeless(ledger, edit refused)
+      prove every each in refused { is_rightly_refused(day, ledger.grants, each.request) } by {
+        if not before.has(each) {
+          prove each.request.priority == priority
+          prove ledger.grants.filter(grant => grant.request.priority >= priority) == ledger.grants
+        }
+      }
     }
 
     bid = winning_bid(ledger.day, queues) else break
     request = copy ledger.day.requests[bid.position]
     visit = search.best_visit(ledger, request) catch _ { panic("a request that bids fits") }
+    prove every each in refused {
+      is_rightly_refused(day, ledger.grants + [Grant { request, visit }], each.request)
+    } by {
+      stays_refused(day, ledger.grants, Grant { request, visit }, each.request)
+    }
+
     ledger.book(Grant { request, visit })
     queues[bid.holder].people_granted = bid.people
     queues[bid.holder].drop_first()
@@ -197,14 +221,18 @@ fn by_priority(day: Day) -> List<List<Size>> {
 // Grants or refuses each of the day's requests, and returns the refused ones.
 pub fn share_out(edit ledger: Ledger) -> List<Refused> {
   proved require adds_up(ledger.day) and ledger.grants.is_empty()
-  claim ledger.day == old ledger.day and are_asked_for(ledger.day, ledger.grants, result)
+  claim ledger.day == old ledger.day and are_justified(ledger.day, ledger.grants, result)
   claim every request in ledger.day.requests { answers(ledger.grants, result, request) == 1 }
 
   spec day = copy ledger.day
   groups = by_priority(ledger.day)
   var refused = List<Refused>()
   for i, equals in groups {
-    invariant ledger.day == day and are_asked_for(day, ledger.grants, refused)
+    invariant ledger.day == day and are_justified(day, ledger.grants, refused)
+    invariant every grant in ledger.grants {
+      i > 0 and grant.request.priority >= priority_at(day, groups[i - 1][0])
+    }
+
     invariant every request in day.requests {
       answers(ledger.grants, refused, request)
         == Int(i > 0 and request.priority >= priority_at(day, groups[i - 1][0]))

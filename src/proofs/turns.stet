@@ -48,9 +48,10 @@ spec fn are_answered(
   }
 }
 
-spec fn are_asked_for(day: Day, grants: [Grant], refused: [Refused]) -> Bool {
-  grants.all(grant => day.requests.has(grant.request))
-    and refused.all(each => day.requests.has(each.request))
+// The request is at one of these positions, and there's no room for it.
+spec fn is_hopeless(ledger: Ledger, positions: [Size], request: Request) -> Bool {
+  positions.any(position => ledger.day.requests.get(position) == request)
+    and not could_add(ledger.day, ledger.grants, request)
 }
 
 // The keys of a sorted list's runs are all different, and each run has every item with its key.
