@@ -27,3 +27,67 @@ pub spec fn could_add(day: Day, grants: [Grant], request: Request) -> Bool {
 pub spec fn is_rightly_refused(day: Day, grants: [Grant], request: Request) -> Bool {
   not could_add(day, grants.filter(grant => grant.request.priority >= request.priority), request)
 }
+
+// The percent of the request's contract, or else what the contracts leave.
+pub spec fn share_of(day: Day, request: Request) -> Int {
+  own = day.contracts.first_where(contract => contract.name == request.contract)
+  if own is some(contract) {
+    contract.percent
+  } else {
+    100 - day.contracts.sum(contract => contract.percent)
+  }
+}
+
+pub spec fn have_same_share(a: Request, b: Request) -> Bool {
+  a.priority == b.priority and a.contract == b.contract
+}
+
+// How many people have been granted places from the same share as this request.
+pub spec fn share_used(grants: [Grant], request: Request) -> Int {
+  grants.sum(grant => if have_same_share(grant.request, request) {
+    grant.request.adults + grant.request.children
+  } else {
+    0
+  })
+}
+
+pub spec fn is_waiting(day: Day, grants: [Grant], request: Request) -> Bool {
+  grants.count(grant => grant.request == request) == 0 and could_add(day, grants, request)
+}
+
+// The request at this position is the first one listed for its share that could still be granted.
+pub spec fn is_bidding(day: Day, grants: [Grant], position: Int) -> Bool {
+  0 <= position < day.requests.size
+    and is_waiting(day, grants, day.requests[position])
+    and every earlier in 0..position {
+      not (have_same_share(day.requests[earlier], day.requests[position])
+        and is_waiting(day, grants, day.requests[earlier]))
+    }
+}
+
+// The higher priority goes first, then the contract that would have the fewest people for its
+// share, and then the request that's listed first.
+pub spec fn outbids(day: Day, grants: [Grant], position: Int, other: Int) -> Bool {
+  a = day.requests.get(position) else return false
+  b = day.requests.get(other) else return false
+  if a.priority != b.priority { return a.priority > b.priority }
+  use_of_a = (share_used(grants, a) + a.adults + a.children) * share_of(day, b)
+  use_of_b = (share_used(grants, b) + b.adults + b.children) * share_of(day, a)
+  use_of_a < use_of_b or use_of_a == use_of_b and position < other
+}
+
+// After these grants, it's this request's turn.
+pub spec fn is_due(day: Day, grants: [Grant], request: Request) -> Bool {
+  opaque
+  any position in 0..day.requests.size {
+    day.requests[position] == request
+      and is_bidding(day, grants, position)
+      and every other in 0..day.requests.size {
+        if is_bidding(day, grants, other) { not outbids(day, grants, other, position) }
+      }
+  }
+}
+
+pub spec fn are_in_turn(day: Day, grants: [Grant]) -> Bool {
+  every turn, grant in grants { is_due(day, grants[..turn], grant.request) }
+}

@@ -1,7 +1,7 @@
 // The library's entry point: `plan` shares one day's trips among its requests.
 import ./alternatives { alternatives, differs_only_in_times }
 import ./day { Day, Request }
-import ./fairness { adds_up, is_rightly_refused }
+import ./fairness { adds_up, are_in_turn, is_rightly_refused }
 import ./ledger { Ledger, admits_whatever_is_safe, keeps_within_limits, stays_safe }
 import ./safety { is_safe }
 import ./search { Reason }
@@ -27,6 +27,8 @@ pub type Plan {
   }
   claim every grant in @grants { @day.requests.has(grant.request) }
   claim every refusal in @refusals { @day.requests.has(refusal.request) }
+  // Each grant went to the request whose turn it was, by priority and share.
+  claim are_in_turn(@day, @grants)
   // Nobody is refused while there's room for them, or to make room for a lower priority.
   claim every refusal in @refusals { is_rightly_refused(@day, @grants, refusal.request) }
   claim every refusal in @refusals { is_offered_any_room(@day, @grants, refusal) }

@@ -1,9 +1,11 @@
 // Decides whose request is granted next: by priority, and then by contracted share.
 import ./day { Day, Request }
-import ./fairness { adds_up, could_add, is_rightly_refused, stays_refused }
+import ./fairness {
+  adds_up, are_in_turn, could_add, is_bidding, is_due, is_rightly_refused, share_used,
+}
 import ./ledger { Ledger, is_full_by_the_rules }
 import ./search { Reason }
-import ./visit { Grant }
+import ./visit { Grant, Visit }
 
 part proofs/turns
 
@@ -34,6 +36,7 @@ fn Bid.goes_before(self, other: Bid) -> Bool {
 fn queues_for(day: Day, positions: [Size]) -> List<Queue> {
   proved require positions.size > 0 and is_group(day, positions, priority_at(day, positions[0]))
   claim are_queues(result, day, priority_at(day, positions[0]))
+  claim every queue in result { queue.people_granted == 0 }
   claim every position in positions {
     result[holder_of(day, day.requests[position])].waiting.items().has(position)
   }
@@ -42,6 +45,7 @@ fn queues_for(day: Day, positions: [Size]) -> List<Queue> {
   queues.push(Queue { percent: 100 - day.contracted_percent() })
   for i, position in positions {
     invariant are_queues(queues, day, priority_at(day, positions[0]))
+    invariant every queue in queues { queue.people_granted == 0 and queue.last_fit is none }
     invariant every queue in queues {
       every each in queue.waiting.items() { positions[..i].has(each) }
     }
@@ -64,14 +68,21 @@ pub spec fn answers(grants: [Grant], refused: [Refused], request: Request) -> In
   grants.count(grant => grant.request == request) + refused.count(each => each.request == request)
 }
 
-// Every answer is for one of the day's requests, and none was refused while there was room.
+// Every answer is for one of the day's requests. Each grant was made in its turn, and nobody was
+// refused while there was room.
 pub spec fn are_justified(day: Day, grants: [Grant], refused: [Refused]) -> Bool {
-  grants.all(grant => day.requests.has(grant.request)) and every each in refused {
-    day.requests.has(each.request) and is_rightly_refused(day, grants, each.request)
-  }
+  are_in_turn(day, grants)
+    and grants.all(grant => day.requests.has(grant.request))
+    and every each in refused {
+      day.requests.has(each.request)
+        and is_rightly_refused(day, grants, each.request)
+        and not could_add(day, grants, each.request)
+    }
 }
 
 fn fits(ledger: Ledger, request: Request) -> Bool {
+  claim result == not ledger.is_full_for(request)
+
   _ = search.all_visits(ledger, request) catch _ { return false }
   true
 }
@@ -81,9 +92,12 @@ fn fits(ledger: Ledger, request: Request) -> Bool {
 fn Queue.refuse_hopeless(edit self, ledger: Ledger, edit refused: List<Refused>) {
   proved require adds_up(ledger.day) and is_ascending(@waiting.items())
   proved require every position in @waiting.items() { position < ledger.day.requests.size }
+  proved require @remembers_its_first(ledger.day)
   spec before = (old @waiting).items()
   spec refused_before = old refused
   claim @waiting.size <= before.size and @waiting.items() == before[before.size - @waiting.size..]
+  claim @remembers_its_first(ledger.day) and @first_fits(ledger)
+  claim @percent == old @percent and @people_granted == old @people_granted
   claim every each in refused {
     refused_before.has(each) or is_hopeless(ledger, before, each.request)
   }
@@ -94,7 +108,11 @@ fn Queue.refuse_hopeless(edit self, ledger: Ledger, edit refused: List<Refused>)
         + Int(before.has(position) and not @waiting.items().has(position))
   }
 
-  if @last_fit is some(narrowed) and fits(ledger, narrowed) { return }
+  if @last_fit is some(narrowed) and fits(ledger, narrowed) {
+    proof fits_if_narrowed_does(ledger, narrowed, ledger.day.requests[before[0]])
+    return
+  }
+
   while @waiting.first() is some(position) {
     invariant @waiting.size <= before.size
       and @waiting.items() == before[before.size - @waiting.size..]
@@ -102,6 +120,7 @@ fn Queue.refuse_hopeless(edit self, ledger: Ledger, edit refused: List<Refused>)
       refused_before.has(each) or is_hopeless(ledger, before, each.request)
     }
 
+    invariant @remembers_its_first(ledger.day)
     invariant every at, request in ledger.day.requests {
       refused.count(each => each.request == request)
         == refused_before.count(each => each.request == request)
@@ -109,8 +128,8 @@ fn Queue.refuse_hopeless(edit self, ledger: Ledger, edit refused: List<Refused>)
     }
 
     request = ledger.day.requests[position]
+    proof is_full_by_the_rules(ledger, request)
     visit = search.best_visit(ledger, request) catch reason {
-      proof is_full_by_the_rules(ledger, request)
       refused.push(Refused { request, reason })
       @drop_first()
       continue
@@ -122,17 +141,38 @@ fn Queue.refuse_hopeless(edit self, ledger: Ledger, edit refused: List<Refused>)
 }
 
 fn winning_bid(day: Day, queues: [Queue]) -> Bid? {
-  claim (result is none) == queues.all(queue => queue.waiting.size == 0)
-  claim if result is some(bid) {
-    bid.holder < queues.size and queues[bid.holder].waiting.items().first() == bid.position
+  proved require every queue in queues { queue.percent >= 0 and queue.people_granted >= 0 }
+  proved require every queue in queues {
+    every position in queue.waiting.items() { position < day.requests.size }
   }
+
+  claim (result is none) == queues.all(queue => queue.waiting.size == 0)
+  claim if result is some(bid) { bid.is_from(day, queues) and bid.is_unbeaten(day, queues) }
 
   var best: Bid? = none
   for holder, queue in queues {
+    invariant (best is none) == queues[..holder].all(each => each.waiting.size == 0)
+    invariant if best is some(bid) {
+      bid.is_from(day, queues) and bid.is_unbeaten(day, queues[..holder])
+    }
+
     position = queue.waiting.first() else continue
     people = queue.people_granted + day.requests[position].people()
     bid = Bid { holder, people, percent: queue.percent, position }
     if best is some(rival) and rival.goes_before(bid) { continue }
+    prove every other in queues[..holder] { not other.beats(day, bid) } by {
+      if best is some(rival) and other.waiting.items().first() is some(at) {
+        request = day.requests[at]
+        order_is_transitive(
+          bid,
+          rival,
+          other.people_granted + request.adults + request.children,
+          other.percent,
+          at,
+        )
+      }
+    }
+
     best = bid
   }
 
@@ -144,7 +184,7 @@ fn share_among(edit ledger: Ledger, equals: [Size], edit refused: List<Refused>)
   spec priority = priority_at((old ledger).day, equals.first() else 0)
   proved require adds_up(ledger.day) and equals.size > 0 and is_group(ledger.day, equals, priority)
   proved require are_justified(ledger.day, ledger.grants, refused)
-  proved require every grant in ledger.grants { grant.request.priority >= priority }
+  proved require every grant in ledger.grants { grant.request.priority > priority }
   proved require every request in ledger.day.requests {
     answers(ledger.grants, refused, request) == Int(request.priority > priority)
   }
@@ -157,16 +197,23 @@ fn share_among(edit ledger: Ledger, equals: [Size], edit refused: List<Refused>)
 
   spec day = copy ledger.day
   var queues = queues_for(ledger.day, equals)
+  prove every request in day.requests {
+    if request.priority == priority { share_used(ledger.grants, request) == 0 }
+  }
+
   loop {
     invariant ledger.day == day and are_queues(queues, day, priority)
     invariant are_justified(day, ledger.grants, refused)
     invariant are_answered(day, ledger.grants, refused, queues, priority)
     invariant every grant in ledger.grants { grant.request.priority >= priority }
+    invariant every queue in queues { queue.is_up_to_date(day, ledger.grants) }
 
     for holder in 0..queues.size {
       invariant are_queues(queues, day, priority)
       invariant are_justified(day, ledger.grants, refused)
       invariant are_answered(day, ledger.grants, refused, queues, priority)
+      invariant every queue in queues { queue.is_up_to_date(day, ledger.grants) }
+      invariant every done in 0..holder { queues[done].first_fits(ledger) }
 
       spec before = copy refused
       queues[holder].refuse_hopeless(ledger, edit refused)
@@ -181,12 +228,9 @@ fn share_among(edit ledger: Ledger, equals: [Size], edit refused: List<Refused>)
     bid = winning_bid(ledger.day, queues) else break
     request = copy ledger.day.requests[bid.position]
     visit = search.best_visit(ledger, request) catch _ { panic("a request that bids fits") }
-    prove every each in refused {
-      is_rightly_refused(day, ledger.grants + [Grant { request, visit }], each.request)
-    } by {
-      stays_refused(day, ledger.grants, Grant { request, visit }, each.request)
-    }
-
+    proof winner_is_due(ledger, refused, queues, priority, bid)
+    proof stay_justified(day, ledger.grants, refused, Grant { request, visit })
+    proof only_winner_uses_share(day, ledger.grants, queues, priority, bid, visit)
     ledger.book(Grant { request, visit })
     queues[bid.holder].people_granted = bid.people
     queues[bid.holder].drop_first()

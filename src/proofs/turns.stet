@@ -20,13 +20,51 @@ spec fn holder_of(day: Day, request: Request) -> Int {
   day.contracts.find_where(contract => contract.name == request.contract) else day.contracts.size
 }
 
+spec fn percent_of(day: Day, holder: Int) -> Int {
+  if day.contracts.get(holder) is some(contract) {
+    contract.percent
+  } else {
+    100 - day.contracts.sum(contract => contract.percent)
+  }
+}
+
+spec fn is_narrowed(narrowed: Request, request: Request) -> Bool {
+  narrowed.earliest.minute >= request.earliest.minute
+    and narrowed.latest.minute <= request.latest.minute
+    and Request { ..narrowed, earliest: request.earliest, latest: request.latest } == request
+}
+
+spec fn Queue.remembers_its_first(self, day: Day) -> Bool {
+  if @last_fit is some(narrowed) {
+    @waiting.items().first() is some(position)
+      and position < day.requests.size
+      and is_narrowed(narrowed, day.requests[position])
+  }
+}
+
+spec fn Queue.first_fits(self, ledger: Ledger) -> Bool {
+  if @waiting.items().first() is some(position) {
+    position < ledger.day.requests.size
+      and could_add(ledger.day, ledger.grants, ledger.day.requests[position])
+  }
+}
+
+spec fn Queue.is_up_to_date(self, day: Day, grants: [Grant]) -> Bool {
+  @people_granted >= 0 and every position in @waiting.items() {
+    position < day.requests.size and @people_granted == share_used(grants, day.requests[position])
+  }
+}
+
 // The queue has only requests of this priority and contract, in order.
 spec fn Queue.is_for(self, day: Day, priority: Int, holder: Int) -> Bool {
-  is_ascending(@waiting.items()) and every position in @waiting.items() {
-    position < day.requests.size
-      and day.requests[position].priority == priority
-      and holder_of(day, day.requests[position]) == holder
-  }
+  @percent == percent_of(day, holder)
+    and @remembers_its_first(day)
+    and is_ascending(@waiting.items())
+    and every position in @waiting.items() {
+      position < day.requests.size
+        and day.requests[position].priority == priority
+        and holder_of(day, day.requests[position]) == holder
+    }
 }
 
 spec fn are_queues(queues: [Queue], day: Day, priority: Int) -> Bool {
@@ -101,4 +139,197 @@ spec fn priority_at(day: Day, position: Size) -> Int {
 
 spec fn comes_first(day: Day, a: Size, b: Size) -> Bool {
   priority_at(day, a) > priority_at(day, b) or priority_at(day, a) == priority_at(day, b) and a < b
+}
+
+proof fn fits_if_narrowed_does(ledger: Ledger, narrowed: Request, request: Request) {
+  require is_narrowed(narrowed, request) and not ledger.is_full_for(narrowed)
+  claim could_add(ledger.day, ledger.grants, request)
+
+  prove every visit: Visit {
+    if ledger.admits(narrowed, visit) { ledger.admits(request, visit) }
+  }
+
+  is_full_by_the_rules(ledger, request)
+}
+
+// It's the bid of its holder's first request.
+spec fn Bid.is_from(self, day: Day, queues: [Queue]) -> Bool {
+  queue = queues.get(@holder) else return false
+  request = day.requests.get(@position) else return false
+  queue.waiting.items().first() == @position
+    and @percent == queue.percent
+    and @people == queue.people_granted + request.adults + request.children
+}
+
+spec fn Bid.loses_to(self, people: Int, percent: Int, position: Int) -> Bool {
+  people * @percent < @people * percent
+    or people * @percent == @people * percent and position < @position
+}
+
+spec fn Queue.beats(self, day: Day, bid: Bid) -> Bool {
+  position = @waiting.items().first() else return false
+  request = day.requests.get(position) else return false
+  bid.loses_to(@people_granted + request.adults + request.children, @percent, position)
+}
+
+spec fn Bid.is_unbeaten(self, day: Day, queues: [Queue]) -> Bool {
+  every queue in queues { not queue.beats(day, self) }
+}
+
+proof fn order_is_transitive(bid: Bid, rival: Bid, people: Int, percent: Int, position: Int) {
+  require bid.people >= 1 and rival.people >= 1 and people >= 1
+  require not bid.loses_to(rival.people, rival.percent, rival.position)
+  require not rival.loses_to(people, percent, position)
+  claim not bid.loses_to(people, percent, position)
+
+  prove bid.people * rival.percent * people <= rival.people * bid.percent * people
+  prove rival.people * percent * bid.people <= people * rival.percent * bid.people
+  prove bid.people * percent * rival.people <= people * bid.percent * rival.people
+}
+
+proof fn holders_are_contracts(day: Day, a: Size, b: Size) {
+  require adds_up(day) and a < day.requests.size and b < day.requests.size
+  claim (holder_of(day, day.requests[a]) == holder_of(day, day.requests[b]))
+    == (day.requests[a].contract == day.requests[b].contract)
+  claim percent_of(day, holder_of(day, day.requests[a])) == fairness.share_of(day, day.requests[a])
+}
+
+proof fn uses_share(grants: [Grant], grant: Grant, request: Request) {
+  claim share_used(grants + [grant], request)
+    == share_used(grants, request)
+      + if fairness.have_same_share(grant.request, request) {
+        grant.request.adults + grant.request.children
+      } else {
+        0
+      }
+}
+
+// Whatever could still be granted is in a queue, unless it has a lower priority.
+proof fn waiting_is_queued(
+  day: Day,
+  grants: [Grant],
+  refused: [Refused],
+  queues: [Queue],
+  priority: Int,
+  position: Size,
+) {
+  require are_justified(day, grants, refused)
+    and are_answered(day, grants, refused, queues, priority)
+  require position < day.requests.size and fairness.is_waiting(day, grants, day.requests[position])
+  claim day.requests[position].priority < priority
+    or queues[holder_of(day, day.requests[position])].waiting.items().has(position)
+
+  prove refused.count(each => each.request == day.requests[position]) == 0
+}
+
+// The requests that bid are those at the front of the queues.
+proof fn firsts_are_bidding(
+  ledger: Ledger,
+  refused: [Refused],
+  queues: [Queue],
+  priority: Int,
+  position: Size,
+) {
+  spec day = ledger.day
+
+  require adds_up(day)
+    and are_queues(queues, day, priority)
+    and queues.all(queue => queue.first_fits(ledger))
+  require are_justified(day, ledger.grants, refused)
+    and are_answered(day, ledger.grants, refused, queues, priority)
+  require position < day.requests.size and day.requests[position].priority >= priority
+
+  claim is_bidding(day, ledger.grants, position)
+    == (queues[holder_of(day, day.requests[position])].waiting.items().first() == position)
+
+  waiting = queues[holder_of(day, day.requests[position])].waiting.items()
+  prove every other in 0..day.requests.size {
+    if fairness.have_same_share(day.requests[other], day.requests[position])
+        and fairness.is_waiting(day, ledger.grants, day.requests[other]) {
+      waiting.has(other)
+    }
+  } by {
+    waiting_is_queued(day, ledger.grants, refused, queues, priority, other)
+    holders_are_contracts(day, other, position)
+  }
+
+  if waiting.first() is some(first) {
+    holders_are_contracts(day, first, position)
+    prove answers(ledger.grants, refused, day.requests[first]) == 0
+    prove fairness.is_waiting(day, ledger.grants, day.requests[first])
+  }
+}
+
+proof fn winner_is_due(
+  ledger: Ledger,
+  refused: [Refused],
+  queues: [Queue],
+  priority: Int,
+  bid: Bid,
+) {
+  spec day = ledger.day
+
+  require adds_up(day) and are_queues(queues, day, priority)
+  require queues.all(queue => queue.first_fits(ledger) and queue.is_up_to_date(day, ledger.grants))
+  require are_justified(day, ledger.grants, refused)
+    and are_answered(day, ledger.grants, refused, queues, priority)
+  require bid.is_from(day, queues) and bid.is_unbeaten(day, queues)
+
+  claim is_due(day, ledger.grants, day.requests[bid.position])
+
+  firsts_are_bidding(ledger, refused, queues, priority, bid.position)
+  holders_are_contracts(day, bid.position, bid.position)
+  prove is_bidding(day, ledger.grants, bid.position)
+  prove every other in 0..day.requests.size {
+    if is_bidding(day, ledger.grants, other) {
+      not fairness.outbids(day, ledger.grants, other, bid.position)
+    }
+  } by {
+    if day.requests[other].priority >= priority {
+      firsts_are_bidding(ledger, refused, queues, priority, other)
+      holders_are_contracts(day, other, bid.position)
+      queue = queues[holder_of(day, day.requests[other])]
+      prove not queue.beats(day, bid)
+      prove queue.people_granted == share_used(ledger.grants, day.requests[other])
+        and queue.percent == fairness.share_of(day, day.requests[other])
+    }
+  }
+}
+
+proof fn stay_justified(day: Day, grants: [Grant], refused: [Refused], grant: Grant) {
+  require are_justified(day, grants, refused)
+  require day.requests.has(grant.request) and is_due(day, grants, grant.request)
+  claim are_justified(day, grants + [grant], refused)
+
+  prove every turn in 0..=grants.size { (grants + [grant])[..turn] == grants[..turn] }
+  prove every each in refused {
+    is_rightly_refused(day, grants + [grant], each.request)
+      and not could_add(day, grants + [grant], each.request)
+  } by {
+    fairness.stays_refused(day, grants, grant, each.request)
+    fairness.never_fits_again(day, grants, grant, each.request)
+  }
+}
+
+proof fn only_winner_uses_share(
+  day: Day,
+  grants: [Grant],
+  queues: [Queue],
+  priority: Int,
+  bid: Bid,
+  visit: Visit,
+) {
+  require adds_up(day) and are_queues(queues, day, priority) and bid.is_from(day, queues)
+  require queues.all(queue => queue.is_up_to_date(day, grants))
+
+  spec grant = Grant { request: day.requests[bid.position], visit }
+  claim every holder, queue in queues {
+    every position in queue.waiting.items() {
+      share_used(grants + [grant], day.requests[position])
+        == if holder == bid.holder { bid.people } else { queue.people_granted }
+    }
+  } by {
+    holders_are_contracts(day, position, bid.position)
+    uses_share(grants, grant, day.requests[position])
+  }
 }
