@@ -1,10 +1,16 @@
 // A plan as the people at the shaft need it: trip by trip, with everyone named.
 import json { Json }
+import ./accuracy {
+  are_in_order, boarding_order, is_entry, is_safe_to_load, is_trip, leg_of, sent_down, timetable,
+}
 import ./clock { Time }
 import ./day { Day }
 import ./hoist { Plan }
+import ./safety { riders_on }
 import ./search { Reason }
 import ./visit { Direction, Grant, Leg }
+
+part proofs/sheet
 
 pub data Riders { id: Text, adults: Int, children: Int, guides: List<Text> }
 
@@ -47,8 +53,22 @@ fn empty_trip(day: Day, at: Time, direction: Direction) -> Trip {
 
 // The guides board in the order given.
 fn board(edit trips: List<Trip>, id: Str, leg: Leg, guides: [Text]) {
+  claim trips.size == old trips.size
+  claim every number, trip in trips {
+    is_boarded(trip, (old trips)[number], id, leg, guides, number)
+  }
+
   var boarded = 0
   for i, part in leg.parts {
+    invariant trips.size == old trips.size and boarded == leg.parts[..i].sum(each => each.guides)
+    invariant every number, each in trips {
+      if number < leg.first_trip + i {
+        is_boarded(each, (old trips)[number], id, leg, guides, number)
+      } else {
+        each == (old trips)[number]
+      }
+    }
+
     edit trip = trips[leg.first_trip + i]
     trip.people += part.riders()
     trip.free_seats -= part.riders()
@@ -58,19 +78,50 @@ fn board(edit trips: List<Trip>, id: Str, leg: Leg, guides: [Text]) {
   }
 }
 
-fn trips_of(plan: Plan) -> List<Trip> {
-  var descents = plan.day.mine.descents.map(at => empty_trip(plan.day, at, :down))
-  var ascents = plan.day.mine.ascents.map(at => empty_trip(plan.day, at, :up))
-  for grant in plan.grants {
+// Returns every trip that goes one way, even if it's empty.
+fn loaded_trips(plan: Plan, direction: Direction) -> List<Trip> {
+  claim are_loaded(result, plan.day, plan.grants, direction)
+
+  times = if direction is :down { plan.day.mine.descents } else { plan.day.mine.ascents }
+  var trips = times.map(at => empty_trip(plan.day, at, direction))
+  for i, grant in plan.grants {
+    invariant are_loaded(trips, plan.day, plan.grants[..i], direction)
+
+    spec before = trips
     guides = guide_names(plan.day, grant)
-    board(edit descents, grant.request.id, grant.visit.down, guides)
-    board(edit ascents, grant.request.id, grant.visit.up, guides.reversed())
+    match direction {
+      :down => board(edit trips, grant.request.id, grant.visit.down, guides)
+      :up => board(edit trips, grant.request.id, grant.visit.up, guides.reversed())
+    }
+
+    prove every number, trip in trips {
+      is_loaded(trip, plan.day, plan.grants[..i] + [grant], number)
+    } by {
+      stays_loaded(trip, before[number], plan.day, plan.grants[..i], grant, number)
+    }
   }
 
-  var trips = ascents + descents, below = 0
-  trips.retain(trip => trip.people > 0)
-  trips.sort_by(trip => trip.at.minute)
-  for edit trip in trips {
+  trips
+}
+
+fn count_below(edit trips: List<Trip>) {
+  claim trips.size == old trips.size
+  claim every i, trip in trips {
+    trip == Trip { ..(old trips)[i], left_below: trip.left_below }
+  }
+
+  claim accuracy.count_who_is_below(trips)
+
+  var below = 0
+  for i in 0..trips.size {
+    invariant trips.size == old trips.size
+    invariant every j, each in trips {
+      each == Trip { ..(old trips)[j], left_below: each.left_below }
+    }
+
+    invariant below == sent_down(trips[..i]) and accuracy.count_who_is_below(trips[..i])
+
+    edit trip = trips[i]
     below += match trip.direction {
       :down => trip.people
       :up => -trip.people
@@ -78,11 +129,43 @@ fn trips_of(plan: Plan) -> List<Trip> {
 
     trip.left_below = below
   }
+}
 
+fn trips_of(plan: Plan) -> List<Trip> {
+  claim accuracy.shows_only_planned_trips(result, plan)
+  claim accuracy.shows_every_trip(result, plan, :down)
+    and accuracy.shows_every_trip(result, plan, :up)
+  claim are_in_order(result) and accuracy.count_who_is_below(result)
+  claim every trip in result { is_safe_to_load(trip, plan.day.mine) }
+
+  ascents = loaded_trips(plan, :up)
+  descents = loaded_trips(plan, :down)
+  proof are_fit_to_print(ascents, plan, :up)
+  proof are_fit_to_print(descents, plan, :down)
+
+  var trips = ascents + descents
+  prove trips.all_distinct(trip => (trip.at.minute, trip.direction is :down))
+  prove every trip in trips { is_safe_to_load(trip, plan.day.mine) or trip.people == 0 }
+  trips.retain(trip => trip.people > 0)
+  prove trips.all_distinct(trip => (trip.at.minute, trip.direction is :down))
+  trips.sort_by(trip => (trip.at.minute, trip.direction is :down))
+  prove trips.all_distinct(trip => (trip.at.minute, trip.direction is :down))
+  prove every trip in trips { is_safe_to_load(trip, plan.day.mine) }
+  prove are_in_order(trips)
+  prove accuracy.shows_only_planned_trips(trips, plan)
+  prove accuracy.shows_every_trip(trips, plan, :down)
+    and accuracy.shows_every_trip(trips, plan, :up)
+  count_below(edit trips)
   trips
 }
 
 pub fn Sheet.new(plan: Plan) -> Sheet {
+  claim accuracy.shows_only_planned_trips(result.trips, plan)
+  claim every direction: Direction { accuracy.shows_every_trip(result.trips, plan, direction) }
+  claim are_in_order(result.trips) and accuracy.count_who_is_below(result.trips)
+  claim every trip in result.trips { is_safe_to_load(trip, plan.day.mine) }
+  claim accuracy.shows_grants(result, plan) and accuracy.shows_refusals(result, plan)
+
   var granted = plan.grants.map(grant => Granted {
     id: grant.request.id,
     times: times_of(plan.day, grant),
