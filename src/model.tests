@@ -121,7 +121,7 @@ fn loads_of(parts: [Part]) -> List<Load> {
   })
 }
 
-fn free_seats(mine: Mine, taken: [Load], minute: Int) -> Int {
+pub fn free_seats(mine: Mine, taken: [Load], minute: Int) -> Int {
   var reserved: Int = mine.emergency_seats
   for hold in mine.emergency_holds {
     for riding in minute..minute + mine.ride_minutes {
@@ -158,7 +158,7 @@ fn seatings(mine: Mine, taken: [Load], trips: [Time], people: Int) -> List<List<
   ways
 }
 
-fn is_within_limits(mine: Mine, down: [Load], up: [Load]) -> Bool {
+pub fn is_within_limits(mine: Mine, down: [Load], up: [Load]) -> Bool {
   var below = 0
   for minute in 0..minutes {
     for load in down {
