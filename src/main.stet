@@ -1,7 +1,6 @@
 // The command that drives the library.
 import cli
 import io
-import json
 import ./day { Day }
 import ./hoist
 import ./report { report }
@@ -26,7 +25,7 @@ fn main() -> u8 {
   input = read_input(options.file) catch e { return io.report(2, "hoist: {e}") }
   plan = hoist.plan(Day.from_json(input)) catch e { return io.report(1, "hoist: {e}") }
   sheet = Sheet.new(plan)
-  output = if options.json { json.pretty(json.encode(sheet)) + "\n" } else { report(sheet) }
+  output = if options.json { sheet.to_json() } else { report(sheet) }
   io.with_stdout(print => print(output)) catch e {
     return io.report(3, "hoist: the output is incomplete: {e}")
   }

@@ -110,7 +110,7 @@ test "the tables and the JSON both say all that the sheet does" {
     for day in [random_day(u64(seed)), contested_day(u64(seed))] {
       sheet = Sheet.new(hoist.plan(day))
       expect read_report(report(sheet)) == sheet
-      expect json.decode<Sheet>(json.pretty(json.encode(sheet))) == sheet
+      expect json.decode<Sheet>(sheet.to_json()) == sheet
     }
   }
 }

@@ -182,3 +182,9 @@ pub fn Sheet.new(plan: Plan) -> Sheet {
 
   Sheet { trips: trips_of(plan), granted, refused }
 }
+
+pub fn Sheet.to_json(self) -> Text {
+  claim json.is_lossless<Sheet>() and json.means(result, self)
+
+  json.pretty(json.encode(self)) + "\n"
+}
