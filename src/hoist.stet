@@ -66,6 +66,7 @@ fn with_alternatives(ledger: Ledger, refused: turns.Refused) -> Refusal {
 
 // Fails with a DayError if the day's names or shares don't add up.
 pub fn plan(day: Day) -> Plan {
+  claim terminates
   claim succeeds == adds_up(day)
   claim if succeeds { result.day == day }
 

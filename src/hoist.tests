@@ -58,3 +58,15 @@ test "a request that no longer fits doesn't cost its contract its share" {
   requests = [rival("large", 10, "x")] + singles("x", "x") + singles("y", "y")
   expect granted(requests, [("x", 50), ("y", 50)]).count("x") == 5
 }
+
+test "the largest parties are shared out without overflow" {
+  most = 1_000_000_000
+  mine = Mine { ..small_mine(), cage_capacity: most, emergency_seats: 0, underground_limit: most }
+  requests = List.filled_by(6, i => Request {
+    ..party("r{i}", :crew, most - 1, 1, stay: 0),
+    contract: if i < 3 { "x" } else { none },
+  })
+
+  day = Day { ..small_day(requests, mine), contracts: [Contract { name: "x", percent: 1 }] }
+  expect plan(day).grants.map(grant => grant.request.id).join(" ") == "r3 r4 r5 r0 r1 r2"
+}

@@ -202,13 +202,16 @@ fn share_among(edit ledger: Ledger, equals: [Size], edit refused: List<Refused>)
   }
 
   loop {
+    decreases queues.sum(queue => queue.waiting.size)
     invariant ledger.day == day and are_queues(queues, day, priority)
     invariant are_justified(day, ledger.grants, refused)
     invariant are_answered(day, ledger.grants, refused, queues, priority)
     invariant every grant in ledger.grants { grant.request.priority >= priority }
     invariant every queue in queues { queue.is_up_to_date(day, ledger.grants) }
 
+    spec queued = queues.sum(queue => queue.waiting.size)
     for holder in 0..queues.size {
+      invariant queues.sum(queue => queue.waiting.size) <= queued
       invariant are_queues(queues, day, priority)
       invariant are_justified(day, ledger.grants, refused)
       invariant are_answered(day, ledger.grants, refused, queues, priority)
@@ -227,6 +230,9 @@ fn share_among(edit ledger: Ledger, equals: [Size], edit refused: List<Refused>)
 
     bid = winning_bid(ledger.day, queues) else break
     request = copy ledger.day.requests[bid.position]
+
+    // So the panic below is never reached.
+    prove not ledger.is_full_for(request) by { is_full_by_the_rules(ledger, request) }
     visit = search.best_visit(ledger, request) catch _ { panic("a request that bids fits") }
     proof winner_is_due(ledger, refused, queues, priority, bid)
     proof stay_justified(day, ledger.grants, refused, Grant { request, visit })
