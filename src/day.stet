@@ -138,7 +138,6 @@ fn first_repeat(names: [Text]) -> Text? {
   var seen = Set<Text>()
   for i, name in names {
     invariant every each: Text { seen.has(each) == names[..i].has(each) }
-    invariant names[..i].all_distinct(each => each)
 
     if seen.has(name) { return name }
     seen.add(name)

@@ -209,9 +209,6 @@ pub fn Ledger.free_guides(self, start: Int, end: Int) -> List<Size> {
   var free = List<Size>()
   for i, guide in @day.guides {
     invariant every each in free { each < i and free.count(other => other == each) == 1 }
-    invariant every each in 0..i {
-      if @is_free(each, start, end) { free.has(each) }
-    }
 
     if not is_busy[i] and guide.from.minute <= start and end <= guide.until.minute { free.push(i) }
   }

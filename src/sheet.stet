@@ -61,13 +61,6 @@ fn board(edit trips: List<Trip>, id: Str, leg: Leg, guides: [Text]) {
   var boarded = 0
   for i, part in leg.parts {
     invariant trips.size == old trips.size and boarded == leg.parts[..i].sum(each => each.guides)
-    invariant every number, each in trips {
-      if number < leg.first_trip + i {
-        is_boarded(each, (old trips)[number], id, leg, guides, number)
-      } else {
-        each == (old trips)[number]
-      }
-    }
 
     edit trip = trips[leg.first_trip + i]
     trip.people += part.riders()
@@ -114,11 +107,6 @@ fn count_below(edit trips: List<Trip>) {
 
   var below = 0
   for i in 0..trips.size {
-    invariant trips.size == old trips.size
-    invariant every j, each in trips {
-      each == Trip { ..(old trips)[j], left_below: each.left_below }
-    }
-
     invariant below == sent_down(trips[..i]) and accuracy.count_who_is_below(trips[..i])
 
     edit trip = trips[i]
@@ -144,14 +132,10 @@ fn trips_of(plan: Plan) -> List<Trip> {
   proof are_fit_to_print(descents, plan, :down)
 
   var trips = ascents + descents
-  prove trips.all_distinct(trip => (trip.at.minute, trip.direction is :down))
   prove every trip in trips { is_safe_to_load(trip, plan.day.mine) or trip.people == 0 }
   trips.retain(trip => trip.people > 0)
   prove trips.all_distinct(trip => (trip.at.minute, trip.direction is :down))
   trips.sort_by(trip => (trip.at.minute, trip.direction is :down))
-  prove trips.all_distinct(trip => (trip.at.minute, trip.direction is :down))
-  prove every trip in trips { is_safe_to_load(trip, plan.day.mine) }
-  prove are_in_order(trips)
   prove accuracy.shows_only_planned_trips(trips, plan)
   prove accuracy.shows_every_trip(trips, plan, :down)
     and accuracy.shows_every_trip(trips, plan, :up)

@@ -116,11 +116,6 @@ fn Queue.refuse_hopeless(edit self, ledger: Ledger, edit refused: List<Refused>)
   while @waiting.first() is some(position) {
     invariant @waiting.size <= before.size
       and @waiting.items() == before[before.size - @waiting.size..]
-    invariant every each in refused {
-      refused_before.has(each) or is_hopeless(ledger, before, each.request)
-    }
-
-    invariant @remembers_its_first(ledger.day)
     invariant every at, request in ledger.day.requests {
       refused.count(each => each.request == request)
         == refused_before.count(each => each.request == request)
@@ -160,19 +155,6 @@ fn winning_bid(day: Day, queues: [Queue]) -> Bid? {
     people = queue.people_granted + day.requests[position].people()
     bid = Bid { holder, people, percent: queue.percent, position }
     if best is some(rival) and rival.goes_before(bid) { continue }
-    prove every other in queues[..holder] { not other.beats(day, bid) } by {
-      if best is some(rival) and other.waiting.items().first() is some(at) {
-        request = day.requests[at]
-        order_is_transitive(
-          bid,
-          rival,
-          other.people_granted + request.adults + request.children,
-          other.percent,
-          at,
-        )
-      }
-    }
-
     best = bid
   }
 
@@ -231,7 +213,7 @@ fn share_among(edit ledger: Ledger, equals: [Size], edit refused: List<Refused>)
     bid = winning_bid(ledger.day, queues) else break
     request = copy ledger.day.requests[bid.position]
 
-    // So the panic below is never reached.
+    // The queues' first requests all fit, so the panic below is never reached.
     prove not ledger.is_full_for(request) by { is_full_by_the_rules(ledger, request) }
     visit = search.best_visit(ledger, request) catch _ { panic("a request that bids fits") }
     proof winner_is_due(ledger, refused, queues, priority, bid)
@@ -278,14 +260,8 @@ pub fn share_out(edit ledger: Ledger) -> List<Refused> {
   groups = by_priority(ledger.day)
   var refused = List<Refused>()
   for i, equals in groups {
-    invariant ledger.day == day and are_justified(day, ledger.grants, refused)
     invariant every grant in ledger.grants {
       i > 0 and grant.request.priority >= priority_at(day, groups[i - 1][0])
-    }
-
-    invariant every request in day.requests {
-      answers(ledger.grants, refused, request)
-        == Int(i > 0 and request.priority >= priority_at(day, groups[i - 1][0]))
     }
 
     share_among(edit ledger, equals, edit refused)

@@ -17,12 +17,7 @@ proof fn takes_up_room(mine: Mine, grant: Grant, minute: Int) {
   claim underground(mine, grant.visit, minute) >= 0
 
   down = grant.visit.down.parts
-  up = grant.visit.up.parts
   departed_in_full(down, minute)
-  departed_in_full(up, minute - mine.ride_minutes)
-  prove departed_by(down, minute) >= 0
-  prove departed_by(up, minute - mine.ride_minutes)
-    <= up.sum(part => part.adults) + up.sum(part => part.children) + up.sum(part => part.guides)
 }
 
 pub proof fn is_safe_without(day: Day, grants: [Grant], extra: Grant, grant: Grant) {

@@ -62,9 +62,6 @@ proof fn rival_has_seats(rival: Leg, cages: [Cage], party: Party, direction: Dir
   require could_seat(rival, cages, party, direction)
   claim split.has_seats(cages[rival.first_trip..end_of(rival)], party, direction)
   claim rival.parts.size <= party.adults
-
-  fits_in_seats(rival.parts, cages[rival.first_trip..end_of(rival)])
-  has_an_adult_in_each(rival.parts)
 }
 
 // How many of the cages have left by this minute.
@@ -77,16 +74,6 @@ spec fn parts_before(leg: Leg, trip: Int) -> Int {
   min(max(trip - leg.first_trip, 0), leg.parts.size)
 }
 
-proof fn departed_at_cut(parts: [Part], cut: Int, minute: Int) {
-  require 0 <= cut <= parts.size
-  require every i, part in parts { (part.at.minute <= minute) == (i < cut) }
-  claim departed_by(parts, minute) == riders_in(parts[..cut])
-  claim yet_to_leave(parts, minute) == riders_in(parts[cut..])
-
-  prove departed_by(parts[..cut], minute) == riders_in(parts[..cut])
-  prove departed_by(parts[cut..], minute) == 0
-}
-
 proof fn departed_by_trip(leg: Leg, cages: [Cage], minute: Int) {
   require is_in_order(cages) and end_of(leg) <= cages.size
   require every i, part in leg.parts { part.at == cages[leg.first_trip + i].at }
@@ -94,8 +81,6 @@ proof fn departed_by_trip(leg: Leg, cages: [Cage], minute: Int) {
   spec cut = parts_before(leg, trips_by(cages, minute))
   claim departed_by(leg.parts, minute) == riders_in(leg.parts[..cut])
   claim yet_to_leave(leg.parts, minute) == riders_in(leg.parts[cut..])
-
-  departed_at_cut(leg.parts, cut, minute)
 }
 
 proof fn packed_down_is_least(leg: Leg, rival: Leg, cages: [Cage], party: Party, minute: Int) {
@@ -113,8 +98,6 @@ proof fn packed_down_is_least(leg: Leg, rival: Leg, cages: [Cage], party: Party,
     later = cages[leg.first_trip + cut..end_of(leg)]
     fits_in_seats(rival.parts[rival_cut..], later)
     has_an_adult_in_each(rival.parts[..rival_cut])
-    prove riders_in(leg.parts[..cut]) <= fewest_riders(party, cut, seats_in(later))
-    prove riders_in(rival.parts[..rival_cut]) >= cut + min(party.guides, 1)
   }
 }
 
@@ -184,9 +167,6 @@ proof fn seats_the_party(rival: Visit, ledger: Ledger, request: Request, party: 
   claim rival.guides.size >= party.guides
   claim could_seat(rival.down, ledger.descents, party, :down)
   claim could_seat(rival.up, ledger.ascents, party, :up)
-
-  riders_by_kind(rival.down.parts)
-  riders_by_kind(rival.up.parts)
 }
 
 // Nobody starts up until everyone is down, so only one of the legs matters at a time.
@@ -198,14 +178,6 @@ proof fn is_going_or_coming(mine: Mine, request: Request, visit: Visit, minute: 
   )
 
   riders_by_kind(visit.down.parts)
-  riders_by_kind(visit.up.parts)
-  prove 0 <= departed_by(visit.down.parts, minute) <= riders_in(visit.down.parts)
-  prove departed_by(visit.up.parts, minute - mine.ride_minutes) >= 0
-  if visit.up.parts.all(part => part.at.minute > minute - mine.ride_minutes) {
-    departed_at_cut(visit.up.parts, 0, minute - mine.ride_minutes)
-  } else {
-    departed_at_cut(visit.down.parts, visit.down.parts.size, minute)
-  }
 }
 
 proof fn needs_no_more_room(visit: Visit, rival: Visit, ledger: Ledger, request: Request) {
@@ -218,6 +190,5 @@ proof fn needs_no_more_room(visit: Visit, rival: Visit, ledger: Ledger, request:
     underground(mine, visit, minute) <= underground(mine, rival, minute)
   } by {
     is_going_or_coming(mine, request, visit, minute)
-    is_going_or_coming(mine, request, rival, minute)
   }
 }

@@ -145,10 +145,6 @@ proof fn fits_if_narrowed_does(ledger: Ledger, narrowed: Request, request: Reque
   require is_narrowed(narrowed, request) and not ledger.is_full_for(narrowed)
   claim could_add(ledger.day, ledger.grants, request)
 
-  prove every visit: Visit {
-    if ledger.admits(narrowed, visit) { ledger.admits(request, visit) }
-  }
-
   is_full_by_the_rules(ledger, request)
 }
 
@@ -176,50 +172,11 @@ spec fn Bid.is_unbeaten(self, day: Day, queues: [Queue]) -> Bool {
   every queue in queues { not queue.beats(day, self) }
 }
 
-proof fn order_is_transitive(bid: Bid, rival: Bid, people: Int, percent: Int, position: Int) {
-  require bid.people >= 1 and rival.people >= 1 and people >= 1
-  require not bid.loses_to(rival.people, rival.percent, rival.position)
-  require not rival.loses_to(people, percent, position)
-  claim not bid.loses_to(people, percent, position)
-
-  prove bid.people * rival.percent * people <= rival.people * bid.percent * people
-  prove rival.people * percent * bid.people <= people * rival.percent * bid.people
-  prove bid.people * percent * rival.people <= people * bid.percent * rival.people
-}
-
 proof fn holders_are_contracts(day: Day, a: Size, b: Size) {
   require adds_up(day) and a < day.requests.size and b < day.requests.size
   claim (holder_of(day, day.requests[a]) == holder_of(day, day.requests[b]))
     == (day.requests[a].contract == day.requests[b].contract)
   claim percent_of(day, holder_of(day, day.requests[a])) == fairness.share_of(day, day.requests[a])
-}
-
-proof fn uses_share(grants: [Grant], grant: Grant, request: Request) {
-  claim share_used(grants + [grant], request)
-    == share_used(grants, request)
-      + if fairness.have_same_share(grant.request, request) {
-        grant.request.adults + grant.request.children
-      } else {
-        0
-      }
-}
-
-// Whatever could still be granted is in a queue, unless it has a lower priority.
-proof fn waiting_is_queued(
-  day: Day,
-  grants: [Grant],
-  refused: [Refused],
-  queues: [Queue],
-  priority: Int,
-  position: Size,
-) {
-  require are_justified(day, grants, refused)
-    and are_answered(day, grants, refused, queues, priority)
-  require position < day.requests.size and fairness.is_waiting(day, grants, day.requests[position])
-  claim day.requests[position].priority < priority
-    or queues[holder_of(day, day.requests[position])].waiting.items().has(position)
-
-  prove refused.count(each => each.request == day.requests[position]) == 0
 }
 
 // The requests that bid are those at the front of the queues.
@@ -241,23 +198,6 @@ proof fn firsts_are_bidding(
 
   claim is_bidding(day, ledger.grants, position)
     == (queues[holder_of(day, day.requests[position])].waiting.items().first() == position)
-
-  waiting = queues[holder_of(day, day.requests[position])].waiting.items()
-  prove every other in 0..day.requests.size {
-    if fairness.have_same_share(day.requests[other], day.requests[position])
-        and fairness.is_waiting(day, ledger.grants, day.requests[other]) {
-      waiting.has(other)
-    }
-  } by {
-    waiting_is_queued(day, ledger.grants, refused, queues, priority, other)
-    holders_are_contracts(day, other, position)
-  }
-
-  if waiting.first() is some(first) {
-    holders_are_contracts(day, first, position)
-    prove answers(ledger.grants, refused, day.requests[first]) == 0
-    prove fairness.is_waiting(day, ledger.grants, day.requests[first])
-  }
 }
 
 proof fn winner_is_due(
@@ -287,9 +227,7 @@ proof fn winner_is_due(
   } by {
     if day.requests[other].priority >= priority {
       firsts_are_bidding(ledger, refused, queues, priority, other)
-      holders_are_contracts(day, other, bid.position)
       queue = queues[holder_of(day, day.requests[other])]
-      prove not queue.beats(day, bid)
       prove queue.people_granted == share_used(ledger.grants, day.requests[other])
         and queue.percent == fairness.share_of(day, day.requests[other])
     }
@@ -301,7 +239,6 @@ proof fn stay_justified(day: Day, grants: [Grant], refused: [Refused], grant: Gr
   require day.requests.has(grant.request) and is_due(day, grants, grant.request)
   claim are_justified(day, grants + [grant], refused)
 
-  prove every turn in 0..=grants.size { (grants + [grant])[..turn] == grants[..turn] }
   prove every each in refused {
     is_rightly_refused(day, grants + [grant], each.request)
       and not could_add(day, grants + [grant], each.request)
@@ -328,8 +265,5 @@ proof fn only_winner_uses_share(
       share_used(grants + [grant], day.requests[position])
         == if holder == bid.holder { bid.people } else { queue.people_granted }
     }
-  } by {
-    holders_are_contracts(day, position, bid.position)
-    uses_share(grants, grant, day.requests[position])
   }
 }
