@@ -22,11 +22,14 @@ SPEC.md is a short brief. These are the readings that the program takes, for the
 5. Every visiting party has its guides, and no guide is with two parties at once, or off duty.
 6. Nobody is refused while there's room for them, or to make room for a lower priority.
 7. An alternative time that's offered could really be granted, on top of the plan.
+8. Each request gets exactly one answer, and grants are made in order of priority and share.
+9. The printed sheet shows the whole plan, and nothing else.
 
 ## Other rules
 - A party gets the visit with the fewest cages, then the shortest time away, then the fewest cages
   that nobody else uses, and then the earliest.
-- A party takes the first rides up that seat it. It's divided if that gets everyone out sooner.
+- A party takes the first rides up that seat it. It's divided if that gets everyone out sooner, or
+  if some have to leave early to keep within the underground limit.
 - A divided party fills its last cages down and its first cages up. Spare adults are spread in
   proportion to the children.
 - A party can't skip a full cage, or one that's wholly held for emergencies.
@@ -40,7 +43,9 @@ SPEC.md is a short brief. These are the readings that the program takes, for the
   From least to most nearly, they're no descent, no seats down, too few adults, no ride up, no guide
   and too many underground.
 - A refused party gets up to three alternatives: those that meet its `back_by` first, and then the
-  nearest to its times. They aren't held, so two parties may be offered the same seats.
+  nearest to its times, and then the earliest. No two start with the same cage. They aren't held, so
+  two parties may be offered the same seats.
+- If a ride up and a ride down leave in the same minute, the sheet lists the ride up first.
 - A period includes `from` and not `until`. A hold covers any ride that overlaps it. Where periods
   overlap, the strictest counts.
 - The timetable is taken as given, with no check that one cage could run it. A trip that would end

@@ -62,8 +62,10 @@ fn main() {
 ```
 
 ## What's proved
-These hold for every plan that the library returns. src/safety.stet states them.
+`hoist.plan` always ends. It rejects a day only for a repeated name, an unknown contract or shares
+over 100%. Unless it crashes, which is only tested, it returns a plan for any other day.
 
+**Every plan is safe.** src/safety.stet states the rules.
 - Every party that goes down comes up, with as many adults, children and guides, after its stay and
   by closing. Its rides are on the timetable, and within its times and the longest wait.
 - No cage carries more than its capacity less the emergency seats.
@@ -74,12 +76,37 @@ These hold for every plan that the library returns. src/safety.stet states them.
 - Each alternative is for the same party and stay, and the plan with that one added would keep all
   of these rules, for the alternative's own times.
 
+**Every plan is fair.** src/fairness.stet and `Plan` in src/hoist.stet state the rules.
+- Each request is granted once or refused once, and nothing else is.
+- A request is only refused if no choice of cages and guides would carry it safely, even with every
+  grant of a lower priority taken away. The other grants count as they stand: it isn't proved, or
+  true, that moving them couldn't make room.
+- A refused party gets at least one alternative if it could be added at any time of the day.
+- Each grant goes to the highest priority that could still be carried, and within that to the contract
+  that would then have the fewest people for its share. It's that contract's first request that could
+  still be carried, and a tie goes to the one that's listed first.
+
+**The sheet shows just the plan.** src/accuracy.stet states the rules, for `Sheet.new`.
+- It lists each trip that carries anyone once, in order of time, and no other.
+- A trip has the plan's adults, children and named guides for each party in the cage. `people` is
+  their total, `free` is exactly the seats left to assign, and `below` is the running total.
+- No trip on it is overfull, ends after closing, or has a party without one of its adults.
+- It has each grant's times and guides, and each refusal's reason and alternatives, as in the plan.
+- The text that `Sheet.to_json` returns means that sheet. How a time is spelled is only tested, for
+  every minute.
+
+The proofs start at a `Day` and stop at the `Sheet` and its JSON. They don't reach the printed tables.
+
 ## What's only tested
-- That nobody is refused, or left with no alternative, while there's room. This is compared with an
-  exhaustive search on 5,000 small days.
-- The order of priorities and shares, which visit is chosen, the reasons given, and that each request
-  gets exactly one answer.
-- Reading the day, and turning a plan into the printed tables or JSON, including which named guide
-  rides in which cage.
-- That planning doesn't crash. A day of 5,000 requests and over 700 trips is tested, and takes about a
-  second.
+Most of this is compared with an exhaustive search (src/model.tests), on thousands of small drawn
+days. That also checks the refusals and the order of the grants a second way.
+
+- Which visit and guides a party gets, the reason for a refusal, and which alternatives are offered,
+  in what order.
+- The printed tables. They're read back and compared with the sheet, and what's read is checked
+  against the limits, closing, the parties' times, the guides' shifts and the room for each
+  alternative. Names in those tests are one word.
+- Reading the day, and that the command prints that day's sheet, with the right exit code.
+- That nothing crashes. Sums and indexes that aren't proved safe are checked at run time, and would
+  stop the program. Parties of a billion are tested, and so is a day of 5,000 requests and over 700
+  trips, which takes under a second.
