@@ -34,6 +34,11 @@ test "adults are spread among the children, and a guide is first down and last u
   expect loads(class, [10, 10, 10], :up) == [(2, 8, 0), (2, 8, 0), (1, 4, 1)]
 }
 
+test "a spare adult rides with the children, and not in a cage that has none" {
+  school = Party { adults: 3, children: 18, guides: 1 }
+  expect loads(school, [19, 19], :down) == [(1, 1, 1), (2, 17, 0)]
+}
+
 test "the largest counts don't overflow" {
   most = 1_000_000_000
   parts = loads(Party { adults: most, children: most, guides: most }, [most, most, most], :up)
