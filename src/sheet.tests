@@ -66,6 +66,17 @@ fn check_limits(day: Day, sheet: Sheet) {
   }
 }
 
+// Of two cages, the one with more of the party has no fewer of its adults, or of its children.
+fn check_adults(entries: [Riders]) {
+  for a in entries {
+    for b in entries {
+      if a.adults + a.children > b.adults + b.children {
+        expect a.adults >= b.adults and a.children >= b.children
+      }
+    }
+  }
+}
+
 fn check_party(day: Day, sheet: Sheet, granted: Granted) {
   request = request_of(day, granted.id)
   Times { down, up, back } = copy granted.times
@@ -80,6 +91,8 @@ fn check_party(day: Day, sheet: Sheet, granted: Granted) {
   expect going_down.sum(riders => riders.adults) == request.adults
   expect going_down.sum(riders => riders.children) == request.children
   expect going_down.flat_map(riders => riders.guides) == granted.guides
+  check_adults(going_down)
+  check_adults(entries[down.size..])
   if request.kind is :crew { return }
   expect granted.guides.size * day.mine.visitors_per_guide >= request.adults + request.children
   expect entries[0].guides.has(granted.guides[0])

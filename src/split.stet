@@ -125,6 +125,27 @@ pub spec fn is_packed(parts: [Part], cages: [Cage], party: Party, direction: Dir
   }
 }
 
+// The part's adults and children, apart from the one adult that every part has to have.
+spec fn companions(part: Part) -> Int { part.adults - 1 + part.children }
+
+// Each part is less than one adult away from its exact share of the spare ones.
+pub spec fn has_adults_in_proportion(parts: [Part]) -> Bool {
+  spare = parts.sum(part => part.adults - 1)
+  whole = parts.sum(part => companions(part))
+  whole == 0 or every part in parts {
+    -whole < (part.adults - 1) * whole - companions(part) * spare < whole
+  }
+}
+
+// No part has fewer adults than a smaller one.
+pub spec fn has_adults_where_needed(parts: [Part]) -> Bool {
+  every a in parts {
+    every b in parts {
+      if a.adults + a.children > b.adults + b.children { a.adults >= b.adults }
+    }
+  }
+}
+
 // Returns one part for each of the cages.
 pub fn divide(party: Party, cages: [Cage], direction: Direction) -> List<Part> {
   proved require has_seats(cages, party, direction) and cages.size <= party.adults
@@ -138,6 +159,7 @@ pub fn divide(party: Party, cages: [Cage], direction: Direction) -> List<Part> {
   claim result.sum(part => part.guides) == party.guides
   claim if party.guides >= 1 { result[lead_cage(cages.size, direction)].guides >= 1 }
   claim is_packed(result, cages, party, direction)
+  claim has_adults_in_proportion(result) and has_adults_where_needed(result)
 
   // Set aside an adult for each cage and the lead guide, and then share out everyone else.
   lead = lead_cage(cages.size, direction)
