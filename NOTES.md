@@ -31,7 +31,8 @@ SPEC.md is a short brief. These are the readings that the program takes, for the
 - A party takes the first rides up that seat it. It's divided if that gets everyone out sooner, or
   if some have to leave early to keep within the underground limit.
 - A divided party fills its last cages down and its first cages up. Spare adults are spread in
-  proportion to the children.
+  proportion to the children, and one that's left over by rounding goes to the cage that it cost
+  the most, or else to the earlier one. No cage has fewer adults than one with less of the party.
 - A party can't skip a full cage, or one that's wholly held for emergencies.
 - A party with fewer adults than the cages it needs is refused, as is one with no adult.
 - Shares are counted afresh for each priority, in people without their guides. A tie goes to the

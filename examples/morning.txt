@@ -4,8 +4,8 @@ time   way   people  free  below  riders
 09:15  down      11     7     15  Oak School: 2 adults, 8 children, guide Ben
 09:30  down      18     0     33  Oak School: 2 adults, 16 children
 09:45  down      17     1     50  salt tour: 14 adults, 2 children, guide Ana
-10:35  up        18     0     32  Oak School: 3 adults, 15 children
-10:50  up        11     7     21  Oak School: 1 adult, 9 children, guide Ben
+10:35  up        18     0     32  Oak School: 2 adults, 16 children
+10:50  up        11     7     21  Oak School: 2 adults, 8 children, guide Ben
 11:00  down      13     5     34  concert: 12 adults, guide Cleo
 11:05  up        17     1     17  salt tour: 14 adults, 2 children, guide Ana
 12:20  up        17     1      0  pump crew: 4 adults

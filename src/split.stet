@@ -2,7 +2,9 @@
 //
 // Every part has one of the party's own adults, and a guide is the first down and the last up. The
 // rest go down as late and come up as early as the seats allow, so that no other way to use the
-// same cages has fewer people underground at any time.
+// same cages has fewer people underground at any time. Then the spare adults are spread among the
+// cages, in proportion to how many of the party each has.
+import ./apportion { apportion }
 import ./clock { Time }
 import ./day { Count }
 import ./safety { riders }
@@ -86,23 +88,6 @@ fn portion(seats: Count, some_people: GuideCount, everyone: Int) -> Count {
   if everyone == 0 { 0 } else { seats * some_people / everyone }
 }
 
-// Takes `seats` people out of this party, in the same mix as the party has.
-fn Party.board(edit self, seats: Count) -> Party {
-  require seats <= @heads()
-  claim result.heads() == seats
-  claim @adults + result.adults == old @adults
-  claim @children + result.children == old @children
-  claim @guides + result.guides == old @guides
-
-  guides = portion(seats, @guides, @heads())
-  children = portion(seats - guides, @children, @adults + @children)
-  adults = seats - guides - children
-  @guides -= guides
-  @children -= children
-  @adults -= adults
-  Party { adults, children, guides }
-}
-
 pub spec fn riders_in(parts: [Part]) -> Int { parts.sum(part => riders(part)) }
 
 pub spec fn seats_in(cages: [Cage]) -> Int { cages.sum(cage => cage.free) }
@@ -146,6 +131,76 @@ pub spec fn has_adults_where_needed(parts: [Part]) -> Bool {
   }
 }
 
+// Seats the party with just one adult in each cage. Its spare adults are counted as children.
+fn pack(party: Party, cages: [Cage], direction: Direction) -> List<Part> {
+  proved require has_seats(cages, party, direction) and cages.size <= party.adults
+  claim result.size == cages.size
+  claim every i, part in result {
+    part.at == cages[i].at and part.riders() <= cages[i].free and part.adults == 1
+  }
+
+  claim result.sum(part => part.children) == party.adults + party.children - cages.size
+  claim result.sum(part => part.guides) == party.guides
+  claim if party.guides >= 1 { result[lead_cage(cages.size, direction)].guides >= 1 }
+  claim is_packed(result, cages, party, direction)
+
+  // Set aside an adult for each cage and the lead guide, and then share out everyone else.
+  lead = lead_cage(cages.size, direction)
+  var waiting = party.heads() - cages.size - party.lead_guides()
+  var waiting_guides = party.guides - party.lead_guides()
+  var spare_later = cages.sum(cage => cage.free) - cages.size - party.lead_guides()
+  var parts = List<Part>()
+  for i, cage in cages {
+    spec guides_aside = if i <= lead { party.lead_guides() } else { 0 }
+
+    invariant spare_later == cages[i..].sum(each => each.free - 1) - guides_aside
+    invariant 0 <= waiting_guides <= waiting <= spare_later
+    invariant parts.size == i
+    invariant parts.sum(part => part.children) + waiting - waiting_guides
+      == party.adults + party.children - cages.size
+    invariant parts.sum(part => part.guides) + waiting_guides + guides_aside == party.guides
+    invariant if i > lead { parts[lead].guides >= party.lead_guides() }
+    invariant riders_in(parts) + waiting + cages.size - i + guides_aside == party.heads()
+    invariant spare_later == seats_in(cages[i..]) - (cages.size - i) - guides_aside
+    invariant if direction is :down {
+      every cut in 1..=i {
+        riders_in(parts[..cut]) <= fewest_riders(party, cut, seats_in(cages[cut..]))
+      }
+    }
+
+    invariant if direction is :up and i < cages.size {
+      waiting == 0 or riders_in(parts) == seats_in(cages[..i])
+    }
+
+    invariant if direction is :up {
+      every cut in 0..i {
+        party.heads() - riders_in(parts[..cut])
+          <= fewest_riders(party, cages.size - cut, seats_in(cages[..cut]))
+      }
+    }
+
+    lead_guides = if i == lead { party.lead_guides() } else { 0 }
+    spare = cage.free - 1 - lead_guides
+    spare_later -= spare
+    boarding = match direction {
+      :down => max(waiting - spare_later, 0)
+      :up => min(waiting, spare)
+    }
+
+    guides = portion(boarding, waiting_guides, waiting)
+    waiting -= boarding
+    waiting_guides -= guides
+    parts.push(Part {
+      at: cage.at,
+      adults: 1,
+      children: boarding - guides,
+      guides: guides + lead_guides,
+    })
+  }
+
+  parts
+}
+
 // Returns one part for each of the cages.
 pub fn divide(party: Party, cages: [Cage], direction: Direction) -> List<Part> {
   proved require has_seats(cages, party, direction) and cages.size <= party.adults
@@ -161,59 +216,18 @@ pub fn divide(party: Party, cages: [Cage], direction: Direction) -> List<Part> {
   claim is_packed(result, cages, party, direction)
   claim has_adults_in_proportion(result) and has_adults_where_needed(result)
 
-  // Set aside an adult for each cage and the lead guide, and then share out everyone else.
-  lead = lead_cage(cages.size, direction)
-  var waiting = Party {
-    adults: party.adults - cages.size,
-    children: party.children,
-    guides: party.guides - party.lead_guides(),
-  }
+  packed = pack(party, cages, direction)
+  spare_adults = apportion(party.adults - cages.size, packed.map(part => part.children))
+  parts = List.filled_by(packed.size, i => Part {
+    ..packed[i],
+    adults: 1 + spare_adults[i],
+    children: packed[i].children - spare_adults[i],
+  })
 
-  var spare_later = cages.sum(cage => cage.free) - cages.size - party.lead_guides()
-  var parts = List<Part>()
-  for i, cage in cages {
-    spec guides_aside = if i <= lead { party.lead_guides() } else { 0 }
-
-    invariant spare_later == cages[i..].sum(each => each.free - 1) - guides_aside
-    invariant waiting.heads() <= spare_later
-    invariant parts.size == i
-    invariant parts.sum(part => part.adults) + waiting.adults + cages.size - i == party.adults
-    invariant parts.sum(part => part.children) + waiting.children == party.children
-    invariant parts.sum(part => part.guides) + waiting.guides + guides_aside == party.guides
-    invariant if i > lead { parts[lead].guides >= party.lead_guides() }
-    invariant riders_in(parts) + waiting.heads() + cages.size - i + guides_aside == party.heads()
-    invariant spare_later == seats_in(cages[i..]) - (cages.size - i) - guides_aside
-    invariant if direction is :down {
-      every cut in 1..=i {
-        riders_in(parts[..cut]) <= fewest_riders(party, cut, seats_in(cages[cut..]))
-      }
-    }
-
-    invariant if direction is :up and i < cages.size {
-      waiting.heads() == 0 or riders_in(parts) == seats_in(cages[..i])
-    }
-
-    invariant if direction is :up {
-      every cut in 0..i {
-        party.heads() - riders_in(parts[..cut])
-          <= fewest_riders(party, cages.size - cut, seats_in(cages[..cut]))
-      }
-    }
-
-    lead_guides = if i == lead { party.lead_guides() } else { 0 }
-    spare = cage.free - 1 - lead_guides
-    spare_later -= spare
-    boarding = waiting.board(match direction {
-      :down => max(waiting.heads() - spare_later, 0)
-      :up => min(waiting.heads(), spare)
-    })
-
-    parts.push(Part {
-      at: cage.at,
-      adults: boarding.adults + 1,
-      children: boarding.children,
-      guides: boarding.guides + lead_guides,
-    })
+  prove parts.sum(part => part.adults - 1) == party.adults - cages.size
+  prove parts.sum(part => companions(part)) == packed.map(part => part.children).sum()
+  prove every i, part in parts {
+    part.adults - 1 == spare_adults[i] and companions(part) == packed.map(each => each.children)[i]
   }
 
   parts

@@ -30,7 +30,7 @@ test "the lead guide's cage needs a seat for an adult too" {
 }
 
 test "adults are spread among the children, and a guide is first down and last up" {
-  expect loads(class, [10, 10, 10], :down) == [(2, 3, 1), (2, 8, 0), (1, 9, 0)]
+  expect loads(class, [10, 10, 10], :down) == [(1, 4, 1), (2, 8, 0), (2, 8, 0)]
   expect loads(class, [10, 10, 10], :up) == [(2, 8, 0), (2, 8, 0), (1, 4, 1)]
 }
 
