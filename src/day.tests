@@ -56,3 +56,17 @@ test "visitors need a guide for every so many of them, and crews need none" {
   expect small_mine().guides_needed(party("a", each(Kind.tour, Kind.event), 31)) == 2
   expect small_mine().guides_needed(party("a", :crew, 31)) == 0
 }
+
+test "a stray space doesn't make a second guide or a second booking" {
+  expect Day {
+    ..small_day(),
+    guides: [guide("Ana"), guide("Ana ")],
+  }.validate() fails :repeated_guide("Ana ")
+
+  twice = small_day([party("Oak School", :school, 4), party("Oak  School", :school, 4)])
+  expect twice.validate() fails :repeated_request("Oak  School")
+}
+
+test "an id that prints as nothing is blank" {
+  expect error_after(`"a"`, `"\u200e"`) == `"requests[0].id": can't be blank`
+}
