@@ -1,3 +1,4 @@
+import random
 import ./samples { at, guide, party, small_day, small_mine }
 
 const source = """
@@ -69,4 +70,56 @@ test "a stray space doesn't make a second guide or a second booking" {
 
 test "an id that prints as nothing is blank" {
   expect error_after(`"a"`, `"\u200e"`) == `"requests[0].id": can't be blank`
+}
+
+const invisibles: List<Text> = ["", "", "\u{200b}", "\u{200e}", "\u{ad}", "\u{feff}", "\u{fe0f}"]
+const gaps: List<Text> = [" ", "  ", "\u{a0}", "\u{2009}", "\t", "\r\n", "\u{1}", "\u{202e}"]
+
+fn pick(edit rng: random.Rng, choices: [Text]) -> Text { choices[rng.below(choices.size)] }
+
+// One of the many ways that a name may arrive after it's typed, pasted or exported.
+fn retyped(edit rng: random.Rng, name: Str) -> Text {
+  var text = ""
+  for c in (pick(edit rng, ["", " "]) + name + pick(edit rng, ["", " "])).chars {
+    text.add(match c {
+      ' ' => pick(edit rng, gaps)
+      'ë' => pick(edit rng, ["ë", "e\u{308}", "e\u{200e}\u{308}"])
+      else => "{c}"
+    })
+
+    text.add(pick(edit rng, invisibles))
+  }
+
+  text
+}
+
+// A day with two guides, one with two contracts and one with two requests, all with these names.
+fn days_naming(names: [Text]) -> List<Day> {
+  [
+    Day { ..small_day(), guides: names.map(name => guide(name)) },
+    Day { ..small_day(), contracts: names.map(name => Contract { name, percent: 10 }) },
+    small_day(names.map(name => party(name, :tour, 4))),
+  ]
+}
+
+fn is_valid(day: Day) -> Bool {
+  day.validate() catch _ { return false }
+  true
+}
+
+test "two names are both accepted just when a reader can tell them apart" (seed: u64) {
+  var rng = random.new(seed)
+  names: List<Text> = ["Zoë", "Zoe", "zoe", "Zoë B", "ZoëB", "1 23", "12 3", "李 明"]
+  for a in names {
+    for b in names {
+      for day in days_naming([retyped(edit rng, a), retyped(edit rng, b)]) {
+        expect is_valid(day) == (a != b)
+      }
+    }
+  }
+}
+
+test "a name needs something that can be read" (seed: u64) {
+  var rng = random.new(seed)
+  expect Name.of(retyped(edit rng, each("", " "))) is none
 }
