@@ -52,3 +52,6 @@ SPEC.md is a short brief. These are the readings that the program takes, for the
 - The timetable is taken as given, with no check that one cage could run it. A trip that would end
   after closing is left unused.
 - A day with an unknown field, a repeated name, an unknown contract or shares over 100% is rejected.
+- Two names are the same if they differ only in extra spaces, in invisible characters or in how an
+  accent was typed. A control character counts as a space, and a name of nothing but these is blank.
+  So "Ana " repeats "Ana", but "ana" doesn't. A request has to spell its contract's name exactly.

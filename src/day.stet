@@ -2,13 +2,13 @@
 import json { Json }
 import ./clock { Minute, Time }
 import ./fairness
+import ./names { Name, as_read }
 import ./safety
 
 // The bound only keeps sums and products of counts from overflowing.
 pub type Count = Int where 0 <= it <= 1_000_000_000
 pub type PositiveCount = Int where 1 <= it <= 1_000_000_000
 pub type Percent = Int where 1 <= it <= 100
-pub type Name = Text where not it.is_blank(), "can't be blank"
 
 pub type Timetable = List<Time>
   where every i in 1..it.size { it[i - 1].minute < it[i].minute },
@@ -133,14 +133,15 @@ pub DayError is Shown {
 }
 
 fn first_repeat(names: [Text]) -> Text? {
-  claim (result is none) == names.all_distinct(name => name)
+  claim (result is none) == names.all_distinct(name => as_read(name))
 
   var seen = Set<Text>()
   for i, name in names {
-    invariant every each: Text { seen.has(each) == names[..i].has(each) }
+    invariant every each: Text {
+      seen.has(each) == names[..i].any(other => as_read(other) == each)
+    }
 
-    if seen.has(name) { return name }
-    seen.add(name)
+    if not seen.add(as_read(name)) { return name }
   }
 
   none

@@ -1,6 +1,7 @@
 // What makes a plan fair. As in safety.stet, only claims use these definitions, and they call none
-// of the planner's code.
+// of the planner's code but `as_read`, which says when two names are the same.
 import ./day { Day, Request }
+import ./names { as_read }
 import ./safety { is_safe }
 import ./visit { Grant, Visit }
 
@@ -8,9 +9,11 @@ part proofs/fairness
 
 // The days that have to be planned. Any other is rejected.
 pub spec fn adds_up(day: Day) -> Bool {
-  day.guides.all_distinct(guide => guide.name)
-    and day.contracts.all_distinct(contract => contract.name)
-    and day.requests.all_distinct(request => request.id)
+  claim if result { day.requests.all_distinct(request => request.id) }
+
+  day.guides.all_distinct(guide => as_read(guide.name))
+    and day.contracts.all_distinct(contract => as_read(contract.name))
+    and day.requests.all_distinct(request => as_read(request.id))
     and day.contracts.sum(contract => contract.percent) <= 100
     and every request in day.requests {
       if request.contract is some(name) { day.contracts.any(contract => contract.name == name) }

@@ -1,0 +1,26 @@
+// The people at the shaft tell guides and parties apart by their printed names, so that's how names
+// are compared.
+import unicode
+
+pub type Name = Text where not as_read(it).is_empty(), "can't be blank"
+
+// The tables print a control character as U+FFFD, so one can't be told from another.
+fn is_gap(c: Char) -> Bool { c.is_space() or c.is_unsafe_to_print() or c == '\u{fffd}' }
+
+// Returns the name without what a reader can't see: invisible characters, space around it, the kind
+// and width of each gap between its words, and how its accents were typed.
+pub fn as_read(name: Str) -> Text {
+  claim never panics
+  claim terminates
+
+  var visible = ""
+  for c in unicode.format_table([[name]], []).chars {
+    if is_gap(c) {
+      visible.push(' ')
+    } else if not unicode.is_default_ignorable(c) {
+      visible.push_char(c)
+    }
+  }
+
+  unicode.nfc(visible.words().list().join(" "))
+}
