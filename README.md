@@ -41,12 +41,12 @@ down so far, less everyone sent up.
 
 ## The library
 `hoist.plan` takes a `Day` (src/day.stet), which you can build in code or read from JSON, and returns
-its grants and refusals. `Sheet.new(plan)` lays those out trip by trip. From a file in src/:
+its grants and refusals. `Sheet.new(plan)` lays those out trip by trip. hoist.stet lists the types.
+To use it in another project, run `stet add THIS_FOLDER mine/hoist` there:
 
 ```stet
 import io
-import ./day { Day }
-import ./hoist
+import mine/hoist { Day }
 
 fn main() {
   plan = hoist.plan(Day.from_json(io.read("examples/morning.json")))
@@ -76,7 +76,7 @@ over 100%. Unless it crashes, which is only tested, it returns a plan for any ot
 - Each alternative is for the same party and stay, and the plan with that one added would keep all
   of these rules, for the alternative's own times.
 
-**Every plan is fair.** src/fairness.stet and `Plan` in src/hoist.stet state the rules.
+**Every plan is fair.** src/fairness.stet and `Plan` in hoist.stet state the rules.
 - Each request is granted once or refused once, and nothing else is.
 - A request is only refused if no choice of cages and guides would carry it safely, even with every
   grant of a lower priority taken away. The other grants count as they stand: it isn't proved, or

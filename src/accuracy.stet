@@ -2,7 +2,7 @@
 // they call none of the code that makes the sheet.
 import ./clock { Time }
 import ./day { Day, Mine }
-import ./hoist { Plan }
+import ../hoist { Plan }
 import ./safety { fits_cage, riders_on }
 import ./sheet { Granted, Riders, Sheet, Times, Trip }
 import ./visit { Direction, Grant, Leg }

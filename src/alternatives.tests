@@ -1,5 +1,5 @@
 import ./day { Day, Mine }
-import ./hoist
+import ../hoist
 import ./model { Way, at_any_time, preferred_ways, random_day, try_everything }
 import ./samples { at, party, small_day, small_mine }
 

@@ -149,7 +149,7 @@ fn first_repeat(names: [Text]) -> Text? {
 
 pub fn Day.contracted_percent(self) -> Int { @contracts.sum(contract => contract.percent) }
 
-pub fn Day.validate(self) {
+pub fn Day.validate(self) fails DayError {
   claim succeeds == fairness.adds_up(self)
 
   if first_repeat(@guides.map(guide => guide.name)) is some(name) {
@@ -174,4 +174,4 @@ pub fn Day.validate(self) {
 }
 
 // Unknown fields are rejected, since a misspelled limit would otherwise be ignored.
-pub fn Day.from_json(source: [u8]) -> Day { json.decode_strict<Day>(source) }
+pub fn Day.from_json(source: [u8]) -> Day fails json.Error { json.decode_strict<Day>(source) }

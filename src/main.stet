@@ -2,7 +2,7 @@
 import cli
 import io
 import ./day { Day }
-import ./hoist
+import ../hoist
 import ./report { report }
 import ./sheet { Sheet }
 

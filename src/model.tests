@@ -3,7 +3,7 @@
 import random
 import ./clock { Time }
 import ./day { Contract, Day, EmergencyHold, Guide, Kind, LowerLimit, Mine, Request }
-import ./hoist
+import ../hoist
 import ./search { Reason }
 import ./visit { Grant, Part, Visit }
 

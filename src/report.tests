@@ -1,6 +1,6 @@
 // Reads the printed tables back, so that other tests can check what's really on the paper.
 import json
-import ./hoist
+import ../hoist
 import ./model { contested_day, random_day }
 import ./samples { at }
 import ./search { Reason }

@@ -1,5 +1,5 @@
 import ./day { Count, Day, LowerLimit }
-import ./hoist
+import ../hoist
 import ./model { Way, contested_day, preferred_ways, random_day, try_everything }
 import ./samples { at, guide, party, small_day, small_mine }
 import ./visit { Grant }

@@ -5,7 +5,7 @@ import ./accuracy {
 }
 import ./clock { Time }
 import ./day { Day }
-import ./hoist { Plan }
+import ../hoist { Plan }
 import ./safety { riders_on }
 import ./search { Reason }
 import ./visit { Direction, Grant, Leg }

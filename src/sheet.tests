@@ -1,5 +1,5 @@
 import ./day { Mine, Request }
-import ./hoist
+import ../hoist
 import ./model {
   Load, Way, at_any_time, contested_day, free_seats, is_within_limits, random_day, try_everything,
 }

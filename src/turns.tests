@@ -1,5 +1,5 @@
 // Replays plans turn by turn, with the order worked out from README.md and the exhaustive search.
-import ./hoist { Plan }
+import ../hoist { Plan }
 import ./model { contested_day, could_carry, random_day, try_everything }
 
 fn share_of(day: Day, request: Request) -> Int {

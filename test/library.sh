@@ -7,7 +7,8 @@ project=$(cd "$(dirname "$0")/.." && pwd)
 stet new caller tool empty
 cd caller
 stet add "$project" mine/hoist
-cp "$project/examples/morning.json" .
+mkdir examples
+cp "$project/examples/morning.json" examples/
 sed -n '/^```stet$/,/^```$/p' "$project/README.md" | grep -v '^```' > src/main.stet
 stet needs --fix
 stet run src/main.stet > out

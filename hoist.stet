@@ -1,12 +1,55 @@
 // The library's entry point: `plan` shares one day's trips among its requests.
-import ./alternatives { alternatives, differs_only_in_times }
-import ./day { Day, Request }
-import ./fairness { adds_up, are_in_turn, is_rightly_refused }
-import ./ledger { Ledger, admits_whatever_is_safe, keeps_within_limits, stays_safe }
-import ./safety { is_safe }
-import ./search { Reason }
-import ./turns
-import ./visit { Grant }
+
+pub module
+
+import ./src/alternatives { alternatives, differs_only_in_times }
+import ./src/clock
+import ./src/day
+import ./src/fairness { adds_up, are_in_turn, is_rightly_refused }
+import ./src/ledger { Ledger, admits_whatever_is_safe, keeps_within_limits, stays_safe }
+import ./src/names
+import ./src/safety { is_safe }
+import ./src/search
+import ./src/sheet
+import ./src/turns
+import ./src/visit
+
+// What a day is made of.
+pub type Day = day.Day
+pub type DayError = day.DayError
+pub type Mine = day.Mine
+pub type EmergencyHold = day.EmergencyHold
+pub type LowerLimit = day.LowerLimit
+pub type Guide = day.Guide
+pub type Contract = day.Contract
+pub type Request = day.Request
+pub type Kind = day.Kind
+pub type Time = clock.Time
+
+// The values that a day's fields may have.
+pub type Name = names.Name
+pub type Count = day.Count
+pub type PositiveCount = day.PositiveCount
+pub type Percent = day.Percent
+pub type Minute = clock.Minute
+pub type RideMinutes = day.RideMinutes
+pub type Timetable = day.Timetable
+
+// What a plan is made of.
+pub type Grant = visit.Grant
+pub type Visit = visit.Visit
+pub type Leg = visit.Leg
+pub type Part = visit.Part
+pub type Reason = search.Reason
+
+// A plan laid out trip by trip.
+pub type Sheet = sheet.Sheet
+pub type Trip = sheet.Trip
+pub type Direction = visit.Direction
+pub type Riders = sheet.Riders
+pub type Times = sheet.Times
+pub type Granted = sheet.Granted
+pub type Refused = sheet.Refused
 
 // Any one of the alternatives could be added to the plan. They aren't held, so two of them, even
 // for different parties, may need the same seats.
@@ -65,7 +108,7 @@ fn with_alternatives(ledger: Ledger, refused: turns.Refused) -> Refusal {
 }
 
 // Fails with a DayError if the day's names or shares don't add up.
-pub fn plan(day: Day) -> Plan {
+pub fn plan(day: Day) -> Plan fails DayError {
   claim terminates
   claim succeeds == adds_up(day)
   claim if succeeds { result.day == day }

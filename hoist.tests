@@ -1,5 +1,5 @@
-import ./day { Contract, Count, Mine, Request }
-import ./samples { at, party, small_day, small_mine }
+import ./src/day { Contract, Count, Mine, Request }
+import ./src/samples { at, party, small_day, small_mine }
 
 // A request for the one cage at 09:00, which has ten seats.
 fn rival(id: Str, size: Count, contract: Text? = none, priority: Int = 0) -> Request {
