@@ -256,16 +256,9 @@ pub fn share_out(edit ledger: Ledger) -> List<Refused> {
   claim ledger.day == old ledger.day and are_justified(ledger.day, ledger.grants, result)
   claim every request in ledger.day.requests { answers(ledger.grants, result, request) == 1 }
 
-  spec day = copy ledger.day
   groups = by_priority(ledger.day)
   var refused = List<Refused>()
-  for i, equals in groups {
-    invariant every grant in ledger.grants {
-      i > 0 and grant.request.priority >= priority_at(day, groups[i - 1][0])
-    }
-
-    share_among(edit ledger, equals, edit refused)
-  }
+  for equals in groups { share_among(edit ledger, equals, edit refused) }
 
   refused
 }

@@ -154,13 +154,6 @@ proof fn no_more_than(guides: [Size], free: [Size]) {
   pigeonhole(guides, guide => guide, free)
 }
 
-proof fn riders_by_kind(parts: [Part]) {
-  claim riders_in(parts)
-    == parts.sum(part => part.adults)
-      + parts.sum(part => part.children)
-      + parts.sum(part => part.guides)
-}
-
 proof fn seats_the_party(rival: Visit, ledger: Ledger, request: Request, party: Party) {
   require ledger.admits(request, rival)
   require is_party_of(party, request) and party.guides == ledger.day.mine.guides_needed(request)
@@ -176,8 +169,6 @@ proof fn is_going_or_coming(mine: Mine, request: Request, visit: Visit, minute: 
     departed_by(visit.down.parts, minute),
     yet_to_leave(visit.up.parts, minute - mine.ride_minutes),
   )
-
-  riders_by_kind(visit.down.parts)
 }
 
 proof fn needs_no_more_room(visit: Visit, rival: Visit, ledger: Ledger, request: Request) {
