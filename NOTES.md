@@ -4,7 +4,9 @@
 SPEC.md is a short brief. These are the readings that the program takes, for the owner to confirm.
 
 - **What is a contracted share a share of?** Of the places granted, when requests of one priority
-  compete. It's not a cap, and seats that a contract doesn't ask for go to others.
+  compete. It's not a cap, and seats that a contract doesn't ask for go to others. It's counted over
+  the whole day, so a 60% contract can lose a busy cage to a 40% one because of a grant at a time
+  that nobody else wanted. The alternative is to count only the cages that are competed for.
 - **What is emergency capacity?** Seats in the cage: some on every trip, and more during given
   periods. To keep room underground for rescuers, lower the underground limit.
 - **Does a guide count as a school group's adult?** No. Every part has one of the group's own adults.
@@ -13,6 +15,19 @@ SPEC.md is a short brief. These are the readings that the program takes, for the
 - **May a ride up end at the very minute of closing?** Yes. Crews have to be up by then too.
 - **May a grant be moved to make room for a later request?** No. So a request can be refused although
   some other arrangement of the whole day would have carried everyone.
+- **How far apart may a divided party's cages be?** Any time, unless `max_wait_minutes` is set. With
+  descents at only 09:00 and 14:00, half a school waits below for five hours. The alternative is to
+  require that field.
+- **Is one adult enough for any number of children in a cage?** Yes. There's no ratio.
+- **Does a grant last when the day is planned again?** No, each plan starts afresh. If a refused
+  party's times are changed to an alternative, another party may lose its place. To prevent that,
+  leave the refused request in, and add the alternative as a new one with the lowest priority.
+- **Should the timetable be checked?** It isn't. Descents at 09:00 and 09:01 are both used, even with
+  a ride of four minutes, which is only right if the shaft has a second cage.
+- **Is 00:30 ever the next morning?** No, that's 24:30. On a day that closes at 26:00, a lower limit
+  or a hold from 00:30 is for the night before, and protects nobody. Such a day could be rejected.
+- **Can a guide have two shifts?** No. Listed again under another name, such as "Ana (pm)", they
+  count as a second person, so the two shifts mustn't overlap.
 
 ## Rules that must always hold
 1. Everyone who is sent down, guides included, has a place on a later ride up that ends by closing.

@@ -70,7 +70,7 @@ over 100%. Unless it crashes, which is only tested, it returns a plan for any ot
   by closing. Its rides are on the timetable, and within its times and the longest wait.
 - No cage carries more than its capacity less the emergency seats.
 - In no minute are more people underground than the limits allow.
-- A party's cages are consecutive, and each has one of its own adults.
+- A party's cages are consecutive on the timetable, and each has one of its own adults.
 - Every party but a crew has enough guides, with one in its first cage down and one in its last cage
   up. They're on duty, and with no other party.
 - Each alternative is for the same party and stay, and the plan with that one added would keep all
@@ -95,6 +95,10 @@ over 100%. Unless it crashes, which is only tested, it returns a plan for any ot
 - The text that `Sheet.to_json` returns means that sheet. How a time is spelled is only tested, for
   every minute.
 
+**Adults are spread among the children.** When src/split.stet divides a party, each cage is within
+one of its exact share of the spare adults, and none has fewer adults than a cage with less of the
+party. That the printed plan keeps the second rule is only tested.
+
 The proofs start at a `Day` and stop at the `Sheet` and its JSON. They don't reach the printed tables.
 
 ## What's only tested
@@ -106,7 +110,11 @@ days. That also checks the refusals and the order of the grants a second way.
 - The printed tables. They're read back and compared with the sheet, and what's read is checked
   against the limits, closing, the parties' times, the guides' shifts and the room for each
   alternative. Names in those tests are one word.
+- Which spellings count as the same name, and so as a repeat.
+- That another project can add the library and run the example above.
 - Reading the day, and that the command prints that day's sheet, with the right exit code.
 - That nothing crashes. Sums and indexes that aren't proved safe are checked at run time, and would
   stop the program. Parties of a billion are tested, and so is a day of 5,000 requests and over 700
-  trips, which takes under a second.
+  trips, which takes under a second. Each of those has at most two hours in which to go down.
+  If 5,000 parties can each go at any time of the day, planning has taken up to 20 seconds, and
+  20,000 such parties take over a minute.
