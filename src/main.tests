@@ -70,3 +70,76 @@ test "a reader that goes away ends the tool with 141" with scenarios {
     expect process.wait_for_exit(1m) == 141
   })
 }
+
+// A concert of 15 goes down at `start` for two hours. `mine` has the trips, closing and periods.
+fn concert_night(mine: Str, start: Str = "22:00") -> Text {
+  """
+    \{"mine": \{"cage_capacity": 20, "emergency_seats": 2, "underground_limit": 60,
+      "ride_minutes": 4, "visitors_per_guide": 30, {mine}},
+     "guides": [\{"name": "Ana", "from": "00:00", "until": "26:00"}],
+     "requests": [\{"id": "concert", "kind": "event", "adults": 15, "earliest": "{start}",
+      "latest": "{start}", "stay_minutes": 120}]}
+    """
+}
+
+const late_trips: Str = `"descents": ["22:00"], "ascents": ["24:35"], "closing": "26:00"`
+const fan_work: Str = `"lower_limits": [{"from": "00:30", "until": "01:00", "limit": 5}]`
+
+fn wrong_morning(list: Str) -> CommandResult {
+  problem = "the period from 00:30 in {list} is over by the first descent"
+  CommandResult { exit_code: 1, stderr: "hoist: {problem}; for the next morning, write 24:30\n" }
+}
+
+test "a limit or a hold that's written for the wrong morning is a mistake" with scenarios {
+  hold = `"emergency_holds": [{"from": "00:30", "until": "01:00", "seats": 20}]`
+  only_just = `"descents": ["01:00", "22:00"], "ascents": ["24:10"], "closing": "24:31"`
+  with_tool(() => {
+    expect run_command("", input: concert_night("{late_trips}, {fan_work}"))
+      == wrong_morning("lower_limits")
+    expect run_command("--json", input: concert_night("{late_trips}, {hold}"))
+      == wrong_morning("emergency_holds")
+    expect run_command("", input: concert_night("{only_just}, {fan_work}"))
+      == wrong_morning("lower_limits")
+  })
+}
+
+fn concert_refused(offer: Str) -> CommandResult {
+  refusal = "party    why\nconcert  too many people would be underground\n         {offer}\n"
+  CommandResult { stdout: "Hoist plan: none\n\nGranted: none\n\nRefused\n{refusal}" }
+}
+
+test "a limit that's written as 24:30 protects the next morning" with scenarios {
+  limit = `"lower_limits": [{"from": "24:30", "until": "25:00", "limit": 5}]`
+  with_tool(() => {
+    expect run_command("", input: concert_night("{late_trips}, {limit}"))
+      == concert_refused("no other time works")
+  })
+}
+
+test "a limit that's still running at the first descent is for that morning only" with scenarios {
+  trips = `"descents": ["00:59", "22:00"], "ascents": ["03:10", "24:35"], "closing": "26:00"`
+  with_tool(() => {
+    expect run_command("", input: concert_night("{trips}, {fan_work}", start: "00:59"))
+      == concert_refused("could go down 22:00, up 24:35, back 24:39")
+  })
+}
+
+test "a limit is taken as written if the mine is closed by that time next morning" with scenarios {
+  trips = `"descents": ["22:00"], "ascents": ["24:10"], "closing": "24:30"`
+  tables = """
+    Hoist plan
+    time   way   people  free  below  riders
+    22:00  down      16     2     16  concert: 15 adults, guide Ana
+    24:10  up        16     2      0  concert: 15 adults, guide Ana
+
+    Granted
+    party    down   up     back   guides
+    concert  22:00  24:10  24:14  Ana
+
+    Refused: none
+    """
+  with_tool(() => {
+    expect run_command("", input: concert_night("{trips}, {fan_work}"))
+      == CommandResult { stdout: "{tables}\n" }
+  })
+}
