@@ -8,7 +8,7 @@ import ./src/day
 import ./src/fairness { adds_up, are_in_turn, is_rightly_refused }
 import ./src/ledger { Ledger, admits_whatever_is_safe, keeps_within_limits, stays_safe }
 import ./src/names
-import ./src/safety { is_safe }
+import ./src/safety { is_clear_of_next_morning, is_safe }
 import ./src/search
 import ./src/sheet
 import ./src/turns
@@ -62,6 +62,15 @@ pub type Plan {
 }
   claim adds_up(@day)
   claim is_safe(@day, @grants)
+  // Nobody is underground, or in the cage, during a period that was written a day too early.
+  claim every grant in @grants {
+    (every lower in @day.mine.lower_limits {
+      is_clear_of_next_morning(@day.mine, grant.visit, lower.from, lower.until)
+    })
+      and every hold in @day.mine.emergency_holds {
+        is_clear_of_next_morning(@day.mine, grant.visit, hold.from, hold.until)
+      }
+  }
   // Each request gets exactly one answer, and nothing else gets any.
   claim every request in @day.requests {
     @grants.count(grant => grant.request == request)

@@ -1,4 +1,5 @@
 import ./src/day { Contract, Count, Mine, Request }
+import ./src/model { random_day }
 import ./src/samples { at, party, small_day, small_mine }
 
 // A request for the one cage at 09:00, which has ten seats.
@@ -69,4 +70,73 @@ test "the largest parties are shared out without overflow" {
 
   day = Day { ..small_day(requests, mine), contracts: [Contract { name: "x", percent: 1 }] }
   expect plan(day).grants.map(grant => grant.request.id).join(" ") == "r3 r4 r5 r0 r1 r2"
+}
+
+const midnight = 24 * 60
+
+fn moved(time: Time, minutes: Int) -> Time { Time { minute: time.minute + minutes } }
+
+// Moves each period by what `minutes` gives for its start.
+fn with_periods_moved(mine: Mine, minutes: fn(Time) -> Int) -> Mine {
+  Mine {
+    ..mine,
+    lower_limits: mine.lower_limits.map(lower => LowerLimit {
+      ..lower,
+      from: moved(lower.from, minutes(lower.from)),
+      until: moved(lower.until, minutes(lower.from)),
+    }),
+    emergency_holds: mine.emergency_holds.map(hold => EmergencyHold {
+      ..hold,
+      from: moved(hold.from, minutes(hold.from)),
+      until: moved(hold.until, minutes(hold.from)),
+    }),
+  }
+}
+
+// A drawn day, which lasts half an hour, moved to start so many minutes before midnight.
+fn random_night(seed: u64, before_midnight: Int) -> Day {
+  day = random_day(seed)
+  start = midnight - before_midnight
+  mine = Mine {
+    ..with_periods_moved(day.mine, _ => start),
+    descents: day.mine.descents.map(time => moved(time, start)),
+    ascents: day.mine.ascents.map(time => moved(time, start)),
+    closing: moved(day.mine.closing, start),
+  }
+
+  guides = day.guides.map(guide => Guide {
+    ..guide,
+    from: moved(guide.from, start),
+    until: moved(guide.until, start),
+  })
+
+  requests = day.requests.map(request => Request {
+    ..request,
+    earliest: moved(request.earliest, start),
+    latest: moved(request.latest, start),
+    back_by: request.back_by.map(time => moved(time, start)),
+  })
+
+  Day { ..day, mine, guides, requests }
+}
+
+test "a night whose periods are copied from a 24-hour clock is rejected, or planned as meant" {
+  var rejected = 0, harmless = 0
+  for seed in 0..2000 {
+    meant = random_night(u64(seed), before_midnight: seed % 20)
+    mine =
+      with_periods_moved(meant.mine, from => if from.minute >= midnight { -midnight } else { 0 })
+    grants = plan(meant).grants
+    as_written = plan(Day { ..meant, mine }) catch _ {
+      expect mine != meant.mine
+      rejected += 1
+      continue
+    }
+
+    expect as_written.grants == grants
+    if mine != meant.mine { harmless += 1 }
+  }
+
+  // The nights are varied enough to mean something.
+  expect rejected > 1000 and harmless > 5
 }

@@ -1,11 +1,20 @@
 // What makes a plan fair. As in safety.stet, only claims use these definitions, and they call none
 // of the planner's code but `as_read`, which says when two names are the same.
-import ./day { Day, Request }
+import ./clock { Time }
+import ./day { Day, Mine, Request }
 import ./names { as_read }
 import ./safety { is_safe }
 import ./visit { Grant, Visit }
 
 part proofs/fairness
+
+// The period is over by the first descent, and the mine is still open when the clock next shows its
+// start.
+spec fn is_on_wrong_morning(mine: Mine, from: Time, until: Time) -> Bool {
+  mine.descents.size >= 1
+    and until.minute <= mine.descents[0].minute
+    and from.minute + 24 * 60 < mine.closing.minute
+}
 
 // The days that have to be planned. Any other is rejected.
 pub spec fn adds_up(day: Day) -> Bool {
@@ -17,6 +26,12 @@ pub spec fn adds_up(day: Day) -> Bool {
     and day.contracts.sum(contract => contract.percent) <= 100
     and every request in day.requests {
       if request.contract is some(name) { day.contracts.any(contract => contract.name == name) }
+    }
+    and every lower in day.mine.lower_limits {
+      not is_on_wrong_morning(day.mine, lower.from, lower.until)
+    }
+    and every hold in day.mine.emergency_holds {
+      not is_on_wrong_morning(day.mine, hold.from, hold.until)
     }
 }
 

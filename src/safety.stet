@@ -103,6 +103,14 @@ pub spec fn fits_underground(mine: Mine, minute: Int, people: Int) -> Bool {
   }
 }
 
+// If the period is over before the cage ever goes down, the party is all back at the surface by the
+// time that it would start the next morning.
+pub spec fn is_clear_of_next_morning(mine: Mine, visit: Visit, from: Time, until: Time) -> Bool {
+  if every descent in mine.descents { until.minute <= descent.minute } {
+    every up in visit.up.parts { up.at.minute + mine.ride_minutes <= from.minute + 24 * 60 }
+  }
+}
+
 pub spec fn everyone_returns(mine: Mine, grants: [Grant]) -> Bool {
   every grant in grants { is_round_trip(mine, grant.request, grant.visit) }
 }
