@@ -24,8 +24,6 @@ SPEC.md is a short brief. These are the readings that the program takes, for the
   leave the refused request in, and add the alternative as a new one with the lowest priority.
 - **Should the timetable be checked?** It isn't. Descents at 09:00 and 09:01 are both used, even with
   a ride of four minutes, which is only right if the shaft has a second cage.
-- **Is 00:30 ever the next morning?** No, that's 24:30. On a day that closes at 26:00, a lower limit
-  or a hold from 00:30 is for the night before, and protects nobody. Such a day could be rejected.
 - **Can a guide have two shifts?** No. Listed again under another name, such as "Ana (pm)", they
   count as a second person, so the two shifts mustn't overlap.
 
@@ -39,6 +37,8 @@ SPEC.md is a short brief. These are the readings that the program takes, for the
 7. An alternative time that's offered could really be granted, on top of the plan.
 8. Each request gets exactly one answer, and grants are made in order of priority and share.
 9. The printed sheet shows the whole plan, and nothing else.
+10. A day is rejected for a night period just when a lower limit or a hold ends by the first descent,
+    and would start before closing if it were 24 hours later. Any other period is taken as written.
 
 ## Other rules
 - A party gets the visit with the fewest cages, then the shortest time away, then the fewest cages
@@ -67,6 +67,8 @@ SPEC.md is a short brief. These are the readings that the program takes, for the
 - The timetable is taken as given, with no check that one cage could run it. A trip that would end
   after closing is left unused.
 - A day with an unknown field, a repeated name, an unknown contract or shares over 100% is rejected.
+- A period on the wrong morning is only reported if the day has no other mistake. The message names
+  the first such lower limit, or else the first such hold.
 - Two names are the same if they differ only in extra spaces, in invisible characters or in how an
   accent was typed. A control character counts as a space, and a name of nothing but these is blank.
   So "Ana " repeats "Ana", but "ana" doesn't. A request has to spell its contract's name exactly.

@@ -36,6 +36,13 @@ Times are `HH:MM`, and go on to 47:59 for events that end after midnight.
 Within a priority, the next grant goes to the contract that would then have the fewest people for
 its share. Each contract's requests are taken in the order listed. NOTES.md has the finer rules.
 
+A time after midnight is written as 24:30, and 00:30 is always the morning before. To catch that
+slip, a day is rejected if a lower limit or an emergency hold has its `until` at or before the first
+descent, and its `from`, with 24 hours added, is before closing. Any other period is taken as
+written. So one that's still running at the first descent counts for that same morning, and not the
+next. A day with no descents isn't checked in this way, and nor are guides' shifts or requests'
+times.
+
 In the printed plan, `free` is the seats that could still be assigned, and `below` is everyone sent
 down so far, less everyone sent up.
 
@@ -62,14 +69,17 @@ fn main() {
 ```
 
 ## What's proved
-`hoist.plan` always ends. It rejects a day only for a repeated name, an unknown contract or shares
-over 100%. Unless it crashes, which is only tested, it returns a plan for any other day.
+`hoist.plan` always ends. It rejects a day only for a repeated name, an unknown contract, shares
+over 100% or a period that's written for the wrong morning, by the rule above, and it plans no such
+day. Unless it crashes, which is only tested, it returns a plan for any other day.
 
 **Every plan is safe.** src/safety.stet states the rules.
 - Every party that goes down comes up, with as many adults, children and guides, after its stay and
   by closing. Its rides are on the timetable, and within its times and the longest wait.
 - No cage carries more than its capacity less the emergency seats.
 - In no minute are more people underground than the limits allow.
+- If a lower limit or a hold is over by the first descent, everyone is back at the surface by the
+  time that it would start the next morning.
 - A party's cages are consecutive on the timetable, and each has one of its own adults.
 - Every party but a crew has enough guides, with one in its first cage down and one in its last cage
   up. They're on duty, and with no other party.
@@ -111,6 +121,7 @@ days. That also checks the refusals and the order of the grants a second way.
   against the limits, closing, the parties' times, the guides' shifts and the room for each
   alternative. Names in those tests are one word.
 - Which spellings count as the same name, and so as a repeat.
+- Which period and times the message names, when a day is rejected for the wrong morning.
 - That another project can add the library and run the example above.
 - Reading the day, and that the command prints that day's sheet, with the right exit code.
 - That nothing crashes. Sums and indexes that aren't proved safe are checked at run time, and would

@@ -116,7 +116,8 @@ fn with_alternatives(ledger: Ledger, refused: turns.Refused) -> Refusal {
   Refusal { request: refused.request, reason: refused.reason, alternatives: offers }
 }
 
-// Fails with a DayError if the day's names or shares don't add up.
+// Fails with a DayError if the day's names or shares don't add up, or if a lower limit or a hold is
+// written for the wrong morning.
 pub fn plan(day: Day) -> Plan fails DayError {
   claim terminates
   claim succeeds == adds_up(day)

@@ -1,6 +1,7 @@
 // Times of day, to the minute. As in a transit timetable, the hours go on past midnight, so that a
 // late event can end at 25:30.
 
+pub const day_minutes = 24 * 60
 pub const timeline_minutes = 48 * 60
 
 pub type Minute = Int where 0 <= it < timeline_minutes

@@ -1,6 +1,6 @@
 // What the planner is given: the mine, its guides and contracts, and the requests for one day.
 import json { Json }
-import ./clock { Minute, Time }
+import ./clock { Minute, Time, day_minutes }
 import ./fairness
 import ./names { Name, as_read }
 import ./safety
@@ -118,6 +118,7 @@ pub type DayError =
   | repeated_request(Text)
   | unknown_contract(request: Text, contract: Text)
   | shares_exceed_whole(Int)
+  | wrong_morning(list: Text, from: Time, next_morning: Time)
 
 pub DayError is Shown {
   fn text(self) -> LogLine {
@@ -128,6 +129,8 @@ pub DayError is Shown {
       :unknown_contract(request, contract) =>
         "request {request} names an unknown contract, {contract}"
       :shares_exceed_whole(total) => "the contracts' shares add up to {total}%"
+      :wrong_morning(list, from, next_morning) =>
+        "the period from {from} in {list} ends by the first descent; did you mean {next_morning}?"
     }
   }
 }
@@ -145,6 +148,15 @@ fn first_repeat(names: [Text]) -> Text? {
   }
 
   none
+}
+
+// Fails if the period would protect nobody as it's written, but starts before closing a day later.
+fn Mine.check_morning(self, list: Str, from: Time, until: Time) fails DayError {
+  first_descent = @descents.first() else return
+  next_morning = from.minute + day_minutes
+  if until.minute <= first_descent.minute and next_morning < @closing.minute {
+    fail DayError.wrong_morning(list, from, Time { minute: next_morning })
+  }
 }
 
 pub fn Day.contracted_percent(self) -> Int { @contracts.sum(contract => contract.percent) }
@@ -170,6 +182,11 @@ pub fn Day.validate(self) fails DayError {
     if request.contract is some(name) and not @contracts.any(contract => contract.name == name) {
       fail DayError.unknown_contract(request.id, name)
     }
+  }
+
+  for lower in @mine.lower_limits { @mine.check_morning("lower_limits", lower.from, lower.until) }
+  for hold in @mine.emergency_holds {
+    @mine.check_morning("emergency_holds", hold.from, hold.until)
   }
 }
 

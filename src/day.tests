@@ -123,3 +123,39 @@ test "a name needs something that can be read" (seed: u64) {
   var rng = random.new(seed)
   expect Name.of(retyped(edit rng, each("", " "))) is none
 }
+
+fn night(descents: List<Text>, closing: Str, limits: [(Str, Str)]) -> Day {
+  lower_limits =
+    limits.map(((from, until)) => LowerLimit { from: at(from), until: at(until), limit: 5 })
+  times = descents.map(time => at(time))
+  small_day([], Mine { ..small_mine(), descents: times, closing: at(closing), lower_limits })
+}
+
+fn wrong_morning(from: Str, next_morning: Str) -> DayError {
+  :wrong_morning("lower_limits", at(from), at(next_morning))
+}
+
+fn error_of(day: Day) -> DayError? {
+  day.validate() catch e { return e }
+  none
+}
+
+test "the period that's named is one that is on the wrong morning" {
+  limits = [("21:00", "23:00"), ("02:00", "03:00"), ("01:59", "22:00"), ("00:30", "01:00")]
+  expect error_of(night(["22:00"], "26:00", limits)) == wrong_morning("01:59", "25:59")
+}
+
+test "a period is checked up to the last time that can be written" {
+  expect error_of(night(["47:59"], "47:59", [("23:58", "47:59")]))
+    == wrong_morning("23:58", "47:58")
+  expect is_valid(night(["47:59"], "47:59", [("23:59", "47:59"), ("47:58", "47:59")]))
+}
+
+test "a day with no descents, a guide's shift and a request's times are taken as written" {
+  expect is_valid(night([], "26:00", [("00:30", "01:00")]))
+  expect is_valid(Day {
+    ..night(["22:00"], "26:00", []),
+    guides: [guide("Ana", "00:30", "01:00")],
+    requests: [party("a", :event, 4, earliest: "00:30", latest: "01:00")],
+  })
+}

@@ -86,8 +86,8 @@ const late_trips: Str = `"descents": ["22:00"], "ascents": ["24:35"], "closing":
 const fan_work: Str = `"lower_limits": [{"from": "00:30", "until": "01:00", "limit": 5}]`
 
 fn wrong_morning(list: Str) -> CommandResult {
-  problem = "the period from 00:30 in {list} is over by the first descent"
-  CommandResult { exit_code: 1, stderr: "hoist: {problem}; for the next morning, write 24:30\n" }
+  problem = "the period from 00:30 in {list} ends by the first descent"
+  CommandResult { exit_code: 1, stderr: "hoist: {problem}; did you mean 24:30?\n" }
 }
 
 test "a limit or a hold that's written for the wrong morning is a mistake" with scenarios {
