@@ -143,3 +143,59 @@ test "a limit is taken as written if the mine is closed by that time next mornin
       == CommandResult { stdout: "{tables}\n" }
   })
 }
+
+// A coach party of 15 needs every one of these guides.
+fn coach_tour(names: [Str], visitors_per_guide: Int) -> Text {
+  shift = `"from": "08:00", "until": "12:00"`
+  guides = names.map(name => "\{\"name\": {json.encode(name)}, {shift}}")
+  """
+    \{"mine": \{"cage_capacity": 20, "emergency_seats": 2, "underground_limit": 60,
+      "descents": ["09:00"], "ascents": ["10:30"], "ride_minutes": 4, "closing": "12:00",
+      "visitors_per_guide": {visitors_per_guide}},
+     "guides": [{guides.join(", ")}],
+     "requests": [\{"id": "coach", "kind": "tour", "adults": 15, "earliest": "09:00",
+      "latest": "09:00", "stay_minutes": 60}]}
+    """
+}
+
+test "a guide's name with a comma is printed in quotes, and is unchanged in JSON" with scenarios {
+  day = coach_tour(["Smith, Ben", "Jones, Ana"], 10)
+  tables = """
+    Hoist plan
+    time   way   people  free  below  riders
+    09:00  down      17     1     17  coach: 15 adults, guide "Smith, Ben", guide "Jones, Ana"
+    10:30  up        17     1      0  coach: 15 adults, guide "Jones, Ana", guide "Smith, Ben"
+
+    Granted
+    party  down   up     back   guides
+    coach  09:00  10:30  10:34  "Smith, Ben", "Jones, Ana"
+
+    Refused: none
+    """
+  with_tool(() => {
+    expect run_command("", input: day) == CommandResult { stdout: "{tables}\n" }
+    sheet = json.decode<Sheet>(run_command("--json", input: day).stdout)
+    expect sheet.granted[0].guides == ["Smith, Ben", "Jones, Ana"]
+    expect sheet.trips[0].parties[0].guides == ["Smith, Ben", "Jones, Ana"]
+  })
+}
+
+test "quotes in a guide's name are doubled only if the name is put in quotes" with scenarios {
+  day = coach_tour([`Ana "Pip" Lee`, `Roe, "Doc" Jo`, `"Red" Kim`], 5)
+  (ana, roe, kim) = (`Ana "Pip" Lee`, `"Roe, ""Doc"" Jo"`, `"""Red"" Kim"`)
+  tables = """
+    Hoist plan
+    time   way   people  free  below  riders
+    09:00  down      18     0     18  coach: 15 adults, guide {ana}, guide {roe}, guide {kim}
+    10:30  up        18     0      0  coach: 15 adults, guide {kim}, guide {roe}, guide {ana}
+
+    Granted
+    party  down   up     back   guides
+    coach  09:00  10:30  10:34  {ana}, {roe}, {kim}
+
+    Refused: none
+    """
+  with_tool(() => {
+    expect run_command("", input: day) == CommandResult { stdout: "{tables}\n" }
+  })
+}
