@@ -1,7 +1,9 @@
 // Reads the printed tables back, so that other tests can check what's really on the paper.
 import json
+import random
 import ../hoist
 import ./model { contested_day, random_day }
+import ./names { Name }
 import ./samples { at }
 import ./search { Reason }
 import ./sheet { Granted }
@@ -112,5 +114,89 @@ test "the tables and the JSON both say all that the sheet does" {
       expect read_report(report(sheet)) == sheet
       expect json.decode<Sheet>(sheet.to_json()) == sheet
     }
+  }
+}
+
+const name_pieces: List<Text> = [
+  "Al",
+  "Jo",
+  "guide ",
+  ",",
+  ", ",
+  `"`,
+  `"`,
+  " ",
+  "\u{200b}",
+  "\u{200e}",
+]
+
+fn random_name(edit rng: random.Rng) -> Name {
+  loop {
+    pieces = List.filled_by(1 + rng.below(5), _ => name_pieces[rng.below(name_pieces.size)])
+    if Name.of(pieces.join("")) is some(name) { return name }
+  }
+}
+
+// A person can't see invisible characters, or count spaces.
+fn as_seen(text: Str) -> Text {
+  text.replace("\u{200b}", "").replace("\u{200e}", "").words().list().join(" ")
+}
+
+// Reads names that each follow `label`, with commas between them. One that opens with a double
+// quote goes on to the next that isn't doubled.
+fn read_names(list: Str, label: Str) -> List<Text> {
+  var names = List<Text>(), rest = as_seen(list)
+  loop {
+    start = rest.trim().strip_prefix(label) else panic("each name has the label")
+    (name, after) = if start.strip_prefix(`"`) is some(inside) {
+      read_to_closing_quote(inside)
+    } else {
+      end = start.find_or_end(',')
+      (copy start[..end], copy start[end..])
+    }
+
+    names.push(as_seen(name))
+    if after.is_empty() { return names }
+    rest = copy (after.strip_prefix(",") else panic("a comma follows a closing quote"))
+  }
+}
+
+// Returns the name, and what follows it.
+fn read_to_closing_quote(text: Str) -> (Text, Text) {
+  (name, some(after)) = text.cut('"') else panic("an opening quote is closed")
+  more = after.strip_prefix(`"`) else return (name, after)
+  (rest_of_name, rest) = read_to_closing_quote(more)
+  ("{name}\"{rest_of_name}", rest)
+}
+
+// A sheet with one party, one trip and these guides.
+fn sheet_naming(guides: List<Text>) -> Sheet {
+  riders = Riders { id: "coach", adults: 1, children: 0, guides }
+  trip = Trip {
+    at: at("09:00"),
+    direction: :down,
+    people: 1 + guides.size,
+    free_seats: 0,
+    left_below: 1 + guides.size,
+    parties: [riders],
+  }
+
+  granted = Granted { id: "coach", times: read_times("09:00", "10:30", "10:34"), guides }
+  Sheet { trips: [trip], granted: [granted], refused: [] }
+}
+
+fn rest_of_line(text: Str, after: Str) -> Text {
+  (_, some(rest)) = text.cut_text(after) else panic("the tables have that text")
+  rest.lines()[0]
+}
+
+test "both tables' guides can be told apart, whatever commas or quotes their names have" {
+  var rng = random.new(1)
+  for _ in 0..10_000 {
+    guides: List<Text> = List.filled_by(1 + rng.below(4), _ => random_name(edit rng))
+    tables = report(sheet_naming(guides))
+    names = guides.map(name => as_seen(name))
+    expect read_names(rest_of_line(tables, after: "10:34"), "") == names
+    expect read_names(rest_of_line(tables, after: "1 adult,"), "guide ") == names
   }
 }
