@@ -39,6 +39,8 @@ SPEC.md is a short brief. These are the readings that the program takes, for the
 9. The printed sheet shows the whole plan, and nothing else.
 10. A day is rejected for a night period just when a lower limit or a hold ends by the first descent,
     and would start before closing if it were 24 hours later. Any other period is taken as written.
+11. The guides in a row of the Granted table can be told apart, whatever commas or quotes their names
+    have.
 
 ## Other rules
 - A party gets the visit with the fewest cages, then the shortest time away, then the fewest cages
@@ -72,3 +74,5 @@ SPEC.md is a short brief. These are the readings that the program takes, for the
 - Two names are the same if they differ only in extra spaces, in invisible characters or in how an
   accent was typed. A control character counts as a space, and a name of nothing but these is blank.
   So "Ana " repeats "Ana", but "ana" doesn't. A request has to spell its contract's name exactly.
+- A guide's name counts as beginning with a double quote, and so is printed in quotes, even if extra
+  spaces or invisible characters come first.

@@ -44,7 +44,9 @@ next. A day with no descents isn't checked in this way, and nor are guides' shif
 times.
 
 In the printed plan, `free` is the seats that could still be assigned, and `below` is everyone sent
-down so far, less everyone sent up.
+down so far, less everyone sent up. A guide's name that has a comma, or begins with a double quote,
+is printed in double quotes, with each one inside it doubled: `"Smith, Ben", "Roe, ""Doc"" Jo"`.
+The JSON and the library give names as they were written.
 
 ## The library
 `hoist.plan` takes a `Day` (src/day.stet), which you can build in code or read from JSON, and returns
@@ -120,6 +122,8 @@ days. That also checks the refusals and the order of the grants a second way.
 - The printed tables. They're read back and compared with the sheet, and what's read is checked
   against the limits, closing, the parties' times, the guides' shifts and the room for each
   alternative. Names in those tests are one word.
+- That the guides in a row can be told apart. Drawn names with commas, quotes, spaces and invisible
+  characters are read back from both tables.
 - Which spellings count as the same name, and so as a repeat.
 - Which period and times the message names, when a day is rejected for the wrong morning.
 - That another project can add the library and run the example above.

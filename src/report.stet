@@ -1,14 +1,22 @@
 // Prints a sheet for people to read.
 import unicode
 import ./clock { Time }
+import ./names { as_read }
 import ./sheet { Refused, Riders, Sheet, Times, Trip }
 
 fn joined(times: [Time]) -> Text { times.map(time => time.text()).join(" ") }
 
+// Quotes a name that would otherwise read as two guides, or as the start of a quoted name. A double
+// quote after nothing but spaces or invisible characters still looks like an opening one.
+fn guide_label(name: Str) -> Text {
+  needs_quotes = name.has(',') or as_read(name).starts_with(`"`)
+  if needs_quotes { "\"{name.replace(`"`, `""`)}\"" } else { name }
+}
+
 fn describe_riders(riders: Riders) -> Text {
   var who: List<Text> = [riders.adults.with_noun("adult", "adults")]
   if riders.children > 0 { who.push(riders.children.with_noun("child", "children")) }
-  for name in riders.guides { who.push("guide {name}") }
+  for name in riders.guides { who.push("guide {guide_label(name)}") }
   "{riders.id}: {who.join(", ")}"
 }
 
@@ -62,7 +70,7 @@ pub fn report(sheet: Sheet) -> Text {
     sheet.granted.map(each => {
       var row: List<Text> = [each.id]
       row.append(time_cells(each.times))
-      row.push(each.guides.join(", "))
+      row.push(each.guides.map(name => guide_label(name)).join(", "))
       row
     }),
     [],

@@ -200,3 +200,9 @@ test "both tables' guides can be told apart, whatever commas or quotes their nam
     expect read_names(rest_of_line(tables, after: "1 adult,"), "guide ") == names
   }
 }
+
+test "a quote that only looks like a name's first character doesn't join two guides" {
+  unseen = each(" ", "\u{200b}", "\u{200e}")
+  tables = report(sheet_naming(["{unseen}\"Ana", "Ben\""]))
+  expect read_names(rest_of_line(tables, after: "10:34"), "") == [`"Ana`, `Ben"`]
+}
