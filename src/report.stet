@@ -9,7 +9,7 @@ fn joined(times: [Time]) -> Text { times.map(time => time.text()).join(" ") }
 // Quotes a name that would otherwise read as two guides, or as the start of a quoted name. A double
 // quote after nothing but spaces or invisible characters still looks like an opening one.
 fn guide_label(name: Str) -> Text {
-  needs_quotes = name.has(',') or as_read(name).starts_with(`"`)
+  needs_quotes = name.has(',') or (name.has('"') and as_read(name).starts_with(`"`))
   if needs_quotes { "\"{name.replace(`"`, `""`)}\"" } else { name }
 }
 
