@@ -1,31 +1,7 @@
 # Notes
 
 ## Open questions
-SPEC.md is a short brief. These are the readings that the program takes, for the owner to confirm.
-
-- **What is a contracted share a share of?** Of the places granted, when requests of one priority
-  compete. It's not a cap, and seats that a contract doesn't ask for go to others. It's counted over
-  the whole day, so a 60% contract can lose a busy cage to a 40% one because of a grant at a time
-  that nobody else wanted. The alternative is to count only the cages that are competed for.
-- **What is emergency capacity?** Seats in the cage: some on every trip, and more during given
-  periods. To keep room underground for rescuers, lower the underground limit.
-- **Does a guide count as a school group's adult?** No. Every part has one of the group's own adults.
-  The same goes for any other party, since a tour may have children too.
-- **Do small parties that share a cage also share a guide?** No. Each party has its own.
-- **May a ride up end at the very minute of closing?** Yes. Crews have to be up by then too.
-- **May a grant be moved to make room for a later request?** No. So a request can be refused although
-  some other arrangement of the whole day would have carried everyone.
-- **How far apart may a divided party's cages be?** Any time, unless `max_wait_minutes` is set. With
-  descents at only 09:00 and 14:00, half a school waits below for five hours. The alternative is to
-  require that field.
-- **Is one adult enough for any number of children in a cage?** Yes. There's no ratio.
-- **Does a grant last when the day is planned again?** No, each plan starts afresh. If a refused
-  party's times are changed to an alternative, another party may lose its place. To prevent that,
-  leave the refused request in, and add the alternative as a new one with the lowest priority.
-- **Should the timetable be checked?** It isn't. Descents at 09:00 and 09:01 are both used, even with
-  a ride of four minutes, which is only right if the shaft has a second cage.
-- **Can a guide have two shifts?** No. Listed again under another name, such as "Ana (pm)", they
-  count as a second person, so the two shifts mustn't overlap.
+None.
 
 ## Rules that must always hold
 1. Everyone who is sent down, guides included, has a place on a later ride up that ends by closing.
@@ -43,6 +19,23 @@ SPEC.md is a short brief. These are the readings that the program takes, for the
     have.
 
 ## Other rules
+- A contracted share is a share of the places granted, when requests of one priority compete. It's
+  not a cap, and seats that a contract doesn't ask for go to others. It's counted over the whole
+  day, so a 60% contract can lose a busy cage to a 40% one because of a grant at a time that nobody
+  else wanted.
+- Emergency capacity is seats in the cage: some on every trip, and more during given periods. To
+  keep room underground for rescuers, lower the underground limit.
+- A guide doesn't count as a party's adult. Every part of any party has one of its own adults.
+- One adult is enough for any number of children in a cage. There's no ratio.
+- Parties that share a cage don't share a guide. Each has its own.
+- A guide has one shift. Listed again under another name, such as "Ana (pm)", they count as a second
+  person, so the two shifts mustn't overlap.
+- A ride up may end at the very minute of closing. Crews have to be up by then too.
+- A grant is never moved to make room for a later request. So a request can be refused although some
+  other arrangement of the whole day would have carried everyone.
+- A grant doesn't last when the day is planned again, since each plan starts afresh. README.md says
+  how to take up an alternative without moving anyone.
+- A divided party's cages may be any time apart, unless `max_wait_minutes` is set. It's optional.
 - A party gets the visit with the fewest cages, then the shortest time away, then the fewest cages
   that nobody else uses, and then the earliest.
 - A party takes the first rides up that seat it. It's divided if that gets everyone out sooner, or
@@ -66,8 +59,9 @@ SPEC.md is a short brief. These are the readings that the program takes, for the
 - If a ride up and a ride down leave in the same minute, the sheet lists the ride up first.
 - A period includes `from` and not `until`. A hold covers any ride that overlaps it. Where periods
   overlap, the strictest counts.
-- The timetable is taken as given, with no check that one cage could run it. A trip that would end
-  after closing is left unused.
+- The timetable is taken as given, with no check that one cage could run it. So descents at 09:00
+  and 09:01 are both used, even with a ride of four minutes. A trip that would end after closing is
+  left unused.
 - A day with an unknown field, a repeated name, an unknown contract or shares over 100% is rejected.
 - A period on the wrong morning is only reported if the day has no other mistake. The message names
   the first such lower limit, or else the first such hold.

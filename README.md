@@ -48,6 +48,22 @@ down so far, less everyone sent up. A guide's name that has a comma, or begins w
 is printed in double quotes, with each one inside it doubled: `"Smith, Ben", "Roe, ""Doc"" Jo"`.
 The JSON and the library give names as they were written.
 
+## Two things that may surprise you
+**Each plan starts afresh.** No grant is remembered, so if you change a refused request to its
+alternative and plan again, another party can lose its place. To take up an alternative without
+moving anyone, leave the day as it is, with the refused request still in it, and add a copy of that
+request with:
+- a new `id`,
+- `earliest` and `latest` set to the alternative's first and last times down, and no `back_by`,
+- a `priority` lower than every other request's, including any that you added in this way before.
+
+The copy is granted, and the original is still listed as refused. Take up one alternative at a time,
+and choose the next from the new plan, since two parties may have been offered the same seats.
+
+**A divided party's cages may be hours apart,** unless `max_wait_minutes` is set. They only have to
+be consecutive on the timetable. With descents at just 09:00 and 14:00, half a school can wait below
+for five hours.
+
 ## The library
 `hoist.plan` takes a `Day` (src/day.stet), which you can build in code or read from JSON, and returns
 its grants and refusals. `Sheet.new(plan)` lays those out trip by trip. hoist.stet lists the types.
@@ -119,6 +135,7 @@ days. That also checks the refusals and the order of the grants a second way.
 
 - Which visit and guides a party gets, the reason for a refusal, and which alternatives are offered,
   in what order.
+- That an alternative which is taken up as described above is granted, and moves nobody.
 - The printed tables. They're read back and compared with the sheet, and what's read is checked
   against the limits, closing, the parties' times, the guides' shifts and the room for each
   alternative. Names in those tests are one word.
