@@ -1,7 +1,11 @@
 # Notes
 
 ## Open questions
-None.
+- If `ride_minutes` has changed, does a visit with the same cages still stand? The ticket's first
+  round doesn't mention `back`, so the party keeps its cages, even if it's then back later than
+  promised. Changes lists it as `moved`.
+- Is a promised guide matched by exact spelling? The ticket only says that of ids. So a guide is
+  matched by the rule on names below, and retyping "Ana" as "Ana " changes nobody's visit.
 
 ## Rules that must always hold
 1. Everyone who is sent down, guides included, has a place on a later ride up that ends by closing.
@@ -9,14 +13,20 @@ None.
 3. There are never more people underground than the limit at that time.
 4. Each part of a divided school group travels with one of its adults, in consecutive cages.
 5. Every visiting party has its guides, and no guide is with two parties at once, or off duty.
-6. Nobody is refused while there's room for them, or to make room for a lower priority.
+6. Nobody is refused while there's room for them, or to make room for a lower priority that wasn't
+   promised.
 7. An alternative time that's offered could really be granted, on top of the plan.
-8. Each request gets exactly one answer, and grants are made in order of priority and share.
+8. Each request gets exactly one answer. Promised requests are settled first, and the other grants
+   are made in order of priority and share.
 9. The printed sheet shows the whole plan, and nothing else.
 10. A day is rejected for a night period just when a lower limit or a hold ends by the first descent,
     and would start before closing if it were 24 hours later. Any other period is taken as written.
 11. The guides in a row of the Granted table can be told apart, whatever commas or quotes their names
     have.
+12. A promise that the day still allows as it stands, alongside those kept before it, is kept. So new
+    requests and cancellations alone never change another party's promised visit.
+13. Whatever the plan to keep says, the new plan keeps rules 1 to 7.
+14. Changes lists every party whose visit differs from the plan to keep, and no other.
 
 ## Other rules
 - A contracted share is a share of the places granted, when requests of one priority compete. It's
@@ -33,8 +43,7 @@ None.
 - A ride up may end at the very minute of closing. Crews have to be up by then too.
 - A grant is never moved to make room for a later request. So a request can be refused although some
   other arrangement of the whole day would have carried everyone.
-- A grant doesn't last when the day is planned again, since each plan starts afresh. README.md says
-  how to take up an alternative without moving anyone.
+- A grant only lasts when the day is planned again with `--keep`. Otherwise each plan starts afresh.
 - A divided party's cages may be any time apart, unless `max_wait_minutes` is set. It's optional.
 - A party gets the visit with the fewest cages, then the shortest time away, then the fewest cages
   that nobody else uses, and then the earliest.
@@ -70,3 +79,13 @@ None.
   So "Ana " repeats "Ana", but "ana" doesn't. A request has to spell its contract's name exactly.
 - A guide's name counts as beginning with a double quote, and so is printed in quotes, even if extra
   spaces or invisible characters come first.
+- Of a party's promised guides who are free, those whose shifts end first are used, and then others
+  in the same way. A party's times are chosen first, and never so as to get a promised guide.
+- The people that a party was promised are those whom the plan to keep sends down.
+- The plan to keep may list its trips, and a party's guides, in any order. A party's trips and its
+  grant agree if they have the same times, and the same guides each way.
+- A plan to keep is rejected if it has an unknown field, a number of adults or children that no
+  request could have, a grant with no cage down or none up, or two ids that are the same name.
+- A promised visit that breaks a safety rule, as one that was edited by hand may, is no mistake. The
+  party is planned again, from the second round.
+- A mistake in the plan to keep is only reported if the day has none.
