@@ -135,7 +135,7 @@ pub DayError is Shown {
   }
 }
 
-fn first_repeat(names: [Text]) -> Text? {
+pub fn first_repeat(names: [Text]) -> Text? {
   claim (result is none) == names.all_distinct(name => as_read(name))
 
   var seen = Set<Text>()

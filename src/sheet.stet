@@ -4,7 +4,7 @@ import ./accuracy {
   are_in_order, boarding_order, is_entry, is_safe_to_load, is_trip, leg_of, sent_down, timetable,
 }
 import ./clock { Time }
-import ./day { Day }
+import ./day { Count, Day }
 import ../hoist { Plan }
 import ./safety { riders_on }
 import ./search { Reason }
@@ -12,7 +12,7 @@ import ./visit { Direction, Grant, Leg }
 
 part proofs/sheet
 
-pub data Riders { id: Text, adults: Int, children: Int, guides: List<Text> }
+pub data Riders { id: Text, adults: Count, children: Count, guides: List<Text> }
 
 pub data Trip {
   at: Time,
@@ -172,3 +172,6 @@ pub fn Sheet.to_json(self) -> Text {
 
   json.pretty(json.encode(self)) + "\n"
 }
+
+// Reads what `to_json` wrote.
+pub fn Sheet.from_json(source: [u8]) -> Sheet fails json.Error { json.decode_strict<Sheet>(source) }
