@@ -15,15 +15,10 @@ pub spec fn leg_of(grant: Grant, direction: Direction) -> Leg {
   if direction is :down { grant.visit.down } else { grant.visit.up }
 }
 
-// The party's guides in the order that they board. The first one down is the last one up.
+// The party's guides in the order that they board.
 pub spec fn boarding_order(day: Day, grant: Grant, direction: Direction) -> [Text] {
-  names = grant.visit.guides.map(guide => if guide < day.guides.size {
-    day.guides[guide].name
-  } else {
-    ""
-  })
-
-  if direction is :down { names } else { names.reversed() }
+  guides = if direction is :down { grant.visit.guides } else { grant.visit.guides_up }
+  guides.map(guide => if guide < day.guides.size { day.guides[guide].name } else { "" })
 }
 
 // The entry has the party's part on this trip, and the guides who board after those in earlier

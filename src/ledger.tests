@@ -8,6 +8,7 @@ fn morning_tour(guide_position: Size) -> Grant {
     down: Leg { first_trip: 0, parts: [down] },
     up: Leg { first_trip: 1, parts: [Part { ..down, at: at("09:30") }] },
     guides: [guide_position],
+    guides_up: [guide_position],
   }
 
   Grant { request: party("tour", :tour, 6), visit }

@@ -50,14 +50,17 @@ pub spec fn is_on_time(mine: Mine, request: Request, visit: Visit) -> Bool {
 }
 
 // A party that isn't a crew has enough guides. One is the first down, and one the last up. They're
-// different people, and on duty throughout.
+// different people, on duty throughout, and the same ones come up.
 pub spec fn is_guided(day: Day, request: Request, visit: Visit) -> Bool {
   (request.kind is :crew
       or visit.guides.size * day.mine.visitors_per_guide >= request.adults + request.children
         and visit.down.parts[0].guides >= 1
         and visit.up.parts[visit.up.parts.size - 1].guides >= 1)
+    and visit.guides_up.size == visit.guides.size
+    and (every guide in visit.guides_up { visit.guides.has(guide) })
     and every guide in visit.guides {
       visit.guides.count(other => other == guide) == 1
+        and visit.guides_up.has(guide)
         and guide < day.guides.size
         and day.guides[guide].from.minute <= start_of(visit)
         and end_of(day.mine, visit) <= day.guides[guide].until.minute

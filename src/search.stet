@@ -194,13 +194,15 @@ fn choose_guides(ledger: Ledger, count: Size, start: Int, end: Int) -> List<Size
   guides
 }
 
-// Returns the visit whose last cage down is the trip `last`.
+// Returns the visit whose last cage down is the trip `last`. Its first guide down is the last one
+// up.
 fn attempt(ledger: Ledger, request: Request, party: Party, last: Size) -> Visit {
   proved require is_party_of(party, request)
     and party.guides == ledger.day.mine.guides_needed(request)
   proved require last < ledger.descents.size
     and request.earliest.minute <= ledger.descents[last].at.minute <= request.latest.minute
   claim if succeeds { ledger.admits(request, result) }
+  claim if succeeds { result.guides_up == result.guides.reversed() }
   claim every rival: Visit {
     if is_rival(rival, ledger, request, last) { succeeds }
   }
@@ -237,7 +239,7 @@ fn attempt(ledger: Ledger, request: Request, party: Party, last: Size) -> Visit 
   }
 
   guides = choose_guides(ledger, party.guides, down.first().at.minute, end)
-  var visit = Visit { down, up, guides }
+  var visit = Visit { down, up, guides, guides_up: guides.reversed() }
   prove is_round_trip(mine, request, visit)
   prove every rival: Visit {
     if is_rival(rival, ledger, request, last) { ledger.has_room(visit) }

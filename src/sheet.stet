@@ -42,8 +42,8 @@ fn times_of(day: Day, grant: Grant) -> Times {
   }
 }
 
-fn guide_names(day: Day, grant: Grant) -> List<Text> {
-  grant.visit.guides.map(guide => day.guides[guide].name)
+fn guide_names(day: Day, guides: [Size]) -> List<Text> {
+  guides.map(guide => day.guides[guide].name)
 }
 
 fn empty_trip(day: Day, at: Time, direction: Direction) -> Trip {
@@ -81,10 +81,11 @@ fn loaded_trips(plan: Plan, direction: Direction) -> List<Trip> {
     invariant are_loaded(trips, plan.day, plan.grants[..i], direction)
 
     spec before = trips
-    guides = guide_names(plan.day, grant)
+    id = grant.request.id
+    visit = grant.visit
     match direction {
-      :down => board(edit trips, grant.request.id, grant.visit.down, guides)
-      :up => board(edit trips, grant.request.id, grant.visit.up, guides.reversed())
+      :down => board(edit trips, id, visit.down, guide_names(plan.day, visit.guides))
+      :up => board(edit trips, id, visit.up, guide_names(plan.day, visit.guides_up))
     }
 
     prove every number, trip in trips {
@@ -153,7 +154,7 @@ pub fn Sheet.new(plan: Plan) -> Sheet {
   var granted = plan.grants.map(grant => Granted {
     id: grant.request.id,
     times: times_of(plan.day, grant),
-    guides: guide_names(plan.day, grant),
+    guides: guide_names(plan.day, grant.visit.guides),
   })
 
   granted.sort_by(each => each.times.down[0].minute)

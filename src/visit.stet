@@ -26,9 +26,9 @@ pub fn Leg.departed(self, minute: Int) -> Int {
   @parts.sum(part => if part.at.minute <= minute { part.riders() } else { 0 })
 }
 
-// `guides` are positions in the day's list of guides. They go down in this order, and come up in
-// the opposite one.
-pub data Visit { down: Leg, up: Leg, guides: List<Size> }
+// `guides` are positions in the day's list of guides, in the order that they go down. `guides_up`
+// has the same ones, in the order that they come up.
+pub data Visit { down: Leg, up: Leg, guides: List<Size>, guides_up: List<Size> }
 
 // When the first cage leaves the surface.
 pub fn Visit.start(self) -> Int { @down.first().at.minute }
