@@ -174,8 +174,15 @@ fn leg_up(cages: [Cage], party: Party, from: Int, until: Int) -> Leg {
   fail reason
 }
 
-// Prefers the guides who go off duty first, to leave the others for later parties.
-fn choose_guides(ledger: Ledger, count: Size, start: Int, end: Int) -> List<Size> {
+// Takes the preferred guides, and then those who go off duty first, to leave the others for later
+// parties.
+fn choose_guides(
+  ledger: Ledger,
+  count: Size,
+  start: Int,
+  end: Int,
+  preferred: Set<Size>,
+) -> List<Size> {
   claim if succeeds { result.size == count and ledger.are_free(result, start, end) }
   claim every rival: Visit {
     if ledger.are_free(rival.guides, start, end) and rival.guides.size >= count { succeeds }
@@ -190,13 +197,20 @@ fn choose_guides(ledger: Ledger, count: Size, start: Int, end: Int) -> List<Size
 
   if guides.size < count { fail Reason.no_guide }
   guides.sort_by(guide => ledger.day.guides[guide].until.minute)
+  if not preferred.is_empty() { guides.sort_by(guide => not preferred.has(guide)) }
   guides.truncate(count)
   guides
 }
 
 // Returns the visit whose last cage down is the trip `last`. Its first guide down is the last one
 // up.
-fn attempt(ledger: Ledger, request: Request, party: Party, last: Size) -> Visit {
+fn attempt(
+  ledger: Ledger,
+  request: Request,
+  party: Party,
+  last: Size,
+  preferred: Set<Size>,
+) -> Visit {
   proved require is_party_of(party, request)
     and party.guides == ledger.day.mine.guides_needed(request)
   proved require last < ledger.descents.size
@@ -238,7 +252,7 @@ fn attempt(ledger: Ledger, request: Request, party: Party, last: Size) -> Visit 
     prove goes_down_no_sooner(down, rival.down) and comes_up_no_later(up, rival.up)
   }
 
-  guides = choose_guides(ledger, party.guides, down.first().at.minute, end)
+  guides = choose_guides(ledger, party.guides, down.first().at.minute, end, preferred)
   var visit = Visit { down, up, guides, guides_up: guides.reversed() }
   prove is_round_trip(mine, request, visit)
   prove every rival: Visit {
@@ -262,7 +276,7 @@ fn attempt(ledger: Ledger, request: Request, party: Party, last: Size) -> Visit 
 
 // Returns a visit for each time that works, in order of time. If there's none, it fails with the
 // reason of the attempt that got furthest.
-pub fn all_visits(ledger: Ledger, request: Request) -> List<Visit> {
+pub fn all_visits(ledger: Ledger, request: Request, preferred: Set<Size> = Set()) -> List<Visit> {
   claim if succeeds {
     result.size >= 1 and result.all(visit => ledger.admits(request, visit))
   }
@@ -279,7 +293,7 @@ pub fn all_visits(ledger: Ledger, request: Request) -> List<Visit> {
       if visits.is_empty() and ledger.admits(request, rival) { last < end_of(rival.down) <= end }
     }
 
-    visit = attempt(ledger, request, party, last) catch reason {
+    visit = attempt(ledger, request, party, last, preferred) catch reason {
       if Int(reason) > Int(furthest) { furthest = reason }
       continue
     }
@@ -304,10 +318,10 @@ fn cost(ledger: Ledger, visit: Visit) -> (Int, Int, Int) {
   (down.size + up.size, visit.end(mine) - visit.start(), unshared)
 }
 
-// Returns the earliest of the best visits.
-pub fn best_visit(ledger: Ledger, request: Request) -> Visit {
+// Returns the earliest of the best visits. The `preferred` guides are used if they're free then.
+pub fn best_visit(ledger: Ledger, request: Request, preferred: Set<Size> = Set()) -> Visit {
   claim if succeeds { ledger.admits(request, result) } else { ledger.is_full_for(request) }
 
-  visits = all_visits(ledger, request)
+  visits = all_visits(ledger, request, preferred)
   visits.min_by(visit => cost(ledger, visit)) else panic("all_visits fails if there are none")
 }

@@ -1,4 +1,4 @@
-import ./day { Count, Day, LowerLimit }
+import ./day { Count, Day, Guide, LowerLimit }
 import ../hoist
 import ./model { Way, contested_day, preferred_ways, random_day, try_everything }
 import ./samples { at, guide, party, small_day, small_mine }
@@ -146,4 +146,13 @@ test "each party gets the best of all the ways to carry it, and the guides who l
   }
 
   expect had_a_choice > 3000
+}
+
+test "a preferred guide is used if free, and doesn't change the party's times" {
+  guides: List<Guide> = [guide("Ana"), guide("Ben", until: "10:00"), guide("Cleo", from: "09:20")]
+  ledger = Ledger.new(Day { ..small_day(), guides })
+  expect best_visit(ledger, party("a", :tour, 4), Set.of([0, 2])).guides == [0]
+  expect best_visit(ledger, party("a", :tour, 4), Set.of([0, 1])).guides == [1]
+  expect best_visit(ledger, party("a", :tour, 4), Set.of([2]))
+    == best_visit(ledger, party("a", :tour, 4))
 }
