@@ -1,4 +1,5 @@
-// The library's entry point: `plan` shares one day's trips among its requests.
+// The library's entry point: `plan` shares one day's trips among its requests, and `replan` does
+// so again while keeping what an earlier plan promised.
 
 pub module
 
@@ -8,6 +9,8 @@ import ./src/day
 import ./src/fairness { adds_up, are_in_turn, is_rightly_refused }
 import ./src/ledger { Ledger, admits_whatever_is_safe, keeps_within_limits, stays_safe }
 import ./src/names
+import ./src/promises { promises_in }
+import ./src/rounds
 import ./src/safety { is_clear_of_next_morning, is_safe }
 import ./src/search
 import ./src/sheet
@@ -51,12 +54,19 @@ pub type Times = sheet.Times
 pub type Granted = sheet.Granted
 pub type Refused = sheet.Refused
 
+// What an earlier plan promised.
+pub type Promises = promises.Promises
+pub type Promise = promises.Promise
+pub type Ride = promises.Ride
+pub type PlanError = promises.PlanError
+
 // Any one of the alternatives could be added to the plan. They aren't held, so two of them, even
 // for different parties, may need the same seats.
 pub data Refusal { request: Request, reason: Reason, alternatives: List<Grant> }
 
 pub type Plan {
   pub readonly day: Day,
+  pub readonly promises: Promises,   // Empty, unless the day was planned again.
   pub readonly grants: List<Grant>,  // In the order that they were granted.
   pub readonly refusals: List<Refusal>,
 }
@@ -79,10 +89,14 @@ pub type Plan {
   }
   claim every grant in @grants { @day.requests.has(grant.request) }
   claim every refusal in @refusals { @day.requests.has(refusal.request) }
-  // Each grant went to the request whose turn it was, by priority and share.
-  claim are_in_turn(@day, @grants)
-  // Nobody is refused while there's room for them, or to make room for a lower priority.
-  claim every refusal in @refusals { is_rightly_refused(@day, @grants, refusal.request) }
+  // Each grant went to the request whose turn it was: the promised ones first, and then by priority
+  // and share.
+  claim are_in_turn(@day, @promises, @grants)
+  // Nobody is refused while there's room for them, or to make room for a lower priority that wasn't
+  // promised.
+  claim every refusal in @refusals {
+    is_rightly_refused(@day, @promises, @grants, refusal.request)
+  }
   claim every refusal in @refusals { is_offered_any_room(@day, @grants, refusal) }
   claim every refusal in @refusals {
     every alternative in refusal.alternatives {
@@ -116,19 +130,38 @@ fn with_alternatives(ledger: Ledger, refused: turns.Refused) -> Refusal {
   Refusal { request: refused.request, reason: refused.reason, alternatives: offers }
 }
 
+fn plan_keeping(day: Day, take promises: Promises) -> Plan {
+  proved require adds_up(day)
+  claim result.day == day and result.promises == old promises
+
+  var ledger = Ledger.new(day)
+  var refused = rounds.settle(edit ledger, promises)
+  turns.share_out(edit ledger, promises, edit refused)
+  refusals = refused.map(each => with_alternatives(ledger, each))
+
+  // The ledger never has less than no seats or room left, so the grants are within the limits.
+  proof keeps_within_limits(ledger)
+  Plan { day, promises, grants: ledger.grants, refusals }
+}
+
 // Fails with a DayError if the day's names or shares don't add up, or if a lower limit or a hold is
 // written for the wrong morning.
 pub fn plan(day: Day) -> Plan fails DayError {
   claim terminates
   claim succeeds == adds_up(day)
+  claim if succeeds { result.day == day and result.promises.is_empty() }
+
+  day.validate()
+  plan_keeping(day, Promises())
+}
+
+// Plans the day as `plan` does, but first settles the requests that the earlier sheet granted. It
+// also fails, with a PlanError, if that sheet grants an id twice or disagrees with itself.
+pub fn replan(day: Day, earlier: Sheet) -> Plan fails DayError | PlanError {
+  claim terminates
+  claim (fails DayError) == not adds_up(day)
   claim if succeeds { result.day == day }
 
   day.validate()
-  var ledger = Ledger.new(day)
-  refused = turns.share_out(edit ledger)
-  refusals = refused.map(each => with_alternatives(ledger, each))
-
-  // The ledger never has less than no seats or room left, so the grants are within the limits.
-  proof keeps_within_limits(ledger)
-  Plan { day, grants: ledger.grants, refusals }
+  plan_keeping(day, promises_in(earlier))
 }

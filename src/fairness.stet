@@ -3,6 +3,7 @@
 import ./clock { Time }
 import ./day { Day, Mine, Request }
 import ./names { as_read }
+import ./promises { Promises }
 import ./safety { is_safe }
 import ./visit { Grant, Visit }
 
@@ -41,9 +42,24 @@ pub spec fn could_add(day: Day, grants: [Grant], request: Request) -> Bool {
   any visit: Visit { is_safe(day, grants + [Grant { request, visit }]) }
 }
 
-// There would be no room for the request even without the grants of a lower priority.
-pub spec fn is_rightly_refused(day: Day, grants: [Grant], request: Request) -> Bool {
-  not could_add(day, grants.filter(grant => grant.request.priority >= request.priority), request)
+// A promise outranks every priority. Among the other requests, a lower priority never takes the
+// room of a higher one.
+pub spec fn may_crowd_out(promises: Promises, a: Request, b: Request) -> Bool {
+  promises.has(a.id) or not promises.has(b.id) and a.priority >= b.priority
+}
+
+// There would be no room for the request even without the grants that it outranks.
+pub spec fn is_rightly_refused(
+  day: Day,
+  promises: Promises,
+  grants: [Grant],
+  request: Request,
+) -> Bool {
+  not could_add(
+    day,
+    grants.filter(grant => may_crowd_out(promises, grant.request, request)),
+    request,
+  )
 }
 
 // The percent of the request's contract, or else what the contracts leave.
@@ -106,6 +122,13 @@ pub spec fn is_due(day: Day, grants: [Grant], request: Request) -> Bool {
   }
 }
 
-pub spec fn are_in_turn(day: Day, grants: [Grant]) -> Bool {
-  every turn, grant in grants { is_due(day, grants[..turn], grant.request) }
+// The promised grants come first, and each of the others is made when it's due.
+pub spec fn are_in_turn(day: Day, promises: Promises, grants: [Grant]) -> Bool {
+  every turn, grant in grants {
+    if promises.has(grant.request.id) {
+      every earlier in 0..turn { promises.has(grants[earlier].request.id) }
+    } else {
+      is_due(day, grants[..turn], grant.request)
+    }
+  }
 }

@@ -1,9 +1,11 @@
-// Decides whose request is granted next: by priority, and then by contracted share.
+// Decides whose request is granted next, once the promised ones are settled: by priority, and then
+// by contracted share.
 import ./day { Day, Request }
 import ./fairness {
   adds_up, are_in_turn, could_add, is_bidding, is_due, is_rightly_refused, share_used,
 }
 import ./ledger { Ledger, is_full_by_the_rules }
+import ./promises { Promises }
 import ./search { Reason }
 import ./visit { Grant, Visit }
 
@@ -32,13 +34,15 @@ fn Bid.goes_before(self, other: Bid) -> Bool {
   (@people * other.percent, @position) < (other.people * @percent, other.position)
 }
 
-// Requests without a contract have the last queue, and the share that the contracts leave.
-fn queues_for(day: Day, positions: [Size]) -> List<Queue> {
+// Requests without a contract have the last queue, and the share that the contracts leave. Promised
+// requests are in none.
+fn queues_for(day: Day, promises: Promises, positions: [Size]) -> List<Queue> {
   proved require positions.size > 0 and is_group(day, positions, priority_at(day, positions[0]))
   claim are_queues(result, day, priority_at(day, positions[0]))
   claim every queue in result { queue.people_granted == 0 }
   claim every position in positions {
     result[holder_of(day, day.requests[position])].waiting.items().has(position)
+      == not promises.has(day.requests[position].id)
   }
 
   var queues = day.contracts.map(contract => Queue { percent: contract.percent })
@@ -52,14 +56,31 @@ fn queues_for(day: Day, positions: [Size]) -> List<Queue> {
 
     invariant every each in positions[..i] {
       queues[holder_of(day, day.requests[each])].waiting.items().has(each)
+        == not promises.has(day.requests[each].id)
     }
 
+    if promises.has(day.requests[position].id) { continue }
     name = day.requests[position].contract
     holder = day.contracts.find_where(contract => contract.name == name) else day.contracts.size
     queues[holder].waiting.push_back(position)
   }
 
   queues
+}
+
+// Counts the promised parties that were granted towards each queue's share.
+fn count_granted(edit queues: List<Queue>, ledger: Ledger) {
+  for edit queue in queues {
+    first = ledger.day.requests[queue.waiting.first() else continue]
+    queue.people_granted = ledger.grants.sum(grant => {
+      other = grant.request
+      if other.priority == first.priority and other.contract == first.contract {
+        other.people()
+      } else {
+        0
+      }
+    })
+  }
 }
 
 pub data Refused { request: Request, reason: Reason }
@@ -70,12 +91,17 @@ pub spec fn answers(grants: [Grant], refused: [Refused], request: Request) -> In
 
 // Every answer is for one of the day's requests. Each grant was made in its turn, and nobody was
 // refused while there was room.
-pub spec fn are_justified(day: Day, grants: [Grant], refused: [Refused]) -> Bool {
-  are_in_turn(day, grants)
+pub spec fn are_justified(
+  day: Day,
+  promises: Promises,
+  grants: [Grant],
+  refused: [Refused],
+) -> Bool {
+  are_in_turn(day, promises, grants)
     and grants.all(grant => day.requests.has(grant.request))
     and every each in refused {
       day.requests.has(each.request)
-        and is_rightly_refused(day, grants, each.request)
+        and is_rightly_refused(day, promises, grants, each.request)
         and not could_add(day, grants, each.request)
     }
 }
@@ -161,51 +187,69 @@ fn winning_bid(day: Day, queues: [Queue]) -> Bid? {
   best
 }
 
-// Grants or refuses each request of one priority.
-fn share_among(edit ledger: Ledger, equals: [Size], edit refused: List<Refused>) {
+// Grants or refuses each request of one priority that wasn't promised.
+fn share_among(
+  edit ledger: Ledger,
+  promises: Promises,
+  equals: [Size],
+  edit refused: List<Refused>,
+) {
   spec priority = priority_at((old ledger).day, equals.first() else 0)
   proved require adds_up(ledger.day) and equals.size > 0 and is_group(ledger.day, equals, priority)
-  proved require are_justified(ledger.day, ledger.grants, refused)
-  proved require every grant in ledger.grants { grant.request.priority > priority }
-  proved require every request in ledger.day.requests {
-    answers(ledger.grants, refused, request) == Int(request.priority > priority)
+  proved require are_justified(ledger.day, promises, ledger.grants, refused)
+  proved require every grant in ledger.grants {
+    promises.has(grant.request.id) or grant.request.priority > priority
   }
 
-  claim ledger.day == old ledger.day and are_justified(ledger.day, ledger.grants, refused)
-  claim every grant in ledger.grants { grant.request.priority >= priority }
+  proved require every request in ledger.day.requests {
+    answers(ledger.grants, refused, request)
+      == Int(promises.has(request.id) or request.priority > priority)
+  }
+
+  claim ledger.day == old ledger.day and are_justified(ledger.day, promises, ledger.grants, refused)
+  claim every grant in ledger.grants {
+    promises.has(grant.request.id) or grant.request.priority >= priority
+  }
+
   claim every request in ledger.day.requests {
-    answers(ledger.grants, refused, request) == Int(request.priority >= priority)
+    answers(ledger.grants, refused, request)
+      == Int(promises.has(request.id) or request.priority >= priority)
   }
 
   spec day = copy ledger.day
-  var queues = queues_for(ledger.day, equals)
-  prove every request in day.requests {
-    if request.priority == priority { share_used(ledger.grants, request) == 0 }
-  }
+  var queues = queues_for(ledger.day, promises, equals)
+  count_granted(edit queues, ledger)
 
   loop {
     decreases queues.sum(queue => queue.waiting.size)
     invariant ledger.day == day and are_queues(queues, day, priority)
-    invariant are_justified(day, ledger.grants, refused)
-    invariant are_answered(day, ledger.grants, refused, queues, priority)
-    invariant every grant in ledger.grants { grant.request.priority >= priority }
+    invariant are_justified(day, promises, ledger.grants, refused)
+    invariant are_answered(day, promises, ledger.grants, refused, queues, priority)
+    invariant every grant in ledger.grants {
+      promises.has(grant.request.id) or grant.request.priority >= priority
+    }
+
     invariant every queue in queues { queue.is_up_to_date(day, ledger.grants) }
 
     spec queued = queues.sum(queue => queue.waiting.size)
     for holder in 0..queues.size {
       invariant queues.sum(queue => queue.waiting.size) <= queued
       invariant are_queues(queues, day, priority)
-      invariant are_justified(day, ledger.grants, refused)
-      invariant are_answered(day, ledger.grants, refused, queues, priority)
+      invariant are_justified(day, promises, ledger.grants, refused)
+      invariant are_answered(day, promises, ledger.grants, refused, queues, priority)
       invariant every queue in queues { queue.is_up_to_date(day, ledger.grants) }
       invariant every done in 0..holder { queues[done].first_fits(ledger) }
 
       spec before = copy refused
       queues[holder].refuse_hopeless(ledger, edit refused)
-      prove every each in refused { is_rightly_refused(day, ledger.grants, each.request) } by {
+      prove every each in refused {
+        is_rightly_refused(day, promises, ledger.grants, each.request)
+      } by {
         if not before.has(each) {
           prove each.request.priority == priority
-          prove ledger.grants.filter(grant => grant.request.priority >= priority) == ledger.grants
+          prove ledger.grants.filter(
+            grant => fairness.may_crowd_out(promises, grant.request, each.request)
+          ) == ledger.grants
         }
       }
     }
@@ -216,8 +260,8 @@ fn share_among(edit ledger: Ledger, equals: [Size], edit refused: List<Refused>)
     // The queues' first requests all fit, so the panic below is never reached.
     prove not ledger.is_full_for(request) by { is_full_by_the_rules(ledger, request) }
     visit = search.best_visit(ledger, request) catch _ { panic("a request that bids fits") }
-    proof winner_is_due(ledger, refused, queues, priority, bid)
-    proof stay_justified(day, ledger.grants, refused, Grant { request, visit })
+    proof winner_is_due(ledger, promises, refused, queues, priority, bid)
+    proof stay_justified(day, promises, ledger.grants, refused, Grant { request, visit })
     proof only_winner_uses_share(day, ledger.grants, queues, priority, bid, visit)
     ledger.book(Grant { request, visit })
     queues[bid.holder].people_granted = bid.people
@@ -250,15 +294,17 @@ fn by_priority(day: Day) -> List<List<Size>> {
   positions.chunks_by(position => day.requests[position].priority).map(group => copy group)
 }
 
-// Grants or refuses each of the day's requests, and returns the refused ones.
-pub fn share_out(edit ledger: Ledger) -> List<Refused> {
-  proved require adds_up(ledger.day) and ledger.grants.is_empty()
-  claim ledger.day == old ledger.day and are_justified(ledger.day, ledger.grants, result)
-  claim every request in ledger.day.requests { answers(ledger.grants, result, request) == 1 }
+// Grants or refuses each of the day's requests that wasn't promised.
+pub fn share_out(edit ledger: Ledger, promises: Promises, edit refused: List<Refused>) {
+  proved require adds_up(ledger.day) and are_justified(ledger.day, promises, ledger.grants, refused)
+  proved require every grant in ledger.grants { promises.has(grant.request.id) }
+  proved require every request in ledger.day.requests {
+    answers(ledger.grants, refused, request) == Int(promises.has(request.id))
+  }
+
+  claim ledger.day == old ledger.day and are_justified(ledger.day, promises, ledger.grants, refused)
+  claim every request in ledger.day.requests { answers(ledger.grants, refused, request) == 1 }
 
   groups = by_priority(ledger.day)
-  var refused = List<Refused>()
-  for equals in groups { share_among(edit ledger, equals, edit refused) }
-
-  refused
+  for equals in groups { share_among(edit ledger, promises, equals, edit refused) }
 }

@@ -13,13 +13,19 @@ pub proof fn never_fits_again(day: Day, grants: [Grant], extra: Grant, request: 
   }
 }
 
-pub proof fn stays_refused(day: Day, grants: [Grant], extra: Grant, request: Request) {
-  require is_rightly_refused(day, grants, request)
-  claim is_rightly_refused(day, grants + [extra], request)
+pub proof fn stays_refused(
+  day: Day,
+  promises: Promises,
+  grants: [Grant],
+  extra: Grant,
+  request: Request,
+) {
+  require is_rightly_refused(day, promises, grants, request)
+  claim is_rightly_refused(day, promises, grants + [extra], request)
 
   never_fits_again(
     day,
-    grants.filter(grant => grant.request.priority >= request.priority),
+    grants.filter(grant => may_crowd_out(promises, grant.request, request)),
     extra,
     request,
   )

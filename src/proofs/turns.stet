@@ -72,9 +72,11 @@ spec fn are_queues(queues: [Queue], day: Day, priority: Int) -> Bool {
     and every holder, queue in queues { queue.is_for(day, priority, holder) }
 }
 
-// The requests of a higher priority have one answer each, and so do those that have left a queue.
+// The promised requests and those of a higher priority have one answer each, and so do those that
+// have left a queue.
 spec fn are_answered(
   day: Day,
+  promises: Promises,
   grants: [Grant],
   refused: [Refused],
   queues: [Queue],
@@ -82,7 +84,11 @@ spec fn are_answered(
 ) -> Bool {
   queues.size == day.contracts.size + 1 and every position, request in day.requests {
     is_queued = queues[holder_of(day, request)].waiting.items().has(position)
-    answers(grants, refused, request) == Int(request.priority >= priority and not is_queued)
+    if promises.has(request.id) {
+      answers(grants, refused, request) == 1 and not is_queued
+    } else {
+      answers(grants, refused, request) == Int(request.priority >= priority and not is_queued)
+    }
   }
 }
 
@@ -182,6 +188,7 @@ proof fn holders_are_contracts(day: Day, a: Size, b: Size) {
 // The requests that bid are those at the front of the queues.
 proof fn firsts_are_bidding(
   ledger: Ledger,
+  promises: Promises,
   refused: [Refused],
   queues: [Queue],
   priority: Int,
@@ -192,8 +199,8 @@ proof fn firsts_are_bidding(
   require adds_up(day)
     and are_queues(queues, day, priority)
     and queues.all(queue => queue.first_fits(ledger))
-  require are_justified(day, ledger.grants, refused)
-    and are_answered(day, ledger.grants, refused, queues, priority)
+  require are_justified(day, promises, ledger.grants, refused)
+    and are_answered(day, promises, ledger.grants, refused, queues, priority)
   require position < day.requests.size and day.requests[position].priority >= priority
 
   claim is_bidding(day, ledger.grants, position)
@@ -202,6 +209,7 @@ proof fn firsts_are_bidding(
 
 proof fn winner_is_due(
   ledger: Ledger,
+  promises: Promises,
   refused: [Refused],
   queues: [Queue],
   priority: Int,
@@ -211,13 +219,13 @@ proof fn winner_is_due(
 
   require adds_up(day) and are_queues(queues, day, priority)
   require queues.all(queue => queue.first_fits(ledger) and queue.is_up_to_date(day, ledger.grants))
-  require are_justified(day, ledger.grants, refused)
-    and are_answered(day, ledger.grants, refused, queues, priority)
+  require are_justified(day, promises, ledger.grants, refused)
+    and are_answered(day, promises, ledger.grants, refused, queues, priority)
   require bid.is_from(day, queues) and bid.is_unbeaten(day, queues)
 
   claim is_due(day, ledger.grants, day.requests[bid.position])
 
-  firsts_are_bidding(ledger, refused, queues, priority, bid.position)
+  firsts_are_bidding(ledger, promises, refused, queues, priority, bid.position)
   holders_are_contracts(day, bid.position, bid.position)
   prove is_bidding(day, ledger.grants, bid.position)
   prove every other in 0..day.requests.size {
@@ -226,7 +234,7 @@ proof fn winner_is_due(
     }
   } by {
     if day.requests[other].priority >= priority {
-      firsts_are_bidding(ledger, refused, queues, priority, other)
+      firsts_are_bidding(ledger, promises, refused, queues, priority, other)
       queue = queues[holder_of(day, day.requests[other])]
       prove queue.people_granted == share_used(ledger.grants, day.requests[other])
         and queue.percent == fairness.share_of(day, day.requests[other])
@@ -234,16 +242,23 @@ proof fn winner_is_due(
   }
 }
 
-proof fn stay_justified(day: Day, grants: [Grant], refused: [Refused], grant: Grant) {
-  require are_justified(day, grants, refused)
-  require day.requests.has(grant.request) and is_due(day, grants, grant.request)
-  claim are_justified(day, grants + [grant], refused)
+proof fn stay_justified(
+  day: Day,
+  promises: Promises,
+  grants: [Grant],
+  refused: [Refused],
+  grant: Grant,
+) {
+  require are_justified(day, promises, grants, refused)
+  require day.requests.has(grant.request) and not promises.has(grant.request.id)
+  require is_due(day, grants, grant.request)
+  claim are_justified(day, promises, grants + [grant], refused)
 
   prove every each in refused {
-    is_rightly_refused(day, grants + [grant], each.request)
+    is_rightly_refused(day, promises, grants + [grant], each.request)
       and not could_add(day, grants + [grant], each.request)
   } by {
-    fairness.stays_refused(day, grants, grant, each.request)
+    fairness.stays_refused(day, promises, grants, grant, each.request)
     fairness.never_fits_again(day, grants, grant, each.request)
   }
 }
