@@ -4,6 +4,7 @@
 pub module
 
 import ./src/alternatives { alternatives, differs_only_in_times }
+import ./src/changes { list_changes }
 import ./src/clock
 import ./src/day
 import ./src/fairness { adds_up, are_in_turn, is_rightly_refused }
@@ -54,11 +55,13 @@ pub type Times = sheet.Times
 pub type Granted = sheet.Granted
 pub type Refused = sheet.Refused
 
-// What an earlier plan promised.
+// What an earlier plan promised, and how a new one differs.
 pub type Promises = promises.Promises
 pub type Promise = promises.Promise
 pub type Ride = promises.Ride
 pub type PlanError = promises.PlanError
+pub type Change = changes.Change
+pub type ChangeKind = changes.ChangeKind
 
 // Any one of the alternatives could be added to the plan. They aren't held, so two of them, even
 // for different parties, may need the same seats.
@@ -69,6 +72,7 @@ pub type Plan {
   pub readonly promises: Promises,   // Empty, unless the day was planned again.
   pub readonly grants: List<Grant>,  // In the order that they were granted.
   pub readonly refusals: List<Refusal>,
+  pub readonly changes: List<Change>? = none,  // Only for a day that was planned again.
 }
   claim adds_up(@day)
   claim is_safe(@day, @grants)
@@ -132,7 +136,7 @@ fn with_alternatives(ledger: Ledger, refused: turns.Refused) -> Refusal {
 
 fn plan_keeping(day: Day, take promises: Promises) -> Plan {
   proved require adds_up(day)
-  claim result.day == day and result.promises == old promises
+  claim result.day == day and result.promises == old promises and result.changes is none
 
   var ledger = Ledger.new(day)
   var refused = rounds.settle(edit ledger, promises)
@@ -149,7 +153,9 @@ fn plan_keeping(day: Day, take promises: Promises) -> Plan {
 pub fn plan(day: Day) -> Plan fails DayError {
   claim terminates
   claim succeeds == adds_up(day)
-  claim if succeeds { result.day == day and result.promises.is_empty() }
+  claim if succeeds {
+    result.day == day and result.promises.is_empty() and result.changes is none
+  }
 
   day.validate()
   plan_keeping(day, Promises())
@@ -160,8 +166,9 @@ pub fn plan(day: Day) -> Plan fails DayError {
 pub fn replan(day: Day, earlier: Sheet) -> Plan fails DayError | PlanError {
   claim terminates
   claim (fails DayError) == not adds_up(day)
-  claim if succeeds { result.day == day }
+  claim if succeeds { result.day == day and result.changes is not none }
 
   day.validate()
-  plan_keeping(day, promises_in(earlier))
+  kept = plan_keeping(day, promises_in(earlier))
+  Plan { ..kept, changes: list_changes(day, kept.promises, kept.grants) }
 }

@@ -1,5 +1,6 @@
 // Prints a sheet for people to read.
 import unicode
+import ./changes { Change }
 import ./clock { Time }
 import ./names { as_read }
 import ./sheet { Refused, Riders, Sheet, Times, Trip }
@@ -36,14 +37,19 @@ fn trip_rows(trip: Trip) -> List<List<Text>> {
 
 fn time_cells(times: Times) -> List<Text> { [joined(times.down), joined(times.up), "{times.back}"] }
 
+fn describe_times(times: Times) -> Text {
+  "down {joined(times.down)}, up {joined(times.up)}, back {times.back}"
+}
+
 fn refusal_rows(refused: Refused) -> List<List<Text>> {
   var rows: List<List<Text>> = [[refused.id, refused.reason.message]]
-  for times in refused.alternatives {
-    rows.push(["", "could go down {joined(times.down)}, up {joined(times.up)}, back {times.back}"])
-  }
-
+  for times in refused.alternatives { rows.push(["", "could go {describe_times(times)}"]) }
   if refused.alternatives.is_empty() { rows.push(["", "no other time works"]) }
   rows
+}
+
+fn change_row(change: Change) -> List<Text> {
+  [change.id, change.change.name, change.was.map(times => describe_times(times)) else ""]
 }
 
 fn section(
@@ -77,5 +83,11 @@ pub fn report(sheet: Sheet) -> Text {
   )
   refused =
     section("Refused", ["party", "why"], sheet.refused.flat_map(each => refusal_rows(each)), [])
-  "{trips}\n{granted}\n{refused}"
+  var tables = "{trips}\n{granted}\n{refused}"
+  if sheet.changes is some(changes) {
+    rows = changes.map(change => change_row(change))
+    tables.add("\n{section("Changes", ["party", "change", "was"], rows, [])}")
+  }
+
+  tables
 }

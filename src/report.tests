@@ -1,6 +1,7 @@
 // Reads the printed tables back, so that other tests can check what's really on the paper.
 import json
 import random
+import ./changes { ChangeKind }
 import ../hoist
 import ./model { contested_day, random_day }
 import ./names { Name }
@@ -21,6 +22,12 @@ fn read_times(down: Str, up: Str, back: Str) -> Times {
     up: up.words().map(time => at(time)),
     back: at(back),
   }
+}
+
+// Reads "down 09:00 09:30, up 10:40, back 10:44".
+fn read_described_times(cell: Str) -> Times {
+  [down, up, back] = cell.split_text(", ").list() else panic("the times have three parts")
+  read_times(down.trim_prefix("down "), up.trim_prefix("up "), back.trim_prefix("back "))
 }
 
 fn read_riders(cell: Str) -> Riders {
@@ -75,17 +82,17 @@ fn read_refused(rows: [List<Text>]) -> List<Refused> {
     } else if row[0] == "no other time works" {
       expect rows[i - 1].size == 2 and rows.get(i + 1)?.size != 1
     } else {
-      [down, up, back] = row[0].split_text(", ").list() else panic("an offer has three parts")
-      times = read_times(
-        down.trim_prefix("could go down "),
-        up.trim_prefix("up "),
-        back.trim_prefix("back "),
-      )
+      times = read_described_times(row[0].trim_prefix("could go "))
       refused[refused.size - 1].alternatives.push(times)
     }
   }
 
   refused
+}
+
+fn read_change(row: [Text]) -> Change {
+  change = ChangeKind.from_name(row[1]) else panic("it's a kind of change")
+  Change { id: row[0], change, was: row.get(2).map(cell => read_described_times(cell)) }
 }
 
 fn read_table(text: Str, title: Str, header: Str) -> List<List<Text>> {
@@ -97,12 +104,17 @@ fn read_table(text: Str, title: Str, header: Str) -> List<List<Text>> {
 
 // It only handles names that are one word.
 pub fn read_report(text: Str) -> Sheet {
-  [trips, granted, refused] = text.split_text("\n\n").list() else panic("there are three tables")
+  tables = text.split_text("\n\n").list()
+  [trips, granted, refused, ..] = tables else panic("there are at least three tables")
+  expect tables.size <= 4
   Sheet {
     trips: read_trips(read_table(trips, "Hoist plan", "time way people free below riders")),
     granted: read_table(granted, "Granted", "party down up back guides")
       .map(row => read_granted(row)),
     refused: read_refused(read_table(refused, "Refused", "party why")),
+    changes: tables.get(3).map(table => {
+      read_table(table, "Changes", "party change was").map(row => read_change(row))
+    }),
   }
 }
 

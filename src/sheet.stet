@@ -3,6 +3,7 @@ import json { Json }
 import ./accuracy {
   are_in_order, boarding_order, is_entry, is_safe_to_load, is_trip, leg_of, sent_down, timetable,
 }
+import ./changes { Change }
 import ./clock { Time }
 import ./day { Count, Day }
 import ../hoist { Plan }
@@ -30,7 +31,12 @@ pub data Granted { id: Text, times: Times, guides: List<Text> }
 pub data Refused { id: Text, reason: Reason, alternatives: List<Times> }
 
 // The trips are those that carry anyone, in order of time.
-pub data Sheet { trips: List<Trip>, granted: List<Granted>, refused: List<Refused> }
+pub data Sheet {
+  trips: List<Trip>,
+  granted: List<Granted>,
+  refused: List<Refused>,
+  changes: List<Change>? = none,  // Only for a day that was planned again.
+}
 
 pub Sheet is Json
 
@@ -150,6 +156,7 @@ pub fn Sheet.new(plan: Plan) -> Sheet {
   claim are_in_order(result.trips) and accuracy.count_who_is_below(result.trips)
   claim every trip in result.trips { is_safe_to_load(trip, plan.day.mine) }
   claim accuracy.shows_grants(result, plan) and accuracy.shows_refusals(result, plan)
+  claim result.changes == plan.changes
 
   var granted = plan.grants.map(grant => Granted {
     id: grant.request.id,
@@ -165,7 +172,7 @@ pub fn Sheet.new(plan: Plan) -> Sheet {
     alternatives: refusal.alternatives.map(grant => times_of(plan.day, grant)),
   })
 
-  Sheet { trips: trips_of(plan), granted, refused }
+  Sheet { trips: trips_of(plan), granted, refused, changes: plan.changes }
 }
 
 pub fn Sheet.to_json(self) -> Text {
