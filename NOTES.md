@@ -88,4 +88,3 @@
   request could have, a grant with no cage down or none up, or two ids that are the same name.
 - A promised visit that breaks a safety rule, as one that was edited by hand may, is no mistake. The
   party is planned again, from the second round.
-- A mistake in the plan to keep is only reported if the day has none.

@@ -1,6 +1,8 @@
 // These tests run the real main on a simulated machine.
 import json
 import server/scenarios { CommandResult, run_command, start_command }
+import ./day { Contract, Count, Guide, LowerLimit, Mine, Request }
+import ./samples { at, guide, party }
 
 const morning: Str = embed "../examples/morning.json"
 const morning_plan: Str = embed "../examples/morning.txt"
@@ -198,4 +200,269 @@ test "quotes in a guide's name are doubled only if the name is put in quotes" wi
   with_tool(() => {
     expect run_command("", input: day) == CommandResult { stdout: "{tables}\n" }
   })
+}
+
+// Three trips each way, with 18 seats to assign on each.
+fn short_day(requests: List<Request>, guides: [Str] = ["Ana", "Ben", "Cleo"]) -> Day {
+  mine = Mine {
+    cage_capacity: 20,
+    emergency_seats: 2,
+    underground_limit: 60,
+    descents: [at("09:00"), at("09:30"), at("10:00")],
+    ascents: [at("10:10"), at("10:40"), at("11:10")],
+    ride_minutes: 4,
+    closing: at("12:00"),
+    visitors_per_guide: 30,
+  }
+
+  Day { mine, guides: guides.map(name => guide(name, "08:30", "12:00")), requests }
+}
+
+fn tour(id: Str, adults: Count, earliest: Str = "09:00", latest: Str = "09:00") -> Request {
+  party(id, :tour, adults, 0, earliest, latest, stay: 60)
+}
+
+fn first(request: Request) -> Request { Request { ..request, priority: 1 } }
+
+fn sheet_of(day: Day) -> Sheet { Sheet.new(hoist.plan(day)) }
+
+fn expect_keeping(plan: Str, day: Day, expected: CommandResult, options: Str = "") {
+  scenarios.run(main, autostart: false, files: [("plan.json", plan)], () => {
+    expect run_command("{options} --keep plan.json", input: json.encode(day)) == expected
+  })
+}
+
+fn expect_tables(earlier: Sheet, day: Day, tables: Str) {
+  expect_keeping(earlier.to_json(), day, CommandResult { stdout: "{tables}\n" })
+}
+
+fn coach_and_school(time: Str) -> Day {
+  short_day([tour("coach", 15), first(party("Oak School", :school, 2, 14, time, time, stay: 60))])
+}
+
+test "a late booking of a higher priority doesn't take a promised place" with scenarios {
+  tables = """
+    Hoist plan
+    time   way   people  free  below  riders
+    09:00  down      16     2     16  coach: 15 adults, guide Ana
+    10:10  up        16     2      0  coach: 15 adults, guide Ana
+
+    Granted
+    party  down   up     back   guides
+    coach  09:00  10:10  10:14  Ana
+
+    Refused
+    party       why
+    Oak School  not enough seats down at the requested time
+                could go down 09:30, up 10:40, back 10:44
+                could go down 10:00, up 11:10, back 11:14
+
+    Changes: none
+    """
+  expect_tables(sheet_of(short_day([tour("coach", 15)])), coach_and_school("09:00"), tables)
+}
+
+test "an alternative is taken up, keeping a plan that was itself kept" with scenarios {
+  earlier = hoist.replan(coach_and_school("09:00"), sheet_of(short_day([tour("coach", 15)])))
+  tables = """
+    Hoist plan
+    time   way   people  free  below  riders
+    09:00  down      16     2     16  coach: 15 adults, guide Ana
+    09:30  down      17     1     33  Oak School: 2 adults, 14 children, guide Ben
+    10:10  up        16     2     17  coach: 15 adults, guide Ana
+    10:40  up        17     1      0  Oak School: 2 adults, 14 children, guide Ben
+
+    Granted
+    party       down   up     back   guides
+    coach       09:00  10:10  10:14  Ana
+    Oak School  09:30  10:40  10:44  Ben
+
+    Refused: none
+
+    Changes
+    party       change  was
+    Oak School  added
+    """
+  expect_tables(Sheet.new(earlier), coach_and_school("09:30"), tables)
+}
+
+test "a cancellation frees its seats and guide, and moves nobody" with scenarios {
+  others: List<Request> = [tour("club", 12, latest: "09:30"), tour("choir", 14)]
+  earlier = sheet_of(short_day([tour("coach", 15)] + others))
+  choir = `[{"id":"choir","adults":14,"children":0,"guides":["Ana"]}]`
+  club = `[{"id":"club","adults":12,"children":0,"guides":["Ben"]}]`
+  at_nine = `{"down":["09:00"],"up":["10:10"],"back":"10:14"}`
+  sheet = """
+    \{"trips":[
+    \{"at":"09:00","direction":"down","people":15,"free_seats":3,"left_below":15,"parties":{choir}},
+    \{"at":"09:30","direction":"down","people":13,"free_seats":5,"left_below":28,"parties":{club}},
+    \{"at":"10:10","direction":"up","people":15,"free_seats":3,"left_below":13,"parties":{choir}},
+    \{"at":"10:40","direction":"up","people":13,"free_seats":5,"left_below":0,"parties":{club}}],
+    "granted":[\{"id":"choir","times":{at_nine},"guides":["Ana"]},
+    \{"id":"club","times":\{"down":["09:30"],"up":["10:40"],"back":"10:44"},"guides":["Ben"]}],
+    "refused":[],
+    "changes":[\{"id":"choir","change":"added","was":null},
+    \{"id":"coach","change":"cancelled","was":{at_nine}}]}
+    """
+  stdout = json.pretty(sheet.replace("\n", "")) + "\n"
+  expect_keeping(earlier.to_json(), short_day(others), CommandResult { stdout }, "--json")
+}
+
+test "a divided party keeps its cages, and one whose guide has gone gets another" with scenarios {
+  school = party("Oak School", :school, 4, 20, "09:00", "09:30", stay: 60)
+  family = Request { ..tour("family", 2, "10:00", "10:00"), children: 2 }
+  crew = first(party("pump crew", :crew, 6, 0, "09:30", "09:30", stay: 60))
+  tables = """
+    Hoist plan
+    time   way   people  free  below  riders
+    09:00  down      13     5     13  Oak School: 2 adults, 10 children, guide Ana
+    09:30  down      12     6     25  Oak School: 2 adults, 10 children
+    10:00  down       5    13     30  family: 2 adults, 2 children, guide Cleo
+    10:40  up        12     6     18  Oak School: 2 adults, 10 children
+    11:10  up        18     0      0  Oak School: 2 adults, 10 children, guide Ana
+                                      family: 2 adults, 2 children, guide Cleo
+
+    Granted
+    party       down         up           back   guides
+    Oak School  09:00 09:30  10:40 11:10  11:14  Ana
+    family      10:00        11:10        11:14  Cleo
+
+    Refused: none
+
+    Changes
+    party      change     was
+    family     revised    down 10:00, up 11:10, back 11:14
+    pump crew  cancelled  down 09:30, up 10:40, back 10:44
+    """
+  earlier = sheet_of(short_day([crew, school, family]))
+  expect_tables(earlier, short_day([school, family], guides: ["Cleo", "Ana"]), tables)
+}
+
+test "under a new limit, promises are kept by priority, and the rest move or are dropped"
+    with scenarios {
+  var day =
+    short_day([tour("club", 7, latest: "10:00"), tour("choir", 4), first(tour("scouts", 4))])
+  earlier = sheet_of(day)
+  day.mine.lower_limits = [LowerLimit { from: at("09:00"), until: at("09:30"), limit: 9 }]
+  tables = """
+    Hoist plan
+    time   way   people  free  below  riders
+    09:00  down       5    13      5  scouts: 4 adults, guide Ana
+    09:30  down       8    10     13  club: 7 adults, guide Ben
+    10:10  up         5    13      8  scouts: 4 adults, guide Ana
+    10:40  up         8    10      0  club: 7 adults, guide Ben
+
+    Granted
+    party   down   up     back   guides
+    scouts  09:00  10:10  10:14  Ana
+    club    09:30  10:40  10:44  Ben
+
+    Refused
+    party  why
+    choir  too many people would be underground
+           could go down 09:30, up 10:40, back 10:44
+           could go down 10:00, up 11:10, back 11:14
+
+    Changes
+    party  change   was
+    club   moved    down 09:00, up 10:10, back 10:14
+    choir  dropped  down 09:00, up 10:10, back 10:14
+    """
+  expect_tables(earlier, day, tables)
+}
+
+test "a party that has grown makes way for one that hasn't" with scenarios {
+  tables = """
+    Hoist plan
+    time   way   people  free  below  riders
+    09:00  down       8    10      8  club: 7 adults, guide Ben
+    09:30  down      12     6     20  coach: 11 adults, guide Ana
+    10:10  up         8    10     12  club: 7 adults, guide Ben
+    10:40  up        12     6      0  coach: 11 adults, guide Ana
+
+    Granted
+    party  down   up     back   guides
+    club   09:00  10:10  10:14  Ben
+    coach  09:30  10:40  10:44  Ana
+
+    Refused: none
+
+    Changes
+    party  change   was
+    coach  moved    down 09:00, up 10:10, back 10:14
+    club   revised  down 09:00, up 10:10, back 10:14
+    """
+  earlier = sheet_of(short_day([tour("coach", 8), tour("club", 8)]))
+  expect_tables(
+    earlier,
+    short_day([first(tour("coach", 11, latest: "09:30")), tour("club", 7)]),
+    tables,
+  )
+}
+
+test "a kept promise counts towards its contract's share" with scenarios {
+  contracts: List<Contract> = [
+    Contract { name: "Salt Tours", percent: 60 },
+    Contract { name: "City Trips", percent: 40 },
+  ]
+  requests: List<Request> = [
+    Request { ..tour("salt late", 12, "10:00", "10:00"), contract: "Salt Tours" },
+    Request { ..tour("city", 12, "10:00", "10:00"), contract: "City Trips" },
+    Request { ..tour("salt early", 15), contract: "Salt Tours" },
+  ]
+  tables = """
+    Hoist plan
+    time   way   people  free  below  riders
+    09:00  down      16     2     16  salt early: 15 adults, guide Ana
+    10:00  down      13     5     29  city: 12 adults, guide Ben
+    10:10  up        16     2     13  salt early: 15 adults, guide Ana
+    11:10  up        13     5      0  city: 12 adults, guide Ben
+
+    Granted
+    party       down   up     back   guides
+    salt early  09:00  10:10  10:14  Ana
+    city        10:00  11:10  11:14  Ben
+
+    Refused
+    party      why
+    salt late  not enough seats down at the requested time
+               could go down 09:30, up 10:40, back 10:44
+
+    Changes
+    party  change  was
+    city   added
+    """
+  earlier = sheet_of(short_day([tour("salt early", 15)]))
+  expect_tables(earlier, Day { ..short_day(requests), contracts }, tables)
+}
+
+test "a plan to keep that disagrees with itself exits with 1, and names the party" with scenarios {
+  day = short_day([tour("coach", 15)])
+  var earlier = sheet_of(day)
+  earlier.granted[0].times.down = [at("09:30")]
+  stderr = "hoist: the trips and grants to keep disagree about the cages of coach\n"
+  expect_keeping(earlier.to_json(), day, CommandResult { exit_code: 1, stderr })
+}
+
+test "a plan to keep in another form exits with 1, and one that can't be read with 2"
+    with scenarios {
+  with_tool(() => {
+    problem = "line 2: the name at column 3 isn't allowed here"
+    expect run_command("--keep day.json day.json") == CommandResult {
+      exit_code: 1,
+      stderr: "hoist: the plan to keep isn't as --json prints it: {problem}\n",
+    }
+
+    expect run_command("--keep x day.json")
+      == CommandResult { exit_code: 2, stderr: "hoist: \"x\": no such file or folder\n" }
+  })
+}
+
+test "a damaged plan to keep is rejected or kept, and never crashes" (position: u16, digit: u8?) {
+  var earlier = json.encode(sheet_of(Day.from_json(morning))).into_bytes()
+  index = Int(position) % earlier.size
+  if digit is some(value) { earlier[index] = '0' + value % 10 } else { earlier.truncate(index) }
+  plan = plan_from(morning, earlier) catch _ { return }
+  expect plan.grants.size + plan.refusals.size == 5
+  expect report(Sheet.new(plan)).contains("\nChanges")
 }

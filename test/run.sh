@@ -25,6 +25,10 @@ diff "$examples/morning.txt" out
 expect_exit 0 "$PROGRAM" --json < "$examples/morning.json"
 expect_text out '"reason": "no_seats_down"'
 
+mv out plan.json
+expect_exit 0 "$PROGRAM" --keep plan.json "$examples/morning.json"
+{ cat "$examples/morning.txt"; printf '\nChanges: none\n'; } | diff - out
+
 echo '{}' > empty.json
 expect_exit 1 "$PROGRAM" empty.json
 expect_text err mine
