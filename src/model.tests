@@ -7,7 +7,7 @@ import ../hoist
 import ./search { Reason }
 import ./visit { Grant, Part, Visit }
 
-const minutes = 30
+pub const minutes = 30
 
 fn time_in(edit rng: random.Rng, from: Int, until: Int) -> Time {
   Time { minute: from + rng.below(until - from) }
@@ -22,7 +22,7 @@ fn timetable(edit rng: random.Rng, from: Int, until: Int) -> List<Time> {
   times
 }
 
-fn random_mine(edit rng: random.Rng) -> Mine {
+pub fn random_mine(edit rng: random.Rng) -> Mine {
   cage_capacity = 2 + rng.below(5)
   hold = time_in(edit rng, 0, 20)
   lower = time_in(edit rng, 0, 20)
@@ -49,7 +49,7 @@ fn random_mine(edit rng: random.Rng) -> Mine {
   }
 }
 
-fn random_request(edit rng: random.Rng, id: Str) -> Request {
+pub fn random_request(edit rng: random.Rng, id: Str) -> Request {
   earliest = time_in(edit rng, 0, 12)
   children = rng.below(4)
   Request {

@@ -109,7 +109,7 @@ fn unshared_cages(way: Way, grants: [Grant]) -> Int {
 }
 
 // Returns how many ways the grant was chosen from.
-fn check_choice(day: Day, earlier: [Grant], grant: Grant) -> Size {
+pub fn check_choice(day: Day, earlier: [Grant], grant: Grant, preferred: [Text] = []) -> Size {
   ways = preferred_ways(try_everything(day, earlier, grant.request).ways)
   best = ways.min_by(
     way => (
@@ -122,14 +122,16 @@ fn check_choice(day: Day, earlier: [Grant], grant: Grant) -> Size {
   expect best == Way.of(grant.visit)
 
   free = model.free_guides(day, earlier, grant.visit.start(), grant.visit.end(day.mine))
-  by_shift_end = free.sorted_by(guide => day.guides[guide].until.minute)
+  ranked = free.sorted_by(
+    guide => (not preferred.has(day.guides[guide].name), day.guides[guide].until.minute)
+  )
   needed = if grant.request.kind is :crew {
     0
   } else {
     (grant.request.adults + grant.request.children).ceil_div(day.mine.visitors_per_guide)
   }
 
-  expect grant.visit.guides == by_shift_end[..needed]
+  expect grant.visit.guides == ranked[..needed]
   ways.size
 }
 

@@ -16,7 +16,7 @@ fn request_of(day: Day, id: Str) -> Request {
   day.requests.first_where(request => request.id == id) else panic("the sheet names only requests")
 }
 
-fn check_everyone_is_back(day: Day, sheet: Sheet) {
+pub fn check_everyone_is_back(day: Day, sheet: Sheet) {
   var adults = Map<Text, Int>(), children = Map<Text, Int>(), guides_below = Map<Text, Text>()
   var below = 0
   for trip in sheet.trips {
@@ -56,7 +56,7 @@ fn loads_going(sheet: Sheet, direction: Direction) -> List<Load> {
   trips.map(trip => Load { minute: trip.at.minute, people: trip.people })
 }
 
-fn check_limits(day: Day, sheet: Sheet) {
+pub fn check_limits(day: Day, sheet: Sheet) {
   expect is_within_limits(day.mine, loads_going(sheet, :down), loads_going(sheet, :up))
   for trip in sheet.trips {
     expect trip.free_seats
@@ -99,7 +99,7 @@ fn check_party(day: Day, sheet: Sheet, granted: Granted) {
   expect entries[entries.size - 1].guides.has(granted.guides[0])
 }
 
-fn check_guides(day: Day, sheet: Sheet) {
+pub fn check_guides(day: Day, sheet: Sheet) {
   expect sheet.granted.map(granted => granted.times.down[0].minute).is_sorted()
   var free_from = Map.of(day.guides, guide => (guide.name, guide.from.minute))
   for granted in sheet.granted {
@@ -116,7 +116,7 @@ fn rides_at(loads: [Load], times: [Time]) -> Bool {
   loads.map(load => load.minute) == times.map(time => Int(time.minute))
 }
 
-fn check_alternatives(plan: Plan, refused: Refused) {
+pub fn check_alternatives(plan: Plan, refused: Refused) {
   ways = try_everything(plan.day, plan.grants, at_any_time(request_of(plan.day, refused.id))).ways
   expect refused.alternatives.is_empty() == ways.is_empty()
   for times in refused.alternatives {

@@ -34,10 +34,10 @@ fn bidders(day: Day, grants: [Grant]) -> List<Request> {
 }
 
 // How often the replays met each of the hard cases.
-data Seen { contested: Int = 0, tied: Int = 0, shareless: Int = 0, stopped_fitting: Int = 0 }
+pub data Seen { contested: Int = 0, tied: Int = 0, shareless: Int = 0, stopped_fitting: Int = 0 }
 
-fn replay(plan: Plan, edit seen: Seen) {
-  for turn in 0..=plan.grants.size {
+pub fn replay(plan: Plan, edit seen: Seen, first_turn: Size = 0) {
+  for turn in first_turn..=plan.grants.size {
     so_far = plan.grants[..turn]
     rivals = bidders(plan.day, so_far)
     next = rivals.min_by(request => use_of_share(plan.day, so_far, request))

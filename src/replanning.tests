@@ -1,0 +1,301 @@
+// Plans drawn days again after drawn changes, and replays each round with the exhaustive search.
+// The rounds are written from README.md, and go by the printed sheets.
+import random
+import ./clock { Time }
+import ./day { Day, Request }
+import ../hoist { Change, ChangeKind, Direction, Granted, Plan, Riders, Sheet }
+import ./model {
+  Load, Way, contested_day, could_carry, free_guides, random_day, random_mine, random_request,
+  try_everything,
+}
+import ./report { read_report, report }
+import ./search { check_choice }
+import ./sheet { check_alternatives, check_everyone_is_back, check_guides, check_limits }
+import ./turns { Seen, replay }
+import ./visit { Grant }
+
+fn drawn_day(seed: Int) -> Day {
+  if seed % 2 == 0 { random_day(u64(seed)) } else { contested_day(u64(seed)) }
+}
+
+fn book_and_cancel(edit rng: random.Rng, edit day: Day) {
+  day.requests.retain(_ => rng.below(5) > 0)
+  for i in 0..rng.below(4) {
+    day.requests.push(random_request(edit rng, "new{i}-{rng.below(1_000_000)}"))
+  }
+
+  rng.shuffle(edit day.requests)
+  rng.shuffle(edit day.guides)
+}
+
+fn change_anything(edit rng: random.Rng, edit day: Day) {
+  book_and_cancel(edit rng, edit day)
+  for edit request in day.requests {
+    other = random_request(edit rng, request.id)
+    match rng.below(16) {
+      0 | 1 => request.adults += 1
+      2 => request = Request { ..request, adults: other.adults, children: other.children }
+      3 => request = Request { ..request, earliest: other.earliest, latest: other.latest }
+      4 => request.stay_minutes = other.stay_minutes
+      5 => request.back_by = other.back_by
+      6 => request.priority = other.priority
+      7 => request.kind = other.kind
+      else => {}
+    }
+  }
+
+  mine = random_mine(edit rng)
+  match rng.below(12) {
+    0 => day.mine.descents = mine.descents
+    1 => day.mine.ascents = mine.ascents
+    2 => day.mine.lower_limits = mine.lower_limits
+    3 => day.mine.emergency_seats = 1
+    4 => day.mine.ride_minutes = mine.ride_minutes
+    5 => day.mine.closing = mine.closing
+    6 => day.mine.visitors_per_guide = mine.visitors_per_guide
+    7 => day.mine.max_wait_minutes = mine.max_wait_minutes
+    8 | 9 => _ = day.guides.pop()
+    else => {}
+  }
+}
+
+// Edits the sheet in ways that leave its trips and grants agreeing.
+fn tamper(edit rng: random.Rng, edit sheet: Sheet) {
+  for edit trip in sheet.trips {
+    for edit riders in trip.parties {
+      match rng.below(10) {
+        0 => riders = Riders { ..riders, adults: riders.children, children: riders.adults }
+        1 => riders.adults += 1
+        else => rng.shuffle(edit riders.guides)
+      }
+    }
+  }
+
+  if rng.below(2) == 0 { return }
+  for edit granted in sheet.granted { granted.guides = without_g1(granted.guides) }
+  for edit trip in sheet.trips {
+    for edit riders in trip.parties { riders.guides = without_g1(riders.guides) }
+  }
+}
+
+// Gives one guide's work to another, who may be busy or with the same party.
+fn without_g1(guides: [Text]) -> List<Text> { guides.map(name => name.replace("g1", "g0")) }
+
+fn line_for(sheet: Sheet, id: Str) -> Granted? { sheet.granted.first_where(line => line.id == id) }
+
+fn promise_to(earlier: Sheet, request: Request) -> Granted {
+  line_for(earlier, request.id) else panic("the request is promised")
+}
+
+// A party's people in one cage. The guides are in no special order.
+data Seats { at: Time, adults: Int, children: Int, guides: List<Text> }
+
+fn seats_of(sheet: Sheet, id: Str, direction: Direction) -> List<Seats> {
+  sheet.trips.filter(trip => trip.direction == direction).filter_map(trip => {
+    riders = try trip.parties.first_where(each => each.id == id)
+    Seats {
+      at: trip.at,
+      adults: riders.adults,
+      children: riders.children,
+      guides: riders.guides.sorted(),
+    }
+  })
+}
+
+fn has_same_seats(a: Sheet, b: Sheet, id: Str) -> Bool {
+  Direction.all.all(direction => seats_of(a, id, direction) == seats_of(b, id, direction))
+}
+
+fn loads_in(cages: [Seats]) -> List<Load> {
+  cages.map(cage => Load {
+    minute: cage.at.minute,
+    people: cage.adults + cage.children + cage.guides.size,
+  })
+}
+
+fn has_whole_party(cages: [Seats], request: Request) -> Bool {
+  cages.all(cage => cage.adults >= 1)
+    and cages.sum(cage => cage.adults) == request.adults
+    and cages.sum(cage => cage.children) == request.children
+}
+
+// The search's ways have just as many guides as the party needs.
+fn still_stands(day: Day, grants: [Grant], request: Request, earlier: Sheet) -> Bool {
+  down = seats_of(earlier, request.id, :down)
+  up = seats_of(earlier, request.id, :up)
+  way = Way { down: loads_in(down), up: loads_in(up) }
+  guides = promise_to(earlier, request).guides
+  free = free_guides(day, grants, way.first_down(), way.last_up() + day.mine.ride_minutes)
+  has_whole_party(down, request)
+    and has_whole_party(up, request)
+    and try_everything(day, grants, request).ways.has(way)
+    and free.count(guide => guides.has(day.guides[guide].name)) == guides.size
+    and (guides.is_empty() or down[0].guides.size >= 1 and up[up.size - 1].guides.size >= 1)
+}
+
+fn narrowed_to(promise: Granted, request: Request) -> Request? {
+  down = promise.times.down
+  shared = List.filled_by(model.minutes, minute => minute).filter(minute => {
+    request.earliest.minute <= minute <= request.latest.minute
+      and down[0].minute <= minute <= down[down.size - 1].minute
+  })
+
+  is_hurried = request.back_by is some(time) and time.minute < promise.times.back.minute
+  Request {
+    ..request,
+    earliest: Time { minute: try shared.first() },
+    latest: Time { minute: try shared.last() },
+    back_by: if is_hurried { request.back_by } else { promise.times.back },
+  }
+}
+
+// How many requests each round granted, and how many the last one refused.
+data Rounds { kept: Int = 0, on_time: Int = 0, elsewhere: Int = 0, refused: Int = 0 }
+
+// Returns how many grants the rounds made.
+fn replay_rounds(plan: Plan, earlier: Sheet, edit rounds: Rounds) -> Size {
+  day = plan.day
+  promised = day.requests.filter(request => line_for(earlier, request.id) is not none)
+  in_order = promised.sorted_by(request => {
+    people = seats_of(earlier, request.id, :down).sum(cage => cage.adults + cage.children)
+    (request.adults + request.children > people, -request.priority)
+  })
+
+  var turn = 0, second = List<Request>(), third = List<Request>(), refused = 0
+  for request in in_order {
+    if not still_stands(day, plan.grants[..turn], request, earlier) {
+      second.push(request)
+      continue
+    }
+
+    expect plan.grants[turn].request == request
+      and has_same_seats(Sheet.new(plan), earlier, request.id)
+    turn += 1
+    rounds.kept += 1
+  }
+
+  for request in second {
+    promise = promise_to(earlier, request)
+    if narrowed_to(promise, request) is some(narrowed)
+        and could_carry(day, plan.grants[..turn], narrowed) {
+      expect plan.grants[turn].request == request
+      _ = check_choice(
+        day,
+        plan.grants[..turn],
+        Grant { ..plan.grants[turn], request: narrowed },
+        promise.guides,
+      )
+      turn += 1
+      rounds.on_time += 1
+    } else {
+      third.push(request)
+    }
+  }
+
+  for request in third {
+    search = try_everything(day, plan.grants[..turn], request)
+    if search.ways.is_empty() {
+      expect plan.refusals[refused].request == request
+      expect search.obstacles.keys().max_by(reason => Int(reason)) == plan.refusals[refused].reason
+      refused += 1
+    } else {
+      expect plan.grants[turn].request == request
+      _ = check_choice(
+        day,
+        plan.grants[..turn],
+        plan.grants[turn],
+        promise_to(earlier, request).guides,
+      )
+      turn += 1
+      rounds.elsewhere += 1
+    }
+  }
+
+  rounds.refused += refused
+  turn
+}
+
+fn expected_changes(day: Day, earlier: Sheet, sheet: Sheet) -> List<Change> {
+  var ids: List<Text> = day.requests.map(request => request.id)
+  for line in earlier.granted { ids.push_unique(line.id) }
+  ids.filter_map(id => {
+    was = line_for(earlier, id)?.times
+    change: ChangeKind = match (was, line_for(sheet, id)?.times) {
+      (none, none) => return none
+      (none, some(_)) => :added
+      (some(_), none) => if day.requests.any(request => request.id == id) {
+        :dropped
+      } else {
+        :cancelled
+      }
+      (some(before), some(now)) if before != now => :moved
+      else => if has_same_seats(earlier, sheet, id) { return none } else { :revised }
+    }
+
+    Change { id, change, was }
+  })
+}
+
+test "each round settles whom it should, the rest take turns, and the sheet is safe and lists the changes" {
+  set_time_limit(120s)
+  var rounds = Rounds {}, seen = Seen {}, kinds = Map<ChangeKind, Int>()
+  for seed in 0..3000 {
+    var rng = random.new(u64(1_000_000 + seed)), day = drawn_day(seed)
+    var earlier = Sheet.new(hoist.plan(day))
+    for _ in 0..2 {
+      change_anything(edit rng, edit day)
+      if rng.below(4) == 0 { tamper(edit rng, edit earlier) }
+      plan = hoist.replan(day, Sheet.from_json(earlier.to_json()))
+      replay(plan, edit seen, first_turn: replay_rounds(plan, earlier, edit rounds))
+
+      sheet = read_report(report(Sheet.new(plan)))
+      check_everyone_is_back(day, sheet)
+      check_limits(day, sheet)
+      check_guides(day, sheet)
+      for refused in sheet.refused { check_alternatives(plan, refused) }
+      changes = expected_changes(day, earlier, sheet)
+      expect sheet.changes == changes
+      for each in changes { kinds.increment(each.change) }
+      earlier = sheet
+    }
+  }
+
+  // The days are varied enough to mean something.
+  expect rounds.kept > 3000
+    and rounds.on_time > 300
+    and rounds.elsewhere > 300
+    and rounds.refused > 300
+  expect seen.contested > 300 and ChangeKind.all.all(kind => kinds[kind] > 300)
+}
+
+test "new requests and cancellations alone never change another party's visit" {
+  set_time_limit(120s)
+  for seed in 0..4000 {
+    var rng = random.new(u64(1_000_000 + seed)), day = drawn_day(seed)
+    earlier = Sheet.new(hoist.plan(day))
+    book_and_cancel(edit rng, edit day)
+    sheet = Sheet.new(hoist.replan(day, earlier))
+    for request in day.requests {
+      promise = line_for(earlier, request.id) else continue
+      expect line_for(sheet, request.id) == promise and has_same_seats(sheet, earlier, request.id)
+    }
+  }
+}
+
+test "a party that changes its request to an alternative gets it, and nobody else's visit changes" {
+  set_time_limit(120s)
+  var taken = 0
+  for seed in 0..2000 {
+    plan = hoist.plan(drawn_day(seed))
+    for offer in plan.refusals.flat_map(refusal => refusal.alternatives) {
+      id = offer.request.id
+      requests = plan.day.requests.map(each => if each.id == id { offer.request } else { each })
+      again = hoist.replan(Day { ..plan.day, requests }, Sheet.new(plan))
+      expect again.grants.last() == offer
+      expect again.changes == [Change { id, change: :added, was: none }]
+      taken += 1
+    }
+  }
+
+  expect taken > 2000
+}
