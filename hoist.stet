@@ -8,6 +8,7 @@ import ./src/changes { list_changes }
 import ./src/clock
 import ./src/day
 import ./src/fairness { adds_up, are_in_turn, is_rightly_refused }
+import ./src/keeping { are_honored, lists_what_differs }
 import ./src/ledger { Ledger, admits_whatever_is_safe, keeps_within_limits, stays_safe }
 import ./src/names
 import ./src/promises { promises_in }
@@ -108,6 +109,9 @@ pub type Plan {
         and differs_only_in_times(alternative.request, refusal.request)
     }
   }
+  // A promise that the day still allows as it stands, alongside those kept before it, is kept.
+  claim are_honored(@day, @promises, @grants)
+  claim if @changes is some(rows) { lists_what_differs(@day, @promises, @grants, rows) }
 
 // A party is only left with no alternative if it couldn't be added at any time of the day.
 spec fn is_offered_any_room(day: Day, grants: [Grant], refusal: Refusal) -> Bool {
@@ -140,7 +144,9 @@ fn plan_keeping(day: Day, take promises: Promises) -> Plan {
 
   var ledger = Ledger.new(day)
   var refused = rounds.settle(edit ledger, promises)
+  spec settled = copy ledger.grants
   turns.share_out(edit ledger, promises, edit refused)
+  proof keeping.outlast(day, promises, settled, ledger.grants)
   refusals = refused.map(each => with_alternatives(ledger, each))
 
   // The ledger never has less than no seats or room left, so the grants are within the limits.

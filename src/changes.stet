@@ -2,6 +2,8 @@
 import json { Json }
 import ./clock { Time }
 import ./day { Day }
+import ./fairness { adds_up }
+import ./keeping { change_for, is_true_row }
 import ./names { as_read }
 import ./promises { Promise, Promises, Ride }
 import ./sheet { Times }
@@ -23,11 +25,23 @@ fn times_of(promise: Promise) -> Times {
 }
 
 fn ride_of(day: Day, leg: Leg, guides: [Size]) -> Ride {
+  claim every ride: Ride { (result == ride) == keeping.is_ride(day, leg, guides, ride) }
+
   Ride { parts: leg.parts, guides: guides.map(guide => as_read(day.guides[guide].name)) }
 }
 
 // What the party is now told.
 fn promise_of(day: Day, visit: Visit) -> Promise {
+  claim every promise: Promise {
+    (result == promise)
+      == (keeping.is_as_promised(day, visit, promise)
+        and keeping.has_promised_times(day.mine, visit, promise))
+  }
+
+  claim every promise: Promise {
+    (times_of(result) == times_of(promise)) == keeping.has_promised_times(day.mine, visit, promise)
+  }
+
   Promise {
     down: ride_of(day, visit.down, visit.guides),
     up: ride_of(day, visit.up, visit.guides_up),
@@ -47,16 +61,42 @@ fn kind_of_change(before: Promise?, now: Promise?) -> ChangeKind? {
 // Returns the day's parties in its order, and then the cancelled ones in the order of their
 // promises.
 pub fn list_changes(day: Day, promises: Promises, grants: [Grant]) -> List<Change> {
-  granted = Map.of(grants, grant => (grant.request.id, promise_of(day, grant.visit)))
+  proved require adds_up(day) and grants.all_distinct(grant => grant.request.id)
+  proved require every grant in grants { day.requests.has(grant.request) }
+  claim keeping.lists_what_differs(day, promises, grants, result)
+
+  visits = Map.of(grants, grant => (grant.request.id, grant.visit))
+  prove every id: Text {
+    visits.get(id) == grants.first_where(grant => grant.request.id == id)?.visit
+  }
+
   var changes = List<Change>()
-  for request in day.requests {
+  for i, request in day.requests {
+    invariant changes.all(row => is_true_row(day, promises, grants, row))
+    invariant every id: Text {
+      changes.count(row => row.id == id) == Int(
+        day.requests[..i].any(each => each.id == id)
+          and change_for(day, promises, grants, id) is not none
+      )
+    }
+
     before = promises.get(request.id)
-    change = kind_of_change(before, granted.get(request.id)) else continue
+    now = visits.get(request.id).map(visit => promise_of(day, visit))
+    prove kind_of_change(before, now) == change_for(day, promises, grants, request.id)
+    change = kind_of_change(before, now) else continue
     changes.push(Change { id: request.id, change, was: before.map(promise => times_of(promise)) })
   }
 
   ids = Set.of(day.requests.map(request => request.id))
   for id, promise in promises {
+    invariant changes.all(row => is_true_row(day, promises, grants, row))
+    invariant every each: Text {
+      changes.count(row => row.id == each) == Int(
+        (ids.has(each) or not _rest.has(each))
+          and change_for(day, promises, grants, each) is not none
+      )
+    }
+
     if not ids.has(id) {
       changes.push(Change { id, change: :cancelled, was: times_of(promise) })
     }

@@ -1,38 +1,85 @@
 // Settles the promised requests, in three rounds, before any other request has its turn.
 import ./clock { Time }
-import ./day { Day, Request }
-import ./ledger { Ledger }
+import ./day { Day, Request, Timetable }
+import ./fairness { adds_up, could_add }
+import ./keeping { are_honored, could_keep, goes_before, is_honored, is_kept, is_ride }
+import ./ledger { Ledger, admits_whatever_is_safe, is_full_by_the_rules }
 import ./names { as_read }
 import ./promises { Promise, Promises, Ride }
+import ./safety
 import ./search
-import ./turns { Refused }
+import ./turns { Refused, answers, are_justified }
 import ./vetting { can_book }
 import ./visit { Grant, Leg, Visit }
+
+part proofs/rounds
 
 // Each guide's position in the day's list, by how their name reads.
 type Roster = Map<Text, Size>
 
 fn roster_of(day: Day) -> Roster {
+  proved require adds_up(day)
+  claim is_roster_of(result, day)
+
   var roster = Roster()
   for position, guide in day.guides { roster[as_read(guide.name)] = position }
   roster
 }
 
 fn has_grown(promises: Promises, request: Request) -> Bool {
+  proved require promises.has(request.id)
+  claim result == keeping.is_larger(promises, request)
+
   request.people() > promises[request.id].down.parts.sum(part => part.adults + part.children)
 }
 
 // Returns the promised requests, in the order that each round takes them.
 fn promised_requests(day: Day, promises: Promises) -> List<Request> {
+  proved require adds_up(day)
+  claim are_accounted(day, promises, [], [], result) and are_in_order(day, promises, result)
+
   var requests = day.requests.filter(request => promises.has(request.id))
-  requests.sort_with(
-    (a, b) => (has_grown(promises, a), b.priority) < (has_grown(promises, b), a.priority)
-  )
-  requests
+  prove every request in day.requests { day.requests.count(each => each == request) == 1 }
+  prove every request in day.requests {
+    requests.count(each => each == request) == Int(promises.has(request.id))
+  }
+
+  prove every position, request in day.requests { day.requests.find(request) == position }
+  prove every j in 0..requests.size {
+    every i in 0..j {
+      (day.requests.find(requests[i]) else 0) < (day.requests.find(requests[j]) else 0)
+    }
+  }
+
+  requests.sort_with((a, b) => a.priority > b.priority)
+  prove every j in 0..requests.size {
+    every i in 0..j { keeping.ranks_above(day, requests[i], requests[j]) }
+  }
+
+  no_larger = requests.filter(request => not has_grown(promises, request))
+  larger = requests.filter(request => has_grown(promises, request))
+  prove no_larger == requests.filter(request => not keeping.is_larger(promises, request))
+  prove larger == requests.filter(request => keeping.is_larger(promises, request))
+  proof divides_in_order(day, promises, requests)
+  prove every request in day.requests {
+    requests.count(each => each == request) == Int(promises.has(request.id))
+  }
+
+  no_larger + larger
 }
 
 // Returns the ride's leg and guides, if the day still has its first trip and all of its guides.
-fn on_the_day(ride: Ride, timetable: [Time], roster: Roster) -> (Leg, List<Size>)? {
+fn on_the_day(ride: Ride, timetable: Timetable, roster: Roster) -> (Leg, List<Size>)? {
+  claim if result is some((leg, guides)) {
+    leg.parts == ride.parts and are_listed(guides, ride.guides, roster)
+  }
+
+  claim every trip, at in timetable {
+    if at == ride.parts[0].at and ride.guides.all(name => roster.has(name)) {
+      result is some((leg, _)) and leg.first_trip == trip
+    }
+  }
+
   first_trip = try timetable.find(ride.parts[0].at)
   if not ride.guides.all(name => roster.has(name)) { return none }
   (Leg { first_trip, parts: ride.parts }, ride.guides.map(name => roster[name]))
@@ -40,10 +87,48 @@ fn on_the_day(ride: Ride, timetable: [Time], roster: Roster) -> (Leg, List<Size>
 
 // Returns the promised visit, if the party can still have it.
 fn as_it_stands(ledger: Ledger, roster: Roster, request: Request, promise: Promise) -> Visit? {
+  proved require is_roster_of(roster, ledger.day)
+  claim if result is some(visit) {
+    ledger.admits(request, visit)
+      and keeping.is_as_promised(ledger.day, visit, promise)
+      and keeping.has_no_spare_guide(ledger.day.mine, request, visit)
+  }
+
+  claim every visit: Visit {
+    if ledger.admits(request, visit)
+        and keeping.is_as_promised(ledger.day, visit, promise)
+        and keeping.has_no_spare_guide(ledger.day.mine, request, visit) {
+      result == visit
+    }
+  }
+
   mine = ledger.day.mine
+  prove every visit: Visit {
+    if keeping.is_as_promised(ledger.day, visit, promise) {
+      are_listed(visit.guides, promise.down.guides, roster)
+        and are_listed(visit.guides_up, promise.up.guides, roster)
+    }
+  }
+
+  prove every visit: Visit {
+    if ledger.admits(request, visit) {
+      keeping.has_no_spare_guide(mine, request, visit)
+        == (visit.guides.size == mine.guides_needed(request))
+    }
+  }
+
   (down, guides) = try on_the_day(promise.down, mine.descents, roster)
   (up, guides_up) = try on_the_day(promise.up, mine.ascents, roster)
   visit = Visit { down, up, guides, guides_up }
+  prove every other: Visit {
+    if ledger.admits(request, other) and keeping.is_as_promised(ledger.day, other, promise) {
+      other == visit
+    }
+  } by {
+    prove other.down == visit.down and other.up == visit.up
+    prove other.guides == visit.guides and other.guides_up == visit.guides_up
+  }
+
   if guides.size == mine.guides_needed(request) and can_book(ledger, request, visit) {
     visit
   } else {
@@ -58,13 +143,42 @@ fn keep_visits(
   roster: Roster,
   waiting: [Request],
 ) -> List<Request> {
+  proved require ledger.grants.is_empty() and is_roster_of(roster, ledger.day)
+  proved require are_accounted(ledger.day, promises, [], [], waiting)
+    and are_in_order(ledger.day, promises, waiting)
+  claim ledger.day == old ledger.day
+    and are_accounted(ledger.day, promises, ledger.grants, [], result)
+  claim are_honored(ledger.day, promises, ledger.grants)
+
+  spec day = copy ledger.day
   var unsettled = List<Request>()
-  for request in waiting {
+  for i, request in waiting {
+    invariant ledger.day == day
+      and are_accounted(day, promises, ledger.grants, unsettled, waiting[i..])
+    invariant every grant in ledger.grants {
+      is_kept(day, promises, grant) and waiting[..i].has(grant.request)
+    }
+
+    invariant every each in waiting[..i] { is_honored(day, promises, ledger.grants, each) }
+
     if as_it_stands(ledger, roster, request, promises[request.id]) is some(visit) {
+      proof all_stay_honored(day, promises, ledger.grants, Grant { request, visit }, waiting[..i])
       ledger.book(Grant { request, visit })
     } else {
+      prove keeping.kept_before(day, promises, ledger.grants, request) == ledger.grants
+      prove every visit: Visit {
+        if safety.is_safe(day, ledger.grants + [Grant { request, visit }]) {
+          ledger.admits(request, visit)
+        }
+      } by {
+        admits_whatever_is_safe(ledger, Grant { request, visit })
+      }
+
+      prove not could_keep(day, promises, ledger.grants, request)
       unsettled.push(request)
     }
+
+    prove is_honored(day, promises, ledger.grants, request)
   }
 
   unsettled
@@ -86,6 +200,8 @@ fn promised_guides(roster: Roster, promise: Promise) -> Set<Size> {
 
 // Returns the best visit that's within both the request's times and the promised ones.
 fn at_promised_times(ledger: Ledger, roster: Roster, request: Request, promise: Promise) -> Visit? {
+  claim if result is some(visit) { ledger.admits(request, visit) }
+
   narrowed = try within_promise(request, promise)
   search.best_visit(ledger, narrowed, promised_guides(roster, promise)) catch _ { none }
 }
@@ -97,8 +213,15 @@ fn keep_times(
   roster: Roster,
   waiting: [Request],
 ) -> List<Request> {
+  proved require are_accounted(ledger.day, promises, ledger.grants, [], waiting)
+  claim ledger.day == old ledger.day and (old ledger.grants).is_prefix_of(ledger.grants)
+  claim are_accounted(ledger.day, promises, ledger.grants, [], result)
+
   var unsettled = List<Request>()
-  for request in waiting {
+  for i, request in waiting {
+    invariant ledger.day == old ledger.day and (old ledger.grants).is_prefix_of(ledger.grants)
+    invariant are_accounted(ledger.day, promises, ledger.grants, unsettled, waiting[i..])
+
     if at_promised_times(ledger, roster, request, promises[request.id]) is some(visit) {
       ledger.book(Grant { request, visit })
     } else {
@@ -116,12 +239,34 @@ fn move_or_refuse(
   roster: Roster,
   waiting: [Request],
 ) -> List<Refused> {
+  proved require are_accounted(ledger.day, promises, ledger.grants, [], waiting)
+  claim ledger.day == old ledger.day and (old ledger.grants).is_prefix_of(ledger.grants)
+  claim are_accounted(ledger.day, promises, ledger.grants, result.map(each => each.request), [])
+  claim every each in result { not could_add(ledger.day, ledger.grants, each.request) }
+
   var refused = List<Refused>()
-  for request in waiting {
+  for i, request in waiting {
+    invariant ledger.day == old ledger.day and (old ledger.grants).is_prefix_of(ledger.grants)
+    invariant are_accounted(
+      ledger.day,
+      promises,
+      ledger.grants,
+      refused.map(each => each.request),
+      waiting[i..],
+    )
+    invariant every each in refused { not could_add(ledger.day, ledger.grants, each.request) }
+
+    proof is_full_by_the_rules(ledger, request)
     preferred = promised_guides(roster, promises[request.id])
     visit = search.best_visit(ledger, request, preferred) catch reason {
       refused.push(Refused { request, reason })
       continue
+    }
+
+    prove every each in refused {
+      not could_add(ledger.day, ledger.grants + [Grant { request, visit }], each.request)
+    } by {
+      fairness.never_fits_again(ledger.day, ledger.grants, Grant { request, visit }, each.request)
     }
 
     ledger.book(Grant { request, visit })
@@ -132,11 +277,27 @@ fn move_or_refuse(
 
 // Grants or refuses each promised request, and returns the refused ones.
 pub fn settle(edit ledger: Ledger, promises: Promises) -> List<Refused> {
+  proved require adds_up(ledger.day) and ledger.grants.is_empty()
+  claim ledger.day == old ledger.day and are_honored(ledger.day, promises, ledger.grants)
+  claim are_justified(ledger.day, promises, ledger.grants, result)
+  claim every grant in ledger.grants { promises.has(grant.request.id) }
+  claim every request in ledger.day.requests {
+    answers(ledger.grants, result, request) == Int(promises.has(request.id))
+  }
+
   promised = promised_requests(ledger.day, promises)
   if promised.is_empty() { return [] }  // This saves reading every guide's name.
 
   roster = roster_of(ledger.day)
   not_kept = keep_visits(edit ledger, promises, roster, promised)
+  spec kept = copy ledger.grants
   displaced = keep_times(edit ledger, promises, roster, not_kept)
-  move_or_refuse(edit ledger, promises, roster, displaced)
+  refused = move_or_refuse(edit ledger, promises, roster, displaced)
+  proof keeping.outlast(ledger.day, promises, kept, ledger.grants)
+  prove every each in refused {
+    ledger.grants.filter(grant => fairness.may_crowd_out(promises, grant.request, each.request))
+      == ledger.grants
+  }
+
+  refused
 }

@@ -35,11 +35,12 @@ fn Bid.goes_before(self, other: Bid) -> Bool {
 }
 
 // Requests without a contract have the last queue, and the share that the contracts leave. Promised
-// requests are in none.
-fn queues_for(day: Day, promises: Promises, positions: [Size]) -> List<Queue> {
+// requests are in none, but those that were granted count towards their share.
+fn queues_for(day: Day, promises: Promises, grants: [Grant], positions: [Size]) -> List<Queue> {
+  proved require adds_up(day)
   proved require positions.size > 0 and is_group(day, positions, priority_at(day, positions[0]))
   claim are_queues(result, day, priority_at(day, positions[0]))
-  claim every queue in result { queue.people_granted == 0 }
+  claim every queue in result { queue.is_up_to_date(day, grants) }
   claim every position in positions {
     result[holder_of(day, day.requests[position])].waiting.items().has(position)
       == not promises.has(day.requests[position].id)
@@ -49,7 +50,7 @@ fn queues_for(day: Day, promises: Promises, positions: [Size]) -> List<Queue> {
   queues.push(Queue { percent: 100 - day.contracted_percent() })
   for i, position in positions {
     invariant are_queues(queues, day, priority_at(day, positions[0]))
-    invariant every queue in queues { queue.people_granted == 0 and queue.last_fit is none }
+    invariant every queue in queues { queue.is_up_to_date(day, grants) and queue.last_fit is none }
     invariant every queue in queues {
       every each in queue.waiting.items() { positions[..i].has(each) }
     }
@@ -59,28 +60,42 @@ fn queues_for(day: Day, promises: Promises, positions: [Size]) -> List<Queue> {
         == not promises.has(day.requests[each].id)
     }
 
-    if promises.has(day.requests[position].id) { continue }
-    name = day.requests[position].contract
+    request = day.requests[position]
+    if promises.has(request.id) { continue }
+    name = request.contract
     holder = day.contracts.find_where(contract => contract.name == name) else day.contracts.size
+    prove every other in queues[holder].waiting.items() {
+      fairness.have_same_share(day.requests[other], request)
+    } by {
+      holders_are_contracts(day, other, position)
+    }
+
+    prove every other in queues[holder].waiting.items() {
+      share_used(grants, day.requests[other]) == share_used(grants, request)
+    }
+
+    if queues[holder].waiting.is_empty() {
+      queues[holder].people_granted = people_granted(grants, request)
+    }
+
     queues[holder].waiting.push_back(position)
   }
 
   queues
 }
 
-// Counts the promised parties that were granted towards each queue's share.
-fn count_granted(edit queues: List<Queue>, ledger: Ledger) {
-  for edit queue in queues {
-    first = ledger.day.requests[queue.waiting.first() else continue]
-    queue.people_granted = ledger.grants.sum(grant => {
-      other = grant.request
-      if other.priority == first.priority and other.contract == first.contract {
-        other.people()
-      } else {
-        0
-      }
-    })
-  }
+// How many people have places from the same share as the request.
+fn people_granted(grants: [Grant], request: Request) -> Int {
+  claim result == share_used(grants, request) and result >= 0
+
+  grants.sum(grant => {
+    other = grant.request
+    if other.priority == request.priority and other.contract == request.contract {
+      other.people()
+    } else {
+      0
+    }
+  })
 }
 
 pub data Refused { request: Request, reason: Reason }
@@ -207,6 +222,7 @@ fn share_among(
   }
 
   claim ledger.day == old ledger.day and are_justified(ledger.day, promises, ledger.grants, refused)
+  claim (old ledger.grants).is_prefix_of(ledger.grants)
   claim every grant in ledger.grants {
     promises.has(grant.request.id) or grant.request.priority >= priority
   }
@@ -217,12 +233,12 @@ fn share_among(
   }
 
   spec day = copy ledger.day
-  var queues = queues_for(ledger.day, promises, equals)
-  count_granted(edit queues, ledger)
+  var queues = queues_for(ledger.day, promises, ledger.grants, equals)
 
   loop {
     decreases queues.sum(queue => queue.waiting.size)
     invariant ledger.day == day and are_queues(queues, day, priority)
+    invariant (old ledger.grants).is_prefix_of(ledger.grants)
     invariant are_justified(day, promises, ledger.grants, refused)
     invariant are_answered(day, promises, ledger.grants, refused, queues, priority)
     invariant every grant in ledger.grants {
@@ -304,6 +320,7 @@ pub fn share_out(edit ledger: Ledger, promises: Promises, edit refused: List<Ref
 
   claim ledger.day == old ledger.day and are_justified(ledger.day, promises, ledger.grants, refused)
   claim every request in ledger.day.requests { answers(ledger.grants, refused, request) == 1 }
+  claim (old ledger.grants).is_prefix_of(ledger.grants)
 
   groups = by_priority(ledger.day)
   for equals in groups { share_among(edit ledger, promises, equals, edit refused) }

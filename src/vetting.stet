@@ -1,5 +1,5 @@
 // Checks a visit that the search didn't make, such as one that an earlier plan promised.
-import ./day { Mine, Request }
+import ./day { Mine, Request, Timetable }
 import ./ledger { Ledger, follows, is_seated }
 import ./safety
 import ./split { Cage }
@@ -8,6 +8,10 @@ import ./visit { Leg, Visit }
 // The leg has seats for the whole party and its guides, on consecutive trips, with an adult on
 // each.
 fn seats_party(leg: Leg, cages: [Cage], request: Request, guide_count: Size) -> Bool {
+  claim result
+    == (safety.carries(leg, cages.map(cage => cage.at), request, guide_count)
+      and is_seated(leg, cages))
+
   leg.end_trip() <= cages.size
     and (every i, part in leg.parts {
       cage = cages[leg.first_trip + i]
@@ -33,22 +37,66 @@ fn is_in_time(mine: Mine, request: Request, visit: Visit) -> Bool {
     and visit.end(mine) <= min(mine.closing.minute, (request.back_by else mine.closing).minute)
 }
 
+fn are_free(ledger: Ledger, guides: [Size], start: Int, end: Int) -> Bool {
+  claim result == ledger.are_free(guides, start, end)
+
+  var free = Set.of(ledger.free_guides(start, end))
+  for i, guide in guides {
+    invariant ledger.are_free(guides[..i], start, end)
+    invariant every each: Size {
+      free.has(each) == (ledger.is_free(each, start, end) and not guides[..i].has(each))
+    }
+
+    if not free.swap_remove(guide) { return false }
+  }
+
+  true
+}
+
+fn are_the_same(down: [Size], up: [Size]) -> Bool {
+  claim result
+    == (up.size == down.size
+      and up.all(guide => down.has(guide))
+      and down.all(guide => up.has(guide)))
+
+  up.size == down.size and Set.of(up) == Set.of(down)
+}
+
 fn has_its_guides(ledger: Ledger, request: Request, visit: Visit) -> Bool {
+  claim result
+    == (safety.is_guided(ledger.day, request, visit) and every grant in ledger.grants {
+      safety.are_compatible(ledger.day.mine, visit, grant.visit)
+    })
+
+  mine = ledger.day.mine
   is_led = visit.down.first().guides >= 1 and visit.up.last().guides >= 1
-  free = Set.of(ledger.free_guides(visit.start(), visit.end(ledger.day.mine)))
-  guides = Set.of(visit.guides)
+  prove (visit.guides.size >= mine.guides_needed(request))
+    == (request.kind is :crew
+      or visit.guides.size * mine.visitors_per_guide >= request.adults + request.children)
   (is_led or not request.kind.is_guided)
-    and visit.guides.size >= ledger.day.mine.guides_needed(request)
-    and guides.size == visit.guides.size
-    and free.has_all(guides)
-    and visit.guides_up.size == visit.guides.size
-    and Set.of(visit.guides_up) == guides
+    and visit.guides.size >= mine.guides_needed(request)
+    and are_free(ledger, visit.guides, visit.start(), visit.end(mine))
+    and are_the_same(visit.guides, visit.guides_up)
+}
+
+// A leg's first cage is its earliest, and its last the latest.
+proof fn runs_in_order(leg: Leg, timetable: Timetable, request: Request, guide_count: Int) {
+  claim if safety.carries(leg, timetable, request, guide_count) {
+    every part in leg.parts {
+      leg.first().at.minute <= part.at.minute <= leg.last().at.minute
+    }
+  }
 }
 
 // Whether the visit meets the request and every safety rule, alongside the grants so far.
 pub fn can_book(ledger: Ledger, request: Request, visit: Visit) -> Bool {
   claim result == ledger.admits(request, visit)
 
+  spec mine = ledger.day.mine
+  prove ledger.descents.map(cage => cage.at) == mine.descents
+    and ledger.ascents.map(cage => cage.at) == mine.ascents
+  proof runs_in_order(visit.down, mine.descents, request, visit.guides.size)
+  proof runs_in_order(visit.up, mine.ascents, request, visit.guides.size)
   seats_party(visit.down, ledger.descents, request, visit.guides.size)
     and seats_party(visit.up, ledger.ascents, request, visit.guides.size)
     and is_in_time(ledger.day.mine, request, visit)

@@ -1,0 +1,79 @@
+// What holds while the promised requests are being settled.
+part of rounds
+
+// Each promised request is granted, passed over or still to come, just once. No other request is.
+spec fn are_accounted(
+  day: Day,
+  promises: Promises,
+  grants: [Grant],
+  passed: [Request],
+  to_come: [Request],
+) -> Bool {
+  grants.all(grant => day.requests.has(grant.request) and promises.has(grant.request.id))
+    and passed.all(request => day.requests.has(request) and promises.has(request.id))
+    and to_come.all(request => day.requests.has(request) and promises.has(request.id))
+    and every request in day.requests {
+      grants.count(grant => grant.request == request)
+          + passed.count(each => each == request)
+          + to_come.count(each => each == request)
+        == Int(promises.has(request.id))
+    }
+}
+
+spec fn are_in_order(day: Day, promises: Promises, requests: [Request]) -> Bool {
+  every j in 0..requests.size {
+    every i in 0..j { goes_before(day, promises, requests[i], requests[j]) }
+  }
+}
+
+spec fn is_roster_of(roster: Roster, day: Day) -> Bool {
+  (every position, guide in day.guides { roster.get(as_read(guide.name)) == position })
+    and every name, position in roster {
+      position < day.guides.size and as_read(day.guides[position].name) == name
+    }
+}
+
+proof fn all_stay_honored(
+  day: Day,
+  promises: Promises,
+  grants: [Grant],
+  extra: Grant,
+  requests: [Request],
+) {
+  require every request in requests {
+    if promises.has(request.id) { is_honored(day, promises, grants, request) }
+  }
+
+  claim every request in requests {
+    if promises.has(request.id) { is_honored(day, promises, grants + [extra], request) }
+  } by {
+    keeping.stays_honored(day, promises, grants, extra, request)
+  }
+}
+
+// These are the positions of the guides with these names.
+spec fn are_listed(guides: [Size], names: [Text], roster: Roster) -> Bool {
+  guides.size == names.size and every i, name in names { roster.get(name) == guides[i] }
+}
+
+// Setting aside the parties that have grown loses nobody, and leaves both lists in order.
+proof fn divides_in_order(day: Day, promises: Promises, requests: [Request]) {
+  require every j in 0..requests.size {
+    every i in 0..j { keeping.ranks_above(day, requests[i], requests[j]) }
+  }
+
+  spec no_larger = requests.filter(request => not keeping.is_larger(promises, request))
+  spec larger = requests.filter(request => keeping.is_larger(promises, request))
+  claim are_in_order(day, promises, no_larger) and are_in_order(day, promises, larger)
+  claim every request: Request {
+    no_larger.count(each => each == request) + larger.count(each => each == request)
+      == requests.count(each => each == request)
+  }
+
+  decreases requests.size
+
+  if requests.size > 0 {
+    divides_in_order(day, promises, requests[..requests.size - 1])
+    prove requests == requests[..requests.size - 1] + [requests[requests.size - 1]]
+  }
+}
