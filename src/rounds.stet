@@ -110,13 +110,6 @@ fn as_it_stands(ledger: Ledger, roster: Roster, request: Request, promise: Promi
     }
   }
 
-  prove every visit: Visit {
-    if ledger.admits(request, visit) {
-      keeping.has_no_spare_guide(mine, request, visit)
-        == (visit.guides.size == mine.guides_needed(request))
-    }
-  }
-
   (down, guides) = try on_the_day(promise.down, mine.descents, roster)
   (up, guides_up) = try on_the_day(promise.up, mine.ascents, roster)
   visit = Visit { down, up, guides, guides_up }
@@ -126,7 +119,6 @@ fn as_it_stands(ledger: Ledger, roster: Roster, request: Request, promise: Promi
     }
   } by {
     prove other.down == visit.down and other.up == visit.up
-    prove other.guides == visit.guides and other.guides_up == visit.guides_up
   }
 
   if guides.size == mine.guides_needed(request) and can_book(ledger, request, visit) {
@@ -219,7 +211,6 @@ fn keep_times(
 
   var unsettled = List<Request>()
   for i, request in waiting {
-    invariant ledger.day == old ledger.day and (old ledger.grants).is_prefix_of(ledger.grants)
     invariant are_accounted(ledger.day, promises, ledger.grants, unsettled, waiting[i..])
 
     if at_promised_times(ledger, roster, request, promises[request.id]) is some(visit) {
@@ -246,7 +237,6 @@ fn move_or_refuse(
 
   var refused = List<Refused>()
   for i, request in waiting {
-    invariant ledger.day == old ledger.day and (old ledger.grants).is_prefix_of(ledger.grants)
     invariant are_accounted(
       ledger.day,
       promises,

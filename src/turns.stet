@@ -251,9 +251,15 @@ fn share_among(
     for holder in 0..queues.size {
       invariant queues.sum(queue => queue.waiting.size) <= queued
       invariant are_queues(queues, day, priority)
-      invariant are_justified(day, promises, ledger.grants, refused)
       invariant are_answered(day, promises, ledger.grants, refused, queues, priority)
+
+      // Only hopeless requests are refused.
+      invariant are_justified(day, promises, ledger.grants, refused)
+
+      // A refusal doesn't use any share.
       invariant every queue in queues { queue.is_up_to_date(day, ledger.grants) }
+
+      // Each queue that's done has a first request that can bid.
       invariant every done in 0..holder { queues[done].first_fits(ledger) }
 
       spec before = copy refused
@@ -276,6 +282,9 @@ fn share_among(
     // The queues' first requests all fit, so the panic below is never reached.
     prove not ledger.is_full_for(request) by { is_full_by_the_rules(ledger, request) }
     visit = search.best_visit(ledger, request) catch _ { panic("a request that bids fits") }
+
+    // The winner wasn't promised, so this is its first answer.
+    prove not promises.has(request.id) and holder_of(day, request) == bid.holder
     proof winner_is_due(ledger, promises, refused, queues, priority, bid)
     proof stay_justified(day, promises, ledger.grants, refused, Grant { request, visit })
     proof only_winner_uses_share(day, ledger.grants, queues, priority, bid, visit)

@@ -70,9 +70,6 @@ fn has_its_guides(ledger: Ledger, request: Request, visit: Visit) -> Bool {
 
   mine = ledger.day.mine
   is_led = visit.down.first().guides >= 1 and visit.up.last().guides >= 1
-  prove (visit.guides.size >= mine.guides_needed(request))
-    == (request.kind is :crew
-      or visit.guides.size * mine.visitors_per_guide >= request.adults + request.children)
   (is_led or not request.kind.is_guided)
     and visit.guides.size >= mine.guides_needed(request)
     and are_free(ledger, visit.guides, visit.start(), visit.end(mine))
@@ -93,8 +90,6 @@ pub fn can_book(ledger: Ledger, request: Request, visit: Visit) -> Bool {
   claim result == ledger.admits(request, visit)
 
   spec mine = ledger.day.mine
-  prove ledger.descents.map(cage => cage.at) == mine.descents
-    and ledger.ascents.map(cage => cage.at) == mine.ascents
   proof runs_in_order(visit.down, mine.descents, request, visit.guides.size)
   proof runs_in_order(visit.up, mine.ascents, request, visit.guides.size)
   seats_party(visit.down, ledger.descents, request, visit.guides.size)

@@ -33,7 +33,6 @@ pub proof fn outlast(day: Day, promises: Promises, grants: [Grant], later: [Gran
   if later.size > grants.size {
     fewer = later[..later.size - 1]
     outlast(day, promises, grants, fewer)
-    prove later == fewer + [later[later.size - 1]]
     prove every request in day.requests {
       if promises.has(request.id) { is_honored(day, promises, later, request) }
     } by {
