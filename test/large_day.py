@@ -1,5 +1,5 @@
 #!/usr/bin/env python3
-"""Plans a day far busier than any real mine's, and checks the printed plan against the rules."""
+"""Plans a day far busier than any real mine's, and plans it again, checking each plan against the rules."""
 import json
 import os
 import random
@@ -32,6 +32,46 @@ def random_request(rng, number):
     }
 
 
+def plan(day, *options):
+    command = [os.environ["PROGRAM"], "--json", *options]
+    output = subprocess.run(command, input=json.dumps(day), text=True, stdout=subprocess.PIPE, check=True)
+    sheet = json.loads(output.stdout)
+    check(sheet, day["requests"])
+    return sheet
+
+
+def check(sheet, requests):
+    answered = [answer["id"] for answer in sheet["granted"] + sheet["refused"]]
+    assert sorted(answered) == sorted(request["id"] for request in requests)
+    assert len(sheet["granted"]) > 200, len(sheet["granted"])
+
+    carried = {"down": Counter(), "up": Counter()}
+    change = Counter()
+    for trip in sheet["trips"]:
+        people = 0
+        for party in trip["parties"]:
+            assert party["adults"] >= 1, trip
+            people += party["adults"] + party["children"] + len(party["guides"])
+            carried[trip["direction"]][party["id"]] += party["adults"] + party["children"]
+            carried[trip["direction"]].update(party["guides"])
+
+        assert people <= SEATS - RESERVED, trip
+        if trip["direction"] == "down":
+            change[minute_of(trip["at"])] += people
+        else:
+            change[minute_of(trip["at"]) + RIDE] -= people
+
+    assert carried["down"] == carried["up"]
+    sizes = {request["id"]: request["adults"] + request["children"] for request in requests}
+    assert all(carried["down"][grant["id"]] == sizes[grant["id"]] for grant in sheet["granted"])
+
+    below = 0
+    for minute in range(CLOSING + 1):
+        below += change[minute]
+        assert 0 <= below <= LIMIT, text(minute)
+    assert below == 0
+
+
 rng = random.Random(1)
 requests = [random_request(rng, number) for number in range(5000)]
 day = {
@@ -49,37 +89,20 @@ day = {
     "contracts": [{"name": f"c{i}", "percent": 5} for i in range(20)],
     "requests": requests,
 }
-output = subprocess.run(
-    [os.environ["PROGRAM"], "--json"], input=json.dumps(day), text=True, stdout=subprocess.PIPE, check=True
-)
-sheet = json.loads(output.stdout)
+earlier = plan(day)
+with open("plan.json", "w") as file:
+    json.dump(earlier, file)
 
-answered = [answer["id"] for answer in sheet["granted"] + sheet["refused"]]
-assert sorted(answered) == sorted(request["id"] for request in requests)
-assert len(sheet["granted"]) > 200, len(sheet["granted"])
+# A tenth of the parties cancel, and others book late with a higher priority. Nobody else is moved.
+late = [{**random_request(rng, number), "priority": 9} for number in range(5000, 5500)]
+day["requests"] = requests[500:] + late
+sheet = plan(day, "--keep", "plan.json")
+assert {row["change"] for row in sheet["changes"]} == {"added", "cancelled"}
+remaining = {request["id"] for request in day["requests"]}
+assert all(grant in sheet["granted"] for grant in earlier["granted"] if grant["id"] in remaining)
 
-carried = {"down": Counter(), "up": Counter()}
-change = Counter()
-for trip in sheet["trips"]:
-    people = 0
-    for party in trip["parties"]:
-        assert party["adults"] >= 1, trip
-        people += party["adults"] + party["children"] + len(party["guides"])
-        carried[trip["direction"]][party["id"]] += party["adults"] + party["children"]
-        carried[trip["direction"]].update(party["guides"])
-
-    assert people <= SEATS - RESERVED, trip
-    if trip["direction"] == "down":
-        change[minute_of(trip["at"])] += people
-    else:
-        change[minute_of(trip["at"]) + RIDE] -= people
-
-assert carried["down"] == carried["up"]
-sizes = {request["id"]: request["adults"] + request["children"] for request in requests}
-assert all(carried["down"][grant["id"]] == sizes[grant["id"]] for grant in sheet["granted"])
-
-below = 0
-for minute in range(CLOSING + 1):
-    below += change[minute]
-    assert 0 <= below <= LIMIT, text(minute)
-assert below == 0
+# Every party grows, so that no promise stands.
+for request in day["requests"]:
+    request["adults"] += 1
+changed = {row["id"] for row in plan(day, "--keep", "plan.json")["changes"]}
+assert all(grant["id"] in changed for grant in earlier["granted"])
