@@ -23,8 +23,8 @@
     and would start before closing if it were 24 hours later. Any other period is taken as written.
 11. The guides in a row of the Granted table can be told apart, whatever commas or quotes their names
     have.
-12. A promise that the day still allows as it stands, alongside those kept before it, is kept. So new
-    requests and cancellations alone never change another party's promised visit.
+12. A promise that the day still allows as it stands, alongside those kept before it, is kept. So
+    new requests and cancellations alone never change another party's promised visit.
 13. Whatever the plan to keep says, the new plan keeps rules 1 to 7.
 14. Changes lists every party whose visit differs from the plan to keep, and no other.
 

@@ -8,8 +8,8 @@ consecutive cages, small ones share a cage, and refused ones are offered other t
     tmp/main examples/morning.json           # prints examples/morning.txt
     tmp/main --json < examples/morning.json
 
-It exits with 0 for a plan, even one with refusals, 1 for a mistake in the day, 2 for a wrong option
-or a file that can't be read, and 3 if output was lost.
+It exits with 0 for a plan, even one with refusals, 1 for a mistake in the day or in the plan to
+keep, 2 for a wrong option or a file that can't be read, and 3 if output was lost.
 
 ## The day
 [examples/morning.json](examples/morning.json) uses every field. Those in brackets are optional.
@@ -48,33 +48,88 @@ down so far, less everyone sent up. A guide's name that has a comma, or begins w
 is printed in double quotes, with each one inside it doubled: `"Smith, Ben", "Roe, ""Doc"" Jo"`.
 The JSON and the library give names as they were written.
 
-## Two things that may surprise you
-**Each plan starts afresh.** No grant is remembered, so if you change a refused request to its
-alternative and plan again, another party can lose its place. To take up an alternative without
-moving anyone, leave the day as it is, with the refused request still in it, and add a copy of that
-request with:
-- a new `id`,
-- `earliest` and `latest` set to the alternative's first and last times down, and no `back_by`,
-- a `priority` lower than every other request's, including any that you added in this way before.
+## Planning again
+Save the plan whose times you gave out. When the day changes, edit it and plan again with `--keep`:
 
-The copy is granted, and the original is still listed as refused. Take up one alternative at a time,
-and choose the next from the new plan, since two parties may have been offered the same seats.
+    tmp/main --json day.json > plan.json
+    tmp/main --keep plan.json day.json                     # after editing day.json
+    tmp/main --keep plan.json --json day.json > next.json  # the plan to keep next time
+
+Save it under a new name, since `> plan.json` would empty the file before it's read.
+
+A request is promised if the plan to keep granted exactly its id. Promised requests are settled
+before all others, whatever their priority, in three rounds. Each is for those still unsettled.
+
+1. A party keeps its visit as it stands, with the same cages and the same adults, children and named
+   guides in each. That needs the same numbers of adults and children, just as many guides as it now
+   needs, and a visit that meets its request and every safety rule, alongside those already kept.
+2. A party is planned within both its request's times and its promise: going down from its first
+   promised cage to its last, and back no later than promised.
+3. A party is planned within its request's times, or else refused, with a reason and alternatives.
+
+In each round, parties with more people than promised, not counting guides, go last. Otherwise
+higher priorities go first, and then the order listed. In rounds 2 and 3, a party's promised guides
+are preferred if they're free. The other requests then share what's left, and the promised parties
+that were granted count towards their contract's share, within their priority. Within a cage, and
+among refusals, parties are listed in the order settled.
+
+A Changes table follows Refused, and says whom to phone. The JSON has it as `changes`.
+
+    Changes
+    party  change   was
+    club   moved    down 09:00, up 10:10, back 10:14
+    choir  dropped  down 09:00, up 10:10, back 10:14
+
+| Change | Meaning |
+|-|-|
+| `added` | Granted, and not promised |
+| `revised` | The same times, but other guides or numbers in some cage |
+| `moved` | A time down, up or back differs |
+| `dropped` | Promised, and now refused |
+| `cancelled` | Promised, and no longer in the day |
+
+Rows are in the day's order, and then the cancelled ones in the order of the earlier grants. `was`
+gives the promised times.
+
+The plan to keep has a mistake if it isn't in the form that `--json` prints, grants an id twice, or
+has trips and grants that disagree about a party's cages or guides. Its totals, refusals and changes
+have no effect, and it may have trips or guides that the day no longer has.
+
+**To take up an alternative,** set the refused request's `earliest` and `latest` to the
+alternative's first and last times down, remove any `back_by`, and plan again with `--keep`. In
+examples/morning.json, the city tour is offered 11:30:
+
+    tmp/main --json examples/morning.json > plan.json
+    sed '/"city tour"/{n;s/09:45/11:30/g;}' examples/morning.json | tmp/main --keep plan.json
+
+If nothing else in the day has changed, the party is granted those times, and is the only row in
+Changes. Take up one alternative at a time, and choose the next from the new plan, since two parties
+may have been offered the same seats.
+
+## Three things that may surprise you
+**Without `--keep`, each plan starts afresh.** No grant is remembered, so any change to the day can
+cost another party its place.
+
+**With `--keep`, no priority displaces a promise,** not even an urgent crew's. To make room for one,
+cancel a party or change its times.
 
 **A divided party's cages may be hours apart,** unless `max_wait_minutes` is set. They only have to
 be consecutive on the timetable. With descents at just 09:00 and 14:00, half a school can wait below
 for five hours.
 
 ## The library
-`hoist.plan` takes a `Day` (src/day.stet), which you can build in code or read from JSON, and returns
-its grants and refusals. `Sheet.new(plan)` lays those out trip by trip. hoist.stet lists the types.
-To use it in another project, run `stet add THIS_FOLDER mine/hoist` there:
+`hoist.plan` takes a `Day` (src/day.stet), which you can build in code or read from JSON, and
+returns its grants and refusals. `Sheet.new(plan)` lays those out trip by trip. `hoist.replan` also
+takes an earlier sheet, which `Sheet.from_json` can read, and keeps its promises. hoist.stet lists
+the types. To use it in another project, run `stet add THIS_FOLDER mine/hoist` there:
 
 ```stet
 import io
-import mine/hoist { Day }
+import mine/hoist { Day, Sheet }
 
 fn main() {
-  plan = hoist.plan(Day.from_json(io.read("examples/morning.json")))
+  var day = Day.from_json(io.read("examples/morning.json"))
+  plan = hoist.plan(day)
   for grant in plan.grants {
     Console.print("{grant.request.id} goes down at {grant.visit.down.first().at}")
   }
@@ -83,6 +138,11 @@ fn main() {
     Console.print("{refusal.request.id}: {refusal.reason.message}")
     for other in refusal.alternatives { Console.print("  try {other.request.earliest}") }
   }
+
+  day.requests.retain(request => request.id != "salt tour")
+  if hoist.replan(day, Sheet.new(plan)).changes is some(changes) {
+    for row in changes { Console.print("{row.id} is {row.change.name}") }
+  }
 }
 ```
 
@@ -90,6 +150,8 @@ fn main() {
 `hoist.plan` always ends. It rejects a day only for a repeated name, an unknown contract, shares
 over 100% or a period that's written for the wrong morning, by the rule above, and it plans no such
 day. Unless it crashes, which is only tested, it returns a plan for any other day.
+`hoist.replan` always ends too, and finds a mistake in just the same days. All that follows holds
+for its plans as well, whatever the earlier sheet says.
 
 **Every plan is safe.** src/safety.stet states the rules.
 - Every party that goes down comes up, with as many adults, children and guides, after its stay and
@@ -100,34 +162,47 @@ day. Unless it crashes, which is only tested, it returns a plan for any other da
   time that it would start the next morning.
 - A party's cages are consecutive on the timetable, and each has one of its own adults.
 - Every party but a crew has enough guides, with one in its first cage down and one in its last cage
-  up. They're on duty, and with no other party.
+  up. They're on duty, and with no other party, and the same ones come up as went down.
 - Each alternative is for the same party and stay, and the plan with that one added would keep all
   of these rules, for the alternative's own times.
 
 **Every plan is fair.** src/fairness.stet and `Plan` in hoist.stet state the rules.
 - Each request is granted once or refused once, and nothing else is.
 - A request is only refused if no choice of cages and guides would carry it safely, even with every
-  grant of a lower priority taken away. The other grants count as they stand: it isn't proved, or
-  true, that moving them couldn't make room.
+  unpromised grant of a lower priority taken away. For a promised request, that's so with every
+  unpromised grant taken away. The other grants count as they stand: it isn't proved, or true, that
+  moving them couldn't make room.
 - A refused party gets at least one alternative if it could be added at any time of the day.
-- Each grant goes to the highest priority that could still be carried, and within that to the contract
-  that would then have the fewest people for its share. It's that contract's first request that could
-  still be carried, and a tie goes to the one that's listed first.
+- Promised parties are granted before all others. Each other grant goes to the highest priority that
+  could still be carried, and within that to the contract that would then have the fewest people for
+  its share, counting its promised ones. It's that contract's first request that could still be
+  carried, and a tie goes to the one that's listed first.
+
+**Promises are kept.** src/keeping.stet states the rules. They're about the promises that were read
+from the earlier sheet. Reading them is only tested.
+- If a promised visit, as it stands, meets its request and every safety rule alongside the kept ones
+  that go before it in round 1, and has no more guides than it needs, the party gets it.
+- Each party whose visit differs from its promise has one row in the changes, with the right kind of
+  change and its promised times, and no other party has any. Another order of the guides within a
+  cage would count as a difference. That it's never the sole difference is only tested.
 
 **The sheet shows just the plan.** src/accuracy.stet states the rules, for `Sheet.new`.
 - It lists each trip that carries anyone once, in order of time, and no other.
 - A trip has the plan's adults, children and named guides for each party in the cage. `people` is
   their total, `free` is exactly the seats left to assign, and `below` is the running total.
 - No trip on it is overfull, ends after closing, or has a party without one of its adults.
-- It has each grant's times and guides, and each refusal's reason and alternatives, as in the plan.
+- It has each grant's times and guides, each refusal's reason and alternatives, and the changes, as
+  in the plan.
 - The text that `Sheet.to_json` returns means that sheet. How a time is spelled is only tested, for
   every minute.
 
 **Adults are spread among the children.** When src/split.stet divides a party, each cage is within
 one of its exact share of the spare adults, and none has fewer adults than a cage with less of the
-party. That the printed plan keeps the second rule is only tested.
+party. That the printed plan keeps the second rule is only tested. A visit that's kept stays
+divided as it was.
 
-The proofs start at a `Day` and stop at the `Sheet` and its JSON. They don't reach the printed tables.
+The proofs start at a `Day` and its promises, and stop at the `Sheet` and its JSON. They don't reach
+the printed tables.
 
 ## What's only tested
 Most of this is compared with an exhaustive search (src/model.tests), on thousands of small drawn
@@ -136,6 +211,11 @@ days. That also checks the refusals and the order of the grants a second way.
 - Which visit and guides a party gets, the reason for a refusal, and which alternatives are offered,
   in what order.
 - That an alternative which is taken up as described above is granted, and moves nobody.
+- Reading the promises from a sheet, and which sheets are rejected. So it's also only tested that,
+  from one printed plan to the next, new requests and cancellations alone change nobody else's
+  visit.
+- Who is settled in rounds 2 and 3, in what order, at what times and with which guides, and the
+  order of the changes. src/replanning.tests replays the rounds, on drawn changes and edited plans.
 - The printed tables. They're read back and compared with the sheet, and what's read is checked
   against the limits, closing, the parties' times, the guides' shifts and the room for each
   alternative. Names in those tests are one word.
@@ -147,6 +227,6 @@ days. That also checks the refusals and the order of the grants a second way.
 - Reading the day, and that the command prints that day's sheet, with the right exit code.
 - That nothing crashes. Sums and indexes that aren't proved safe are checked at run time, and would
   stop the program. Parties of a billion are tested, and so is a day of 5,000 requests and over 700
-  trips, which takes under a second. Each of those has at most two hours in which to go down.
-  If 5,000 parties can each go at any time of the day, planning has taken up to 20 seconds, and
-  20,000 such parties take over a minute.
+  trips, which takes under a second to plan, or to plan again. Each of those has at most two hours
+  in which to go down. If 5,000 parties can each go at any time of the day, planning has taken up to
+  20 seconds, and 20,000 such parties take over a minute.

@@ -20,4 +20,6 @@ salt tour goes down at 09:45
 concert goes down at 11:00
 city tour: not enough seats down at the requested time
   try 11:30
+city tour is added
+salt tour is cancelled
 END
