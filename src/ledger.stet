@@ -13,7 +13,12 @@ pub type Ledger {
   pub readonly descents: List<Cage>,
   pub readonly ascents: List<Cage>,
   room: List<Int>,  // How many more people may be underground, in each minute.
+  // Each grant's start and end, which are quicker to scan than the grants.
+  spans: List<(Int, Int)>,
 }
+  claim @spans.size == @grants.size and every i, grant in @grants {
+    @spans[i] == (grant.visit.start(), grant.visit.end(@day.mine))
+  }
   claim follows(@descents, @day.mine.descents) and follows(@ascents, @day.mine.ascents)
   claim every trip, cage in @descents {
     taken = @grants.sum(grant => riders_on(grant.visit.down, trip))
@@ -69,6 +74,7 @@ pub fn Ledger.new(day: Day) -> Ledger {
     descents: day.mine.descents.map(at => Cage { at, free: day.mine.assignable_seats(at) }),
     ascents: day.mine.ascents.map(at => Cage { at, free: day.mine.assignable_seats(at) }),
     room: List.filled_by(timeline_minutes, minute => Int(day.mine.limit_at(minute))),
+    spans: [],
   }
 }
 
@@ -99,6 +105,7 @@ pub fn Ledger.book(edit self, take grant: Grant) {
   take_seats(edit @descents, grant.visit.down)
   take_seats(edit @ascents, grant.visit.up)
   take_room(edit @room, @day.mine, grant.visit)
+  @spans.push((grant.visit.start(), grant.visit.end(@day.mine)))
   @grants.push(grant)
 }
 
@@ -203,7 +210,8 @@ pub fn Ledger.free_guides(self, start: Int, end: Int) -> List<Size> {
       if busy { not @is_free(guide, start, end) }
     }
 
-    if grant.visit.overlaps(@day.mine, start, end) { mark(edit is_busy, grant.visit.guides) }
+    (leaves, returns) = @spans[i]
+    if leaves < end and start < returns { mark(edit is_busy, grant.visit.guides) }
   }
 
   var free = List<Size>()
