@@ -1,18 +1,18 @@
 # Notes
 
 ## Open questions
-- If `ride_minutes` has changed, does a visit with the same cages still stand? The ticket's first
-  round doesn't mention `back`, so the party keeps its cages, even if it's then back later than
-  promised. Changes lists it as `moved`.
-- Is a promised guide matched by exact spelling? The ticket only says that of ids. So a guide is
-  matched by the rule on names below, and retyping "Ana" as "Ana " changes nobody's visit.
+- May one guide's shifts overlap? The ticket allows any entries, and gives parties to each "just as
+  a guide is now", which would put Ana with two parties at once, or count her as two of one party's
+  guides. Rule 5 outranks that. So such a day is accepted, but a guide who has a party is busy in
+  all of their shifts. Two people who share a name have to be listed under different ones.
 
 ## Rules that must always hold
 1. Everyone who is sent down, guides included, has a place on a later ride up that ends by closing.
 2. No cage carries more than its capacity, and no emergency seat is ever assigned.
 3. There are never more people underground than the limit at that time.
 4. Each part of a divided school group travels with one of its adults, in consecutive cages.
-5. Every visiting party has its guides, and no guide is with two parties at once, or off duty.
+5. Every visiting party has its guides, who are different people. No guide is with two parties at
+   once, or off duty, as during a break. A visit lies within one shift of each of its guides.
 6. Nobody is refused while there's room for them, or to make room for a lower priority that wasn't
    promised.
 7. An alternative time that's offered could really be granted, on top of the plan.
@@ -24,7 +24,8 @@
 11. The guides in a row of the Granted table can be told apart, whatever commas or quotes their names
     have.
 12. A promise that the day still allows as it stands, alongside those kept before it, is kept. So
-    new requests and cancellations alone never change another party's promised visit.
+    new requests and cancellations alone never change another party's promised visit, and nor does a
+    break that's away from the guide's parties.
 13. Whatever the plan to keep says, the new plan keeps rules 1 to 7.
 14. Changes lists every party whose visit differs from the plan to keep, and no other.
 
@@ -38,8 +39,8 @@
 - A guide doesn't count as a party's adult. Every part of any party has one of its own adults.
 - One adult is enough for any number of children in a cage. There's no ratio.
 - Parties that share a cage don't share a guide. Each has its own.
-- A guide has one shift. Listed again under another name, such as "Ana (pm)", they count as a second
-  person, so the two shifts mustn't overlap.
+- Entries in `guides` with the same name are one person's shifts, which are never joined, even if
+  they touch or overlap. Under another name, such as "Ana (pm)", a guide counts as a second person.
 - A ride up may end at the very minute of closing. Crews have to be up by then too.
 - A grant is never moved to make room for a later request. So a request can be refused although some
   other arrangement of the whole day would have carried everyone.
@@ -58,7 +59,8 @@
   request that's listed first. If contracts take 100%, requests without one come last.
 - A request that no longer fits is refused at once, and doesn't use its contract's turn.
 - A guide is busy from the party's first cage down until its last is back, and may leave again in that
-  minute. Of the free guides, those whose shifts end first are used.
+  minute. Of the free shifts that cover a visit, those that end first are used, but only one for
+  each guide. A tie goes to the one that's listed first.
 - A refusal gives the reason that stopped the request's most nearly successful time, at its turn.
   From least to most nearly, they're no descent, no seats down, too few adults, no ride up, no guide
   and too many underground.
@@ -71,7 +73,8 @@
 - The timetable is taken as given, with no check that one cage could run it. So descents at 09:00
   and 09:01 are both used, even with a ride of four minutes. A trip that would end after closing is
   left unused.
-- A day with an unknown field, a repeated name, an unknown contract or shares over 100% is rejected.
+- A day with an unknown field, a repeated contract or request id, an unknown contract or shares over
+  100% is rejected.
 - A period on the wrong morning is only reported if the day has no other mistake. The message names
   the first such lower limit, or else the first such hold.
 - Two names are the same if they differ only in extra spaces, in invisible characters or in how an
@@ -79,6 +82,11 @@
   So "Ana " repeats "Ana", but "ana" doesn't. A request has to spell its contract's name exactly.
 - A guide's name counts as beginning with a double quote, and so is printed in quotes, even if extra
   spaces or invisible characters come first.
+- If `ride_minutes` changes, a party keeps its cages, even if it's then back later than promised.
+  Changes lists it as `moved`.
+- A promised guide is matched by the rule on names, so retyping "Ana" as "Ana " changes nobody's
+  visit. If several of their shifts cover a kept visit, it's in the one that ends first, or else is
+  listed first, and the name is printed as it's written there.
 - Of a party's promised guides who are free, those whose shifts end first are used, and then others
   in the same way. A party's times are chosen first, and never so as to get a promised guide.
 - The people that a party was promised are those whom the plan to keep sends down.
