@@ -42,8 +42,13 @@ pub data Mine {
 
 pub type RideMinutes = Minute where it >= 1
 
+// One shift. Those whose names read the same are worked by one person.
 pub data Guide { name: Name, from: Time, until: Time }
   where from.minute < until.minute, "must end after it starts"
+
+pub fn Guide.covers(self, start: Int, end: Int) -> Bool {
+  @from.minute <= start and end <= @until.minute
+}
 
 pub data Contract { name: Name, percent: Percent }
 

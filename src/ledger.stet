@@ -3,7 +3,10 @@
 import ./clock { Time, timeline_minutes }
 import ./day { Day, Mine, Request }
 import ./fairness { could_add }
-import ./safety { are_compatible, departed_by, is_guided, is_round_trip, riders_on, underground }
+import ./names { as_read }
+import ./safety {
+  are_compatible, departed_by, guide_of, is_guided, is_round_trip, riders_on, underground,
+}
 import ./split { Cage }
 import ./visit { Grant, Leg, Part, Visit }
 
@@ -12,10 +15,13 @@ pub type Ledger {
   pub readonly grants: List<Grant>,
   pub readonly descents: List<Cage>,
   pub readonly ascents: List<Cage>,
+  // Who works each of the day's shifts, as a number, since names are slow to compare.
+  pub readonly people: List<Size>,
   room: List<Int>,  // How many more people may be underground, in each minute.
   // Each grant's start and end, which are quicker to scan than the grants.
   spans: List<(Int, Int)>,
 }
+  claim are_people_of(@people, @day)
   claim @spans.size == @grants.size and every i, grant in @grants {
     @spans[i] == (grant.visit.start(), grant.visit.end(@day.mine))
   }
@@ -37,6 +43,15 @@ pub type Ledger {
   claim safety.everyone_is_on_time(@day.mine, @grants)
   claim safety.every_party_is_guided(@day, @grants)
 
+// Two shifts have the same number just if they're the same guide's.
+spec fn are_people_of(people: [Size], day: Day) -> Bool {
+  people.size == day.guides.size and every shift, person in people {
+    person < people.size and every other in 0..people.size {
+      (people[other] == person) == (guide_of(day, other) == guide_of(day, shift))
+    }
+  }
+}
+
 pub spec fn follows(cages: [Cage], timetable: [Time]) -> Bool {
   cages.size == timetable.size and every trip, cage in cages { cage.at == timetable[trip] }
 }
@@ -57,12 +72,22 @@ pub spec fn Ledger.admits(self, request: Request, visit: Visit) -> Bool {
     and is_seated(visit.down, @descents)
     and is_seated(visit.up, @ascents)
     and @has_room(visit)
-    and every grant in @grants { are_compatible(@day.mine, visit, grant.visit) }
+    and every grant in @grants { are_compatible(@day, visit, grant.visit) }
 }
 
 // There's no way at all to add the request.
 pub spec fn Ledger.is_full_for(self, request: Request) -> Bool {
   every visit: Visit { not @admits(request, visit) }
+}
+
+// A guide's number is the position of their last shift in the list.
+fn people_of(day: Day) -> List<Size> {
+  claim are_people_of(result, day)
+
+  names = day.guides.map(guide => as_read(guide.name))
+  var numbers = Map<Text, Size>()
+  for position, name in names { numbers[name] = position }
+  names.map(name => numbers[name])
 }
 
 pub fn Ledger.new(day: Day) -> Ledger {
@@ -73,6 +98,7 @@ pub fn Ledger.new(day: Day) -> Ledger {
     grants: [],
     descents: day.mine.descents.map(at => Cage { at, free: day.mine.assignable_seats(at) }),
     ascents: day.mine.ascents.map(at => Cage { at, free: day.mine.assignable_seats(at) }),
+    people: people_of(day),
     room: List.filled_by(timeline_minutes, minute => Int(day.mine.limit_at(minute))),
     spans: [],
   }
@@ -168,57 +194,53 @@ pub fn Ledger.has_room_for(self, request: Request, visit: Visit) -> Bool {
   true
 }
 
-fn mark(edit is_busy: List<Bool>, guides: [Size]) {
+// Marks the people who work these shifts.
+fn mark(edit is_busy: List<Bool>, people: [Size], shifts: [Size]) {
   claim is_busy.size == old is_busy.size
-  claim every guide, busy in is_busy { busy == ((old is_busy)[guide] or guides.has(guide)) }
+  claim every person, busy in is_busy {
+    busy == ((old is_busy)[person] or shifts.any(shift => people.get(shift) == person))
+  }
 
-  for guide in guides { is_busy[guide] = true }
+  for shift in shifts { is_busy[people[shift]] = true }
 }
 
-// The guide is on duty and has no party from `start` to `end`.
-pub spec fn Ledger.is_free(self, guide: Size, start: Int, end: Int) -> Bool {
-  guide < @day.guides.size
-    and @day.guides[guide].from.minute <= start
-    and end <= @day.guides[guide].until.minute
+// The shift lasts from `start` to `end`, and its guide has no party then, in any of their shifts.
+pub spec fn Ledger.is_free(self, shift: Size, start: Int, end: Int) -> Bool {
+  shift < @day.guides.size
+    and @day.guides[shift].from.minute <= start
+    and end <= @day.guides[shift].until.minute
     and every grant in @grants {
-      not (grant.visit.overlaps(@day.mine, start, end) and grant.visit.guides.has(guide))
+      not (grant.visit.overlaps(@day.mine, start, end)
+        and safety.is_with(@day, grant.visit, guide_of(@day, shift)))
     }
 }
 
-// These are different guides, who are all free.
-pub spec fn Ledger.are_free(self, guides: [Size], start: Int, end: Int) -> Bool {
-  every guide in guides {
-    guides.count(other => other == guide) == 1 and @is_free(guide, start, end)
-  }
+// These shifts are different guides', and are all free.
+pub spec fn Ledger.are_free(self, shifts: [Size], start: Int, end: Int) -> Bool {
+  shifts.all_distinct(shift => guide_of(@day, shift))
+    and every shift in shifts { @is_free(shift, start, end) }
 }
 
-pub fn Ledger.free_guides(self, start: Int, end: Int) -> List<Size> {
-  claim @are_free(result, start, end)
-  claim every guide in 0..@day.guides.size {
-    if @is_free(guide, start, end) { result.has(guide) }
-  }
+// Returns them in the order listed. A guide whose shifts overlap may have more than one.
+pub fn Ledger.free_shifts(self, start: Int, end: Int) -> List<Size> {
+  claim every shift: Size { result.has(shift) == @is_free(shift, start, end) }
 
-  var is_busy = List.filled(@day.guides.size, false)
+  var is_busy = List.filled(@people.size, false)
   for i, grant in @grants {
-    invariant every done in @grants[..i] {
-      if done.visit.overlaps(@day.mine, start, end) {
-        done.visit.guides.all(guide => is_busy[guide])
+    invariant every shift, person in @people {
+      is_busy[person] == any done in @grants[..i] {
+        done.visit.overlaps(@day.mine, start, end)
+          and safety.is_with(@day, done.visit, guide_of(@day, shift))
       }
     }
 
-    invariant every guide, busy in is_busy {
-      if busy { not @is_free(guide, start, end) }
-    }
-
     (leaves, returns) = @spans[i]
-    if leaves < end and start < returns { mark(edit is_busy, grant.visit.guides) }
+    if leaves < end and start < returns { mark(edit is_busy, @people, grant.visit.guides) }
   }
 
   var free = List<Size>()
-  for i, guide in @day.guides {
-    invariant every each in free { each < i and free.count(other => other == each) == 1 }
-
-    if not is_busy[i] and guide.from.minute <= start and end <= guide.until.minute { free.push(i) }
+  for i, shift in @day.guides {
+    if not is_busy[@people[i]] and shift.covers(start, end) { free.push(i) }
   }
 
   free

@@ -45,7 +45,15 @@ test "a guide is free when on duty and back at the surface" {
   var ledger =
     Ledger.new(Day { ..small_day(), guides: [guide("Ana"), guide("Ben", until: "10:00")] })
   ledger.book(morning_tour(0))
-  expect ledger.free_guides(at("09:34").minute, at("10:00").minute) == [1]
-  expect ledger.free_guides(at("09:35").minute, at("10:00").minute) == [0, 1]
-  expect ledger.free_guides(at("09:35").minute, at("10:01").minute) == [0]
+  expect ledger.free_shifts(at("09:34").minute, at("10:00").minute) == [1]
+  expect ledger.free_shifts(at("09:35").minute, at("10:00").minute) == [0, 1]
+  expect ledger.free_shifts(at("09:35").minute, at("10:01").minute) == [0]
+}
+
+test "a guide who has a party is busy in all of their shifts, however those spell the name" {
+  guides = [guide("Ana", until: "10:00"), guide("Ben"), guide("Ana ")]
+  var ledger = Ledger.new(Day { ..small_day(), guides })
+  ledger.book(morning_tour(each(0, 2)))
+  expect ledger.free_shifts(at("09:34").minute, at("10:00").minute) == [1]
+  expect ledger.free_shifts(at("09:35").minute, at("10:00").minute) == [0, 1, 2]
 }

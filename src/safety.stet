@@ -1,7 +1,8 @@
 // What makes a plan safe. Only claims use these definitions, and they call none of the planner's
-// code, so that a slip there can't change what's being proved.
+// code but `as_read`, so that a slip there can't change what's being proved.
 import ./clock { Time, timeline_minutes }
 import ./day { Day, Mine, Request }
+import ./names { as_read }
 import ./visit { Grant, Leg, Part, Visit }
 
 part proofs/safety
@@ -49,8 +50,13 @@ pub spec fn is_on_time(mine: Mine, request: Request, visit: Visit) -> Bool {
     }
 }
 
+// Who works the shift at this position in the day's list. Names that read the same are one person.
+pub spec fn guide_of(day: Day, shift: Size) -> Text {
+  if shift < day.guides.size { as_read(day.guides[shift].name) } else { "" }
+}
+
 // A party that isn't a crew has enough guides. One is the first down, and one the last up. They're
-// different people, on duty throughout, and the same ones come up.
+// different people, each within one shift throughout, and the same ones come up.
 pub spec fn is_guided(day: Day, request: Request, visit: Visit) -> Bool {
   (request.kind is :crew
       or visit.guides.size * day.mine.visitors_per_guide >= request.adults + request.children
@@ -58,20 +64,25 @@ pub spec fn is_guided(day: Day, request: Request, visit: Visit) -> Bool {
         and visit.up.parts[visit.up.parts.size - 1].guides >= 1)
     and visit.guides_up.size == visit.guides.size
     and (every guide in visit.guides_up { visit.guides.has(guide) })
+    and visit.guides.all_distinct(shift => guide_of(day, shift))
     and every guide in visit.guides {
-      visit.guides.count(other => other == guide) == 1
-        and visit.guides_up.has(guide)
+      visit.guides_up.has(guide)
         and guide < day.guides.size
         and day.guides[guide].from.minute <= start_of(visit)
         and end_of(day.mine, visit) <= day.guides[guide].until.minute
     }
 }
 
-// The two visits don't need the same guide at once.
-pub spec fn are_compatible(mine: Mine, a: Visit, b: Visit) -> Bool {
-  end_of(mine, a) <= start_of(b)
-    or end_of(mine, b) <= start_of(a)
-    or every guide in a.guides { not b.guides.has(guide) }
+// The person is one of the visit's guides, in any of their shifts.
+pub spec fn is_with(day: Day, visit: Visit, person: Text) -> Bool {
+  any shift in visit.guides { guide_of(day, shift) == person }
+}
+
+// The two visits don't need the same person at once.
+pub spec fn are_compatible(day: Day, a: Visit, b: Visit) -> Bool {
+  end_of(day.mine, a) <= start_of(b)
+    or end_of(day.mine, b) <= start_of(a)
+    or every shift in a.guides { not is_with(day, b, guide_of(day, shift)) }
 }
 
 pub spec fn riders_on(leg: Leg, trip: Int) -> Int {
@@ -140,7 +151,7 @@ pub spec fn mine_is_never_overfull(mine: Mine, grants: [Grant]) -> Bool {
 pub spec fn every_party_is_guided(day: Day, grants: [Grant]) -> Bool {
   every i, grant in grants {
     is_guided(day, grant.request, grant.visit)
-      and every j in 0..i { are_compatible(day.mine, grant.visit, grants[j].visit) }
+      and every j in 0..i { are_compatible(day, grant.visit, grants[j].visit) }
   }
 }
 

@@ -174,8 +174,18 @@ fn leg_up(cages: [Cage], party: Party, from: Int, until: Int) -> Leg {
   fail reason
 }
 
-// Takes the preferred guides, and then those who go off duty first, to leave the others for later
-// parties.
+// Returns each guide's first shift among these, until there are `count`.
+fn one_each(ledger: Ledger, shifts: [Size], count: Size) -> List<Size> {
+  var chosen = List<Size>(), is_chosen = List.filled(ledger.people.size, false)
+  for shift in shifts {
+    if chosen.size == count { break }
+    if not replace(edit is_chosen[ledger.people[shift]], true) { chosen.push(shift) }
+  }
+
+  chosen
+}
+
+// Takes the preferred shifts, and then those that end first, to leave the others for later parties.
 fn choose_guides(
   ledger: Ledger,
   count: Size,
@@ -188,17 +198,11 @@ fn choose_guides(
     if ledger.are_free(rival.guides, start, end) and rival.guides.size >= count { succeeds }
   }
 
-  var guides = ledger.free_guides(start, end)
-  prove every rival: Visit {
-    if ledger.are_free(rival.guides, start, end) { rival.guides.size <= guides.size }
-  } by {
-    no_more_than(rival.guides, guides)
-  }
-
+  var shifts = ledger.free_shifts(start, end)
+  shifts.sort_by(shift => ledger.day.guides[shift].until.minute)
+  if not preferred.is_empty() { shifts.sort_by(shift => not preferred.has(shift)) }
+  guides = one_each(ledger, shifts, count)
   if guides.size < count { fail Reason.no_guide }
-  guides.sort_by(guide => ledger.day.guides[guide].until.minute)
-  if not preferred.is_empty() { guides.sort_by(guide => not preferred.has(guide)) }
-  guides.truncate(count)
   guides
 }
 
@@ -318,7 +322,7 @@ fn cost(ledger: Ledger, visit: Visit) -> (Int, Int, Int) {
   (down.size + up.size, visit.end(mine) - visit.start(), unshared)
 }
 
-// Returns the earliest of the best visits. The `preferred` guides are used if they're free then.
+// Returns the earliest of the best visits. The `preferred` shifts are used if they're free then.
 pub fn best_visit(ledger: Ledger, request: Request, preferred: Set<Size> = Set()) -> Visit {
   claim if succeeds { ledger.admits(request, result) } else { ledger.is_full_for(request) }
 

@@ -100,6 +100,16 @@ test "the guide who leaves first is used first" {
   expect best_visit(Ledger.new(day), party("a", :tour, 4)).guides == [1]
 }
 
+test "a guide whose shifts overlap is one of a party's guides, in the shift that ends first" {
+  mine = Mine { ..small_mine(), visitors_per_guide: 2 }
+  ana: List<Guide> = [guide("Ana"), guide("Ana ", until: "12:00"), guide("Ana", until: "12:00")]
+  day = Day { mine, guides: ana, requests: [party("a", :tour, 4)] }
+  expect last_answer(day) == "no_guide"
+
+  ledger = Ledger.new(Day { ..day, guides: ana + [guide("Ben")] })
+  expect best_visit(ledger, day.requests[0]).guides == [1, 3]
+}
+
 // How many of the way's cages carry nobody else.
 fn unshared_cages(way: Way, grants: [Grant]) -> Int {
   others = grants.map(grant => Way.of(grant.visit))

@@ -37,17 +37,13 @@ fn is_in_time(mine: Mine, request: Request, visit: Visit) -> Bool {
     and visit.end(mine) <= min(mine.closing.minute, (request.back_by else mine.closing).minute)
 }
 
-fn are_free(ledger: Ledger, guides: [Size], start: Int, end: Int) -> Bool {
-  claim result == ledger.are_free(guides, start, end)
+fn are_free(ledger: Ledger, shifts: [Size], start: Int, end: Int) -> Bool {
+  claim result == ledger.are_free(shifts, start, end)
 
-  var free = Set.of(ledger.free_guides(start, end))
-  for i, guide in guides {
-    invariant ledger.are_free(guides[..i], start, end)
-    invariant every each: Size {
-      free.has(each) == (ledger.is_free(each, start, end) and not guides[..i].has(each))
-    }
-
-    if not free.swap_remove(guide) { return false }
+  free = Set.of(ledger.free_shifts(start, end))
+  var people = Set<Size>()
+  for shift in shifts {
+    if not free.has(shift) or not people.add(ledger.people[shift]) { return false }
   }
 
   true
@@ -64,9 +60,8 @@ fn are_the_same(down: [Size], up: [Size]) -> Bool {
 
 fn has_its_guides(ledger: Ledger, request: Request, visit: Visit) -> Bool {
   claim result
-    == (safety.is_guided(ledger.day, request, visit) and every grant in ledger.grants {
-      safety.are_compatible(ledger.day.mine, visit, grant.visit)
-    })
+    == (safety.is_guided(ledger.day, request, visit)
+      and every grant in ledger.grants { safety.are_compatible(ledger.day, visit, grant.visit) })
 
   mine = ledger.day.mine
   is_led = visit.down.first().guides >= 1 and visit.up.last().guides >= 1

@@ -83,3 +83,7 @@ test "a visit can't be booked with a guide who has another party" {
   expect not can_book(ledger, couple, visit)
   expect can_book(ledger, couple, Visit { ..visit, guides: [1], guides_up: [1] })
 }
+
+test "a visit can't be booked with two shifts of one guide" {
+  expect not allows(Day { ..tight_day(), guides: [guide("Ana"), guide("Ana ")] }, planned())
+}

@@ -26,8 +26,8 @@ pub fn Leg.departed(self, minute: Int) -> Int {
   @parts.sum(part => if part.at.minute <= minute { part.riders() } else { 0 })
 }
 
-// `guides` are positions in the day's list of guides, in the order that they go down. `guides_up`
-// has the same ones, in the order that they come up.
+// `guides` has the position of each guide's shift in the day's list, in the order that they go
+// down. `guides_up` has the same ones, in the order that they come up.
 pub data Visit { down: Leg, up: Leg, guides: List<Size>, guides_up: List<Size> }
 
 // When the first cage leaves the surface.
