@@ -118,7 +118,6 @@ pub fn Mine.limit_at(self, minute: Int) -> Count {
 
 // A mistake in how the parts of a Day refer to each other.
 pub type DayError =
-  | repeated_guide(Text)
   | repeated_contract(Text)
   | repeated_request(Text)
   | unknown_contract(request: Text, contract: Text)
@@ -128,7 +127,6 @@ pub type DayError =
 pub DayError is Shown {
   fn text(self) -> LogLine {
     match self {
-      :repeated_guide(name) => "two guides are named {name}"
       :repeated_contract(name) => "two contracts are named {name}"
       :repeated_request(id) => "two requests have the id {id}"
       :unknown_contract(request, contract) =>
@@ -168,10 +166,6 @@ pub fn Day.contracted_percent(self) -> Int { @contracts.sum(contract => contract
 
 pub fn Day.validate(self) fails DayError {
   claim succeeds == fairness.adds_up(self)
-
-  if first_repeat(@guides.map(guide => guide.name)) is some(name) {
-    fail DayError.repeated_guide(name)
-  }
 
   if first_repeat(@contracts.map(contract => contract.name)) is some(name) {
     fail DayError.repeated_contract(name)

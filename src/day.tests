@@ -1,4 +1,5 @@
 import random
+import ../hoist
 import ./samples { at, guide, party, small_day, small_mine }
 
 const source = """
@@ -33,14 +34,9 @@ test "a value that makes no sense is rejected, with its place" {
   expect error_after("emergency_holds", "emergency_hold").contains("emergency_hold")
 }
 
-test "names have to be distinct, and contracts have to exist" {
+test "contracts and ids have to be distinct, and contracts have to exist" {
   tour = party("a", :tour, 4)
   half = Contract { name: "x", percent: 50 }
-  expect Day {
-    ..small_day(),
-    guides: [guide("Ana"), guide("Ana")],
-  }.validate() fails :repeated_guide("Ana")
-
   expect Day { ..small_day(), contracts: [half, half] }.validate() fails :repeated_contract("x")
   expect small_day([tour, tour]).validate() fails :repeated_request("a")
   expect small_day([Request { ..tour, contract: "x" }]).validate() fails :unknown_contract("a", "x")
@@ -58,12 +54,11 @@ test "visitors need a guide for every so many of them, and crews need none" {
   expect small_mine().guides_needed(party("a", :crew, 31)) == 0
 }
 
-test "a stray space doesn't make a second guide or a second booking" {
-  expect Day {
-    ..small_day(),
-    guides: [guide("Ana"), guide("Ana ")],
-  }.validate() fails :repeated_guide("Ana ")
+test "a guide may be listed any number of times" {
+  expect is_valid(Day { ..small_day(), guides: [guide("Ana"), guide("Ana"), guide("Ana ")] })
+}
 
+test "a stray space doesn't make a second booking" {
   twice = small_day([party("Oak School", :school, 4), party("Oak  School", :school, 4)])
   expect twice.validate() fails :repeated_request("Oak  School")
 }
@@ -93,10 +88,9 @@ fn retyped(edit rng: random.Rng, name: Str) -> Text {
   text
 }
 
-// A day with two guides, one with two contracts and one with two requests, all with these names.
+// A day with two contracts and one with two requests, both with these names.
 fn days_naming(names: [Text]) -> List<Day> {
   [
-    Day { ..small_day(), guides: names.map(name => guide(name)) },
     Day { ..small_day(), contracts: names.map(name => Contract { name, percent: 10 }) },
     small_day(names.map(name => party(name, :tour, 4))),
   ]
@@ -107,14 +101,23 @@ fn is_valid(day: Day) -> Bool {
   true
 }
 
-test "two names are both accepted just when a reader can tell them apart" (seed: u64) {
+// Whether the guides with these names can take a party that needs two.
+fn are_two_guides(names: [Text]) -> Bool {
+  mine = Mine { ..small_mine(), visitors_per_guide: 2 }
+  day = Day { mine, guides: names.map(name => guide(name)), requests: [party("a", :tour, 4)] }
+  hoist.plan(day).refusals.is_empty()
+}
+
+test "two names are both accepted, or are two guides, just when a reader can tell them apart" (
+  seed: u64,
+) {
   var rng = random.new(seed)
   names: List<Text> = ["Zoë", "Zoe", "zoe", "Zoë B", "ZoëB", "1 23", "12 3", "李 明"]
   for a in names {
     for b in names {
-      for day in days_naming([retyped(edit rng, a), retyped(edit rng, b)]) {
-        expect is_valid(day) == (a != b)
-      }
+      typed = [retyped(edit rng, a), retyped(edit rng, b)]
+      for day in days_naming(typed) { expect is_valid(day) == (a != b) }
+      expect are_two_guides(typed) == (a != b)
     }
   }
 }

@@ -21,8 +21,7 @@ spec fn is_on_wrong_morning(mine: Mine, from: Time, until: Time) -> Bool {
 pub spec fn adds_up(day: Day) -> Bool {
   claim if result { day.requests.all_distinct(request => request.id) }
 
-  day.guides.all_distinct(guide => as_read(guide.name))
-    and day.contracts.all_distinct(contract => as_read(contract.name))
+  day.contracts.all_distinct(contract => as_read(contract.name))
     and day.requests.all_distinct(request => as_read(request.id))
     and day.contracts.sum(contract => contract.percent) <= 100
     and every request in day.requests {

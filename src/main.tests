@@ -466,3 +466,171 @@ test "a damaged plan to keep is rejected or kept, and never crashes" (position: 
   expect plan.grants.size + plan.refusals.size == 5
   expect report(Sheet.new(plan)).contains("\nChanges")
 }
+
+// A trip down on each hour from 09:00 to 14:00, and one up that's back an hour later.
+fn hourly_day(guides: List<Guide>, requests: List<Request>) -> Day {
+  mine = Mine {
+    ..short_day([]).mine,
+    descents: ["09:00", "10:00", "11:00", "12:00", "13:00", "14:00"].map(time => at(time)),
+    ascents: ["09:56", "10:56", "11:56", "12:56", "13:56", "14:56"].map(time => at(time)),
+    closing: at("17:00"),
+    visitors_per_guide: 10,
+  }
+
+  Day { mine, guides, requests }
+}
+
+fn tour_at(id: Str, adults: Count, time: Str, stay: Int = 45) -> Request {
+  party(id, :tour, adults, 0, time, time, stay)
+}
+
+fn morning_shift() -> Guide { guide("Ana", "09:00", "12:00") }
+
+fn afternoon_shift() -> Guide { guide("Ana", "13:00", "17:00") }
+
+fn expect_plan(day: Day, tables: Str) {
+  with_tool(() => {
+    expect run_command("", input: json.encode(day)) == CommandResult { stdout: "{tables}\n" }
+  })
+}
+
+test "a guide works each of their shifts, in whatever order they're listed" with scenarios {
+  requests: List<Request> = [tour_at("club", 6, "11:00"), tour_at("choir", 8, "13:00")]
+  tables = """
+    Hoist plan
+    time   way   people  free  below  riders
+    11:00  down       7    11      7  club: 6 adults, guide Ana
+    11:56  up         7    11      0  club: 6 adults, guide Ana
+    13:00  down       9     9      9  choir: 8 adults, guide Ana
+    13:56  up         9     9      0  choir: 8 adults, guide Ana
+
+    Granted
+    party  down   up     back   guides
+    club   11:00  11:56  12:00  Ana
+    choir  13:00  13:56  14:00  Ana
+
+    Refused: none
+    """
+  expect_plan(hourly_day([afternoon_shift(), morning_shift()], requests), tables)
+}
+
+test "a party that would fall in a break is offered times in either shift" with scenarios {
+  day = hourly_day([morning_shift(), afternoon_shift()], [tour_at("club", 6, "12:00")])
+  tables = """
+    Hoist plan: none
+
+    Granted: none
+
+    Refused
+    party  why
+    club   not enough guides are free
+           could go down 11:00, up 11:56, back 12:00
+           could go down 13:00, up 13:56, back 14:00
+           could go down 10:00, up 10:56, back 11:00
+    """
+  expect_plan(day, tables)
+}
+
+test "the shift that ends first is used, however late its guide works" with scenarios {
+  day = hourly_day(
+    [morning_shift(), guide("Ben", "09:00", "15:00"), afternoon_shift()],
+    [tour_at("club", 6, "09:00"), tour_at("choir", 8, "13:00"), tour_at("band", 5, "13:00")],
+  )
+  tables = """
+    Hoist plan
+    time   way   people  free  below  riders
+    09:00  down       7    11      7  club: 6 adults, guide Ana
+    09:56  up         7    11      0  club: 6 adults, guide Ana
+    13:00  down      15     3     15  choir: 8 adults, guide Ben
+                                      band: 5 adults, guide Ana
+    13:56  up        15     3      0  choir: 8 adults, guide Ben
+                                      band: 5 adults, guide Ana
+
+    Granted
+    party  down   up     back   guides
+    club   09:00  09:56  10:00  Ana
+    choir  13:00  13:56  14:00  Ben
+    band   13:00  13:56  14:00  Ana
+
+    Refused: none
+    """
+  expect_plan(day, tables)
+}
+
+test "a visit can't span two shifts, even if they touch" with scenarios {
+  shifts: List<Guide> = [guide("Ana", "09:00", "11:00"), guide("Ana", "11:00", "13:00")]
+  tables = """
+    Hoist plan: none
+
+    Granted: none
+
+    Refused
+    party  why
+    club   not enough guides are free
+           could go down 09:00, up 10:56, back 11:00
+           could go down 11:00, up 12:56, back 13:00
+    """
+  expect_plan(hourly_day(shifts, [tour_at("club", 6, "10:00", stay: 100)]), tables)
+}
+
+test "a guide's name is printed as it's written in the shift that's used" with scenarios {
+  day = hourly_day(
+    [morning_shift(), guide("Ben", "12:00", "17:00"), guide("Ana ", "13:00", "17:00")],
+    [tour_at("club", 6, "09:00"), tour_at("coach", 15, "14:00")],
+  )
+  club = `[{"id":"club","adults":6,"children":0,"guides":["Ana"]}]`
+  down = `[{"id":"coach","adults":15,"children":0,"guides":["Ben","Ana "]}]`
+  up = `[{"id":"coach","adults":15,"children":0,"guides":["Ana ","Ben"]}]`
+  at_nine = `{"down":["09:00"],"up":["09:56"],"back":"10:00"}`
+  at_two = `{"down":["14:00"],"up":["14:56"],"back":"15:00"}`
+  sheet = """
+    \{"trips":[
+    \{"at":"09:00","direction":"down","people":7,"free_seats":11,"left_below":7,"parties":{club}},
+    \{"at":"09:56","direction":"up","people":7,"free_seats":11,"left_below":0,"parties":{club}},
+    \{"at":"14:00","direction":"down","people":17,"free_seats":1,"left_below":17,"parties":{down}},
+    \{"at":"14:56","direction":"up","people":17,"free_seats":1,"left_below":0,"parties":{up}}],
+    "granted":[\{"id":"club","times":{at_nine},"guides":["Ana"]},
+    \{"id":"coach","times":{at_two},"guides":["Ben","Ana "]}],
+    "refused":[]}
+    """
+  stdout = json.pretty(sheet.replace("\n", "")) + "\n"
+  with_tool(() => {
+    expect run_command("--json", input: json.encode(day)) == CommandResult { stdout }
+  })
+}
+
+test "a guide whose shifts overlap isn't given two parties at once" with scenarios {
+  day = hourly_day(
+    [morning_shift(), guide("Ana", "11:00", "13:00")],
+    [tour_at("club", 6, "11:00"), tour_at("choir", 8, "11:00")],
+  )
+  tables = """
+    Hoist plan
+    time   way   people  free  below  riders
+    11:00  down       7    11      7  club: 6 adults, guide Ana
+    11:56  up         7    11      0  club: 6 adults, guide Ana
+
+    Granted
+    party  down   up     back   guides
+    club   11:00  11:56  12:00  Ana
+
+    Refused
+    party  why
+    choir  not enough guides are free
+           could go down 10:00, up 10:56, back 11:00
+           could go down 12:00, up 12:56, back 13:00
+           could go down 09:00, up 09:56, back 10:00
+    """
+  expect_plan(day, tables)
+}
+
+test "a repeated id is still a mistake" with scenarios {
+  day = hourly_day(
+    [morning_shift(), afternoon_shift()],
+    [tour_at("club", 6, "09:00"), tour_at("club", 8, "13:00")],
+  )
+  with_tool(() => {
+    expect run_command("", input: json.encode(day))
+      == CommandResult { exit_code: 1, stderr: "hoist: two requests have the id club\n" }
+  })
+}
