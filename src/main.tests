@@ -634,3 +634,68 @@ test "a repeated id is still a mistake" with scenarios {
       == CommandResult { exit_code: 1, stderr: "hoist: two requests have the id club\n" }
   })
 }
+
+// The plan from when Ana worked all day, and took every party.
+fn before_the_break(requests: List<Request>) -> Sheet {
+  sheet_of(hourly_day([guide("Ana", "09:00", "17:00")], requests))
+}
+
+fn with_the_break(requests: List<Request>) -> Day {
+  hourly_day([morning_shift(), guide("Ben", "09:00", "16:00"), afternoon_shift()], requests)
+}
+
+test "a new break changes only the visit that falls in it" with scenarios {
+  requests: List<Request> = [
+    tour_at("club", 6, "09:00"),
+    tour_at("choir", 8, "12:00"),
+    tour_at("band", 5, "14:00"),
+  ]
+  tables = """
+    Hoist plan
+    time   way   people  free  below  riders
+    09:00  down       7    11      7  club: 6 adults, guide Ana
+    09:56  up         7    11      0  club: 6 adults, guide Ana
+    12:00  down       9     9      9  choir: 8 adults, guide Ben
+    12:56  up         9     9      0  choir: 8 adults, guide Ben
+    14:00  down       6    12      6  band: 5 adults, guide Ana
+    14:56  up         6    12      0  band: 5 adults, guide Ana
+
+    Granted
+    party  down   up     back   guides
+    club   09:00  09:56  10:00  Ana
+    choir  12:00  12:56  13:00  Ben
+    band   14:00  14:56  15:00  Ana
+
+    Refused: none
+
+    Changes
+    party  change   was
+    choir  revised  down 12:00, up 12:56, back 13:00
+    """
+  expect_tables(before_the_break(requests), with_the_break(requests), tables)
+}
+
+test "a party that has grown gets its promised guide, in a later shift" with scenarios {
+  club = tour_at("club", 6, "09:00")
+  earlier = before_the_break([club, tour_at("band", 5, "14:00")])
+  tables = """
+    Hoist plan
+    time   way   people  free  below  riders
+    09:00  down       7    11      7  club: 6 adults, guide Ana
+    09:56  up         7    11      0  club: 6 adults, guide Ana
+    14:00  down       8    10      8  band: 7 adults, guide Ana
+    14:56  up         8    10      0  band: 7 adults, guide Ana
+
+    Granted
+    party  down   up     back   guides
+    club   09:00  09:56  10:00  Ana
+    band   14:00  14:56  15:00  Ana
+
+    Refused: none
+
+    Changes
+    party  change   was
+    band   revised  down 14:00, up 14:56, back 15:00
+    """
+  expect_tables(earlier, with_the_break([club, tour_at("band", 7, "14:00")]), tables)
+}

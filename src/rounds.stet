@@ -14,15 +14,14 @@ import ./visit { Grant, Leg, Visit }
 
 part proofs/rounds
 
-// Each guide's position in the day's list, by how their name reads.
-type Roster = Map<Text, Size>
+// The positions of each guide's shifts in the day's list, by how their name reads.
+type Roster = Map<Text, List<Size>>
 
 fn roster_of(day: Day) -> Roster {
-  proved require adds_up(day)
   claim is_roster_of(result, day)
 
   var roster = Roster()
-  for position, guide in day.guides { roster[as_read(guide.name)] = position }
+  for position, guide in day.guides { roster.get_or_insert(as_read(guide.name), []).push(position) }
   roster
 }
 
@@ -68,21 +67,41 @@ fn promised_requests(day: Day, promises: Promises) -> List<Request> {
   no_larger + larger
 }
 
-// Returns the ride's leg and guides, if the day still has its first trip and all of its guides.
-fn on_the_day(ride: Ride, timetable: Timetable, roster: Roster) -> (Leg, List<Size>)? {
+// Of the guide's shifts that last from `start` to `end`, returns the one that ends first.
+fn covering_shift(day: Day, roster: Roster, name: Text, start: Int, end: Int) -> Size? {
+  shifts = try roster.get(name)
+  covering = shifts.filter(shift => day.guides[shift].covers(start, end))
+  covering.min_by(shift => day.guides[shift].until.minute)
+}
+
+// Returns a shift for each promised guide who has one that covers the promised cages.
+fn covering_shifts(day: Day, roster: Roster, promise: Promise) -> Map<Text, Size> {
+  start = promise.down.parts[0].at.minute
+  end = promise.up.parts[promise.up.parts.size - 1].at.minute + day.mine.ride_minutes
+  var shifts = Map<Text, Size>()
+  for name in promise.down.guides {
+    if covering_shift(day, roster, name, start, end) is some(shift) { shifts[name] = shift }
+  }
+
+  shifts
+}
+
+// Returns the ride's leg and its guides' shifts, if the day still has its first trip, and each
+// guide has a shift.
+fn on_the_day(ride: Ride, timetable: Timetable, shifts: Map<Text, Size>) -> (Leg, List<Size>)? {
   claim if result is some((leg, guides)) {
-    leg.parts == ride.parts and are_listed(guides, ride.guides, roster)
+    leg.parts == ride.parts and are_listed(guides, ride.guides, shifts)
   }
 
   claim every trip, at in timetable {
-    if at == ride.parts[0].at and ride.guides.all(name => roster.has(name)) {
+    if at == ride.parts[0].at and ride.guides.all(name => shifts.has(name)) {
       result is some((leg, _)) and leg.first_trip == trip
     }
   }
 
   first_trip = try timetable.find(ride.parts[0].at)
-  if not ride.guides.all(name => roster.has(name)) { return none }
-  (Leg { first_trip, parts: ride.parts }, ride.guides.map(name => roster[name]))
+  if not ride.guides.all(name => shifts.has(name)) { return none }
+  (Leg { first_trip, parts: ride.parts }, ride.guides.map(name => shifts[name]))
 }
 
 // Returns the promised visit, if the party can still have it.
@@ -98,29 +117,15 @@ fn as_it_stands(ledger: Ledger, roster: Roster, request: Request, promise: Promi
     if ledger.admits(request, visit)
         and keeping.is_as_promised(ledger.day, visit, promise)
         and keeping.has_no_spare_guide(ledger.day.mine, request, visit) {
-      result == visit
+      result is not none
     }
   }
 
   mine = ledger.day.mine
-  prove every visit: Visit {
-    if keeping.is_as_promised(ledger.day, visit, promise) {
-      are_listed(visit.guides, promise.down.guides, roster)
-        and are_listed(visit.guides_up, promise.up.guides, roster)
-    }
-  }
-
-  (down, guides) = try on_the_day(promise.down, mine.descents, roster)
-  (up, guides_up) = try on_the_day(promise.up, mine.ascents, roster)
+  shifts = covering_shifts(ledger.day, roster, promise)
+  (down, guides) = try on_the_day(promise.down, mine.descents, shifts)
+  (up, guides_up) = try on_the_day(promise.up, mine.ascents, shifts)
   visit = Visit { down, up, guides, guides_up }
-  prove every other: Visit {
-    if ledger.admits(request, other) and keeping.is_as_promised(ledger.day, other, promise) {
-      other == visit
-    }
-  } by {
-    prove other.down == visit.down and other.up == visit.up
-  }
-
   if guides.size == mine.guides_needed(request) and can_book(ledger, request, visit) {
     visit
   } else {
@@ -186,8 +191,14 @@ fn within_promise(request: Request, promise: Promise) -> Request? {
   Request { ..request, earliest, latest, back_by }
 }
 
+// Returns every shift of every promised guide.
 fn promised_guides(roster: Roster, promise: Promise) -> Set<Size> {
-  Set.of(promise.down.guides.filter_map(name => roster.get(name)))
+  var shifts = Set<Size>()
+  for name in promise.down.guides {
+    if roster.get(name) is some(own) { shifts.extend(own) }
+  }
+
+  shifts
 }
 
 // Returns the best visit that's within both the request's times and the promised ones.
@@ -276,7 +287,7 @@ pub fn settle(edit ledger: Ledger, promises: Promises) -> List<Refused> {
   }
 
   promised = promised_requests(ledger.day, promises)
-  if promised.is_empty() { return [] }  // This saves reading every guide's name.
+  if promised.is_empty() { return [] }  // This saves reading every guide's name again.
 
   roster = roster_of(ledger.day)
   not_kept = keep_visits(edit ledger, promises, roster, promised)

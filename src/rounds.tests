@@ -29,6 +29,26 @@ test "a guide is kept by name, however the day lists or types it" {
   expect replanned(before, after).grants[0].visit.guides == [1]
 }
 
+test "a kept visit is in the covering shift that ends first, and how that's spelled is no change" {
+  before = small_day([party("a", :tour, 4)])
+  guides = [
+    guide("Ana"),
+    guide("Ana", until: "09:34"),
+    guide("Ana ", until: "09:35"),
+    guide("Ana", until: "09:35"),
+    guide("Ana", "09:01", "09:35"),
+  ]
+  plan = replanned(before, Day { ..before, guides })
+  expect plan.grants[0].visit.guides == [2] and plan.changes == []
+}
+
+test "a kept visit's shift has to cover a ride that's now longer" {
+  before = small_day([party("a", :tour, 4), party("b", :tour, 4)])
+  guides = [guide("Ana", until: "09:35"), guide("Ana"), guide("Ben", until: "10:00")]
+  after = Day { ..before, guides, mine: Mine { ..small_mine(), ride_minutes: 6 } }
+  expect settled(replanned(before, after)) == "a 09:00 Ana, b 09:00 Ben"
+}
+
 test "a party that needs fewer guides gives one up" {
   before = small_day([party("a", :tour, 4)], Mine { ..small_mine(), visitors_per_guide: 2 })
   expect settled(replanned(before, small_day(before.requests))) == "a 09:00 Ana"

@@ -27,9 +27,13 @@ spec fn are_in_order(day: Day, promises: Promises, requests: [Request]) -> Bool 
 }
 
 spec fn is_roster_of(roster: Roster, day: Day) -> Bool {
-  (every position, guide in day.guides { roster.get(as_read(guide.name)) == position })
-    and every name, position in roster {
-      position < day.guides.size and as_read(day.guides[position].name) == name
+  (every shift in 0..day.guides.size {
+    roster.get(safety.guide_of(day, shift)) is some(own) and own.has(shift)
+  })
+    and every name, own in roster {
+      every shift in own {
+        shift < day.guides.size and safety.guide_of(day, shift) == name
+      }
     }
 }
 
@@ -51,9 +55,9 @@ proof fn all_stay_honored(
   }
 }
 
-// These are the positions of the guides with these names.
-spec fn are_listed(guides: [Size], names: [Text], roster: Roster) -> Bool {
-  guides.size == names.size and every i, name in names { roster.get(name) == guides[i] }
+// These are the shifts that were picked for the guides with these names.
+spec fn are_listed(guides: [Size], names: [Text], shifts: Map<Text, Size>) -> Bool {
+  guides.size == names.size and every i, name in names { shifts.get(name) == guides[i] }
 }
 
 // Setting aside the parties that have grown loses nobody, and leaves both lists in order.
