@@ -1,6 +1,6 @@
 import ./day { Day, Mine }
 import ../hoist
-import ./model { Way, at_any_time, preferred_ways, random_day, try_everything }
+import ./model { Way, at_any_time, day_with_shifts, preferred_ways, random_day, try_everything }
 import ./samples { at, party, small_day, small_mine }
 
 // The times offered to the first party that's refused.
@@ -54,8 +54,8 @@ fn ranked_ways(plan: hoist.Plan, request: Request) -> List<Way> {
 test "the alternatives are the three best of all the times that work" {
   set_time_limit(120s)
   var had_more = 0
-  for seed in 0..5000 {
-    plan = hoist.plan(random_day(u64(seed)))
+  for seed in 0..7000 {
+    plan = hoist.plan(if seed < 5000 { random_day(u64(seed)) } else { day_with_shifts(u64(seed)) })
     for refusal in plan.refusals {
       ways = ranked_ways(plan, refusal.request)
       expect refusal.alternatives.map(grant => Way.of(grant.visit)) == ways.first_items(3)

@@ -111,6 +111,32 @@ pub fn contested_day(seed: u64) -> Day {
   Day { ..random_day(seed), contracts, requests }
 }
 
+// The drawn days spell a guide's name with or without this, which can't be seen.
+const zero_width_space = "\u{200b}"
+
+pub fn person(name: Str) -> Text { name.replace(zero_width_space, "") }
+
+// A day whose guides have up to four shifts each, in any order. They may touch, overlap or repeat.
+pub fn day_with_shifts(seed: u64) -> Day {
+  var rng = random.new(seed + 2_000_000), guides = List<Guide>()
+  for i in 0..1 + rng.below(4) {
+    var from = time_in(edit rng, 0, 4)
+    for _ in 0..1 + rng.below(4) {
+      until = time_in(edit rng, from.minute + 3, from.minute + 16)
+      guides.push(Guide { name: "g{i}" + zero_width_space.repeat(rng.below(2)), from, until })
+      match rng.below(4) {
+        0 => from = time_in(edit rng, from.minute, until.minute)
+        1 => from = until
+        2 => from = time_in(edit rng, until.minute + 1, until.minute + 4)
+        else => {}
+      }
+    }
+  }
+
+  rng.shuffle(edit guides)
+  Day { ..if seed % 2 == 0 { random_day(seed) } else { contested_day(seed) }, guides }
+}
+
 // The number of people on the ride that leaves at a minute.
 pub data Load { minute: Int, people: Int }
 
@@ -178,15 +204,17 @@ pub fn is_within_limits(mine: Mine, down: [Load], up: [Load]) -> Bool {
   true
 }
 
-// Returns their positions in the day's list.
-pub fn free_guides(day: Day, grants: [Grant], start: Int, end: Int) -> List<Size> {
+// Returns the positions in the day's list of the shifts that cover the times, and whose guides have
+// no party then.
+fn free_shifts(day: Day, grants: [Grant], start: Int, end: Int) -> List<Size> {
   var free = List<Size>()
   for position, guide in day.guides {
     is_busy = grants.any(grant => {
       leaves = grant.visit.down.parts[0].at.minute
       returns =
         grant.visit.up.parts[grant.visit.up.parts.size - 1].at.minute + day.mine.ride_minutes
-      grant.visit.guides.has(position) and max(leaves, start) < min(returns, end)
+      max(leaves, start) < min(returns, end)
+        and people_in(day, grant.visit.guides).has(person(guide.name))
     })
 
     if not is_busy and guide.from.minute <= start and end <= guide.until.minute {
@@ -195,6 +223,19 @@ pub fn free_guides(day: Day, grants: [Grant], start: Int, end: Int) -> List<Size
   }
 
   free
+}
+
+fn people_in(day: Day, shifts: [Size]) -> Set<Text> {
+  Set.of(shifts.map(shift => person(day.guides[shift].name)))
+}
+
+// Of each guide's free shifts, the one that ends first, or else is listed first.
+pub fn free_guides(day: Day, grants: [Grant], start: Int, end: Int) -> List<Size> {
+  free = free_shifts(day, grants, start, end)
+  free.filter(shift => not free.any(other => {
+    (day.guides[other].until.minute, other) < (day.guides[shift].until.minute, shift)
+      and person(day.guides[other].name) == person(day.guides[shift].name)
+  }))
 }
 
 // One way to carry a party down and up.
@@ -321,6 +362,18 @@ test "nobody is refused, or left with no alternative, while there's room" {
 
   // The days are varied enough to mean something.
   expect reasons.size == Reason.all.size and divided > 300
+}
+
+test "nor is anyone refused, or left with no alternative, while some shift could take them" {
+  set_time_limit(120s)
+  var unguided = 0
+  for seed in 0..2000 {
+    plan = hoist.plan(day_with_shifts(u64(seed)))
+    check_refusals(plan)
+    unguided += plan.refusals.count(refusal => refusal.reason is :no_guide)
+  }
+
+  expect unguided > 1000
 }
 
 test "each request gets exactly one answer" (seed: u64) {

@@ -2,11 +2,11 @@
 // The rounds are written from README.md, and go by the printed sheets.
 import random
 import ./clock { Time }
-import ./day { Day, Request }
+import ./day { Day, Guide, Request }
 import ../hoist { Change, ChangeKind, Direction, Granted, Plan, Riders, Sheet }
 import ./model {
-  Load, Way, contested_day, could_carry, free_guides, random_day, random_mine, random_request,
-  try_everything,
+  Load, Way, contested_day, could_carry, day_with_shifts, free_guides, person, random_day,
+  random_mine, random_request, try_everything,
 }
 import ./report { read_report, report }
 import ./search { check_choice }
@@ -87,7 +87,7 @@ fn promise_to(earlier: Sheet, request: Request) -> Granted {
   line_for(earlier, request.id) else panic("the request is promised")
 }
 
-// A party's people in one cage. The guides are in no special order.
+// A party's people in one cage. The guides are in no special order, and all spelled one way.
 data Seats { at: Time, adults: Int, children: Int, guides: List<Text> }
 
 fn seats_of(sheet: Sheet, id: Str, direction: Direction) -> List<Seats> {
@@ -97,7 +97,7 @@ fn seats_of(sheet: Sheet, id: Str, direction: Direction) -> List<Seats> {
       at: trip.at,
       adults: riders.adults,
       children: riders.children,
-      guides: riders.guides.sorted(),
+      guides: riders.guides.map(name => person(name)).sorted(),
     }
   })
 }
@@ -124,12 +124,12 @@ fn still_stands(day: Day, grants: [Grant], request: Request, earlier: Sheet) -> 
   down = seats_of(earlier, request.id, :down)
   up = seats_of(earlier, request.id, :up)
   way = Way { down: loads_in(down), up: loads_in(up) }
-  guides = promise_to(earlier, request).guides
+  guides = promise_to(earlier, request).guides.map(name => person(name))
   free = free_guides(day, grants, way.first_down(), way.last_up() + day.mine.ride_minutes)
   has_whole_party(down, request)
     and has_whole_party(up, request)
     and try_everything(day, grants, request).ways.has(way)
-    and free.count(guide => guides.has(day.guides[guide].name)) == guides.size
+    and free.count(guide => guides.has(person(day.guides[guide].name))) == guides.size
     and (guides.is_empty() or down[0].guides.size >= 1 and up[up.size - 1].guides.size >= 1)
 }
 
@@ -170,6 +170,9 @@ fn replay_rounds(plan: Plan, earlier: Sheet, edit rounds: Rounds) -> Size {
 
     expect plan.grants[turn].request == request
       and has_same_seats(Sheet.new(plan), earlier, request.id)
+    visit = plan.grants[turn].visit
+    free = free_guides(day, plan.grants[..turn], visit.start(), visit.end(day.mine))
+    expect visit.guides.all(shift => free.has(shift))
     turn += 1
     rounds.kept += 1
   }
@@ -239,8 +242,9 @@ fn expected_changes(day: Day, earlier: Sheet, sheet: Sheet) -> List<Change> {
 test "each round settles whom it should, the rest take turns, and the sheet is safe and lists the changes" {
   set_time_limit(120s)
   var rounds = Rounds {}, seen = Seen {}, kinds = Map<ChangeKind, Int>()
-  for seed in 0..3000 {
-    var rng = random.new(u64(1_000_000 + seed)), day = drawn_day(seed)
+  for seed in 0..4500 {
+    var rng = random.new(u64(1_000_000 + seed))
+    var day = if seed < 3000 { drawn_day(seed) } else { day_with_shifts(u64(seed)) }
     var earlier = Sheet.new(hoist.plan(day))
     for _ in 0..2 {
       change_anything(edit rng, edit day)
@@ -282,11 +286,68 @@ test "new requests and cancellations alone never change another party's visit" {
   }
 }
 
+// Takes the time from `from` to `until` out of each of the guide's shifts.
+fn with_break(shifts: [Guide], name: Str, from: Time, until: Time) -> List<Guide> {
+  var left = List<Guide>()
+  for shift in shifts {
+    if person(shift.name) != name {
+      left.push(shift)
+      continue
+    }
+
+    if shift.from.minute < from.minute {
+      left.push(Guide { ..shift, until: Time { minute: min(shift.until.minute, from.minute) } })
+    }
+
+    if until.minute < shift.until.minute {
+      left.push(Guide { ..shift, from: Time { minute: max(shift.from.minute, until.minute) } })
+    }
+  }
+
+  left
+}
+
+// The visits that have this guide at some point from `from` to `until`.
+fn visits_during(sheet: Sheet, name: Str, from: Time, until: Time) -> List<Granted> {
+  sheet.granted.filter(line => {
+    line.guides.any(guide => person(guide) == name)
+      and line.times.down[0].minute < until.minute
+      and from.minute < line.times.back.minute
+  })
+}
+
+test "nobody works in a new break, and one that's away from their parties changes no visit" {
+  set_time_limit(120s)
+  var harmless = 0, clashing = 0
+  for seed in 0..4000 {
+    var rng = random.new(u64(1_000_000 + seed))
+    for day in [drawn_day(seed), day_with_shifts(u64(seed))] {
+      earlier = Sheet.new(hoist.plan(day))
+      name = person(day.guides[rng.below(day.guides.size)].name)
+      from = Time { minute: rng.below(20) }
+      until = Time { minute: from.minute + 1 + rng.below(3) }
+      var guides = with_break(day.guides, name, from, until)
+      rng.shuffle(edit guides)
+
+      sheet = Sheet.new(hoist.replan(Day { ..day, guides }, earlier))
+      expect visits_during(sheet, name, from, until).is_empty()
+      if visits_during(earlier, name, from, until).is_empty() {
+        expect sheet.changes == [] and expected_changes(day, earlier, sheet).is_empty()
+        harmless += Int(earlier.granted.any(line => line.guides.any(each => person(each) == name)))
+      } else {
+        clashing += 1
+      }
+    }
+  }
+
+  expect harmless > 1000 and clashing > 1000
+}
+
 test "a party that changes its request to an alternative gets it, and nobody else's visit changes" {
   set_time_limit(120s)
   var taken = 0
-  for seed in 0..2000 {
-    plan = hoist.plan(drawn_day(seed))
+  for seed in 0..3000 {
+    plan = hoist.plan(if seed < 2000 { drawn_day(seed) } else { day_with_shifts(u64(seed)) })
     for offer in plan.refusals.flat_map(refusal => refusal.alternatives) {
       id = offer.request.id
       requests = plan.day.requests.map(each => if each.id == id { offer.request } else { each })

@@ -1,6 +1,8 @@
 import ./day { Count, Day, Guide, LowerLimit }
 import ../hoist
-import ./model { Way, contested_day, preferred_ways, random_day, try_everything }
+import ./model {
+  Way, contested_day, day_with_shifts, person, preferred_ways, random_day, try_everything,
+}
 import ./samples { at, guide, party, small_day, small_mine }
 import ./visit { Grant }
 
@@ -132,8 +134,9 @@ pub fn check_choice(day: Day, earlier: [Grant], grant: Grant, preferred: [Text] 
   expect best == Way.of(grant.visit)
 
   free = model.free_guides(day, earlier, grant.visit.start(), grant.visit.end(day.mine))
+  promised = preferred.map(name => person(name))
   ranked = free.sorted_by(
-    guide => (not preferred.has(day.guides[guide].name), day.guides[guide].until.minute)
+    guide => (not promised.has(person(day.guides[guide].name)), day.guides[guide].until.minute)
   )
   needed = if grant.request.kind is :crew {
     0
@@ -149,7 +152,7 @@ test "each party gets the best of all the ways to carry it, and the guides who l
   set_time_limit(120s)
   var had_a_choice = 0
   for seed in 0..3000 {
-    for day in [random_day(u64(seed)), contested_day(u64(seed))] {
+    for day in [random_day(u64(seed)), contested_day(u64(seed)), day_with_shifts(u64(seed))] {
       grants = hoist.plan(day).grants
       for turn, grant in grants {
         if check_choice(day, grants[..turn], grant) > 1 { had_a_choice += 1 }

@@ -1,7 +1,8 @@
 import ./day { Mine, Request }
 import ../hoist
 import ./model {
-  Load, Way, at_any_time, contested_day, free_seats, is_within_limits, random_day, try_everything,
+  Load, Way, at_any_time, contested_day, day_with_shifts, free_seats, is_within_limits, person,
+  random_day, try_everything,
 }
 import ./report { read_report, report }
 import ./samples { party, small_day, small_mine }
@@ -101,13 +102,15 @@ fn check_party(day: Day, sheet: Sheet, granted: Granted) {
 
 pub fn check_guides(day: Day, sheet: Sheet) {
   expect sheet.granted.map(granted => granted.times.down[0].minute).is_sorted()
-  var free_from = Map.of(day.guides, guide => (guide.name, guide.from.minute))
+  var free_from = Map.of(day.guides, guide => (person(guide.name), 0))
   for granted in sheet.granted {
+    (start, end) = (granted.times.down[0].minute, granted.times.back.minute)
     for name in granted.guides {
-      shift = day.guides.first_where(guide => guide.name == name) else panic("it's a guide's name")
-      expect free_from[name] <= granted.times.down[0].minute
-      expect granted.times.back.minute <= shift.until.minute
-      free_from[name] = granted.times.back.minute
+      expect day.guides.any(
+        shift => shift.name == name and shift.from.minute <= start and end <= shift.until.minute
+      )
+      expect free_from[person(name)] <= start
+      free_from[person(name)] = end
     }
   }
 }
@@ -130,7 +133,7 @@ test "the sheet brings everyone back, within the limits" {
   set_time_limit(120s)
   var offers = 0
   for seed in 0..2000 {
-    for day in [random_day(u64(seed)), contested_day(u64(seed))] {
+    for day in [random_day(u64(seed)), contested_day(u64(seed)), day_with_shifts(u64(seed))] {
       plan = hoist.plan(day)
       sheet = read_report(report(Sheet.new(plan)))
       check_everyone_is_back(day, sheet)

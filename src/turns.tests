@@ -1,6 +1,6 @@
 // Replays plans turn by turn, with the order worked out from README.md and the exhaustive search.
 import ../hoist { Plan }
-import ./model { contested_day, could_carry, random_day, try_everything }
+import ./model { contested_day, day_with_shifts, could_carry, random_day, try_everything }
 
 fn share_of(day: Day, request: Request) -> Int {
   own = day.contracts.first_where(contract => contract.name == request.contract)
@@ -94,7 +94,7 @@ test "a refusal gives what stopped its most nearly successful time, at its turn"
   ]
   var reasons = Set<Reason>()
   for seed in 0..2000 {
-    for day in [random_day(u64(seed)), contested_day(u64(seed))] {
+    for day in [random_day(u64(seed)), contested_day(u64(seed)), day_with_shifts(u64(seed))] {
       plan = hoist.plan(day)
       for refusal in plan.refusals {
         obstacles =
