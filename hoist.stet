@@ -13,7 +13,7 @@ import ./src/ledger { Ledger, admits_whatever_is_safe, keeps_within_limits, stay
 import ./src/names
 import ./src/promises { promises_in }
 import ./src/rounds
-import ./src/safety { is_clear_of_next_morning, is_safe }
+import ./src/safety { is_clear_of_next_morning, is_safe, takes_nobodys_break }
 import ./src/search
 import ./src/sheet
 import ./src/turns
@@ -77,6 +77,8 @@ pub type Plan {
 }
   claim adds_up(@day)
   claim is_safe(@day, @grants)
+  // No guide is given a party during a break.
+  claim every grant in @grants { takes_nobodys_break(@day, grant.visit) }
   // Nobody is underground, or in the cage, during a period that was written a day too early.
   claim every grant in @grants {
     (every lower in @day.mine.lower_limits {
@@ -151,6 +153,10 @@ fn plan_keeping(day: Day, take promises: Promises) -> Plan {
 
   // The ledger never has less than no seats or room left, so the grants are within the limits.
   proof keeps_within_limits(ledger)
+  prove every grant in ledger.grants { takes_nobodys_break(day, grant.visit) } by {
+    safety.spares_the_breaks(day, grant)
+  }
+
   Plan { day, promises, grants: ledger.grants, refusals }
 }
 

@@ -2,6 +2,7 @@
 import ./clock { Time, timeline_minutes }
 import ./day { Request }
 import ./ledger { Ledger }
+import ./safety
 import ./search
 import ./visit { Grant, Visit }
 
@@ -50,6 +51,17 @@ pub fn alternatives(ledger: Ledger, request: Request) -> List<Grant> {
   var visits = search.all_visits(ledger, any_time) catch _ { return [] }
   visits.dedup_by(visit => visit.start())
   visits.sort_by(visit => inconvenience(ledger, request, visit))
+  prove every visit in visits {
+    ledger.admits(with_times(request, visit.down.first().at, visit.down.last().at), visit)
+  } by {
+    prove ledger.admits(any_time, visit)
+    prove safety.is_guided(
+      ledger.day,
+      with_times(request, visit.down.first().at, visit.down.last().at),
+      visit,
+    )
+  }
+
   visits.first_items(max_alternatives).map(visit => Grant {
     request: with_times(request, visit.down.first().at, visit.down.last().at),
     visit,

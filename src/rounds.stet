@@ -69,6 +69,12 @@ fn promised_requests(day: Day, promises: Promises) -> List<Request> {
 
 // Of the guide's shifts that last from `start` to `end`, returns the one that ends first.
 fn covering_shift(day: Day, roster: Roster, name: Text, start: Int, end: Int) -> Size? {
+  proved require is_roster_of(roster, day)
+  claim if result is some(shift) { is_covering(day, shift, name, start, end) }
+  claim every shift: Size {
+    if is_covering(day, shift, name, start, end) { result is not none }
+  }
+
   shifts = try roster.get(name)
   covering = shifts.filter(shift => day.guides[shift].covers(start, end))
   covering.min_by(shift => day.guides[shift].until.minute)
@@ -76,6 +82,9 @@ fn covering_shift(day: Day, roster: Roster, name: Text, start: Int, end: Int) ->
 
 // Returns a shift for each promised guide who has one that covers the promised cages.
 fn covering_shifts(day: Day, roster: Roster, promise: Promise) -> Map<Text, Size> {
+  proved require is_roster_of(roster, day)
+  claim are_covering(day, promise, result)
+
   start = promise.down.parts[0].at.minute
   end = promise.up.parts[promise.up.parts.size - 1].at.minute + day.mine.ride_minutes
   var shifts = Map<Text, Size>()
@@ -123,9 +132,26 @@ fn as_it_stands(ledger: Ledger, roster: Roster, request: Request, promise: Promi
 
   mine = ledger.day.mine
   shifts = covering_shifts(ledger.day, roster, promise)
+  prove every other: Visit {
+    if ledger.admits(request, other) and keeping.is_as_promised(ledger.day, other, promise) {
+      promise.down.guides.all(name => shifts.has(name))
+        and promise.up.guides.all(name => shifts.has(name))
+    }
+  }
+
   (down, guides) = try on_the_day(promise.down, mine.descents, shifts)
   (up, guides_up) = try on_the_day(promise.up, mine.ascents, shifts)
   visit = Visit { down, up, guides, guides_up }
+  prove keeping.is_as_promised(ledger.day, visit, promise)
+  prove every other: Visit {
+    if ledger.admits(request, other) and keeping.is_as_promised(ledger.day, other, promise) {
+      ledger.admits(request, visit)
+    }
+  } by {
+    prove other.down == visit.down and other.up == visit.up
+    any_shifts_will_do(ledger, request, promise, shifts, other, visit)
+  }
+
   if guides.size == mine.guides_needed(request) and can_book(ledger, request, visit) {
     visit
   } else {

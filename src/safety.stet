@@ -58,6 +58,7 @@ pub spec fn guide_of(day: Day, shift: Size) -> Text {
 // A party that isn't a crew has enough guides. One is the first down, and one the last up. They're
 // different people, each within one shift throughout, and the same ones come up.
 pub spec fn is_guided(day: Day, request: Request, visit: Visit) -> Bool {
+  opaque
   (request.kind is :crew
       or visit.guides.size * day.mine.visitors_per_guide >= request.adults + request.children
         and visit.down.parts[0].guides >= 1
@@ -80,6 +81,7 @@ pub spec fn is_with(day: Day, visit: Visit, person: Text) -> Bool {
 
 // The two visits don't need the same person at once.
 pub spec fn are_compatible(day: Day, a: Visit, b: Visit) -> Bool {
+  opaque
   end_of(day.mine, a) <= start_of(b)
     or end_of(day.mine, b) <= start_of(a)
     or every shift in a.guides { not is_with(day, b, guide_of(day, shift)) }
@@ -122,6 +124,19 @@ pub spec fn fits_underground(mine: Mine, minute: Int, people: Int) -> Bool {
 pub spec fn is_clear_of_next_morning(mine: Mine, visit: Visit, from: Time, until: Time) -> Bool {
   if every descent in mine.descents { until.minute <= descent.minute } {
     every up in visit.up.parts { up.at.minute + mine.ride_minutes <= from.minute + 24 * 60 }
+  }
+}
+
+// Each of the visit's guides has some shift in every minute that the party is away.
+pub spec fn takes_nobodys_break(day: Day, visit: Visit) -> Bool {
+  opaque
+  every guide in visit.guides {
+    every minute in start_of(visit)..end_of(day.mine, visit) {
+      any shift in day.guides {
+        as_read(shift.name) == guide_of(day, guide)
+          and shift.from.minute <= minute < shift.until.minute
+      }
+    }
   }
 }
 

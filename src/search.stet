@@ -4,9 +4,9 @@
 // down, and the first ride up that seats everyone. Any other choice would keep more people
 // underground or a guide busy for longer, so if every attempt fails, there's no way at all.
 import ./clock { timeline_minutes }
-import ./day { Mine, Request }
+import ./day { Day, Mine, Request }
 import ./ledger { Ledger, follows, is_seated }
-import ./safety { departed_by, is_round_trip, riders, underground }
+import ./safety { departed_by, guide_of, is_round_trip, riders, underground }
 import ./split { Cage, Party, fewest_riders, is_packed, riders_in, seats_in }
 import ./visit { Direction, Leg, Part, Visit }
 
@@ -176,8 +176,21 @@ fn leg_up(cages: [Cage], party: Party, from: Int, until: Int) -> Leg {
 
 // Returns each guide's first shift among these, until there are `count`.
 fn one_each(ledger: Ledger, shifts: [Size], count: Size) -> List<Size> {
+  proved require every shift in shifts { shift < ledger.day.guides.size }
+  claim result.size <= count and result.all(shift => shifts.has(shift))
+  claim result.all_distinct(shift => guide_of(ledger.day, shift))
+  claim result.size == count or has_everyone(ledger.day, result, shifts)
+
   var chosen = List<Size>(), is_chosen = List.filled(ledger.people.size, false)
-  for shift in shifts {
+  for i, shift in shifts {
+    invariant chosen.size <= count and chosen.all(each => shifts.has(each))
+    invariant chosen.all_distinct(each => guide_of(ledger.day, each))
+    invariant has_everyone(ledger.day, chosen, shifts[..i])
+    invariant every each, person in ledger.people {
+      is_chosen[person]
+        == chosen.any(other => guide_of(ledger.day, other) == guide_of(ledger.day, each))
+    }
+
     if chosen.size == count { break }
     if not replace(edit is_chosen[ledger.people[shift]], true) { chosen.push(shift) }
   }
@@ -202,6 +215,14 @@ fn choose_guides(
   shifts.sort_by(shift => ledger.day.guides[shift].until.minute)
   if not preferred.is_empty() { shifts.sort_by(shift => not preferred.has(shift)) }
   guides = one_each(ledger, shifts, count)
+  prove every rival: Visit {
+    if ledger.are_free(rival.guides, start, end) and guides.size < count {
+      rival.guides.size <= guides.size
+    }
+  } by {
+    no_more_than(ledger.day, rival.guides, guides)
+  }
+
   if guides.size < count { fail Reason.no_guide }
   guides
 }
@@ -254,11 +275,13 @@ fn attempt(
     }
   } by {
     prove goes_down_no_sooner(down, rival.down) and comes_up_no_later(up, rival.up)
+    could_lend_guides(rival, ledger, request, down.first().at.minute, end)
   }
 
   guides = choose_guides(ledger, party.guides, down.first().at.minute, end, preferred)
   var visit = Visit { down, up, guides, guides_up: guides.reversed() }
   prove is_round_trip(mine, request, visit)
+  proof clashes_with_nobody(visit, ledger)
   prove every rival: Visit {
     if is_rival(rival, ledger, request, last) { ledger.has_room(visit) }
   } by {
@@ -272,6 +295,7 @@ fn attempt(
     cages = ledger.ascents[first..up.end_trip()]
     if split.cages_to_ascend(cages, party) != cages.size { continue }
     closer = Visit { ..visit, up: leg_on(ledger.ascents, first, up.end_trip(), party, :up) }
+    proof clashes_with_nobody(closer, ledger)
     if ledger.has_room_for(request, closer) { return closer }
   }
 

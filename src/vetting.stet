@@ -42,7 +42,12 @@ fn are_free(ledger: Ledger, shifts: [Size], start: Int, end: Int) -> Bool {
 
   free = Set.of(ledger.free_shifts(start, end))
   var people = Set<Size>()
-  for shift in shifts {
+  for i, shift in shifts {
+    invariant ledger.are_free(shifts[..i], start, end)
+    invariant every person: Size {
+      people.has(person) == shifts[..i].any(each => ledger.people.get(each) == person)
+    }
+
     if not free.has(shift) or not people.add(ledger.people[shift]) { return false }
   }
 

@@ -144,14 +144,40 @@ spec fn is_rival(rival: Visit, ledger: Ledger, request: Request, last: Int) -> B
   ledger.admits(request, rival) and end_of(rival.down) == last + 1
 }
 
-proof fn no_more_than(guides: [Size], free: [Size]) {
-  require every guide in guides {
-    guides.count(other => other == guide) == 1 and free.has(guide)
+// Whoever works one of the `shifts` also works one of the `chosen`.
+spec fn has_everyone(day: Day, chosen: [Size], shifts: [Size]) -> Bool {
+  every shift in shifts {
+    chosen.any(each => guide_of(day, each) == guide_of(day, shift))
   }
+}
 
-  claim guides.size <= free.size
+proof fn no_more_than(day: Day, shifts: [Size], chosen: [Size]) {
+  require shifts.all_distinct(shift => guide_of(day, shift)) and has_everyone(day, chosen, shifts)
+  claim shifts.size <= chosen.size
 
-  pigeonhole(guides, guide => guide, free)
+  pigeonhole(shifts, shift => guide_of(day, shift), chosen.map(shift => guide_of(day, shift)))
+}
+
+// The rival's guides are free for any part of its time.
+proof fn could_lend_guides(rival: Visit, ledger: Ledger, request: Request, start: Int, end: Int) {
+  require ledger.admits(request, rival)
+  require rival.start() <= start and end <= rival.end(ledger.day.mine)
+  claim ledger.are_free(rival.guides, start, end)
+
+  prove every grant in ledger.grants {
+    if grant.visit.overlaps(ledger.day.mine, start, end) {
+      every shift in rival.guides {
+        not safety.is_with(ledger.day, grant.visit, guide_of(ledger.day, shift))
+      }
+    }
+  } by {
+    prove safety.are_compatible(ledger.day, rival, grant.visit)
+  }
+}
+
+proof fn clashes_with_nobody(visit: Visit, ledger: Ledger) {
+  require ledger.are_free(visit.guides, visit.start(), visit.end(ledger.day.mine))
+  claim every grant in ledger.grants { safety.are_compatible(ledger.day, visit, grant.visit) }
 }
 
 proof fn seats_the_party(rival: Visit, ledger: Ledger, request: Request, party: Party) {
