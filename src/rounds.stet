@@ -148,7 +148,6 @@ fn as_it_stands(ledger: Ledger, roster: Roster, request: Request, promise: Promi
       ledger.admits(request, visit)
     }
   } by {
-    prove other.down == visit.down and other.up == visit.up
     any_shifts_will_do(ledger, request, promise, shifts, other, visit)
   }
 

@@ -95,8 +95,6 @@ fn leg_down(cages: [Cage], party: Party, from: Int, last: Size) -> Leg {
     }
   } by {
     rival_has_seats(rival, cages, party, :down)
-    prove earliest <= rival.first_trip
-    prove split.has_seats(cages[earliest..end][rival.first_trip - earliest..], party, :down)
   }
 
   count = fewest else fail Reason.no_seats_down
@@ -138,14 +136,6 @@ fn leg_up(cages: [Cage], party: Party, from: Int, until: Int) -> Leg {
     }
 
     fewest = split.cages_to_ascend(cages[first..end], party)
-    prove every rival: Leg {
-      if is_rival_up(rival, cages, party, from, until) and rival.first_trip == first {
-        fewest is some(n) and n <= party.adults
-      }
-    } by {
-      rival_has_seats(rival, cages, party, :up)
-      prove split.has_seats(cages[first..end][..rival.parts.size], party, :up)
-    }
 
     count = fewest else continue
     if count > party.adults {
@@ -158,9 +148,6 @@ fn leg_up(cages: [Cage], party: Party, from: Int, until: Int) -> Leg {
       if is_rival_up(rival, cages, party, from, until) { comes_up_no_later(leg, rival) }
     } by {
       shortest_ends_first(rival, cages, party, first, count)
-      prove first + count <= end_of(rival)
-        or split.has_seats(cages[first..end][..end_of(rival) - first], party, :up)
-      prove first + count <= end_of(rival)
       prove every minute: Int {
         yet_to_leave(leg.parts, minute) <= yet_to_leave(rival.parts, minute)
       } by {
@@ -182,10 +169,7 @@ fn one_each(ledger: Ledger, shifts: [Size], count: Size) -> List<Size> {
   claim result.size == count or has_everyone(ledger.day, result, shifts)
 
   var chosen = List<Size>(), is_chosen = List.filled(ledger.people.size, false)
-  for i, shift in shifts {
-    invariant chosen.size <= count and chosen.all(each => shifts.has(each))
-    invariant chosen.all_distinct(each => guide_of(ledger.day, each))
-    invariant has_everyone(ledger.day, chosen, shifts[..i])
+  for shift in shifts {
     invariant every each, person in ledger.people {
       is_chosen[person]
         == chosen.any(other => guide_of(ledger.day, other) == guide_of(ledger.day, each))

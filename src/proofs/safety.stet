@@ -15,10 +15,6 @@ pub proof fn departed_in_full(parts: [Part], minute: Int) {
 pub proof fn spares_the_breaks(day: Day, grant: Grant) {
   require is_guided(day, grant.request, grant.visit)
   claim takes_nobodys_break(day, grant.visit)
-
-  prove every guide in grant.visit.guides {
-    guide < day.guides.size and as_read(day.guides[guide].name) == guide_of(day, guide)
-  }
 }
 
 // Nobody comes up who hasn't gone down.
