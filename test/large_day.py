@@ -37,6 +37,7 @@ def plan(day, *options):
     output = subprocess.run(command, input=json.dumps(day), text=True, stdout=subprocess.PIPE, check=True)
     sheet = json.loads(output.stdout)
     check(sheet, day["requests"])
+    check_guides(sheet, day["guides"])
     return sheet
 
 
@@ -70,6 +71,16 @@ def check(sheet, requests):
         below += change[minute]
         assert 0 <= below <= LIMIT, text(minute)
     assert below == 0
+
+
+def check_guides(sheet, shifts):
+    free_from = {}
+    for grant in sheet["granted"]:
+        start, end = grant["times"]["down"][0], grant["times"]["back"]
+        for name in grant["guides"]:
+            assert any(s["name"] == name and s["from"] <= start and end <= s["until"] for s in shifts), grant
+            assert free_from.get(name, start) <= start, grant
+            free_from[name] = end
 
 
 rng = random.Random(1)
@@ -106,3 +117,14 @@ for request in day["requests"]:
     request["adults"] += 1
 changed = {row["id"] for row in plan(day, "--keep", "plan.json")["changes"]}
 assert all(grant["id"] in changed for grant in earlier["granted"])
+
+# Each guide has a shift of four hours from nearly every hour, so that they overlap, and one break.
+day["guides"] = [
+    {"name": f"g{i}", "from": text(hour * 60), "until": text(hour * 60 + 240)}
+    for hour in range(24)
+    for i in range(30)
+    if not i % 12 <= hour < i % 12 + 4
+]
+with open("shifts.json", "w") as file:
+    json.dump(plan(day, "--keep", "plan.json"), file)
+assert plan(day, "--keep", "shifts.json")["changes"] == []
