@@ -25,7 +25,7 @@ Times are `HH:MM`, and go on to 47:59 for events that end after midnight.
 | | `ride_minutes`, `closing` | How long a ride takes, and when everyone has to be back |
 | | `visitors_per_guide` | A party gets a guide for every so many people. Crews get none |
 | | [`max_wait_minutes`] | The longest from a party's first cage down to its last, and from the end of its stay to its last cage up |
-| [`guides`] | `name`, `from`, `until` | A guide's shift |
+| [`guides`] | `name`, `from`, `until` | One shift of a guide, who may have any number |
 | [`contracts`] | `name`, `percent` | A share. Requests with no contract share what's left of 100% |
 | `requests` | `id`, `kind` | The kind is `tour`, `school`, `event` or `crew` |
 | | `adults`, [`children`] | Who is in the party, apart from its guides |
@@ -35,6 +35,21 @@ Times are `HH:MM`, and go on to 47:59 for events that end after midnight.
 
 Within a priority, the next grant goes to the contract that would then have the fewest people for
 its share. Each contract's requests are taken in the order listed. NOTES.md has the finer rules.
+
+List a guide once for each shift, in any order. Here Ana stops for lunch:
+
+    "guides": [
+      {"name": "Ana", "from": "09:00", "until": "12:00"},
+      {"name": "Ana", "from": "13:00", "until": "17:00"},
+      {"name": "Ben", "from": "09:00", "until": "15:00"}
+    ]
+
+A visit has to lie within one shift, from its first cage down until its last is back, even if the
+next shift starts as that one ends. Of the free shifts that cover a visit, those that end first are
+used, and a tie goes to the one listed first. So Ana takes a party at 09:00, and Ben one at 13:00.
+Spellings such as "Ana" and "Ana " are one guide, whose name is printed as it's written in the shift
+that's used. If a guide's shifts overlap, they still take one party at a time. So two people who
+share a name have to be listed under different ones.
 
 A time after midnight is written as 24:30, and 00:30 is always the morning before. To catch that
 slip, a day is rejected if a lower limit or an emergency hold has its `until` at or before the first
@@ -66,6 +81,9 @@ before all others, whatever their priority, in three rounds. Each is for those s
 2. A party is planned within both its request's times and its promise: going down from its first
    promised cage to its last, and back no later than promised.
 3. A party is planned within its request's times, or else refused, with a reason and alternatives.
+
+A promised guide is the person, in whichever shift covers the visit. So a new break that's away from
+their parties changes nobody's visit.
 
 In each round, parties with more people than promised, not counting guides, go last. Otherwise
 higher priorities go first, and then the order listed. In rounds 2 and 3, a party's promised guides
@@ -147,9 +165,9 @@ fn main() {
 ```
 
 ## What's proved
-`hoist.plan` always ends. It rejects a day only for a repeated name, an unknown contract, shares
-over 100% or a period that's written for the wrong morning, by the rule above, and it plans no such
-day. Unless it crashes, which is only tested, it returns a plan for any other day.
+`hoist.plan` always ends. It rejects a day only for a repeated contract or request id, an unknown
+contract, shares over 100% or a period that's written for the wrong morning, by the rule above, and
+it plans no such day. Unless it crashes, which is only tested, it returns a plan for any other day.
 `hoist.replan` always ends too, and finds a mistake in just the same days. All that follows holds
 for its plans as well, whatever the earlier sheet says.
 
@@ -162,7 +180,9 @@ for its plans as well, whatever the earlier sheet says.
   time that it would start the next morning.
 - A party's cages are consecutive on the timetable, and each has one of its own adults.
 - Every party but a crew has enough guides, with one in its first cage down and one in its last cage
-  up. They're on duty, and with no other party, and the same ones come up as went down.
+  up. They're different people, and the same ones come up as went down.
+- A visit lies within one shift of each of its guides, so nobody is given a party during a break. No
+  guide is with two parties at once, even if their shifts overlap.
 - Each alternative is for the same party and stay, and the plan with that one added would keep all
   of these rules, for the alternative's own times.
 
@@ -182,6 +202,7 @@ for its plans as well, whatever the earlier sheet says.
 from the earlier sheet. Reading them is only tested.
 - If a promised visit, as it stands, meets its request and every safety rule alongside the kept ones
   that go before it in round 1, and has no more guides than it needs, the party gets it.
+  Its guides may be in any of their shifts.
 - Each party whose visit differs from its promise has one row in the changes, with the right kind of
   change and its promised times, and no other party has any. Another order of the guides within a
   cage would count as a difference. That it's never the sole difference is only tested.
@@ -208,12 +229,12 @@ the printed tables.
 Most of this is compared with an exhaustive search (src/model.tests), on thousands of small drawn
 days. That also checks the refusals and the order of the grants a second way.
 
-- Which visit and guides a party gets, the reason for a refusal, and which alternatives are offered,
-  in what order.
+- Which visit, guides and shifts a party gets, the reason for a refusal, and which alternatives are
+  offered, in what order.
 - That an alternative which is taken up as described above is granted, and moves nobody.
 - Reading the promises from a sheet, and which sheets are rejected. So it's also only tested that,
   from one printed plan to the next, new requests and cancellations alone change nobody else's
-  visit.
+  visit, and nor does a break that's away from the guide's parties.
 - Who is settled in rounds 2 and 3, in what order, at what times and with which guides, and the
   order of the changes. src/replanning.tests replays the rounds, on drawn changes and edited plans.
 - The printed tables. They're read back and compared with the sheet, and what's read is checked
@@ -221,7 +242,7 @@ days. That also checks the refusals and the order of the grants a second way.
   alternative. Names in those tests are one word.
 - That the guides in a row can be told apart. Drawn names with commas, quotes, spaces and invisible
   characters are read back from both tables.
-- Which spellings count as the same name, and so as a repeat.
+- Which spellings count as the same name, and so as a repeat or as one guide.
 - Which period and times the message names, when a day is rejected for the wrong morning.
 - That another project can add the library and run the example above.
 - Reading the day, and that the command prints that day's sheet, with the right exit code.
