@@ -1,0 +1,55 @@
+# Reviews
+
+## 2027-01-09, of ce92983
+**No bug was found.**
+
+### What was tried
+- 10,000 drawn days, against a model written separately for this review. Each was planned, edited
+  and planned again three times with `--keep`, and then had an alternative taken up, if it had one,
+  and breaks added. Shifts touched, overlapped and were respelled. The grants, guides, loads,
+  reasons, alternatives and changes all agreed.
+- 6,000 plans to keep with edited times, counts and guides, and doubled entries. Each was accepted,
+  or rejected with a message that names the party. None crashed.
+- Files that were empty, cut short, doubled, swapped, linked, piped from the program itself or not
+  UTF-8. Repeated, null, fractional and misspelled fields. A full disk.
+- Names with accents, commas, newlines, escapes and the tables' own headings. Parties of a billion,
+  the extreme priorities, a ride that ends at 47:59, and a day with no trips.
+- The library from another project, with a day built in code, and days of up to 5,000 requests.
+
+### For the owner to decide
+Each of these was seen. None breaks a rule, but each could hurt somebody. Unless
+it says otherwise, the cage has 18 seats to assign, and goes down at 09:00 and up at 10:10.
+
+1. **"Ana" and "ana" are two guides.** With both listed for the morning, two parties go down at
+   09:00, one with each. That's now an easy slip, since a name is typed once for each shift. The
+   other way round, two real Anas are one guide, and the second party is refused. Neither is warned
+   of. Should a day with names that differ only in case be rejected?
+2. **A party can be dropped for getting smaller.** Party a has Ana, and b has Ben, with 5 adults
+   each. Take Ana off the day, make b 4 adults, and plan with `--keep`. Then a is given Ben, and b
+   is `dropped`. Had b stayed at 5, it would have kept its visit. Should a smaller party keep its
+   cages and its guide ahead of others in round 2?
+3. **A stray space in an id loses the promise.** Grant "club", retype it as "club ", and add a party
+   of a higher priority that wants its seats. With `--keep`, the club is refused, and Changes calls
+   it `cancelled`, so nobody may phone it. Should ids be matched as guides' names are?
+4. **`--keep` doesn't know who is already below.** Grant 09:00 down with `back_by` 11:00, and then
+   replace the 10:10 ride up by one at 12:10. The party is `dropped`, and is on no trip and in no
+   headcount. If that's done at 09:30, the sheet has no ride up for people who are underground.
+   Should README.md say to plan again only before the first descent?
+5. **`--keep plan.json --json day.json > plan.json` loses every promise,** since the shell empties
+   the file. The program exits with 1, and README.md warns of it. Is an option to save the plan
+   wanted?
+6. **Many contracts make the largest days slower.** With a cage every minute for 12 hours, and
+   parties that can go at any time, 2,000 requests took 6 s with no contracts and 67 s with 100.
+   5,000 took 17 s with none and 79 s with 50. That's beyond a real mine's day: 500 requests with 20
+   contracts, and a cage every 5 minutes, took 0.4 s.
+7. **Shifts that overlap can hide a break.** Add Ana 08:00–09:00 and 10:00–13:00, but leave her old
+   08:00–13:00 in the list, and she's given the 09:00 party with no warning. This bears on the open
+   question in NOTES.md: rejecting overlaps would catch it.
+
+The owner has already accepted these, and they behave as documented:
+- A lower limit of 5 for 04:00–06:00, on a day that runs from 05:00 to 30:00, doesn't stop 16 people
+  going down at 28:00.
+- Without `max_wait_minutes`, part of a school can wait below for five hours.
+- One adult may ride with 16 children.
+- Descents at 09:00 and 09:01 are both used, with a ride of four minutes.
+- A crew of priority 99 is refused rather than displace a promised tour.
