@@ -165,16 +165,20 @@ fn main() {
 ```
 
 ## What's proved
-`hoist.plan` always ends. It rejects a day only for a repeated contract or request id, an unknown
-contract, shares over 100% or a period that's written for the wrong morning, by the rule above, and
-it plans no such day. Unless it crashes, which is only tested, it returns a plan for any other day.
-`hoist.replan` always ends too, and finds a mistake in just the same days. All that follows holds
-for its plans as well, whatever the earlier sheet says.
+These rules hold for every plan, with or without `--keep`, whatever the plan to keep says. The
+proofs go from the day and its promises to the sheet and its JSON. They all rely on things that are
+only tested: reading the day, reading the promises from the plan to keep, deciding which spellings
+are the same name, and not crashing. They don't reach the printed tables.
+
+**Every valid day is planned.** Planning always ends. A day is rejected if it has a repeated
+contract or request id, an unknown contract, shares over 100% or a period that's written for the
+wrong morning. Any other day gets a plan, unless the plan to keep is rejected.
 
 **Every plan is safe.** src/safety.stet states the rules.
 - Every party that goes down comes up, with as many adults, children and guides, after its stay and
   by closing. Its rides are on the timetable, and within its times and the longest wait.
-- No cage carries more than its capacity less the emergency seats.
+- No ride carries more than the cage's capacity less the emergency seats. The timetable is taken as
+  given, and nothing checks that one cage could run it.
 - In no minute are more people underground than the limits allow.
 - If a lower limit or a hold is over by the first descent, everyone is back at the surface by the
   time that it would start the next morning.
@@ -183,29 +187,28 @@ for its plans as well, whatever the earlier sheet says.
   up. They're different people, and the same ones come up as went down.
 - A visit lies within one shift of each of its guides, so nobody is given a party during a break. No
   guide is with two parties at once, even if their shifts overlap.
-- Each alternative is for the same party and stay, and the plan with that one added would keep all
-  of these rules, for the alternative's own times.
+- Any one alternative could be added to the plan, and all of these rules would still hold. It's for
+  the same party and stay, but may be outside the times that the party asked for.
 
 **Every plan is fair.** src/fairness.stet and `Plan` in hoist.stet state the rules.
 - Each request is granted once or refused once, and nothing else is.
-- A request is only refused if no choice of cages and guides would carry it safely, even with every
-  unpromised grant of a lower priority taken away. For a promised request, that's so with every
-  unpromised grant taken away. The other grants count as they stand: it isn't proved, or true, that
-  moving them couldn't make room.
-- A refused party gets at least one alternative if it could be added at any time of the day.
-- Promised parties are granted before all others. Each other grant goes to the highest priority that
-  could still be carried, and within that to the contract that would then have the fewest people for
-  its share, counting its promised ones. It's that contract's first request that could still be
-  carried, and a tie goes to the one that's listed first.
+- A request is only refused if no choice of cages and guides would carry it safely. The other grants
+  count as they stand, even if moving them would make room.
+- Nobody is refused to make room for a lower priority that wasn't promised. No promised party is
+  refused to make room for one that wasn't promised.
+- A refused party gets at least one alternative if there's room for it at some other time.
+- Promised parties have their turn first. Then, of the requests that still fit, each grant goes to
+  the highest priority, and within that to the contract that would then have the fewest people for
+  its share, counting its promised ones. A contract's requests go in the order listed, and so do
+  ties.
 
-**Promises are kept.** src/keeping.stet states the rules. They're about the promises that were read
-from the earlier sheet. Reading them is only tested.
-- If a promised visit, as it stands, meets its request and every safety rule alongside the kept ones
-  that go before it in round 1, and has no more guides than it needs, the party gets it.
-  Its guides may be in any of their shifts.
-- Each party whose visit differs from its promise has one row in the changes, with the right kind of
-  change and its promised times, and no other party has any. Another order of the guides within a
-  cage would count as a difference. That it's never the sole difference is only tested.
+**A promise that still stands is kept.** src/keeping.stet states the rules.
+- A party keeps its promised visit if that still meets its request, has no spare guide, and is safe
+  alongside the visits kept before it in round 1. Its guides may be in any of their shifts. That
+  any other promised party stays within its promised times if it can, in round 2, is only tested.
+- Changes has one row for each party that's added or whose visit differs from its promise, and no
+  other rows. Each has the right kind of change and the promised times. That nobody is listed just
+  because a cage's guides are in another order is only tested.
 
 **The sheet shows just the plan.** src/accuracy.stet states the rules, for `Sheet.new`.
 - It lists each trip that carries anyone once, in order of time, and no other.
@@ -214,16 +217,13 @@ from the earlier sheet. Reading them is only tested.
 - No trip on it is overfull, ends after closing, or has a party without one of its adults.
 - It has each grant's times and guides, each refusal's reason and alternatives, and the changes, as
   in the plan.
-- The text that `Sheet.to_json` returns means that sheet. How a time is spelled is only tested, for
-  every minute.
+- The JSON says just what the sheet does. How a time is spelled is only tested, for every minute.
 
-**Adults are spread among the children.** When src/split.stet divides a party, each cage is within
-one of its exact share of the spare adults, and none has fewer adults than a cage with less of the
-party. That the printed plan keeps the second rule is only tested. A visit that's kept stays
-divided as it was.
-
-The proofs start at a `Day` and its promises, and stop at the `Sheet` and its JSON. They don't reach
-the printed tables.
+**Adults are spread among the children.** A divided party needs one adult in each cage, and the rest
+are spare. Each cage is within one of its exact share of the spare adults, and none has fewer adults
+than a cage with less of the party. Both rules are proved of the step that divides a party, in
+src/split.stet, but not of the finished plan, where just the second is tested. A visit that's kept
+stays divided as it was.
 
 ## What's only tested
 Most of this is compared with an exhaustive search (src/model.tests), on thousands of small drawn
@@ -250,4 +250,4 @@ days. That also checks the refusals and the order of the grants a second way.
   stop the program. Parties of a billion are tested, and so is a day of 5,000 requests and over 700
   trips, which takes under a second to plan, or to plan again. Each of those has at most two hours
   in which to go down. If 5,000 parties can each go at any time of the day, planning has taken up to
-  20 seconds, and 20,000 such parties take over a minute.
+  20 seconds, or 80 with 50 contracts, and 20,000 such parties take over a minute.
