@@ -53,3 +53,53 @@ The owner has already accepted these, and they behave as documented:
 - One adult may ride with 16 children.
 - Descents at 09:00 and 09:01 are both used, with a ride of four minutes.
 - A crew of priority 99 is refused rather than displace a promised tour.
+
+## 2027-01-09, of 6158f04
+**No bug was found.** This is a second review of the same code, which looked where the first didn't.
+
+### What was tried
+- The ticket's "same answer as before", against a build of 2db06af. On 1,500 drawn days of up to 70
+  requests, the tables and the JSON were the same, byte for byte, with and without `--keep`.
+- On those days, shuffling the requests and guides and changing the priorities changed no promise.
+  Each of 3,924 alternatives was taken up, and was granted just as offered.
+- On 1,635 days, one guide was renamed. Parties were only ever `revised`, and planning once more
+  changed nothing. The trips and Granted tables, with names of several words, matched the JSON.
+- Over 130,000 characters, each inside a guide's name, to see which count as nothing or as a space,
+  and each with its accents decomposed. Hebrew, Arabic, Hindi, Japanese and emoji names.
+- Byte-order marks, UTF-16, CRLF, deep nesting, and other ways to spell numbers, times and kinds.
+  Empty and repeated options, closed streams, named pipes, and pipes that stall for 100 s.
+- Days with parties of 900, 720 holds and 720 lower limits, 1,000 priorities, or 3,000 shifts. The
+  slowest had 1,000 requests, 3,000 shifts and a cage every 2 minutes, and took 8 s.
+
+### For the owner to decide
+Each of these was seen, and follows the rules as written. The numbers go on from the list above, and
+the cage is the same.
+
+8. **New guides alone can cost a party its visit, though every promised time would still work.**
+   Add a descent at 09:10 and an ascent at 10:40. Parties b and a each have 12 adults, and stay 50
+   minutes. Party b goes at 09:00 with `back_by` 10:30, and is promised 10:10 up. Then a, of priority
+   1, books 09:10, and is promised 10:40. Replace Ana and Ben by Cleo and Dan, and plan with
+   `--keep`. Round 2 has a `moved` to 10:10, which nobody asked for, and so b is `dropped`. Should a
+   party that only needs another guide keep its cages first?
+9. **An afternoon hold that's written by the 12-hour clock is ignored, with no warning.** Have
+   descents at 09:00 and 13:00, an ascent at 14:10, closing at 17:00, and all 20 seats held from
+   "1:00" to "3:00". Then 16 people go down at 13:00. A lower limit is ignored in the same way. The
+   check for the wrong morning only tries 24 hours later. Should it try 12 hours too?
+10. **Children in a `crew` go down with no guide.** A crew of 1 adult and 17 children is granted on
+    a day with no guides at all. Should a crew with children be rejected?
+11. **A promised crew that gains one person loses its whole visit to a tour.** A crew of 4, of
+    priority 99, shares the cage with a tour of 13 and its guide. Make the crew 5, and with `--keep`
+    it's `dropped`, with "no other time works". Nothing says that 4 could still go, and the next plan
+    to keep no longer holds their seats. Should a refusal say that the promised number still fits?
+12. **Another day's plan is kept without warning,** since neither file has a date. If yesterday's
+    plan granted id "1" to 15 adults at 09:00, today's "1" is promised too, and a crew of 10, of
+    priority 9, is refused for it. Changes says `none`. Should the day and the plan have a date?
+13. **Spellings that look alike are two guides,** as "Ana" and "ana" are in 1, but are harder to
+    spot. With a shift under each of "O'Brien" and "O’Brien", or "Ștefan" and "Ştefan" (a comma and
+    a cedilla), one person is given two parties at 09:00. NOTES.md's "how an accent was typed" could
+    be read to cover the second pair. Should it?
+
+Two smaller things:
+- If `--keep` is given twice, the first plan is ignored, with no warning.
+- A plan to keep is rejected if a grant lists its times down out of order. The message says that the
+  trips and grants disagree, though they have the same times.
