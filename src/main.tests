@@ -699,3 +699,29 @@ test "a party that has grown gets its promised guide, in a later shift" with sce
     """
   expect_tables(earlier, with_the_break([club, tour_at("band", 7, "14:00")]), tables)
 }
+
+// The cage goes down at 09:00 and up at 10:10. With two trips each way, it also goes at 09:10 and
+// 10:40.
+fn early_day(requests: List<Request>, guides: [Str], trips: Size = 1) -> Day {
+  mine = Mine {
+    ..short_day([]).mine,
+    descents: ["09:00", "09:10"][..trips].map(time => at(time)),
+    ascents: ["10:10", "10:40"][..trips].map(time => at(time)),
+    closing: at("17:00"),
+    visitors_per_guide: 20,
+  }
+
+  Day { mine, guides: guides.map(name => guide(name, "08:00", "17:00")), requests }
+}
+
+fn expect_mistake(day: Day, problem: Str) {
+  with_tool(() => {
+    expect run_command("", input: json.encode(day))
+      == CommandResult { exit_code: 1, stderr: "hoist: {problem}\n" }
+  })
+}
+
+test "a crew with children is a mistake" with scenarios {
+  scouts = party("scouts", :crew, 1, 17, "09:00", "09:00", stay: 50)
+  expect_mistake(early_day([scouts], []), "request scouts is a crew, and can't have children")
+}
