@@ -13,7 +13,9 @@ import ./src/ledger { Ledger, admits_whatever_is_safe, keeps_within_limits, stay
 import ./src/names
 import ./src/promises { promises_in }
 import ./src/rounds
-import ./src/safety { is_clear_of_next_morning, is_safe, takes_nobodys_break }
+import ./src/safety {
+  is_clear_of_next_morning, is_safe, leaves_no_child_unguided, takes_nobodys_break,
+}
 import ./src/search
 import ./src/sheet
 import ./src/turns
@@ -79,6 +81,8 @@ pub type Plan {
   claim is_safe(@day, @grants)
   // No guide is given a party during a break.
   claim every grant in @grants { takes_nobodys_break(@day, grant.visit) }
+  // No child goes down without a guide in their party, whatever its kind.
+  claim every grant in @grants { leaves_no_child_unguided(grant.visit) }
   // Nobody is underground, or in the cage, during a period that was written a day too early.
   claim every grant in @grants {
     (every lower in @day.mine.lower_limits {

@@ -140,6 +140,13 @@ pub spec fn takes_nobodys_break(day: Day, visit: Visit) -> Bool {
   }
 }
 
+// If the visit takes any child, a guide is in its first cage down and in its last cage up.
+pub spec fn leaves_no_child_unguided(visit: Visit) -> Bool {
+  if visit.down.parts.sum(part => part.children) > 0 {
+    visit.down.parts[0].guides >= 1 and visit.up.parts[visit.up.parts.size - 1].guides >= 1
+  }
+}
+
 pub spec fn everyone_returns(mine: Mine, grants: [Grant]) -> Bool {
   every grant in grants { is_round_trip(mine, grant.request, grant.visit) }
 }
