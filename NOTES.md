@@ -28,6 +28,7 @@
     break that's away from the guide's parties.
 13. Whatever the plan to keep says, the new plan keeps rules 1 to 7.
 14. Changes lists every party whose visit differs from the plan to keep, and no other.
+15. No child goes down without a guide in their party.
 
 ## Other rules
 - A contracted share is a share of the places granted, when requests of one priority compete. It's

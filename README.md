@@ -28,7 +28,7 @@ Times are `HH:MM`, and go on to 47:59 for events that end after midnight.
 | [`guides`] | `name`, `from`, `until` | One shift of a guide, who may have any number |
 | [`contracts`] | `name`, `percent` | A share. Requests with no contract share what's left of 100% |
 | `requests` | `id`, `kind` | The kind is `tour`, `school`, `event` or `crew` |
-| | `adults`, [`children`] | Who is in the party, apart from its guides |
+| | `adults`, [`children`] | Who is in the party, apart from its guides. A crew with any children is a mistake |
 | | `earliest`, `latest` | All of its cages go down between these times, inclusive |
 | | `stay_minutes`, [`back_by`] | How long the whole party is below together, and when it has to be back |
 | | [`priority`], [`contract`] | Higher priorities go first, and the default is 0 |
@@ -171,8 +171,9 @@ only tested: reading the day, reading the promises from the plan to keep, decidi
 are the same name, and not crashing. They don't reach the printed tables.
 
 **Every valid day is planned.** Planning always ends. A day is rejected if it has a repeated
-contract or request id, an unknown contract, shares over 100% or a period that's written for the
-wrong morning. Any other day gets a plan, unless the plan to keep is rejected.
+contract or request id, an unknown contract, shares over 100%, a crew with children or a period
+that's written for the wrong morning. Any other day gets a plan, unless the plan to keep is
+rejected.
 
 **Every plan is safe.** src/safety.stet states the rules.
 - Every party that goes down comes up, with as many adults, children and guides, after its stay and
@@ -185,6 +186,7 @@ wrong morning. Any other day gets a plan, unless the plan to keep is rejected.
 - A party's cages are consecutive on the timetable, and each has one of its own adults.
 - Every party but a crew has enough guides, with one in its first cage down and one in its last cage
   up. They're different people, and the same ones come up as went down.
+- No child goes down without a guide in their party.
 - A visit lies within one shift of each of its guides, so nobody is given a party during a break. No
   guide is with two parties at once, even if their shifts overlap.
 - Any one alternative could be added to the plan, and all of these rules would still hold. It's for

@@ -164,8 +164,8 @@ fn plan_keeping(day: Day, take promises: Promises) -> Plan {
   Plan { day, promises, grants: ledger.grants, refusals }
 }
 
-// Fails with a DayError if the day's names or shares don't add up, or if a lower limit or a hold is
-// written for the wrong morning.
+// Fails with a DayError if the day's names or shares don't add up, if a crew has children, or if a
+// lower limit or a hold is written for the wrong morning.
 pub fn plan(day: Day) -> Plan fails DayError {
   claim terminates
   claim succeeds == adds_up(day)

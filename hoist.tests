@@ -64,7 +64,7 @@ test "the largest parties are shared out without overflow" {
   most = 1_000_000_000
   mine = Mine { ..small_mine(), cage_capacity: most, emergency_seats: 0, underground_limit: most }
   requests = List.filled_by(6, i => Request {
-    ..party("r{i}", :crew, most - 1, 1, stay: 0),
+    ..party("r{i}", :crew, most, stay: 0),
     contract: if i < 3 { "x" } else { none },
   })
 

@@ -122,6 +122,7 @@ pub type DayError =
   | repeated_request(Text)
   | unknown_contract(request: Text, contract: Text)
   | shares_exceed_whole(Int)
+  | children_in_crew(Text)
   | wrong_morning(list: Text, from: Time, next_morning: Time)
 
 pub DayError is Shown {
@@ -132,6 +133,7 @@ pub DayError is Shown {
       :unknown_contract(request, contract) =>
         "request {request} names an unknown contract, {contract}"
       :shares_exceed_whole(total) => "the contracts' shares add up to {total}%"
+      :children_in_crew(id) => "request {id} is a crew, and can't have children"
       :wrong_morning(list, from, next_morning) =>
         "the period from {from} in {list} ends by the first descent; did you mean {next_morning}?"
     }
@@ -181,6 +183,10 @@ pub fn Day.validate(self) fails DayError {
     if request.contract is some(name) and not @contracts.any(contract => contract.name == name) {
       fail DayError.unknown_contract(request.id, name)
     }
+  }
+
+  for request in @requests {
+    if request.kind is :crew and request.children > 0 { fail DayError.children_in_crew(request.id) }
   }
 
   for lower in @mine.lower_limits { @mine.check_morning("lower_limits", lower.from, lower.until) }

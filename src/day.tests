@@ -48,6 +48,15 @@ test "contracts and ids have to be distinct, and contracts have to exist" {
   Day { ..small_day(), contracts: [half, Contract { name: "y", percent: 50 }] }.validate()
 }
 
+test "a crew can't have children, even if it would be refused or the day has guides" {
+  scouts = party("scouts", :crew, each(0, 1), each(1, 17))
+  day = small_day([party("pumps", :crew, 3), scouts])
+  expect hoist.plan(day) fails DayError.children_in_crew("scouts")
+  earlier = hoist.Sheet.new(hoist.plan(small_day()))
+  expect hoist.replan(day, earlier) fails DayError.children_in_crew("scouts")
+  expect is_valid(Day.from_json(source.replace(`"school"`, `"crew", "children": 0`)))
+}
+
 test "visitors need a guide for every so many of them, and crews need none" {
   expect small_mine().guides_needed(party("a", :school, 2, 28)) == 1
   expect small_mine().guides_needed(party("a", each(Kind.tour, Kind.event), 31)) == 2

@@ -27,6 +27,7 @@ pub spec fn adds_up(day: Day) -> Bool {
     and every request in day.requests {
       if request.contract is some(name) { day.contracts.any(contract => contract.name == name) }
     }
+    and day.requests.all(request => request.kind is not :crew or request.children == 0)
     and every lower in day.mine.lower_limits {
       not is_on_wrong_morning(day.mine, lower.from, lower.until)
     }

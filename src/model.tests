@@ -49,10 +49,16 @@ pub fn random_mine(edit rng: random.Rng) -> Mine {
   }
 }
 
+// A crew can't have children, so it gets as many more adults.
+pub fn made_valid(request: Request) -> Request {
+  if request.kind is not :crew { return request }
+  Request { ..request, adults: request.adults + request.children, children: 0 }
+}
+
 pub fn random_request(edit rng: random.Rng, id: Str) -> Request {
   earliest = time_in(edit rng, 0, 12)
   children = rng.below(4)
-  Request {
+  made_valid(Request {
     id,
     kind: Kind.all[rng.below(4)],
     adults: max(rng.below(5), 1 - children),
@@ -67,7 +73,7 @@ pub fn random_request(edit rng: random.Rng, id: Str) -> Request {
       1 => "y"
       else => none
     },
-  }
+  })
 }
 
 pub fn random_day(seed: u64) -> Day {
@@ -96,12 +102,12 @@ pub fn contested_day(seed: u64) -> Day {
   y = if rng.below(3) == 0 { 100 - x } else { 5 + 5 * rng.below(5) }
   var requests = List<Request>()
   for i in 0..8 + rng.below(9) {
-    requests.push(Request {
+    requests.push(made_valid(Request {
       ..random_request(edit rng, "r{i}"),
       adults: 1 + rng.below(3),
       children: rng.below(2),
       priority: if rng.below(5) == 0 { 1 } else { 0 },
-    })
+    }))
   }
 
   contracts: List<Contract> = [

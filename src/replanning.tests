@@ -5,8 +5,8 @@ import ./clock { Time }
 import ./day { Day, Guide, Request }
 import ../hoist { Change, ChangeKind, Direction, Granted, Plan, Riders, Sheet }
 import ./model {
-  Load, Way, contested_day, could_carry, day_with_shifts, free_guides, person, random_day,
-  random_mine, random_request, try_everything,
+  Load, Way, contested_day, could_carry, day_with_shifts, free_guides, made_valid, person,
+  random_day, random_mine, random_request, try_everything,
 }
 import ./report { read_report, report }
 import ./search { check_choice }
@@ -42,6 +42,8 @@ fn change_anything(edit rng: random.Rng, edit day: Day) {
       7 => request.kind = other.kind
       else => {}
     }
+
+    request = made_valid(request)
   }
 
   mine = random_mine(edit rng)

@@ -60,10 +60,10 @@ test "a party that has to be planned again stays at its promised time if it can"
 }
 
 test "a party that has grown goes last, whatever its priority" {
-  before = small_day([party("a", :crew, 5), party("b", :crew, 5)])
+  before = small_day([party("a", :crew, 5), party("b", :tour, 4)])
   grown = Request { ..party("a", :crew, 7), priority: 1 }
-  after = small_day([grown, party("b", :crew, 4, 1)])
-  expect settled(replanned(before, after)) == "b 09:00, a 09:20"
+  after = small_day([grown, party("b", :tour, 3, 1)])
+  expect settled(replanned(before, after)) == "b 09:00 Ana, a 09:20"
 }
 
 test "guides come up in the cages that they were promised, even if it's not the usual order" {

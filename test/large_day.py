@@ -19,11 +19,15 @@ def minute_of(time):
 
 def random_request(rng, number):
     earliest = rng.randrange(CLOSING - 120)
+    kind = rng.choice(["tour", "school", "event", "crew"])
+    adults, children = rng.randint(1, 20), rng.randint(0, 60)
+    if kind == "crew":
+        adults, children = adults + children, 0
     return {
         "id": f"r{number}",
-        "kind": rng.choice(["tour", "school", "event", "crew"]),
-        "adults": rng.randint(1, 20),
-        "children": rng.randint(0, 60),
+        "kind": kind,
+        "adults": adults,
+        "children": children,
         "earliest": text(earliest),
         "latest": text(earliest + rng.randrange(120)),
         "stay_minutes": rng.randint(30, 150),
