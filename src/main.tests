@@ -725,3 +725,39 @@ test "a crew with children is a mistake" with scenarios {
   scouts = party("scouts", :crew, 1, 17, "09:00", "09:00", stay: 50)
   expect_mistake(early_day([scouts], []), "request scouts is a crew, and can't have children")
 }
+
+fn club_of(adults: Count) -> Request { tour_at("club", adults, "09:00", stay: 50) }
+
+fn choir_of(adults: Count) -> Request { Request { ..club_of(adults), id: "choir" } }
+
+test "a guide whose name is typed in two cases isn't given two parties at once" with scenarios {
+  crew = party("pump crew", :crew, 3, 0, "09:00", "09:00", stay: 50)
+  guides: List<Guide> = [guide("Émile", "08:00", "12:00"), guide("émile", "08:30", "17:00")]
+  tables = """
+    Hoist plan
+    time   way   people  free  below  riders
+    09:00  down       9     9      9  club: 5 adults, guide Émile
+                                      pump crew: 3 adults
+    10:10  up         9     9      0  club: 5 adults, guide Émile
+                                      pump crew: 3 adults
+
+    Granted
+    party      down   up     back   guides
+    club       09:00  10:10  10:14  Émile
+    pump crew  09:00  10:10  10:14
+
+    Refused
+    party  why
+    choir  not enough guides are free
+           no other time works
+    """
+  expect_plan(Day { ..early_day([club_of(5), choir_of(5), crew], []), guides }, tables)
+}
+
+test "two ids that differ only in case are a repeat" with scenarios {
+  requests: List<Request> = [
+    Request { ..club_of(5), id: "club 7" },
+    Request { ..club_of(6), id: "Club 7" },
+  ]
+  expect_mistake(early_day(requests, ["Ana", "Ben"]), `two requests have the id "Club 7"`)
+}
