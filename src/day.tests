@@ -117,14 +117,32 @@ fn are_two_guides(names: [Text]) -> Bool {
   hoist.plan(day).refusals.is_empty()
 }
 
-test "two names are both accepted, or are two guides, just when a reader can tell them apart" (
+// Each row is one name, in several cases.
+const spellings: List<List<Text>> = [
+  ["Zoë", "zoë", "ZOË"],
+  ["Zoe", "zoe", "zOE"],
+  ["Zoë B", "zoë b"],
+  ["ZoëB", "Zoëb"],
+  ["1 23"],
+  ["12 3"],
+  ["李 明"],
+  ["Ольга", "ОЛЬГА", "ольга"],
+  ["Νίκος", "ΝΊΚΟΣ", "νίκοσ"],
+  ["Işık", "IŞIK", "ışık"],
+  ["İpek", "İPEK", "ipek", "i\u{307}pek"],
+  ["Strauß", "STRAUẞ", "strauß"],
+  ["Strauss", "STRAUSS"],
+  ["O'Brien", "o'brien"],
+  ["O’Brien", "o’brien"],
+]
+
+test "two names are both accepted, or are two guides, just when they're different names" (
   seed: u64,
 ) {
   var rng = random.new(seed)
-  names: List<Text> = ["Zoë", "Zoe", "zoe", "Zoë B", "ZoëB", "1 23", "12 3", "李 明"]
-  for a in names {
-    for b in names {
-      typed = [retyped(edit rng, a), retyped(edit rng, b)]
+  for a in spellings {
+    for b in spellings {
+      typed = [retyped(edit rng, pick(edit rng, a)), retyped(edit rng, pick(edit rng, b))]
       for day in days_naming(typed) { expect is_valid(day) == (a != b) }
       expect are_two_guides(typed) == (a != b)
     }

@@ -117,10 +117,15 @@ pub fn contested_day(seed: u64) -> Day {
   Day { ..random_day(seed), contracts, requests }
 }
 
-// The drawn days spell a guide's name with or without this, which can't be seen.
 const zero_width_space = "\u{200b}"
 
-pub fn person(name: Str) -> Text { name.replace(zero_width_space, "") }
+// Spells a drawn name in either case, and with or without a character that can't be seen.
+pub fn respelled(edit rng: random.Rng, name: Str) -> Text {
+  letters = if rng.below(2) == 0 { name.lower_ascii() } else { name.upper_ascii() }
+  letters + zero_width_space.repeat(rng.below(2))
+}
+
+pub fn person(name: Str) -> Text { name.replace(zero_width_space, "").lower_ascii() }
 
 // A day whose guides have up to four shifts each, in any order. They may touch, overlap or repeat.
 pub fn day_with_shifts(seed: u64) -> Day {
@@ -129,7 +134,7 @@ pub fn day_with_shifts(seed: u64) -> Day {
     var from = time_in(edit rng, 0, 4)
     for _ in 0..1 + rng.below(4) {
       until = time_in(edit rng, from.minute + 3, from.minute + 16)
-      guides.push(Guide { name: "g{i}" + zero_width_space.repeat(rng.below(2)), from, until })
+      guides.push(Guide { name: respelled(edit rng, "g{i}"), from, until })
       match rng.below(4) {
         0 => from = time_in(edit rng, from.minute, until.minute)
         1 => from = until

@@ -81,7 +81,9 @@ fn tamper(edit rng: random.Rng, edit sheet: Sheet) {
 }
 
 // Gives one guide's work to another, who may be busy or with the same party.
-fn without_g1(guides: [Text]) -> List<Text> { guides.map(name => name.replace("g1", "g0")) }
+fn without_g1(guides: [Text]) -> List<Text> {
+  guides.map(name => name.replace("g1", "g0").replace("G1", "G0"))
+}
 
 fn line_for(sheet: Sheet, id: Str) -> Granted? { sheet.granted.first_where(line => line.id == id) }
 
