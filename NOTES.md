@@ -5,6 +5,9 @@
   a guide is now", which would put Ana with two parties at once, or count her as two of one party's
   guides. Rule 5 outranks that. So such a day is accepted, but a guide who has a party is busy in
   all of their shifts. Two people who share a name have to be listed under different ones.
+- Are Turkish ı and i two letters? The ticket ignores case "in any alphabet", so "Işık" is "IŞIK",
+  and that's also the upper case of "Işik". So I, ı, İ and i all count as one letter, and "Sıla" and
+  "Sila" are the same name. Keeping them apart could send one guide with two parties.
 
 ## Rules that must always hold
 1. Everyone who is sent down, guides included, has a place on a later ride up that ends by closing.
@@ -78,9 +81,10 @@
   100% is rejected.
 - A period on the wrong morning is only reported if the day has no other mistake. The message names
   the first such lower limit, or else the first such hold.
-- Two names are the same if they differ only in extra spaces, in invisible characters or in how an
-  accent was typed. A control character counts as a space, and a name of nothing but these is blank.
-  So "Ana " repeats "Ana", but "ana" doesn't. A request has to spell its contract's name exactly.
+- Two names are the same if they differ only in case, in extra spaces, in invisible characters or in
+  how an accent was typed. A control character counts as a space, and a name of nothing but spaces
+  and invisible characters is blank. Case goes letter for letter, so "Ana " and "ana" repeat "Ana",
+  but "STRAUSS" doesn't repeat "Strauß". A request has to spell its contract's name exactly.
 - A guide's name counts as beginning with a double quote, and so is printed in quotes, even if extra
   spaces or invisible characters come first.
 - If `ride_minutes` changes, a party keeps its cages, even if it's then back later than promised.

@@ -47,9 +47,10 @@ List a guide once for each shift, in any order. Here Ana stops for lunch:
 A visit has to lie within one shift, from its first cage down until its last is back, even if the
 next shift starts as that one ends. Of the free shifts that cover a visit, those that end first are
 used, and a tie goes to the one listed first. So Ana takes a party at 09:00, and Ben one at 13:00.
-Spellings such as "Ana" and "Ana " are one guide, whose name is printed as it's written in the shift
-that's used. If a guide's shifts overlap, they still take one party at a time. So two people who
-share a name have to be listed under different ones.
+Spellings such as "Ana", "ana" and "Ana " are one guide, whose name is printed as it's written in
+the shift that's used. If a guide's shifts overlap, they still take one party at a time. So two
+people who share a name have to be listed under different ones. Two ids or two contracts that are
+the same name in this way are a mistake.
 
 A time after midnight is written as 24:30, and 00:30 is always the morning before. To catch that
 slip, a day is rejected if a lower limit or an emergency hold has its `until` at or before the first

@@ -61,6 +61,6 @@ test "a slower ride keeps a party's cages, but moves its time back" {
 
 test "another guide is a change, but another way to type the same one isn't" {
   before = small_day([party("a", :tour, 4)])
-  expect listed(before, Day { ..before, guides: [guide("ana")] }) == "a revised"
-  expect listed(before, Day { ..before, guides: [guide("Ana ")] }) == ""
+  expect listed(before, Day { ..before, guides: [guide("Anna")] }) == "a revised"
+  expect listed(before, Day { ..before, guides: [guide(each("Ana ", "ana"))] }) == ""
 }

@@ -41,6 +41,11 @@ test "contracts and ids have to be distinct, and contracts have to exist" {
   expect small_day([tour, tour]).validate() fails :repeated_request("a")
   expect small_day([Request { ..tour, contract: "x" }]).validate() fails :unknown_contract("a", "x")
   expect Day {
+    ..small_day([Request { ..tour, contract: "X" }]),
+    contracts: [half],
+  }.validate() fails :unknown_contract("a", "X")
+
+  expect Day {
     ..small_day(),
     contracts: [half, Contract { name: "y", percent: 51 }],
   }.validate() fails :shares_exceed_whole(101)

@@ -24,10 +24,10 @@ test "a promise has who rides in each cage" {
       Part { at: at("09:00"), adults: 9, children: 0, guides: 1 },
       Part { at: at("09:20"), adults: 9, children: 0, guides: 1 },
     ],
-    guides: ["Ana", "Ben"],
+    guides: ["ana", "ben"],
   }
 
-  expect promises["fair"].up.guides == ["Ben", "Ana"] and promises["fair"].back == at("10:15")
+  expect promises["fair"].up.guides == ["ben", "ana"] and promises["fair"].back == at("10:15")
 }
 
 test "a printed plan promises just what was granted" (seed: u64) {
@@ -60,6 +60,7 @@ test "totals, refusals and the order of trips or of a grant's guides have no eff
 test "an id can't be granted twice" {
   expect edited(`"crew"`, `"fair"`) fails PlanError.granted_twice("fair")
   expect edited(`"crew"`, `"fair "`) fails PlanError.granted_twice("fair ")
+  expect edited(`"crew"`, `"Fair"`) fails PlanError.granted_twice("Fair")
 }
 
 test "trips and grants have to agree about a party's cages" {
