@@ -59,6 +59,12 @@ test "a slower ride keeps a party's cages, but moves its time back" {
   expect replanned(before, after).trips == replanned(before, before).trips
 }
 
+test "a party is spelled as the day does, and a cancelled one as the plan to keep does" {
+  before = small_day([party("Club", :crew, 4), party("Choir ", :crew, 4), party("Band", :crew, 1)])
+  after = small_day([party("club", :crew, 3), party("BAND", :crew, 200)])
+  expect listed(before, after) == "club revised, BAND dropped, Choir  cancelled"
+}
+
 test "another guide is a change, but another way to type the same one isn't" {
   before = small_day([party("a", :tour, 4)])
   expect listed(before, Day { ..before, guides: [guide("Anna")] }) == "a revised"

@@ -761,3 +761,21 @@ test "two ids that differ only in case are a repeat" with scenarios {
   ]
   expect_mistake(early_day(requests, ["Ana", "Ben"]), `two requests have the id "Club 7"`)
 }
+
+test "a party whose id is retyped keeps its promise, and is spelled as the day does"
+    with scenarios {
+  earlier = sheet_of(early_day([club_of(12)], ["Ana", "Ben"]))
+  day = early_day([Request { ..club_of(12), id: "Club " }, first(choir_of(12))], ["ana", "Ben"])
+  club = `[{"id":"Club ","adults":12,"children":0,"guides":["ana"]}]`
+  at_nine = `{"down":["09:00"],"up":["10:10"],"back":"10:14"}`
+  sheet = """
+    \{"trips":[
+    \{"at":"09:00","direction":"down","people":13,"free_seats":5,"left_below":13,"parties":{club}},
+    \{"at":"10:10","direction":"up","people":13,"free_seats":5,"left_below":0,"parties":{club}}],
+    "granted":[\{"id":"Club ","times":{at_nine},"guides":["ana"]}],
+    "refused":[\{"id":"choir","reason":"no_seats_down","alternatives":[]}],
+    "changes":[]}
+    """
+  stdout = json.pretty(sheet.replace("\n", "")) + "\n"
+  expect_keeping(earlier.to_json(), day, CommandResult { stdout }, "--json")
+}
