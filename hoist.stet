@@ -8,7 +8,7 @@ import ./src/changes { list_changes }
 import ./src/clock
 import ./src/day
 import ./src/fairness { adds_up, are_in_turn, is_rightly_refused }
-import ./src/keeping { are_honored, lists_what_differs }
+import ./src/keeping { are_honored, lists_what_differs, was_granted }
 import ./src/ledger { Ledger, admits_whatever_is_safe, keeps_within_limits, stays_safe }
 import ./src/names
 import ./src/promises { promises_in }
@@ -183,6 +183,13 @@ pub fn replan(day: Day, earlier: Sheet) -> Plan fails DayError | PlanError {
   claim terminates
   claim (fails DayError) == not adds_up(day)
   claim if succeeds { result.day == day and result.changes is not none }
+
+  // Nobody loses a promise, or gains one, by how their id is typed.
+  claim if succeeds {
+    every request in day.requests {
+      result.promises.has(request.id) == was_granted(earlier, request.id)
+    }
+  }
 
   day.validate()
   kept = plan_keeping(day, promises_in(earlier))

@@ -5,10 +5,15 @@ import ./day { Day, Mine, Request }
 import ./names { as_read }
 import ./promises { Promise, Promises, Ride }
 import ./safety { is_safe }
-import ./sheet { Times }
+import ./sheet { Sheet, Times }
 import ./visit { Grant, Leg, Visit }
 
 part proofs/keeping
+
+// The earlier sheet granted an id that's the same name as this one.
+pub spec fn was_granted(earlier: Sheet, id: Text) -> Bool {
+  any line in earlier.granted { as_read(line.id) == as_read(id) }
+}
 
 // The leg has the ride's cages, with the same adults, children and named guides in each.
 pub spec fn is_ride(day: Day, leg: Leg, guides: [Size], ride: Ride) -> Bool {

@@ -6,13 +6,13 @@ import ./day { Day, Guide, Request }
 import ../hoist { Change, ChangeKind, Direction, Granted, Plan, Riders, Sheet }
 import ./model {
   Load, Way, contested_day, could_carry, day_with_shifts, free_guides, made_valid, person,
-  random_day, random_mine, random_request, try_everything,
+  random_day, random_mine, random_request, respelled, try_everything,
 }
 import ./report { read_report, report }
 import ./search { check_choice }
 import ./sheet { check_alternatives, check_everyone_is_back, check_guides, check_limits }
 import ./turns { Seen, replay }
-import ./visit { Grant }
+import ./visit { Grant, Visit }
 
 fn drawn_day(seed: Int) -> Day {
   if seed % 2 == 0 { random_day(u64(seed)) } else { contested_day(u64(seed)) }
@@ -287,6 +287,30 @@ test "new requests and cancellations alone never change another party's visit" {
       promise = line_for(earlier, request.id) else continue
       expect line_for(sheet, request.id) == promise and has_same_seats(sheet, earlier, request.id)
     }
+  }
+}
+
+fn visits_in(plan: Plan) -> List<(Text, Visit)> {
+  plan.grants.map(grant => (person(grant.request.id), grant.visit))
+}
+
+fn changes_in(plan: Plan) -> List<Change>? {
+  plan.changes.map(rows => rows.map(row => Change { ..row, id: person(row.id) }))
+}
+
+test "retyping ids and guides changes nobody's visit, whatever else has changed" {
+  set_time_limit(120s)
+  for seed in 0..2000 {
+    var rng = random.new(u64(1_000_000 + seed))
+    var day = if seed < 1000 { drawn_day(seed) } else { day_with_shifts(u64(seed)) }
+    earlier = Sheet.new(hoist.plan(day))
+    if rng.below(4) > 0 { change_anything(edit rng, edit day) }
+    plan = hoist.replan(day, earlier)
+
+    for edit request in day.requests { request.id = respelled(edit rng, request.id) }
+    for edit guide in day.guides { guide.name = respelled(edit rng, guide.name) }
+    retyped = hoist.replan(day, earlier)
+    expect visits_in(retyped) == visits_in(plan) and changes_in(retyped) == changes_in(plan)
   }
 }
 
