@@ -32,6 +32,7 @@
 13. Whatever the plan to keep says, the new plan keeps rules 1 to 7.
 14. Changes lists every party whose visit differs from the plan to keep, and no other.
 15. No child goes down without a guide in their party.
+16. Retyping an id or a guide as the same name never changes anybody's visit.
 
 ## Other rules
 - A contracted share is a share of the places granted, when requests of one priority compete. It's
@@ -96,7 +97,7 @@
   in the same way. A party's times are chosen first, and never so as to get a promised guide.
 - The people that a party was promised are those whom the plan to keep sends down.
 - The plan to keep may list its trips, and a party's guides, in any order. A party's trips and its
-  grant agree if they have the same times, and the same guides each way.
+  grant agree if they spell its id alike, and have the same times, and the same guides each way.
 - A plan to keep is rejected if it has an unknown field, a number of adults or children that no
   request could have, a grant with no cage down or none up, or two ids that are the same name.
 - A promised visit that breaks a safety rule, as one that was edited by hand may, is no mistake. The

@@ -73,8 +73,12 @@ Save the plan whose times you gave out. When the day changes, edit it and plan a
 
 Save it under a new name, since `> plan.json` would empty the file before it's read.
 
-A request is promised if the plan to keep granted exactly its id. Promised requests are settled
-before all others, whatever their priority, in three rounds. Each is for those still unsettled.
+A request is promised if the plan to keep granted an id that's the same name, so retyping "club" as
+"Club " is no change. The new plan and Changes spell an id as the day does, and a cancelled one as
+the plan to keep does.
+
+Promised requests are settled before all others, whatever their priority, in three rounds. Each is
+for those still unsettled.
 
 1. A party keeps its visit as it stands, with the same cages and the same adults, children and named
    guides in each. That needs the same numbers of adults and children, just as many guides as it now

@@ -192,6 +192,6 @@ pub fn replan(day: Day, earlier: Sheet) -> Plan fails DayError | PlanError {
   }
 
   day.validate()
-  kept = plan_keeping(day, promises_in(earlier))
+  kept = plan_keeping(day, promises_in(earlier, day))
   Plan { ..kept, changes: list_changes(day, kept.promises, kept.grants) }
 }

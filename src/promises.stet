@@ -1,7 +1,8 @@
 // What an earlier plan told each party. It's read from that plan's sheet, which may have been
 // edited since, so nothing here is known to be safe, or even on the timetable.
 import ./clock { Time }
-import ./day { first_repeat }
+import ./day { Day, first_repeat }
+import ./keeping { was_granted }
 import ./names { as_read }
 import ./sheet { Riders, Sheet }
 import ./visit { Direction, Part }
@@ -12,7 +13,8 @@ pub data Ride { parts: List<Part>, guides: List<Text> } where parts.size >= 1
 
 pub data Promise { down: Ride, up: Ride, back: Time }
 
-// Each party's promise by its exact id, in the order of the sheet's grants.
+// Each party's promise, in the order of the sheet's grants. Its id is spelled as the day does, or
+// as the sheet does if the day no longer has it.
 pub type Promises = Map<Text, Promise>
 
 // A mistake in the plan to keep. Each case has the party's id.
@@ -71,15 +73,27 @@ fn ride_of(granted: sheet.Granted, boardings: [Boarding], direction: Direction) 
   Ride { parts, guides }
 }
 
-pub fn promises_in(earlier: Sheet) -> Promises fails PlanError {
+pub fn promises_in(earlier: Sheet, day: Day) -> Promises fails PlanError {
+  proved require day.requests.all_distinct(request => as_read(request.id))
+  claim if succeeds {
+    every request in day.requests { result.has(request.id) == was_granted(earlier, request.id) }
+  }
+
   if first_repeat(earlier.granted.map(granted => granted.id)) is some(id) {
     fail PlanError.granted_twice(id)
   }
 
+  spellings = Map.of(day.requests, request => (as_read(request.id), request.id))
   var boardings = boardings_by_party(earlier), promises = Promises()
-  for granted in earlier.granted {
+  for i, granted in earlier.granted {
+    invariant every request in day.requests {
+      promises.has(request.id)
+        == earlier.granted[..i].any(line => as_read(line.id) == as_read(request.id))
+    }
+
     own = boardings.swap_remove(granted.id) else fail PlanError.cages_disagree(granted.id)
-    promises[granted.id] = Promise {
+    id = spellings.get(as_read(granted.id)) else granted.id
+    promises[id] = Promise {
       down: ride_of(granted, own, :down),
       up: ride_of(granted, own, :up),
       back: granted.times.back,

@@ -10,14 +10,16 @@ fn printed() -> Sheet {
   Sheet.new(hoist.plan(small_day([party("fair", :event, 18), party("crew", :crew, 2)], mine)))
 }
 
+fn promises_of(sheet: Sheet) -> Promises { promises_in(sheet, small_day()) }
+
 fn edited(from: Str, to: Str) -> Promises {
   text = json.encode(printed())
   expect text.contains(from)
-  promises_in(Sheet.from_json(text.replace(from, to)))
+  promises_of(Sheet.from_json(text.replace(from, to)))
 }
 
 test "a promise has who rides in each cage" {
-  promises = promises_in(printed())
+  promises = promises_of(printed())
   expect promises.keys() == ["fair", "crew"]
   expect promises["fair"].down == Ride {
     parts: [
@@ -32,7 +34,7 @@ test "a promise has who rides in each cage" {
 
 test "a printed plan promises just what was granted" (seed: u64) {
   plan = hoist.plan(random_day(seed))
-  promises = promises_in(Sheet.from_json(Sheet.new(plan).to_json()))
+  promises = promises_in(Sheet.from_json(Sheet.new(plan).to_json()), plan.day)
   expect promises.size == plan.grants.size
   for grant in plan.grants {
     promise = promises[grant.request.id]
@@ -54,7 +56,7 @@ test "totals, refusals and the order of trips or of a grant's guides have no eff
 
   sheet.granted[0].guides.reverse()
   sheet.refused.push(hoist.Refused { id: "fair", reason: :no_guide, alternatives: [] })
-  expect promises_in(sheet) == promises_in(printed())
+  expect promises_of(sheet) == promises_of(printed())
 }
 
 test "an id can't be granted twice" {
@@ -65,17 +67,18 @@ test "an id can't be granted twice" {
 
 test "trips and grants have to agree about a party's cages" {
   var sheet = printed()
-  match each("time", "order", "way", "grant", "trip", "trips", "twice") {
+  match each("time", "order", "way", "grant", "trip", "trips", "id", "twice") {
     "time" => sheet.granted[0].times.up[1] = at("10:30")
     "order" => sheet.granted[0].times.down.reverse()
     "way" => sheet.trips[1].direction = :up
     "grant" => _ = sheet.granted.remove(0)
     "trip" => _ = sheet.trips.remove(1)
     "trips" => sheet.trips.clear()
+    "id" => sheet.trips[0].parties[0].id = "Fair"
     else => sheet.trips.push(sheet.trips[0])
   }
 
-  expect promises_in(sheet) fails PlanError.cages_disagree("fair")
+  expect promises_of(sheet) fails PlanError.cages_disagree("fair")
 }
 
 test "trips and grants have to agree about a party's guides, both ways" {
@@ -89,14 +92,14 @@ test "trips and grants have to agree about a party's guides, both ways" {
     else => guides.push("Ana")
   }
 
-  expect promises_in(sheet) fails PlanError.guides_disagree("fair")
+  expect promises_of(sheet) fails PlanError.guides_disagree("fair")
 }
 
 test "a grant has to have a cage each way" {
   var sheet = printed()
   sheet.trips.retain(trip => trip.direction is :down)
   sheet.granted[0].times.up.clear()
-  expect promises_in(sheet) fails PlanError.no_cage("fair")
+  expect promises_of(sheet) fails PlanError.no_cage("fair")
 }
 
 test "what isn't in the printed form is rejected" {

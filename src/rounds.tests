@@ -14,13 +14,15 @@ fn settled(plan: Plan) -> Text {
     .join(", ")
 }
 
-test "a promise outranks any priority, but only for exactly its id" {
+test "a promise outranks any priority, however its id is retyped, but not under another id" {
   tour = party("tour", :tour, 8)
   urgent = Request { ..party("urgent", :crew, 8), priority: Int.max_value() }
   before = small_day([tour])
   expect settled(replanned(before, small_day([urgent, tour]))) == "tour 09:00 Ana, urgent 09:20"
   expect settled(replanned(before, small_day([urgent, Request { ..tour, id: "tour " }])))
-    == "urgent 09:00, tour  09:20 Ana"
+    == "tour  09:00 Ana, urgent 09:20"
+  expect settled(replanned(before, small_day([urgent, Request { ..tour, id: "tours" }])))
+    == "urgent 09:00, tours 09:20 Ana"
 }
 
 test "a guide is kept by name, however the day lists or types it" {
