@@ -779,3 +779,117 @@ test "a party whose id is retyped keeps its promise, and is spelled as the day d
   stdout = json.pretty(sheet.replace("\n", "")) + "\n"
   expect_keeping(earlier.to_json(), day, CommandResult { stdout }, "--json")
 }
+
+test "a party that has got smaller keeps its guide, when another party's has gone" with scenarios {
+  earlier = sheet_of(early_day([club_of(5), choir_of(5)], ["Ana", "Ben"]))
+  tables = """
+    Hoist plan
+    time   way   people  free  below  riders
+    09:00  down       5    13      5  choir: 4 adults, guide Ben
+    10:10  up         5    13      0  choir: 4 adults, guide Ben
+
+    Granted
+    party  down   up     back   guides
+    choir  09:00  10:10  10:14  Ben
+
+    Refused
+    party  why
+    club   not enough guides are free
+           no other time works
+
+    Changes
+    party  change   was
+    club   dropped  down 09:00, up 10:10, back 10:14
+    choir  revised  down 09:00, up 10:10, back 10:14
+    """
+  expect_tables(earlier, early_day([club_of(5), choir_of(4)], ["Ben"]), tables)
+}
+
+// The plan from when Ana and Ben were the guides, and the day's first request was booked before the
+// others.
+fn booked_in_turn(day: Day) -> Sheet {
+  staffed = Day { ..day, guides: early_day([], ["Ana", "Ben"]).guides }
+  Sheet.new(hoist.replan(staffed, sheet_of(Day { ..staffed, requests: [day.requests[0]] })))
+}
+
+test "new guides alone don't move a party into another's cage" with scenarios {
+  club = Request { ..club_of(12), back_by: at("10:30") }
+  choir = first(tour_at("choir", 12, "09:10", stay: 50))
+  day = early_day([club, choir], ["Cleo", "Dan"], trips: 2)
+  tables = """
+    Hoist plan
+    time   way   people  free  below  riders
+    09:00  down      13     5     13  club: 12 adults, guide Dan
+    09:10  down      13     5     26  choir: 12 adults, guide Cleo
+    10:10  up        13     5     13  club: 12 adults, guide Dan
+    10:40  up        13     5      0  choir: 12 adults, guide Cleo
+
+    Granted
+    party  down   up     back   guides
+    club   09:00  10:10  10:14  Dan
+    choir  09:10  10:40  10:44  Cleo
+
+    Refused: none
+
+    Changes
+    party  change   was
+    club   revised  down 09:00, up 10:10, back 10:14
+    choir  revised  down 09:10, up 10:40, back 10:44
+    """
+  expect_tables(booked_in_turn(day), day, tables)
+}
+
+test "a divided party with new guides takes no more of a cage than it was promised" with scenarios {
+  club = Request { ..tour_at("club", 9, "09:10", stay: 50), back_by: at("10:30") }
+  school = first(party("Oak School", :school, 4, 18, "09:00", "09:10", stay: 50))
+  var day = early_day([club, school], ["Cleo", "Dan"], trips: 2)
+  day.mine.visitors_per_guide = 30
+  tables = """
+    Hoist plan
+    time   way   people  free  below  riders
+    09:00  down      15     3     15  Oak School: 2 adults, 12 children, guide Cleo
+    09:10  down      18     0     33  Oak School: 2 adults, 6 children
+                                      club: 9 adults, guide Dan
+    10:10  up        18     0     15  Oak School: 2 adults, 6 children
+                                      club: 9 adults, guide Dan
+    10:40  up        15     3      0  Oak School: 2 adults, 12 children, guide Cleo
+
+    Granted
+    party       down         up           back   guides
+    Oak School  09:00 09:10  10:10 10:40  10:44  Cleo
+    club        09:10        10:10        10:14  Dan
+
+    Refused: none
+
+    Changes
+    party       change   was
+    club        revised  down 09:10, up 10:10, back 10:14
+    Oak School  revised  down 09:00 09:10, up 10:10 10:40, back 10:44
+    """
+  expect_tables(booked_in_turn(day), day, tables)
+}
+
+test "a party that has got smaller uses only promised cages, but not all of them" with scenarios {
+  coach = party("coach", :tour, 24, 0, "09:00", "09:10", stay: 50)
+  var day = early_day([coach], ["Ana", "Ben"], trips: 2)
+  earlier = sheet_of(day)
+  day.requests[0].adults = 15
+  day.mine.ascents = [at("10:05"), at("10:10"), at("10:40")]
+  tables = """
+    Hoist plan
+    time   way   people  free  below  riders
+    09:10  down      16     2     16  coach: 15 adults, guide Ana
+    10:10  up        16     2      0  coach: 15 adults, guide Ana
+
+    Granted
+    party  down   up     back   guides
+    coach  09:10  10:10  10:14  Ana
+
+    Refused: none
+
+    Changes
+    party  change  was
+    coach  moved   down 09:00 09:10, up 10:10 10:40, back 10:44
+    """
+  expect_tables(earlier, day, tables)
+}
