@@ -116,7 +116,10 @@ pub type Plan {
     }
   }
   // A promise that the day still allows as it stands, alongside those kept before it, is kept.
-  claim are_honored(@day, @promises, @grants)
+  claim are_honored(@day, @promises, @grants, 1)
+  // A party that hasn't grown keeps to its promised cages if it can at its turn: first with just
+  // its promised guides, and then with any.
+  claim are_honored(@day, @promises, @grants, 2) and are_honored(@day, @promises, @grants, 3)
   claim if @changes is some(rows) { lists_what_differs(@day, @promises, @grants, rows) }
 
 // A party is only left with no alternative if it couldn't be added at any time of the day.
@@ -152,7 +155,7 @@ fn plan_keeping(day: Day, take promises: Promises) -> Plan {
   var refused = rounds.settle(edit ledger, promises)
   spec settled = copy ledger.grants
   turns.share_out(edit ledger, promises, edit refused)
-  proof keeping.outlast(day, promises, settled, ledger.grants)
+  proof keeping.outlast(day, promises, settled, ledger.grants, 1)
   refusals = refused.map(each => with_alternatives(ledger, each))
 
   // The ledger never has less than no seats or room left, so the grants are within the limits.

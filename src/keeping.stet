@@ -1,10 +1,11 @@
 // What it means to keep a promise, and to report one that's changed. As in safety.stet, only claims
 // use these definitions, and they call none of the planner's code but `as_read`.
 import ./changes { Change, ChangeKind }
+import ./clock { Time }
 import ./day { Day, Mine, Request }
 import ./names { as_read }
 import ./promises { Promise, Promises, Ride }
-import ./safety { is_safe }
+import ./safety { guide_of, is_safe, riders }
 import ./sheet { Sheet, Times }
 import ./visit { Grant, Leg, Visit }
 
@@ -44,6 +45,32 @@ pub spec fn is_larger(promises: Promises, request: Request) -> Bool {
   request.adults + request.children > promise.down.parts.sum(part => part.adults + part.children)
 }
 
+pub spec fn seats_promised(ride: Ride, at: Time) -> Int {
+  ride.parts.sum(part => if part.at == at { riders(part) } else { 0 })
+}
+
+// No cage has more of the party than it was promised there, counting guides.
+pub spec fn is_in_promised_cages(visit: Visit, promise: Promise) -> Bool {
+  visit.down.parts.all(part => riders(part) <= seats_promised(promise.down, part.at))
+    and visit.up.parts.all(part => riders(part) <= seats_promised(promise.up, part.at))
+}
+
+pub spec fn has_only_promised_guides(day: Day, visit: Visit, promise: Promise) -> Bool {
+  every shift in visit.guides { promise.down.guides.has(guide_of(day, shift)) }
+}
+
+// How closely the grant keeps its promise, as the first of README.md's rounds that allows it. It's
+// 4 if none of the first three does.
+pub spec fn round_for(day: Day, promises: Promises, grant: Grant) -> Int {
+  promise = promises.get(grant.request.id) else return 4
+  if is_kept(day, promises, grant) { return 1 }
+  if is_larger(promises, grant.request) or not is_in_promised_cages(grant.visit, promise) {
+    return 4
+  }
+
+  if has_only_promised_guides(day, grant.visit, promise) { 2 } else { 3 }
+}
+
 // Higher priorities go first, and then the order listed in the day.
 pub spec fn ranks_above(day: Day, a: Request, b: Request) -> Bool {
   if a.priority != b.priority { return a.priority > b.priority }
@@ -56,37 +83,53 @@ pub spec fn goes_before(day: Day, promises: Promises, a: Request, b: Request) ->
   ranks_above(day, a, b)
 }
 
-// The party's promised visit, as it stands, could be added to these grants.
-pub spec fn could_keep(day: Day, promises: Promises, grants: [Grant], request: Request) -> Bool {
+// A visit that the round allows the party could be added to these grants.
+pub spec fn could_keep(
+  day: Day,
+  promises: Promises,
+  grants: [Grant],
+  request: Request,
+  round: Int,
+) -> Bool {
   opaque
   any visit: Visit {
-    is_kept(day, promises, Grant { request, visit })
+    round_for(day, promises, Grant { request, visit }) <= round
       and is_safe(day, grants + [Grant { request, visit }])
   }
 }
 
+// The grants that keep their promises more closely than the round does, or as closely and go first.
 pub spec fn kept_before(
   day: Day,
   promises: Promises,
   grants: [Grant],
   request: Request,
+  round: Int,
 ) -> [Grant] {
-  grants.filter(
-    grant => is_kept(day, promises, grant) and goes_before(day, promises, grant.request, request)
-  )
+  grants.filter(grant => {
+    own = round_for(day, promises, grant)
+    own < round or own == round and goes_before(day, promises, grant.request, request)
+  })
 }
 
-// If the day allows the party's promise alongside those kept before it, it's kept.
-pub spec fn is_honored(day: Day, promises: Promises, grants: [Grant], request: Request) -> Bool {
+// If the round allows the party a visit alongside those kept before it, it gets one that's as
+// close.
+pub spec fn is_honored(
+  day: Day,
+  promises: Promises,
+  grants: [Grant],
+  request: Request,
+  round: Int,
+) -> Bool {
   opaque
-  if could_keep(day, promises, kept_before(day, promises, grants, request), request) {
-    grants.any(grant => grant.request == request and is_kept(day, promises, grant))
+  if could_keep(day, promises, kept_before(day, promises, grants, request, round), request, round) {
+    grants.any(grant => grant.request == request and round_for(day, promises, grant) <= round)
   }
 }
 
-pub spec fn are_honored(day: Day, promises: Promises, grants: [Grant]) -> Bool {
+pub spec fn are_honored(day: Day, promises: Promises, grants: [Grant], round: Int) -> Bool {
   every request in day.requests {
-    if promises.has(request.id) { is_honored(day, promises, grants, request) }
+    if promises.has(request.id) { is_honored(day, promises, grants, request, round) }
   }
 }
 

@@ -290,6 +290,59 @@ test "new requests and cancellations alone never change another party's visit" {
   }
 }
 
+fn uses_only_promised_cages(sheet: Sheet, promise: Granted) -> Bool {
+  line = line_for(sheet, promise.id) else return false
+  line.times.down.all(time => promise.times.down.has(time))
+    and line.times.up.all(time => promise.times.up.has(time))
+}
+
+test "when a guide falls ill and parties get smaller, those who still have their guides keep a visit" {
+  set_time_limit(120s)
+  var smaller = 0
+  for seed in 0..4000 {
+    var rng = random.new(u64(1_000_000 + seed))
+    var day = if seed < 2000 { drawn_day(seed) } else { day_with_shifts(u64(seed)) }
+    earlier = Sheet.new(hoist.plan(day))
+    ill = person(day.guides[rng.below(day.guides.size)].name)
+    day.guides.retain(guide => person(guide.name) != ill)
+    for edit request in day.requests {
+      // Each of a party's cages needs an adult.
+      times = line_for(earlier, request.id)?.times else continue
+      if request.adults > max(times.down.size, times.up.size) { request.adults -= rng.below(2) }
+      request.children = rng.below(request.children + 1)
+    }
+
+    sheet = Sheet.new(hoist.replan(day, earlier))
+    for promise in earlier.granted {
+      if promise.guides.any(name => person(name) == ill) { continue }
+      expect uses_only_promised_cages(sheet, promise)
+      smaller += Int(not has_same_seats(sheet, earlier, promise.id))
+    }
+  }
+
+  expect smaller > 1000
+}
+
+test "new guides alone change nobody's times, if there are enough of them" {
+  set_time_limit(120s)
+  for seed in 0..4000 {
+    var rng = random.new(u64(1_000_000 + seed)), day = drawn_day(seed)
+    earlier = Sheet.new(hoist.plan(day))
+    book_and_cancel(edit rng, edit day)
+    day.guides = List.filled_by(earlier.granted.sum(line => line.guides.size), i => Guide {
+      name: "new{i}",
+      from: Time { minute: 0 },
+      until: Time { minute: model.minutes },
+    })
+
+    sheet = Sheet.new(hoist.replan(day, earlier))
+    for request in day.requests {
+      promise = line_for(earlier, request.id) else continue
+      expect line_for(sheet, request.id)?.times == promise.times
+    }
+  }
+}
+
 fn visits_in(plan: Plan) -> List<(Text, Visit)> {
   plan.grants.map(grant => (person(grant.request.id), grant.visit))
 }

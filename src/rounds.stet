@@ -170,7 +170,7 @@ fn keep_visits(
     and are_in_order(ledger.day, promises, waiting)
   claim ledger.day == old ledger.day
     and are_accounted(ledger.day, promises, ledger.grants, [], result)
-  claim are_honored(ledger.day, promises, ledger.grants)
+  claim are_honored(ledger.day, promises, ledger.grants, 1)
 
   spec day = copy ledger.day
   var unsettled = List<Request>()
@@ -181,13 +181,20 @@ fn keep_visits(
       is_kept(day, promises, grant) and waiting[..i].has(grant.request)
     }
 
-    invariant every each in waiting[..i] { is_honored(day, promises, ledger.grants, each) }
+    invariant every each in waiting[..i] { is_honored(day, promises, ledger.grants, each, 1) }
 
     if as_it_stands(ledger, roster, request, promises[request.id]) is some(visit) {
-      proof all_stay_honored(day, promises, ledger.grants, Grant { request, visit }, waiting[..i])
+      proof all_stay_honored(
+        day,
+        promises,
+        ledger.grants,
+        Grant { request, visit },
+        waiting[..i],
+        1,
+      )
       ledger.book(Grant { request, visit })
     } else {
-      prove keeping.kept_before(day, promises, ledger.grants, request) == ledger.grants
+      prove keeping.kept_before(day, promises, ledger.grants, request, 1) == ledger.grants
       prove every visit: Visit {
         if safety.is_safe(day, ledger.grants + [Grant { request, visit }]) {
           ledger.admits(request, visit)
@@ -196,11 +203,11 @@ fn keep_visits(
         admits_whatever_is_safe(ledger, Grant { request, visit })
       }
 
-      prove not could_keep(day, promises, ledger.grants, request)
+      prove not could_keep(day, promises, ledger.grants, request, 1)
       unsettled.push(request)
     }
 
-    prove is_honored(day, promises, ledger.grants, request)
+    prove is_honored(day, promises, ledger.grants, request, 1)
   }
 
   unsettled
@@ -304,7 +311,7 @@ fn move_or_refuse(
 // Grants or refuses each promised request, and returns the refused ones.
 pub fn settle(edit ledger: Ledger, promises: Promises) -> List<Refused> {
   proved require adds_up(ledger.day) and ledger.grants.is_empty()
-  claim ledger.day == old ledger.day and are_honored(ledger.day, promises, ledger.grants)
+  claim ledger.day == old ledger.day and are_honored(ledger.day, promises, ledger.grants, 1)
   claim are_justified(ledger.day, promises, ledger.grants, result)
   claim every grant in ledger.grants { promises.has(grant.request.id) }
   claim every request in ledger.day.requests {
@@ -319,7 +326,7 @@ pub fn settle(edit ledger: Ledger, promises: Promises) -> List<Refused> {
   spec kept = copy ledger.grants
   displaced = keep_times(edit ledger, promises, roster, not_kept)
   refused = move_or_refuse(edit ledger, promises, roster, displaced)
-  proof keeping.outlast(ledger.day, promises, kept, ledger.grants)
+  proof keeping.outlast(ledger.day, promises, kept, ledger.grants, 1)
   prove every each in refused {
     ledger.grants.filter(grant => fairness.may_crowd_out(promises, grant.request, each.request))
       == ledger.grants

@@ -7,11 +7,12 @@ pub proof fn stays_honored(
   grants: [Grant],
   extra: Grant,
   request: Request,
+  round: Int,
 ) {
-  require is_honored(day, promises, grants, request)
-  claim is_honored(day, promises, grants + [extra], request)
+  require is_honored(day, promises, grants, request, round)
+  claim is_honored(day, promises, grants + [extra], request, round)
 
-  kept = kept_before(day, promises, grants, request)
+  kept = kept_before(day, promises, grants, request, round)
   prove every visit: Visit {
     if is_safe(day, kept + [extra] + [Grant { request, visit }]) {
       is_safe(day, kept + [Grant { request, visit }])
@@ -20,23 +21,23 @@ pub proof fn stays_honored(
     safety.is_safe_without(day, kept, extra, Grant { request, visit })
   }
 
-  prove if could_keep(day, promises, kept + [extra], request) {
-    could_keep(day, promises, kept, request)
+  prove if could_keep(day, promises, kept + [extra], request, round) {
+    could_keep(day, promises, kept, request, round)
   }
 }
 
-pub proof fn outlast(day: Day, promises: Promises, grants: [Grant], later: [Grant]) {
-  require are_honored(day, promises, grants) and grants.is_prefix_of(later)
-  claim are_honored(day, promises, later)
+pub proof fn outlast(day: Day, promises: Promises, grants: [Grant], later: [Grant], round: Int) {
+  require are_honored(day, promises, grants, round) and grants.is_prefix_of(later)
+  claim are_honored(day, promises, later, round)
   decreases later.size
 
   if later.size > grants.size {
     fewer = later[..later.size - 1]
-    outlast(day, promises, grants, fewer)
+    outlast(day, promises, grants, fewer, round)
     prove every request in day.requests {
-      if promises.has(request.id) { is_honored(day, promises, later, request) }
+      if promises.has(request.id) { is_honored(day, promises, later, request, round) }
     } by {
-      stays_honored(day, promises, fewer, later[later.size - 1], request)
+      stays_honored(day, promises, fewer, later[later.size - 1], request, round)
     }
   }
 }

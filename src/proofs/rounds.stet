@@ -43,15 +43,16 @@ proof fn all_stay_honored(
   grants: [Grant],
   extra: Grant,
   requests: [Request],
+  round: Int,
 ) {
   require every request in requests {
-    if promises.has(request.id) { is_honored(day, promises, grants, request) }
+    if promises.has(request.id) { is_honored(day, promises, grants, request, round) }
   }
 
   claim every request in requests {
-    if promises.has(request.id) { is_honored(day, promises, grants + [extra], request) }
+    if promises.has(request.id) { is_honored(day, promises, grants + [extra], request, round) }
   } by {
-    keeping.stays_honored(day, promises, grants, extra, request)
+    keeping.stays_honored(day, promises, grants, extra, request, round)
   }
 }
 
