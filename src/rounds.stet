@@ -7,7 +7,7 @@ import ./ledger { Ledger, admits_whatever_is_safe, is_full_by_the_rules }
 import ./names { as_read }
 import ./promises { Promise, Promises, Ride }
 import ./safety
-import ./search
+import ./search { Terms }
 import ./turns { Refused, answers, are_justified }
 import ./vetting { can_book }
 import ./visit { Grant, Leg, Visit }
@@ -238,7 +238,8 @@ fn at_promised_times(ledger: Ledger, roster: Roster, request: Request, promise: 
   claim if result is some(visit) { ledger.admits(request, visit) }
 
   narrowed = try within_promise(request, promise)
-  search.best_visit(ledger, narrowed, promised_guides(roster, promise)) catch _ { none }
+  terms = Terms { preferred: promised_guides(roster, promise) }
+  search.best_visit(ledger, narrowed, terms) catch _ { none }
 }
 
 // The second round. Returns the requests that are still unsettled.
@@ -290,8 +291,8 @@ fn move_or_refuse(
     invariant every each in refused { not could_add(ledger.day, ledger.grants, each.request) }
 
     proof is_full_by_the_rules(ledger, request)
-    preferred = promised_guides(roster, promises[request.id])
-    visit = search.best_visit(ledger, request, preferred) catch reason {
+    terms = Terms { preferred: promised_guides(roster, promises[request.id]) }
+    visit = search.best_visit(ledger, request, terms) catch reason {
       refused.push(Refused { request, reason })
       continue
     }

@@ -22,6 +22,48 @@ pub table Reason   | message: Str {
   underground_full | "too many people would be underground"
 }
 
+// What a party is held to, besides its request. By default it may have any free seat or guide.
+pub data Terms {
+  // The seats that it may have on each trip, in place of all that are free.
+  descents: List<Cage>? = none,
+  ascents: List<Cage>? = none,
+  preferred: Set<Size> = Set(),  // These shifts are used first, if they're free.
+  only_preferred: Bool = false,
+}
+
+fn Terms.cages(self, ledger: Ledger, direction: Direction) -> [Cage] {
+  match direction {
+    :down => if @descents is some(cages) { cages } else { ledger.descents }
+    :up => if @ascents is some(cages) { cages } else { ledger.ascents }
+  }
+}
+
+pub spec fn is_part_of(cages: [Cage], whole: [Cage]) -> Bool {
+  cages.size == whole.size
+    and every trip, cage in cages { cage.at == whole[trip].at and cage.free <= whole[trip].free }
+}
+
+// The terms offer no seat that isn't free.
+pub spec fn Terms.fit(self, ledger: Ledger) -> Bool {
+  (if @descents is some(cages) { is_part_of(cages, ledger.descents) })
+    and if @ascents is some(cages) { is_part_of(cages, ledger.ascents) }
+}
+
+spec fn Terms.allow_shifts(self, shifts: [Size]) -> Bool {
+  if @only_preferred { shifts.all(shift => @preferred.has(shift)) }
+}
+
+pub spec fn Terms.allow(self, visit: Visit) -> Bool {
+  (if @descents is some(cages) { is_seated(visit.down, cages) })
+    and (if @ascents is some(cages) { is_seated(visit.up, cages) })
+    and @allow_shifts(visit.guides)
+}
+
+// There's no way at all to add the request on these terms.
+pub spec fn Terms.rule_out(self, ledger: Ledger, request: Request) -> Bool {
+  every visit: Visit { not (ledger.admits(request, visit) and @allow(visit)) }
+}
+
 spec fn is_party_of(party: Party, request: Request) -> Bool {
   party.adults == request.adults and party.children == request.children
 }
@@ -183,24 +225,26 @@ fn one_each(ledger: Ledger, shifts: [Size], count: Size) -> List<Size> {
 }
 
 // Takes the preferred shifts, and then those that end first, to leave the others for later parties.
-fn choose_guides(
-  ledger: Ledger,
-  count: Size,
-  start: Int,
-  end: Int,
-  preferred: Set<Size>,
-) -> List<Size> {
-  claim if succeeds { result.size == count and ledger.are_free(result, start, end) }
+fn choose_guides(ledger: Ledger, count: Size, start: Int, end: Int, terms: Terms) -> List<Size> {
+  claim if succeeds {
+    result.size == count and ledger.are_free(result, start, end) and terms.allow_shifts(result)
+  }
+
   claim every rival: Visit {
-    if ledger.are_free(rival.guides, start, end) and rival.guides.size >= count { succeeds }
+    if ledger.are_free(rival.guides, start, end)
+        and terms.allow(rival)
+        and rival.guides.size >= count {
+      succeeds
+    }
   }
 
   var shifts = ledger.free_shifts(start, end)
+  if terms.only_preferred { shifts.retain(shift => terms.preferred.has(shift)) }
   shifts.sort_by(shift => ledger.day.guides[shift].until.minute)
-  if not preferred.is_empty() { shifts.sort_by(shift => not preferred.has(shift)) }
+  if not terms.preferred.is_empty() { shifts.sort_by(shift => not terms.preferred.has(shift)) }
   guides = one_each(ledger, shifts, count)
   prove every rival: Visit {
-    if ledger.are_free(rival.guides, start, end) and guides.size < count {
+    if ledger.are_free(rival.guides, start, end) and terms.allow(rival) and guides.size < count {
       rival.guides.size <= guides.size
     }
   } by {
@@ -213,25 +257,22 @@ fn choose_guides(
 
 // Returns the visit whose last cage down is the trip `last`. Its first guide down is the last one
 // up.
-fn attempt(
-  ledger: Ledger,
-  request: Request,
-  party: Party,
-  last: Size,
-  preferred: Set<Size>,
-) -> Visit {
+fn attempt(ledger: Ledger, request: Request, party: Party, last: Size, terms: Terms) -> Visit {
   proved require is_party_of(party, request)
     and party.guides == ledger.day.mine.guides_needed(request)
   proved require last < ledger.descents.size
     and request.earliest.minute <= ledger.descents[last].at.minute <= request.latest.minute
-  claim if succeeds { ledger.admits(request, result) }
+  proved require terms.fit(ledger)
+  claim if succeeds { ledger.admits(request, result) and terms.allow(result) }
   claim if succeeds { result.guides_up == result.guides.reversed() }
   claim every rival: Visit {
-    if is_rival(rival, ledger, request, last) { succeeds }
+    if is_rival(rival, ledger, request, terms, last) { succeeds }
   }
 
   mine = ledger.day.mine
-  last_down = ledger.descents[last].at.minute
+  descents = terms.cages(ledger, :down)
+  ascents = terms.cages(ledger, :up)
+  last_down = descents[last].at.minute
   stay_ends = last_down + mine.ride_minutes + request.stay_minutes
   back_by = min(mine.closing.minute, (request.back_by else mine.closing).minute)
   var down_from: Int = request.earliest.minute, up_until = back_by - mine.ride_minutes
@@ -241,20 +282,20 @@ fn attempt(
   }
 
   prove every rival: Visit {
-    if is_rival(rival, ledger, request, last) {
+    if is_rival(rival, ledger, request, terms, last) {
       rival.guides.size >= party.guides
-        and is_rival_down(rival.down, ledger.descents, party, down_from, last)
-        and is_rival_up(rival.up, ledger.ascents, party, stay_ends, up_until)
+        and is_rival_down(rival.down, descents, party, down_from, last)
+        and is_rival_up(rival.up, ascents, party, stay_ends, up_until)
     }
   } by {
-    seats_the_party(rival, ledger, request, party)
+    seats_the_party(rival, ledger, request, party, descents, ascents)
   }
 
-  down = leg_down(ledger.descents, party, down_from, last)
-  up = leg_up(ledger.ascents, party, stay_ends, up_until)
+  down = leg_down(descents, party, down_from, last)
+  up = leg_up(ascents, party, stay_ends, up_until)
   end = up.last().at.minute + mine.ride_minutes
   prove every rival: Visit {
-    if is_rival(rival, ledger, request, last) {
+    if is_rival(rival, ledger, request, terms, last) {
       ledger.are_free(rival.guides, down.first().at.minute, end)
     }
   } by {
@@ -262,12 +303,12 @@ fn attempt(
     could_lend_guides(rival, ledger, request, down.first().at.minute, end)
   }
 
-  guides = choose_guides(ledger, party.guides, down.first().at.minute, end, preferred)
+  guides = choose_guides(ledger, party.guides, down.first().at.minute, end, terms)
   var visit = Visit { down, up, guides, guides_up: guides.reversed() }
   prove is_round_trip(mine, request, visit)
   proof clashes_with_nobody(visit, ledger)
   prove every rival: Visit {
-    if is_rival(rival, ledger, request, last) { ledger.has_room(visit) }
+    if is_rival(rival, ledger, request, terms, last) { ledger.has_room(visit) }
   } by {
     needs_no_more_room(visit, rival, ledger, request)
   }
@@ -276,9 +317,9 @@ fn attempt(
 
   // Where the same last cage still brings everyone up, start later and divide the party less.
   for first in reverse up.first_trip + 1..up.end_trip() {
-    cages = ledger.ascents[first..up.end_trip()]
+    cages = ascents[first..up.end_trip()]
     if split.cages_to_ascend(cages, party) != cages.size { continue }
-    closer = Visit { ..visit, up: leg_on(ledger.ascents, first, up.end_trip(), party, :up) }
+    closer = Visit { ..visit, up: leg_on(ascents, first, up.end_trip(), party, :up) }
     proof clashes_with_nobody(closer, ledger)
     if ledger.has_room_for(request, closer) { return closer }
   }
@@ -288,12 +329,13 @@ fn attempt(
 
 // Returns a visit for each time that works, in order of time. If there's none, it fails with the
 // reason of the attempt that got furthest.
-pub fn all_visits(ledger: Ledger, request: Request, preferred: Set<Size> = Set()) -> List<Visit> {
+pub fn all_visits(ledger: Ledger, request: Request, terms: Terms = Terms {}) -> List<Visit> {
+  proved require terms.fit(ledger)
   claim if succeeds {
-    result.size >= 1 and result.all(visit => ledger.admits(request, visit))
+    result.size >= 1 and result.all(visit => ledger.admits(request, visit) and terms.allow(visit))
   }
 
-  claim if fails { ledger.is_full_for(request) }
+  claim if fails { terms.rule_out(ledger, request) }
 
   guides = ledger.day.mine.guides_needed(request)
   party = Party { adults: request.adults, children: request.children, guides }
@@ -302,10 +344,12 @@ pub fn all_visits(ledger: Ledger, request: Request, preferred: Set<Size> = Set()
   end = first_trip_from(ledger.descents, request.latest.minute + 1)
   for last in first_trip_from(ledger.descents, request.earliest.minute)..end {
     invariant every rival: Visit {
-      if visits.is_empty() and ledger.admits(request, rival) { last < end_of(rival.down) <= end }
+      if visits.is_empty() and ledger.admits(request, rival) and terms.allow(rival) {
+        last < end_of(rival.down) <= end
+      }
     }
 
-    visit = attempt(ledger, request, party, last, preferred) catch reason {
+    visit = attempt(ledger, request, party, last, terms) catch reason {
       if Int(reason) > Int(furthest) { furthest = reason }
       continue
     }
@@ -330,10 +374,12 @@ fn cost(ledger: Ledger, visit: Visit) -> (Int, Int, Int) {
   (down.size + up.size, visit.end(mine) - visit.start(), unshared)
 }
 
-// Returns the earliest of the best visits. The `preferred` shifts are used if they're free then.
-pub fn best_visit(ledger: Ledger, request: Request, preferred: Set<Size> = Set()) -> Visit {
-  claim if succeeds { ledger.admits(request, result) } else { ledger.is_full_for(request) }
+// Returns the earliest of the best visits.
+pub fn best_visit(ledger: Ledger, request: Request, terms: Terms = Terms {}) -> Visit {
+  proved require terms.fit(ledger)
+  claim if succeeds { ledger.admits(request, result) and terms.allow(result) }
+  claim if fails { terms.rule_out(ledger, request) }
 
-  visits = all_visits(ledger, request, preferred)
+  visits = all_visits(ledger, request, terms)
   visits.min_by(visit => cost(ledger, visit)) else panic("all_visits fails if there are none")
 }

@@ -166,8 +166,33 @@ test "each party gets the best of all the ways to carry it, and the guides who l
 test "a preferred guide is used if free, and doesn't change the party's times" {
   guides: List<Guide> = [guide("Ana"), guide("Ben", until: "10:00"), guide("Cleo", from: "09:20")]
   ledger = Ledger.new(Day { ..small_day(), guides })
-  expect best_visit(ledger, party("a", :tour, 4), Set.of([0, 2])).guides == [0]
-  expect best_visit(ledger, party("a", :tour, 4), Set.of([0, 1])).guides == [1]
-  expect best_visit(ledger, party("a", :tour, 4), Set.of([2]))
+  expect best_visit(ledger, party("a", :tour, 4), Terms { preferred: Set.of([0, 2]) }).guides == [0]
+  expect best_visit(ledger, party("a", :tour, 4), Terms { preferred: Set.of([0, 1]) }).guides == [1]
+  expect best_visit(ledger, party("a", :tour, 4), Terms { preferred: Set.of([2]) })
     == best_visit(ledger, party("a", :tour, 4))
+}
+
+test "a party that may have only some guides goes when one of them is free, or not at all" {
+  ledger = Ledger.new(Day { ..small_day(), guides: [guide("Ana"), guide("Ben", from: "09:20")] })
+  terms = Terms { preferred: Set.of([1]), only_preferred: true }
+  visit = best_visit(ledger, party("a", :tour, 4), terms)
+  expect visit.guides == [1] and loads(visit.down) == "5@09:20"
+  expect best_visit(ledger, party("a", :tour, 4, latest: "09:00"), terms) fails :no_guide
+}
+
+// So many seats on each of the first trips, and none on the others.
+fn only(cages: [Cage], seats: [Count]) -> List<Cage> {
+  List.filled_by(cages.size, trip => Cage { ..cages[trip], free: seats.get(trip) else 0 })
+}
+
+test "a party takes only the seats that it's offered" {
+  ledger = Ledger.new(small_day())
+  terms = Terms {
+    descents: only(ledger.descents, [0, 4, 3]),
+    ascents: only(ledger.ascents, [9, 9, 9, 0, 6]),
+  }
+
+  visit = best_visit(ledger, party("a", :tour, 5), terms)
+  expect loads(visit.down) == "3@09:20 3@09:40" and loads(visit.up) == "6@10:30"
+  expect best_visit(ledger, party("a", :tour, 6), terms) fails :no_ride_up
 }

@@ -140,8 +140,8 @@ proof fn shortest_ends_first(rival: Leg, cages: [Cage], party: Party, first: Int
   rival_has_seats(rival, cages, party, :up)
 }
 
-spec fn is_rival(rival: Visit, ledger: Ledger, request: Request, last: Int) -> Bool {
-  ledger.admits(request, rival) and end_of(rival.down) == last + 1
+spec fn is_rival(rival: Visit, ledger: Ledger, request: Request, terms: Terms, last: Int) -> Bool {
+  ledger.admits(request, rival) and terms.allow(rival) and end_of(rival.down) == last + 1
 }
 
 // Whoever works one of the `shifts` also works one of the `chosen`.
@@ -180,12 +180,21 @@ proof fn clashes_with_nobody(visit: Visit, ledger: Ledger) {
   claim every grant in ledger.grants { safety.are_compatible(ledger.day, visit, grant.visit) }
 }
 
-proof fn seats_the_party(rival: Visit, ledger: Ledger, request: Request, party: Party) {
+proof fn seats_the_party(
+  rival: Visit,
+  ledger: Ledger,
+  request: Request,
+  party: Party,
+  descents: [Cage],
+  ascents: [Cage],
+) {
   require ledger.admits(request, rival)
+  require follows(descents, ledger.day.mine.descents) and is_seated(rival.down, descents)
+  require follows(ascents, ledger.day.mine.ascents) and is_seated(rival.up, ascents)
   require is_party_of(party, request) and party.guides == ledger.day.mine.guides_needed(request)
   claim rival.guides.size >= party.guides
-  claim could_seat(rival.down, ledger.descents, party, :down)
-  claim could_seat(rival.up, ledger.ascents, party, :up)
+  claim could_seat(rival.down, descents, party, :down)
+  claim could_seat(rival.up, ascents, party, :up)
 }
 
 // Nobody starts up until everyone is down, so only one of the legs matters at a time.
