@@ -33,6 +33,8 @@
 14. Changes lists every party whose visit differs from the plan to keep, and no other.
 15. No child goes down without a guide in their party.
 16. Retyping an id or a guide as the same name never changes anybody's visit.
+17. A promised party that hasn't grown keeps to its promised cages, if round 2 or 3 allows that at
+    its turn.
 
 ## Other rules
 - A contracted share is a share of the places granted, when requests of one priority compete. It's
@@ -94,7 +96,12 @@
   visit. If several of their shifts cover a kept visit, it's in the one that ends first, or else is
   listed first, and the name is printed as it's written there.
 - Of a party's promised guides who are free, those whose shifts end first are used, and then others
-  in the same way. A party's times are chosen first, and never so as to get a promised guide.
+  in the same way. From round 3 on, a party's times are chosen first, and never so as to get a
+  promised guide.
+- A party's cages have to be consecutive in rounds 2 and 3 too. So it can't keep two promised cages
+  if a new trip has come between them.
+- A party that's planned in round 2 or 3 is divided afresh. If it uses only some of its promised
+  cages, Changes lists it as `moved`.
 - The people that a party was promised are those whom the plan to keep sends down.
 - The plan to keep may list its trips, and a party's guides, in any order. A party's trips and its
   grant agree if they spell its id alike, and have the same times, and the same guides each way.

@@ -77,21 +77,26 @@ A request is promised if the plan to keep granted an id that's the same name, so
 "Club " is no change. The new plan and Changes spell an id as the day does, and a cancelled one as
 the plan to keep does.
 
-Promised requests are settled before all others, whatever their priority, in three rounds. Each is
+Promised requests are settled before all others, whatever their priority, in five rounds. Each is
 for those still unsettled.
 
 1. A party keeps its visit as it stands, with the same cages and the same adults, children and named
    guides in each. That needs the same numbers of adults and children, just as many guides as it now
    needs, and a visit that meets its request and every safety rule, alongside those already kept.
-2. A party is planned within both its request's times and its promise: going down from its first
+2. A party with no more people than promised, not counting guides, is planned within its request's
+   times, but only in cages that it was promised, and with no more people in any, counting guides,
+   than it was promised there. It needn't use them all. It may have only its promised guides, or
+   some of them.
+3. The same, but it may have any guides.
+4. A party is planned within both its request's times and its promise: going down from its first
    promised cage to its last, and back no later than promised.
-3. A party is planned within its request's times, or else refused, with a reason and alternatives.
+5. A party is planned within its request's times, or else refused, with a reason and alternatives.
 
 A promised guide is the person, in whichever shift covers the visit. So a new break that's away from
 their parties changes nobody's visit.
 
 In each round, parties with more people than promised, not counting guides, go last. Otherwise
-higher priorities go first, and then the order listed. In rounds 2 and 3, a party's promised guides
+higher priorities go first, and then the order listed. In rounds 3 to 5, a party's promised guides
 are preferred if they're free. The other requests then share what's left, and the promised parties
 that were granted count towards their contract's share, within their priority. Within a cage, and
 among refusals, parties are listed in the order settled.
@@ -211,8 +216,12 @@ rejected.
 
 **A promise that still stands is kept.** src/keeping.stet states the rules.
 - A party keeps its promised visit if that still meets its request, has no spare guide, and is safe
-  alongside the visits kept before it in round 1. Its guides may be in any of their shifts. That
-  any other promised party stays within its promised times if it can, in round 2, is only tested.
+  alongside the visits kept before it in round 1. Its guides may be in any of their shifts.
+- A party that hasn't grown keeps to its promised cages, with no more people in any than promised,
+  if there's any safe way to at its turn in round 3. It also keeps to its promised guides if there's
+  a way at its turn in round 2. That any other promised party stays within its promised times if it
+  can, in round 4, is only tested.
+- A request is promised just when the plan to keep granted an id that's the same name.
 - Changes has one row for each party that's added or whose visit differs from its promise, and no
   other rows. Each has the right kind of change and the promised times. That nobody is listed just
   because a cage's guides are in another order is only tested.
@@ -239,11 +248,13 @@ days. That also checks the refusals and the order of the grants a second way.
 - Which visit, guides and shifts a party gets, the reason for a refusal, and which alternatives are
   offered, in what order.
 - That an alternative which is taken up as described above is granted, and moves nobody.
-- Reading the promises from a sheet, and which sheets are rejected. So it's also only tested that,
-  from one printed plan to the next, new requests and cancellations alone change nobody else's
-  visit, and nor does a break that's away from the guide's parties.
-- Who is settled in rounds 2 and 3, in what order, at what times and with which guides, and the
-  order of the changes. src/replanning.tests replays the rounds, on drawn changes and edited plans.
+- Reading each promise's cages and guides from a sheet, and which sheets are rejected. So it's also
+  only tested that, from one printed plan to the next, new requests and cancellations alone change
+  nobody else's visit, and nor does a break that's away from the guide's parties.
+- Which of its promised cages and which guides a party gets in rounds 2 and 3, who is settled in
+  rounds 4 and 5 and how, the order of the grants in a round, and the order of the changes.
+  src/replanning.tests replays the rounds, on drawn changes and edited plans.
+- That retyping ids and guides as the same names changes nobody's visit.
 - The printed tables. They're read back and compared with the sheet, and what's read is checked
   against the limits, closing, the parties' times, the guides' shifts and the room for each
   alternative. Names in those tests are one word.

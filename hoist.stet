@@ -155,7 +155,10 @@ fn plan_keeping(day: Day, take promises: Promises) -> Plan {
   var refused = rounds.settle(edit ledger, promises)
   spec settled = copy ledger.grants
   turns.share_out(edit ledger, promises, edit refused)
-  proof keeping.outlast(day, promises, settled, ledger.grants, 1)
+  prove every round in 1..=3 { are_honored(day, promises, ledger.grants, round) } by {
+    keeping.outlast(day, promises, settled, ledger.grants, round)
+  }
+
   refusals = refused.map(each => with_alternatives(ledger, each))
 
   // The ledger never has less than no seats or room left, so the grants are within the limits.

@@ -9,7 +9,7 @@ import ./model {
   random_day, random_mine, random_request, respelled, try_everything,
 }
 import ./report { read_report, report }
-import ./search { check_choice }
+import ./search { check_choice, check_choice_among }
 import ./sheet { check_alternatives, check_everyone_is_back, check_guides, check_limits }
 import ./turns { Seen, replay }
 import ./visit { Grant, Visit }
@@ -57,6 +57,7 @@ fn change_anything(edit rng: random.Rng, edit day: Day) {
     6 => day.mine.visitors_per_guide = mine.visitors_per_guide
     7 => day.mine.max_wait_minutes = mine.max_wait_minutes
     8 | 9 => _ = day.guides.pop()
+    10 => for edit guide in day.guides { guide.name = person(guide.name).replace("g0", "new") }
     else => {}
   }
 }
@@ -137,6 +138,39 @@ fn still_stands(day: Day, grants: [Grant], request: Request, earlier: Sheet) -> 
     and (guides.is_empty() or down[0].guides.size >= 1 and up[up.size - 1].guides.size >= 1)
 }
 
+fn has_grown(earlier: Sheet, request: Request) -> Bool {
+  promised = seats_of(earlier, request.id, :down).sum(cage => cage.adults + cage.children)
+  request.adults + request.children > promised
+}
+
+fn fit_in(loads: [Load], promised: [Seats]) -> Bool {
+  loads.all(
+    load => loads_in(promised)
+      .any(cage => cage.minute == load.minute and load.people <= cage.people)
+  )
+}
+
+fn ways_in_promised_cages(
+  day: Day,
+  grants: [Grant],
+  request: Request,
+  earlier: Sheet,
+  only_own_guides: Bool,
+) -> List<Way> {
+  if has_grown(earlier, request) { return [] }
+  down = seats_of(earlier, request.id, :down)
+  up = seats_of(earlier, request.id, :up)
+  own = promise_to(earlier, request).guides.map(name => person(name))
+  try_everything(day, grants, request).ways.filter(way => {
+    needed = way.down.sum(load => load.people) - request.adults - request.children
+    free = free_guides(day, grants, way.first_down(), way.last_up() + day.mine.ride_minutes)
+    fit_in(way.down, down)
+      and fit_in(way.up, up)
+      and (not only_own_guides
+        or free.count(guide => own.has(person(day.guides[guide].name))) >= needed)
+  })
+}
+
 fn narrowed_to(promise: Granted, request: Request) -> Request? {
   down = promise.times.down
   shared = List.filled_by(model.minutes, minute => minute).filter(minute => {
@@ -154,21 +188,25 @@ fn narrowed_to(promise: Granted, request: Request) -> Request? {
 }
 
 // How many requests each round granted, and how many the last one refused.
-data Rounds { kept: Int = 0, on_time: Int = 0, elsewhere: Int = 0, refused: Int = 0 }
+data Rounds {
+  kept: Int = 0,
+  own_guides: Int = 0,
+  any_guides: Int = 0,
+  on_time: Int = 0,
+  elsewhere: Int = 0,
+  refused: Int = 0,
+}
 
 // Returns how many grants the rounds made.
 fn replay_rounds(plan: Plan, earlier: Sheet, edit rounds: Rounds) -> Size {
   day = plan.day
   promised = day.requests.filter(request => line_for(earlier, request.id) is not none)
-  in_order = promised.sorted_by(request => {
-    people = seats_of(earlier, request.id, :down).sum(cage => cage.adults + cage.children)
-    (request.adults + request.children > people, -request.priority)
-  })
+  in_order = promised.sorted_by(request => (has_grown(earlier, request), -request.priority))
 
-  var turn = 0, second = List<Request>(), third = List<Request>(), refused = 0
+  var turn = 0, unsettled = List<Request>(), last = List<Request>(), refused = 0
   for request in in_order {
     if not still_stands(day, plan.grants[..turn], request, earlier) {
-      second.push(request)
+      unsettled.push(request)
       continue
     }
 
@@ -181,7 +219,29 @@ fn replay_rounds(plan: Plan, earlier: Sheet, edit rounds: Rounds) -> Size {
     rounds.kept += 1
   }
 
-  for request in second {
+  for only_own_guides in [true, false] {
+    for request in replace(edit unsettled, []) {
+      so_far = plan.grants[..turn]
+      ways = ways_in_promised_cages(day, so_far, request, earlier, only_own_guides)
+      if ways.is_empty() {
+        unsettled.push(request)
+        continue
+      }
+
+      expect plan.grants[turn].request == request
+      _ = check_choice_among(
+        ways,
+        day,
+        so_far,
+        plan.grants[turn],
+        promise_to(earlier, request).guides,
+      )
+      turn += 1
+      if only_own_guides { rounds.own_guides += 1 } else { rounds.any_guides += 1 }
+    }
+  }
+
+  for request in unsettled {
     promise = promise_to(earlier, request)
     if narrowed_to(promise, request) is some(narrowed)
         and could_carry(day, plan.grants[..turn], narrowed) {
@@ -195,11 +255,11 @@ fn replay_rounds(plan: Plan, earlier: Sheet, edit rounds: Rounds) -> Size {
       turn += 1
       rounds.on_time += 1
     } else {
-      third.push(request)
+      last.push(request)
     }
   }
 
-  for request in third {
+  for request in last {
     search = try_everything(day, plan.grants[..turn], request)
     if search.ways.is_empty() {
       expect plan.refusals[refused].request == request
@@ -270,6 +330,8 @@ test "each round settles whom it should, the rest take turns, and the sheet is s
 
   // The days are varied enough to mean something.
   expect rounds.kept > 3000
+    and rounds.own_guides > 300
+    and rounds.any_guides > 300
     and rounds.on_time > 300
     and rounds.elsewhere > 300
     and rounds.refused > 300

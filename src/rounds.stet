@@ -1,13 +1,14 @@
-// Settles the promised requests, in three rounds, before any other request has its turn.
+// Settles the promised requests, in five rounds, before any other request has its turn.
 import ./clock { Time }
 import ./day { Day, Request, Timetable }
 import ./fairness { adds_up, could_add }
-import ./keeping { are_honored, could_keep, goes_before, is_honored, is_kept, is_ride }
+import ./keeping { are_honored, could_keep, goes_before, is_honored, is_ride, round_for }
 import ./ledger { Ledger, admits_whatever_is_safe, is_full_by_the_rules }
 import ./names { as_read }
 import ./promises { Promise, Promises, Ride }
 import ./safety
 import ./search { Terms }
+import ./split { Cage }
 import ./turns { Refused, answers, are_justified }
 import ./vetting { can_book }
 import ./visit { Grant, Leg, Visit }
@@ -158,43 +159,145 @@ fn as_it_stands(ledger: Ledger, roster: Roster, request: Request, promise: Promi
   }
 }
 
-// The first round. Returns the requests that are still unsettled.
-fn keep_visits(
+// Returns every shift of every promised guide.
+fn promised_guides(roster: Roster, promise: Promise) -> Set<Size> {
+  claim every shift: Size {
+    result.has(shift)
+      == promise.down.guides.any(name => roster.get(name) is some(own) and own.has(shift))
+  }
+
+  var shifts = Set<Size>()
+  for name in promise.down.guides {
+    if roster.get(name) is some(own) { shifts.extend(own) }
+  }
+
+  shifts
+}
+
+// Leaves each cage only the free seats that the party was promised there.
+fn promised_seats(cages: [Cage], ride: Ride) -> List<Cage> {
+  claim result.size == cages.size and every trip, cage in result {
+    cage.at == cages[trip].at
+      and cage.free == min(cages[trip].free, keeping.seats_promised(ride, cage.at))
+  }
+
+  cages.map(cage => {
+    promised = ride.parts.sum(part => if part.at == cage.at { part.riders() } else { 0 })
+    Cage { ..cage, free: min(cage.free, promised) }
+  })
+}
+
+// Returns the best visit that takes no seat that the party wasn't promised.
+fn in_promised_cages(
+  ledger: Ledger,
+  roster: Roster,
+  request: Request,
+  promise: Promise,
+  only_own_guides: Bool,
+) -> Visit? {
+  proved require is_roster_of(roster, ledger.day)
+  claim if result is some(visit) {
+    fits_promise(ledger, request, promise, only_own_guides, visit)
+  }
+
+  claim every visit: Visit {
+    if fits_promise(ledger, request, promise, only_own_guides, visit) { result is not none }
+  }
+
+  terms = Terms {
+    descents: promised_seats(ledger.descents, promise.down),
+    ascents: promised_seats(ledger.ascents, promise.up),
+    preferred: promised_guides(roster, promise),
+    only_preferred: only_own_guides,
+  }
+
+  search.best_visit(ledger, request, terms) catch _ { none }
+}
+
+// The rounds that keep a party in its promised cages.
+table Round    | number: Int {
+  as_it_stands | 1
+  own_guides   | 2
+  any_guides   | 3
+}
+
+// Returns the visit that the round gives the party, if it allows any.
+fn kept_visit(
+  ledger: Ledger,
+  promises: Promises,
+  roster: Roster,
+  request: Request,
+  round: Round,
+) -> Visit? {
+  proved require is_roster_of(roster, ledger.day) and promises.has(request.id)
+  claim if result is some(visit) {
+    ledger.admits(request, visit)
+      and round_for(ledger.day, promises, Grant { request, visit }) <= round.number
+  }
+
+  claim every visit: Visit {
+    if ledger.admits(request, visit)
+        and round_for(ledger.day, promises, Grant { request, visit }) <= round.number {
+      result is not none
+    }
+  }
+
+  promise = promises[request.id]
+  if round is :as_it_stands { return as_it_stands(ledger, roster, request, promise) }
+  if has_grown(promises, request) { return none }
+  in_promised_cages(ledger, roster, request, promise, only_own_guides: round is :own_guides)
+}
+
+// One of the first three rounds. Returns the requests that are still unsettled.
+fn keep_cages(
   edit ledger: Ledger,
   promises: Promises,
   roster: Roster,
   waiting: [Request],
+  round: Round,
 ) -> List<Request> {
-  proved require ledger.grants.is_empty() and is_roster_of(roster, ledger.day)
-  proved require are_accounted(ledger.day, promises, [], [], waiting)
+  proved require is_roster_of(roster, ledger.day)
+  proved require are_accounted(ledger.day, promises, ledger.grants, [], waiting)
     and are_in_order(ledger.day, promises, waiting)
-  claim ledger.day == old ledger.day
-    and are_accounted(ledger.day, promises, ledger.grants, [], result)
-  claim are_honored(ledger.day, promises, ledger.grants, 1)
+  proved require every grant in ledger.grants {
+    round_for(ledger.day, promises, grant) < round.number
+  }
+
+  claim ledger.day == old ledger.day and (old ledger.grants).is_prefix_of(ledger.grants)
+  claim are_accounted(ledger.day, promises, ledger.grants, [], result)
+    and are_in_order(ledger.day, promises, result)
+  claim every grant in ledger.grants { round_for(ledger.day, promises, grant) <= round.number }
+  claim are_honored(ledger.day, promises, ledger.grants, round.number)
 
   spec day = copy ledger.day
   var unsettled = List<Request>()
   for i, request in waiting {
-    invariant ledger.day == day
-      and are_accounted(day, promises, ledger.grants, unsettled, waiting[i..])
+    invariant ledger.day == day and (old ledger.grants).is_prefix_of(ledger.grants)
+    invariant are_accounted(day, promises, ledger.grants, unsettled, waiting[i..])
+    invariant are_in_order(day, promises, unsettled)
+      and unsettled.all(each => waiting[..i].has(each))
     invariant every grant in ledger.grants {
-      is_kept(day, promises, grant) and waiting[..i].has(grant.request)
+      round_for(day, promises, grant) < round.number
+        or round_for(day, promises, grant) == round.number and waiting[..i].has(grant.request)
     }
 
-    invariant every each in waiting[..i] { is_honored(day, promises, ledger.grants, each, 1) }
+    invariant every each in unsettled {
+      is_honored(day, promises, ledger.grants, each, round.number)
+    }
 
-    if as_it_stands(ledger, roster, request, promises[request.id]) is some(visit) {
+    if kept_visit(ledger, promises, roster, request, round) is some(visit) {
       proof all_stay_honored(
         day,
         promises,
         ledger.grants,
         Grant { request, visit },
-        waiting[..i],
-        1,
+        unsettled,
+        round.number,
       )
       ledger.book(Grant { request, visit })
     } else {
-      prove keeping.kept_before(day, promises, ledger.grants, request, 1) == ledger.grants
+      prove keeping.kept_before(day, promises, ledger.grants, request, round.number)
+        == ledger.grants
       prove every visit: Visit {
         if safety.is_safe(day, ledger.grants + [Grant { request, visit }]) {
           ledger.admits(request, visit)
@@ -203,13 +306,13 @@ fn keep_visits(
         admits_whatever_is_safe(ledger, Grant { request, visit })
       }
 
-      prove not could_keep(day, promises, ledger.grants, request, 1)
+      prove not could_keep(day, promises, ledger.grants, request, round.number)
+      prove is_honored(day, promises, ledger.grants, request, round.number)
       unsettled.push(request)
     }
-
-    prove is_honored(day, promises, ledger.grants, request, 1)
   }
 
+  proof all_are_honored(day, promises, ledger.grants, unsettled, round.number)
   unsettled
 }
 
@@ -223,16 +326,6 @@ fn within_promise(request: Request, promise: Promise) -> Request? {
   Request { ..request, earliest, latest, back_by }
 }
 
-// Returns every shift of every promised guide.
-fn promised_guides(roster: Roster, promise: Promise) -> Set<Size> {
-  var shifts = Set<Size>()
-  for name in promise.down.guides {
-    if roster.get(name) is some(own) { shifts.extend(own) }
-  }
-
-  shifts
-}
-
 // Returns the best visit that's within both the request's times and the promised ones.
 fn at_promised_times(ledger: Ledger, roster: Roster, request: Request, promise: Promise) -> Visit? {
   claim if result is some(visit) { ledger.admits(request, visit) }
@@ -242,7 +335,7 @@ fn at_promised_times(ledger: Ledger, roster: Roster, request: Request, promise: 
   search.best_visit(ledger, narrowed, terms) catch _ { none }
 }
 
-// The second round. Returns the requests that are still unsettled.
+// The fourth round. Returns the requests that are still unsettled.
 fn keep_times(
   edit ledger: Ledger,
   promises: Promises,
@@ -267,7 +360,7 @@ fn keep_times(
   unsettled
 }
 
-// The third round.
+// The last round.
 fn move_or_refuse(
   edit ledger: Ledger,
   promises: Promises,
@@ -312,7 +405,8 @@ fn move_or_refuse(
 // Grants or refuses each promised request, and returns the refused ones.
 pub fn settle(edit ledger: Ledger, promises: Promises) -> List<Refused> {
   proved require adds_up(ledger.day) and ledger.grants.is_empty()
-  claim ledger.day == old ledger.day and are_honored(ledger.day, promises, ledger.grants, 1)
+  claim ledger.day == old ledger.day
+  claim every round in 1..=3 { are_honored(ledger.day, promises, ledger.grants, round) }
   claim are_justified(ledger.day, promises, ledger.grants, result)
   claim every grant in ledger.grants { promises.has(grant.request.id) }
   claim every request in ledger.day.requests {
@@ -323,11 +417,17 @@ pub fn settle(edit ledger: Ledger, promises: Promises) -> List<Refused> {
   if promised.is_empty() { return [] }  // This saves reading every guide's name again.
 
   roster = roster_of(ledger.day)
-  not_kept = keep_visits(edit ledger, promises, roster, promised)
-  spec kept = copy ledger.grants
-  displaced = keep_times(edit ledger, promises, roster, not_kept)
+  changed = keep_cages(edit ledger, promises, roster, promised, :as_it_stands)
+  spec after_first = copy ledger.grants
+  unguided = keep_cages(edit ledger, promises, roster, changed, :own_guides)
+  spec after_second = copy ledger.grants
+  unseated = keep_cages(edit ledger, promises, roster, unguided, :any_guides)
+  spec after_third = copy ledger.grants
+  displaced = keep_times(edit ledger, promises, roster, unseated)
   refused = move_or_refuse(edit ledger, promises, roster, displaced)
-  proof keeping.outlast(ledger.day, promises, kept, ledger.grants, 1)
+  proof keeping.outlast(ledger.day, promises, after_first, ledger.grants, 1)
+  proof keeping.outlast(ledger.day, promises, after_second, ledger.grants, 2)
+  proof keeping.outlast(ledger.day, promises, after_third, ledger.grants, 3)
   prove every each in refused {
     ledger.grants.filter(grant => fairness.may_crowd_out(promises, grant.request, each.request))
       == ledger.grants

@@ -315,6 +315,9 @@ fn attempt(ledger: Ledger, request: Request, party: Party, last: Size, terms: Te
 
   if not ledger.has_room_for(request, visit) { fail Reason.underground_full }
 
+  // Each of these cages has an adult, so there are enough for fewer of them.
+  prove up.parts.size <= party.adults by { has_an_adult_in_each(up.parts) }
+
   // Where the same last cage still brings everyone up, start later and divide the party less.
   for first in reverse up.first_trip + 1..up.end_trip() {
     cages = ascents[first..up.end_trip()]

@@ -122,7 +122,23 @@ fn unshared_cages(way: Way, grants: [Grant]) -> Int {
 
 // Returns how many ways the grant was chosen from.
 pub fn check_choice(day: Day, earlier: [Grant], grant: Grant, preferred: [Text] = []) -> Size {
-  ways = preferred_ways(try_everything(day, earlier, grant.request).ways)
+  check_choice_among(
+    try_everything(day, earlier, grant.request).ways,
+    day,
+    earlier,
+    grant,
+    preferred,
+  )
+}
+
+pub fn check_choice_among(
+  allowed: [Way],
+  day: Day,
+  earlier: [Grant],
+  grant: Grant,
+  preferred: [Text],
+) -> Size {
+  ways = preferred_ways(allowed)
   best = ways.min_by(
     way => (
       way.down.size + way.up.size,

@@ -56,6 +56,26 @@ proof fn all_stay_honored(
   }
 }
 
+// Whoever isn't still unsettled has a visit that the round allows.
+proof fn all_are_honored(
+  day: Day,
+  promises: Promises,
+  grants: [Grant],
+  unsettled: [Request],
+  round: Int,
+) {
+  require are_accounted(day, promises, grants, unsettled, [])
+  require every grant in grants { round_for(day, promises, grant) <= round }
+  require every request in unsettled { is_honored(day, promises, grants, request, round) }
+  claim are_honored(day, promises, grants, round)
+
+  prove every request in day.requests {
+    if promises.has(request.id) { is_honored(day, promises, grants, request, round) }
+  } by {
+    if not unsettled.has(request) { prove grants.any(grant => grant.request == request) }
+  }
+}
+
 // These are the shifts that were picked for the guides with these names.
 spec fn are_listed(guides: [Size], names: [Text], shifts: Map<Text, Size>) -> Bool {
   guides.size == names.size and every i, name in names { shifts.get(name) == guides[i] }
@@ -130,4 +150,17 @@ proof fn divides_in_order(day: Day, promises: Promises, requests: [Request]) {
     divides_in_order(day, promises, requests[..requests.size - 1])
     prove requests == requests[..requests.size - 1] + [requests[requests.size - 1]]
   }
+}
+
+// The party could have the visit, in its promised cages, and perhaps with only its promised guides.
+spec fn fits_promise(
+  ledger: Ledger,
+  request: Request,
+  promise: Promise,
+  only_own_guides: Bool,
+  visit: Visit,
+) -> Bool {
+  ledger.admits(request, visit)
+    and keeping.is_in_promised_cages(visit, promise)
+    and if only_own_guides { keeping.has_only_promised_guides(ledger.day, visit, promise) }
 }
