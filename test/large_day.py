@@ -116,6 +116,18 @@ assert {row["change"] for row in sheet["changes"]} == {"added", "cancelled"}
 remaining = {request["id"] for request in day["requests"]}
 assert all(grant in sheet["granted"] for grant in earlier["granted"] if grant["id"] in remaining)
 
+# A guide falls ill, the parties lose a child, and their ids are retyped. Whoever still has their
+# guides keeps to their cages.
+smaller = [
+    {**request, "id": request["id"].upper(), "children": max(request["children"] - 1, 0)}
+    for request in requests
+]
+sheet = plan({**day, "guides": day["guides"][1:], "requests": smaller}, "--keep", "plan.json")
+times = {grant["id"].lower(): grant["times"] for grant in sheet["granted"]}
+for grant in earlier["granted"]:
+    if "g0" not in grant["guides"]:
+        assert all(set(times[grant["id"]][way]) <= set(grant["times"][way]) for way in ["down", "up"]), grant
+
 # Every party grows, so that no promise stands.
 for request in day["requests"]:
     request["adults"] += 1
