@@ -1,10 +1,6 @@
 # Notes
 
 ## Open questions
-- May one guide's shifts overlap? The ticket allows any entries, and gives parties to each "just as
-  a guide is now", which would put Ana with two parties at once, or count her as two of one party's
-  guides. Rule 5 outranks that. So such a day is accepted, but a guide who has a party is busy in
-  all of their shifts. Two people who share a name have to be listed under different ones.
 - Are Turkish ı and i two letters? The ticket ignores case "in any alphabet", so "Işık" is "IŞIK",
   and that's also the upper case of "Işik". So I, ı, İ and i all count as one letter, and "Sıla" and
   "Sila" are the same name. Keeping them apart could send one guide with two parties.
@@ -47,7 +43,8 @@
 - One adult is enough for any number of children in a cage. There's no ratio.
 - Parties that share a cage don't share a guide. Each has its own.
 - Entries in `guides` with the same name are one person's shifts, which are never joined, even if
-  they touch or overlap. Under another name, such as "Ana (pm)", a guide counts as a second person.
+  they touch or overlap. A guide who has a party is busy in all of their shifts. Under another name,
+  such as "Ana (pm)", a guide counts as a second person.
 - A ride up may end at the very minute of closing. Crews have to be up by then too.
 - A grant is never moved to make room for a later request. So a request can be refused although some
   other arrangement of the whole day would have carried everyone.

@@ -145,6 +145,12 @@ cancel a party or change its times.
 be consecutive on the timetable. With descents at just 09:00 and 14:00, half a school can wait below
 for five hours.
 
+## Three limits
+- `--keep` doesn't know who is already underground, so plan again only before the first descent.
+- 1:00 is always in the morning. Write one in the afternoon as 13:00.
+- Different characters that look alike, such as two kinds of apostrophe, make different names. So
+  "O'Brien" and "O’Brien" are two guides.
+
 ## The library
 `hoist.plan` takes a `Day` (src/day.stet), which you can build in code or read from JSON, and
 returns its grants and refusals. `Sheet.new(plan)` lays those out trip by trip. `hoist.replan` also

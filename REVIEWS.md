@@ -103,3 +103,8 @@ Two smaller things:
 - If `--keep` is given twice, the first plan is ignored, with no warning.
 - A plan to keep is rejected if a grant lists its times down out of order. The message says that the
   trips and grants disagree, though they have the same times.
+
+## What the owner decided
+- 1, 2, 3, 8 and 10 are mended, as README.md and NOTES.md now describe.
+- 4, 9 and 13 stay, and README.md gives them as limits.
+- One guide's shifts may still overlap (7). The other points stay as they are.
