@@ -425,9 +425,12 @@ pub fn settle(edit ledger: Ledger, promises: Promises) -> List<Refused> {
   spec after_third = copy ledger.grants
   displaced = keep_times(edit ledger, promises, roster, unseated)
   refused = move_or_refuse(edit ledger, promises, roster, displaced)
+
+  // No later grant makes room for what one of the first three rounds couldn't give.
   proof keeping.outlast(ledger.day, promises, after_first, ledger.grants, 1)
   proof keeping.outlast(ledger.day, promises, after_second, ledger.grants, 2)
   proof keeping.outlast(ledger.day, promises, after_third, ledger.grants, 3)
+
   prove every each in refused {
     ledger.grants.filter(grant => fairness.may_crowd_out(promises, grant.request, each.request))
       == ledger.grants
