@@ -12,7 +12,8 @@ It exits with 0 for a plan, even one with refusals, 1 for a mistake in the day o
 keep, 2 for a wrong option or a file that can't be read, and 3 if output was lost.
 
 ## The day
-[examples/morning.json](examples/morning.json) uses every field. Those in brackets are optional.
+[examples/morning.json](examples/morning.json) uses every field. Those in brackets are optional,
+and an unknown one is a mistake.
 Times are `HH:MM`, and go on to 47:59 for events that end after midnight.
 
 | In | Field | Meaning |
