@@ -1,11 +1,7 @@
 import ./day { Mine, Request }
 import ../hoist { Sheet }
 import ./report { read_report, report }
-import ./samples { guide, party, small_day, small_mine }
-
-fn replanned(before: Day, after: Day) -> Sheet {
-  Sheet.new(hoist.replan(after, Sheet.new(hoist.plan(before))))
-}
+import ./samples { guide, party, replanned, small_day, small_mine }
 
 fn listed(before: Day, after: Day) -> Text {
   changes = replanned(before, after).changes else panic("a day that's planned again has changes")
@@ -15,8 +11,9 @@ fn listed(before: Day, after: Day) -> Text {
 test "only a day that's planned again lists its changes" {
   day = small_day([party("a", :tour, 4)])
   expect not Sheet.new(hoist.plan(day)).to_json().contains("changes")
-  expect replanned(day, day).to_json().ends_with("\"changes\": []\n}\n")
-  expect report(replanned(day, day)).ends_with("Refused: none\n\nChanges: none\n")
+  again = Sheet.new(replanned(day, day))
+  expect again.to_json().ends_with("\"changes\": []\n}\n")
+  expect report(again).ends_with("Refused: none\n\nChanges: none\n")
 }
 
 test "changes are in the day's order, and then the cancelled ones in the order of the grants" {
@@ -46,7 +43,7 @@ test "changes are in the day's order, and then the cancelled ones in the order o
     early    cancelled  down 09:00, up 09:30, back 09:35
     late     cancelled  down 11:00, up 11:30, back 11:35
     """
-  sheet = replanned(before, after)
+  sheet = Sheet.new(replanned(before, after))
   expect report(sheet).ends_with("\n\n{table}\n")
   expect read_report(report(sheet)) == sheet and Sheet.from_json(sheet.to_json()) == sheet
   expect sheet.to_json().contains(`"was": null`)
@@ -56,7 +53,7 @@ test "a slower ride keeps a party's cages, but moves its time back" {
   before = small_day([party("a", :tour, 4)])
   after = Day { ..before, mine: Mine { ..small_mine(), ride_minutes: 6 } }
   expect listed(before, after) == "a moved"
-  expect replanned(before, after).trips == replanned(before, before).trips
+  expect Sheet.new(replanned(before, after)).trips == Sheet.new(replanned(before, before)).trips
 }
 
 test "a party is spelled as the day does, and a cancelled one as the plan to keep does" {

@@ -1,14 +1,37 @@
 // These tests run the real main on a simulated machine.
 import json
 import server/scenarios { CommandResult, run_command, start_command }
-import ./day { Contract, Count, Guide, LowerLimit, Mine, Request }
-import ./samples { at, guide, party }
+import ./day { Contract, EmergencyHold, Guide, LowerLimit, Mine, Request }
+import ./samples { at, guide, museum, museum_day, party, replanned, sheet_of, staff, tour, urgent }
 
 const morning: Str = embed "../examples/morning.json"
 const morning_plan: Str = embed "../examples/morning.txt"
 
 fn with_tool(scene: fn()) {
   scenarios.run(main, autostart: false, files: [("day.json", morning)], scene)
+}
+
+// Gives the day to the command. If there's a plan `to_keep`, it's passed with --keep.
+fn expect_result(day: Day, expected: CommandResult, to_keep: Sheet? = none, options: Str = "") {
+  keep = if to_keep is none { "" } else { "--keep plan.json" }
+  plan = to_keep.map(sheet => sheet.to_json()) else ""
+  scenarios.run(main, autostart: false, files: [("plan.json", plan)], () => {
+    expect run_command("{options} {keep}", input: json.encode(day)) == expected
+  })
+}
+
+fn expect_plan(day: Day, tables: Str, to_keep: Sheet? = none) {
+  expect_result(day, CommandResult { stdout: "{tables}\n" }, to_keep)
+}
+
+// `sheet` is compact JSON, which may be broken into lines.
+fn expect_json(day: Day, sheet: Str, to_keep: Sheet? = none) {
+  stdout = json.pretty(sheet.replace("\n", "")) + "\n"
+  expect_result(day, CommandResult { stdout }, to_keep, "--json")
+}
+
+fn expect_mistake(day: Day, problem: Str, to_keep: Sheet? = none, options: Str = "") {
+  expect_result(day, CommandResult { exit_code: 1, stderr: "hoist: {problem}\n" }, to_keep, options)
 }
 
 test "the example is planned from a file or from standard input" with scenarios {
@@ -26,11 +49,8 @@ test "--json prints the same sheet" with scenarios {
 }
 
 test "a day with no requests" with scenarios {
-  empty = json.encode(Day { ..Day.from_json(morning), requests: [] })
-  with_tool(() => {
-    expect run_command("", input: empty)
-      == CommandResult { stdout: "Hoist plan: none\n\nGranted: none\n\nRefused: none\n" }
-  })
+  empty = Day { ..Day.from_json(morning), requests: [] }
+  expect_plan(empty, "Hoist plan: none\n\nGranted: none\n\nRefused: none")
 }
 
 test "a name can't send control codes to the terminal" with scenarios {
@@ -73,61 +93,50 @@ test "a reader that goes away ends the tool with 141" with scenarios {
   })
 }
 
-// A concert of 15 goes down at `start` for two hours. `mine` has the trips, closing and periods.
-fn concert_night(mine: Str, start: Str = "22:00") -> Text {
-  """
-    \{"mine": \{"cage_capacity": 20, "emergency_seats": 2, "underground_limit": 60,
-      "ride_minutes": 4, "visitors_per_guide": 30, {mine}},
-     "guides": [\{"name": "Ana", "from": "00:00", "until": "26:00"}],
-     "requests": [\{"id": "concert", "kind": "event", "adults": 15, "earliest": "{start}",
-      "latest": "{start}", "stay_minutes": 120}]}
-    """
+// A concert of 15 goes down at `start` for two hours.
+fn concert_in(mine: Mine, start: Str = "22:00") -> Day {
+  concert = party("concert", :event, 15, 0, start, start, stay: 120)
+  museum_day([concert], mine, [guide("Ana", "00:00", "26:00")])
 }
 
-const late_trips: Str = `"descents": ["22:00"], "ascents": ["24:35"], "closing": "26:00"`
-const fan_work: Str = `"lower_limits": [{"from": "00:30", "until": "01:00", "limit": 5}]`
+fn with_fan_work(mine: Mine, from: Str = "00:30", until: Str = "01:00") -> Mine {
+  Mine { ..mine, lower_limits: [LowerLimit { from: at(from), until: at(until), limit: 5 }] }
+}
 
-fn wrong_morning(list: Str) -> CommandResult {
-  problem = "the period from 00:30 in {list} ends by the first descent"
-  CommandResult { exit_code: 1, stderr: "hoist: {problem}; did you mean 24:30?\n" }
+fn wrong_morning(list: Str) -> Text {
+  "the period from 00:30 in {list} ends by the first descent; did you mean 24:30?"
 }
 
 test "a limit or a hold that's written for the wrong morning is a mistake" with scenarios {
-  hold = `"emergency_holds": [{"from": "00:30", "until": "01:00", "seats": 20}]`
-  only_just = `"descents": ["01:00", "22:00"], "ascents": ["24:10"], "closing": "24:31"`
-  with_tool(() => {
-    expect run_command("", input: concert_night("{late_trips}, {fan_work}"))
-      == wrong_morning("lower_limits")
-    expect run_command("--json", input: concert_night("{late_trips}, {hold}"))
-      == wrong_morning("emergency_holds")
-    expect run_command("", input: concert_night("{only_just}, {fan_work}"))
-      == wrong_morning("lower_limits")
-  })
+  late = museum("22:00", "24:35", closing: "26:00")
+  expect_mistake(concert_in(with_fan_work(late)), wrong_morning("lower_limits"))
+
+  hold = EmergencyHold { from: at("00:30"), until: at("01:00"), seats: 20 }
+  held = Mine { ..late, emergency_holds: [hold] }
+  expect_mistake(concert_in(held), wrong_morning("emergency_holds"), options: "--json")
+
+  only_just = museum("01:00 22:00", "24:10", closing: "24:31")
+  expect_mistake(concert_in(with_fan_work(only_just)), wrong_morning("lower_limits"))
 }
 
-fn concert_refused(offer: Str) -> CommandResult {
-  refusal = "party    why\nconcert  too many people would be underground\n         {offer}\n"
-  CommandResult { stdout: "Hoist plan: none\n\nGranted: none\n\nRefused\n{refusal}" }
+fn concert_refused(offer: Str) -> Text {
+  refusal = "party    why\nconcert  too many people would be underground\n         {offer}"
+  "Hoist plan: none\n\nGranted: none\n\nRefused\n{refusal}"
 }
 
 test "a limit that's written as 24:30 protects the next morning" with scenarios {
-  limit = `"lower_limits": [{"from": "24:30", "until": "25:00", "limit": 5}]`
-  with_tool(() => {
-    expect run_command("", input: concert_night("{late_trips}, {limit}"))
-      == concert_refused("no other time works")
-  })
+  mine = with_fan_work(museum("22:00", "24:35", closing: "26:00"), "24:30", "25:00")
+  expect_plan(concert_in(mine), concert_refused("no other time works"))
 }
 
 test "a limit that's still running at the first descent is for that morning only" with scenarios {
-  trips = `"descents": ["00:59", "22:00"], "ascents": ["03:10", "24:35"], "closing": "26:00"`
-  with_tool(() => {
-    expect run_command("", input: concert_night("{trips}, {fan_work}", start: "00:59"))
-      == concert_refused("could go down 22:00, up 24:35, back 24:39")
-  })
+  mine = with_fan_work(museum("00:59 22:00", "03:10 24:35", closing: "26:00"))
+  tables = concert_refused("could go down 22:00, up 24:35, back 24:39")
+  expect_plan(concert_in(mine, start: "00:59"), tables)
 }
 
 test "a limit is taken as written if the mine is closed by that time next morning" with scenarios {
-  trips = `"descents": ["22:00"], "ascents": ["24:10"], "closing": "24:30"`
+  mine = with_fan_work(museum("22:00", "24:10", closing: "24:30"))
   tables = """
     Hoist plan
     time   way   people  free  below  riders
@@ -140,28 +149,12 @@ test "a limit is taken as written if the mine is closed by that time next mornin
 
     Refused: none
     """
-  with_tool(() => {
-    expect run_command("", input: concert_night("{trips}, {fan_work}"))
-      == CommandResult { stdout: "{tables}\n" }
-  })
-}
-
-// A coach party of 15 needs every one of these guides.
-fn coach_tour(names: [Str], visitors_per_guide: Int) -> Text {
-  shift = `"from": "08:00", "until": "12:00"`
-  guides = names.map(name => "\{\"name\": {json.encode(name)}, {shift}}")
-  """
-    \{"mine": \{"cage_capacity": 20, "emergency_seats": 2, "underground_limit": 60,
-      "descents": ["09:00"], "ascents": ["10:30"], "ride_minutes": 4, "closing": "12:00",
-      "visitors_per_guide": {visitors_per_guide}},
-     "guides": [{guides.join(", ")}],
-     "requests": [\{"id": "coach", "kind": "tour", "adults": 15, "earliest": "09:00",
-      "latest": "09:00", "stay_minutes": 60}]}
-    """
+  expect_plan(concert_in(mine), tables)
 }
 
 test "a guide's name with a comma is printed in quotes, and is unchanged in JSON" with scenarios {
-  day = coach_tour(["Smith, Ben", "Jones, Ana"], 10)
+  mine = museum("09:00", "10:30", visitors_per_guide: 10)
+  day = museum_day([tour("coach", 15)], mine, staff(["Smith, Ben", "Jones, Ana"]))
   tables = """
     Hoist plan
     time   way   people  free  below  riders
@@ -174,16 +167,21 @@ test "a guide's name with a comma is printed in quotes, and is unchanged in JSON
 
     Refused: none
     """
+  expect_plan(day, tables)
   with_tool(() => {
-    expect run_command("", input: day) == CommandResult { stdout: "{tables}\n" }
-    sheet = json.decode<Sheet>(run_command("--json", input: day).stdout)
+    sheet = json.decode<Sheet>(run_command("--json", input: json.encode(day)).stdout)
     expect sheet.granted[0].guides == ["Smith, Ben", "Jones, Ana"]
     expect sheet.trips[0].parties[0].guides == ["Smith, Ben", "Jones, Ana"]
   })
 }
 
 test "quotes in a guide's name are doubled only if the name is put in quotes" with scenarios {
-  day = coach_tour([`Ana "Pip" Lee`, `Roe, "Doc" Jo`, `"Red" Kim`], 5)
+  mine = museum("09:00", "10:30", visitors_per_guide: 5)
+  day = museum_day([tour("coach", 15)], mine, staff([
+    `Ana "Pip" Lee`,
+    `Roe, "Doc" Jo`,
+    `"Red" Kim`,
+  ]))
   (ana, roe, kim) = (`Ana "Pip" Lee`, `"Roe, ""Doc"" Jo"`, `"""Red"" Kim"`)
   tables = """
     Hoist plan
@@ -197,47 +195,11 @@ test "quotes in a guide's name are doubled only if the name is put in quotes" wi
 
     Refused: none
     """
-  with_tool(() => {
-    expect run_command("", input: day) == CommandResult { stdout: "{tables}\n" }
-  })
-}
-
-// Three trips each way, with 18 seats to assign on each.
-fn short_day(requests: List<Request>, guides: [Str] = ["Ana", "Ben", "Cleo"]) -> Day {
-  mine = Mine {
-    cage_capacity: 20,
-    emergency_seats: 2,
-    underground_limit: 60,
-    descents: [at("09:00"), at("09:30"), at("10:00")],
-    ascents: [at("10:10"), at("10:40"), at("11:10")],
-    ride_minutes: 4,
-    closing: at("12:00"),
-    visitors_per_guide: 30,
-  }
-
-  Day { mine, guides: guides.map(name => guide(name, "08:30", "12:00")), requests }
-}
-
-fn tour(id: Str, adults: Count, earliest: Str = "09:00", latest: Str = "09:00") -> Request {
-  party(id, :tour, adults, 0, earliest, latest, stay: 60)
-}
-
-fn first(request: Request) -> Request { Request { ..request, priority: 1 } }
-
-fn sheet_of(day: Day) -> Sheet { Sheet.new(hoist.plan(day)) }
-
-fn expect_keeping(plan: Str, day: Day, expected: CommandResult, options: Str = "") {
-  scenarios.run(main, autostart: false, files: [("plan.json", plan)], () => {
-    expect run_command("{options} --keep plan.json", input: json.encode(day)) == expected
-  })
-}
-
-fn expect_tables(earlier: Sheet, day: Day, tables: Str) {
-  expect_keeping(earlier.to_json(), day, CommandResult { stdout: "{tables}\n" })
+  expect_plan(day, tables)
 }
 
 fn coach_and_school(time: Str) -> Day {
-  short_day([tour("coach", 15), first(party("Oak School", :school, 2, 14, time, time, stay: 60))])
+  museum_day([tour("coach", 15), urgent(party("Oak School", :school, 2, 14, time, time, stay: 50))])
 }
 
 test "a late booking of a higher priority doesn't take a promised place" with scenarios {
@@ -259,11 +221,11 @@ test "a late booking of a higher priority doesn't take a promised place" with sc
 
     Changes: none
     """
-  expect_tables(sheet_of(short_day([tour("coach", 15)])), coach_and_school("09:00"), tables)
+  expect_plan(coach_and_school("09:00"), tables, to_keep: sheet_of(museum_day([tour("coach", 15)])))
 }
 
 test "an alternative is taken up, keeping a plan that was itself kept" with scenarios {
-  earlier = hoist.replan(coach_and_school("09:00"), sheet_of(short_day([tour("coach", 15)])))
+  earlier = replanned(museum_day([tour("coach", 15)]), coach_and_school("09:00"))
   tables = """
     Hoist plan
     time   way   people  free  below  riders
@@ -283,12 +245,12 @@ test "an alternative is taken up, keeping a plan that was itself kept" with scen
     party       change  was
     Oak School  added
     """
-  expect_tables(Sheet.new(earlier), coach_and_school("09:30"), tables)
+  expect_plan(coach_and_school("09:30"), tables, to_keep: Sheet.new(earlier))
 }
 
 test "a cancellation frees its seats and guide, and moves nobody" with scenarios {
   others: List<Request> = [tour("club", 12, latest: "09:30"), tour("choir", 14)]
-  earlier = sheet_of(short_day([tour("coach", 15)] + others))
+  earlier = sheet_of(museum_day([tour("coach", 15)] + others))
   choir = `[{"id":"choir","adults":14,"children":0,"guides":["Ana"]}]`
   club = `[{"id":"club","adults":12,"children":0,"guides":["Ben"]}]`
   at_nine = `{"down":["09:00"],"up":["10:10"],"back":"10:14"}`
@@ -304,14 +266,13 @@ test "a cancellation frees its seats and guide, and moves nobody" with scenarios
     "changes":[\{"id":"choir","change":"added","was":null},
     \{"id":"coach","change":"cancelled","was":{at_nine}}]}
     """
-  stdout = json.pretty(sheet.replace("\n", "")) + "\n"
-  expect_keeping(earlier.to_json(), short_day(others), CommandResult { stdout }, "--json")
+  expect_json(museum_day(others), sheet, to_keep: earlier)
 }
 
 test "a divided party keeps its cages, and one whose guide has gone gets another" with scenarios {
-  school = party("Oak School", :school, 4, 20, "09:00", "09:30", stay: 60)
-  family = Request { ..tour("family", 2, "10:00", "10:00"), children: 2 }
-  crew = first(party("pump crew", :crew, 6, 0, "09:30", "09:30", stay: 60))
+  school = party("Oak School", :school, 4, 20, "09:00", "09:30", stay: 50)
+  family = Request { ..tour("family", 2, "10:00"), children: 2 }
+  crew = urgent(party("pump crew", :crew, 6, 0, "09:30", "09:30", stay: 50))
   tables = """
     Hoist plan
     time   way   people  free  below  riders
@@ -334,14 +295,18 @@ test "a divided party keeps its cages, and one whose guide has gone gets another
     family     revised    down 10:00, up 11:10, back 11:14
     pump crew  cancelled  down 09:30, up 10:40, back 10:44
     """
-  earlier = sheet_of(short_day([crew, school, family]))
-  expect_tables(earlier, short_day([school, family], guides: ["Cleo", "Ana"]), tables)
+  earlier = sheet_of(museum_day([crew, school, family]))
+  expect_plan(
+    museum_day([school, family], guides: staff(["Cleo", "Ana"])),
+    tables,
+    to_keep: earlier,
+  )
 }
 
 test "under a new limit, promises are kept by priority, and the rest move or are dropped"
     with scenarios {
   var day =
-    short_day([tour("club", 7, latest: "10:00"), tour("choir", 4), first(tour("scouts", 4))])
+    museum_day([tour("club", 7, latest: "10:00"), tour("choir", 4), urgent(tour("scouts", 4))])
   earlier = sheet_of(day)
   day.mine.lower_limits = [LowerLimit { from: at("09:00"), until: at("09:30"), limit: 9 }]
   tables = """
@@ -368,7 +333,7 @@ test "under a new limit, promises are kept by priority, and the rest move or are
     club   moved    down 09:00, up 10:10, back 10:14
     choir  dropped  down 09:00, up 10:10, back 10:14
     """
-  expect_tables(earlier, day, tables)
+  expect_plan(day, tables, to_keep: earlier)
 }
 
 test "a party that has grown makes way for one that hasn't" with scenarios {
@@ -392,12 +357,9 @@ test "a party that has grown makes way for one that hasn't" with scenarios {
     coach  moved    down 09:00, up 10:10, back 10:14
     club   revised  down 09:00, up 10:10, back 10:14
     """
-  earlier = sheet_of(short_day([tour("coach", 8), tour("club", 8)]))
-  expect_tables(
-    earlier,
-    short_day([first(tour("coach", 11, latest: "09:30")), tour("club", 7)]),
-    tables,
-  )
+  earlier = sheet_of(museum_day([tour("coach", 8), tour("club", 8)]))
+  day = museum_day([urgent(tour("coach", 11, latest: "09:30")), tour("club", 7)])
+  expect_plan(day, tables, to_keep: earlier)
 }
 
 test "a kept promise counts towards its contract's share" with scenarios {
@@ -406,8 +368,8 @@ test "a kept promise counts towards its contract's share" with scenarios {
     Contract { name: "City Trips", percent: 40 },
   ]
   requests: List<Request> = [
-    Request { ..tour("salt late", 12, "10:00", "10:00"), contract: "Salt Tours" },
-    Request { ..tour("city", 12, "10:00", "10:00"), contract: "City Trips" },
+    Request { ..tour("salt late", 12, "10:00"), contract: "Salt Tours" },
+    Request { ..tour("city", 12, "10:00"), contract: "City Trips" },
     Request { ..tour("salt early", 15), contract: "Salt Tours" },
   ]
   tables = """
@@ -432,16 +394,16 @@ test "a kept promise counts towards its contract's share" with scenarios {
     party  change  was
     city   added
     """
-  earlier = sheet_of(short_day([tour("salt early", 15)]))
-  expect_tables(earlier, Day { ..short_day(requests), contracts }, tables)
+  earlier = sheet_of(museum_day([tour("salt early", 15)]))
+  expect_plan(Day { ..museum_day(requests), contracts }, tables, to_keep: earlier)
 }
 
 test "a plan to keep that disagrees with itself exits with 1, and names the party" with scenarios {
-  day = short_day([tour("coach", 15)])
+  day = museum_day([tour("coach", 15)])
   var earlier = sheet_of(day)
   earlier.granted[0].times.down = [at("09:30")]
-  stderr = "hoist: the trips and grants to keep disagree about the cages of coach\n"
-  expect_keeping(earlier.to_json(), day, CommandResult { exit_code: 1, stderr })
+  problem = "the trips and grants to keep disagree about the cages of coach"
+  expect_mistake(day, problem, to_keep: earlier)
 }
 
 test "a plan to keep in another form exits with 1, and one that can't be read with 2"
@@ -468,34 +430,18 @@ test "a damaged plan to keep is rejected or kept, and never crashes" (position: 
 }
 
 // A trip down on each hour from 09:00 to 14:00, and one up that's back an hour later.
-fn hourly_day(guides: List<Guide>, requests: List<Request>) -> Day {
-  mine = Mine {
-    ..short_day([]).mine,
-    descents: ["09:00", "10:00", "11:00", "12:00", "13:00", "14:00"].map(time => at(time)),
-    ascents: ["09:56", "10:56", "11:56", "12:56", "13:56", "14:56"].map(time => at(time)),
-    closing: at("17:00"),
-    visitors_per_guide: 10,
-  }
-
-  Day { mine, guides, requests }
-}
-
-fn tour_at(id: Str, adults: Count, time: Str, stay: Int = 45) -> Request {
-  party(id, :tour, adults, 0, time, time, stay)
-}
+const hourly: Mine = museum(
+  "09:00 10:00 11:00 12:00 13:00 14:00",
+  "09:56 10:56 11:56 12:56 13:56 14:56",
+  visitors_per_guide: 10,
+)
 
 fn morning_shift() -> Guide { guide("Ana", "09:00", "12:00") }
 
 fn afternoon_shift() -> Guide { guide("Ana", "13:00", "17:00") }
 
-fn expect_plan(day: Day, tables: Str) {
-  with_tool(() => {
-    expect run_command("", input: json.encode(day)) == CommandResult { stdout: "{tables}\n" }
-  })
-}
-
 test "a guide works each of their shifts, in whatever order they're listed" with scenarios {
-  requests: List<Request> = [tour_at("club", 6, "11:00"), tour_at("choir", 8, "13:00")]
+  requests: List<Request> = [tour("club", 6, "11:00"), tour("choir", 8, "13:00")]
   tables = """
     Hoist plan
     time   way   people  free  below  riders
@@ -511,11 +457,11 @@ test "a guide works each of their shifts, in whatever order they're listed" with
 
     Refused: none
     """
-  expect_plan(hourly_day([afternoon_shift(), morning_shift()], requests), tables)
+  expect_plan(museum_day(requests, hourly, [afternoon_shift(), morning_shift()]), tables)
 }
 
 test "a party that would fall in a break is offered times in either shift" with scenarios {
-  day = hourly_day([morning_shift(), afternoon_shift()], [tour_at("club", 6, "12:00")])
+  day = museum_day([tour("club", 6, "12:00")], hourly, [morning_shift(), afternoon_shift()])
   tables = """
     Hoist plan: none
 
@@ -532,9 +478,10 @@ test "a party that would fall in a break is offered times in either shift" with 
 }
 
 test "the shift that ends first is used, however late its guide works" with scenarios {
-  day = hourly_day(
+  day = museum_day(
+    [tour("club", 6, "09:00"), tour("choir", 8, "13:00"), tour("band", 5, "13:00")],
+    hourly,
     [morning_shift(), guide("Ben", "09:00", "15:00"), afternoon_shift()],
-    [tour_at("club", 6, "09:00"), tour_at("choir", 8, "13:00"), tour_at("band", 5, "13:00")],
   )
   tables = """
     Hoist plan
@@ -570,14 +517,18 @@ test "a visit can't span two shifts, even if they touch" with scenarios {
            could go down 09:00, up 10:56, back 11:00
            could go down 11:00, up 12:56, back 13:00
     """
-  expect_plan(hourly_day(shifts, [tour_at("club", 6, "10:00", stay: 100)]), tables)
+  expect_plan(
+    museum_day([Request { ..tour("club", 6, "10:00"), stay_minutes: 100 }], hourly, shifts),
+    tables,
+  )
 }
 
 test "a guide's name is printed as it's written in the shift that's used" with scenarios {
-  day = hourly_day(
-    [morning_shift(), guide("Ben", "12:00", "17:00"), guide("Ana ", "13:00", "17:00")],
-    [tour_at("club", 6, "09:00"), tour_at("coach", 15, "14:00")],
-  )
+  day = museum_day([tour("club", 6, "09:00"), tour("coach", 15, "14:00")], hourly, [
+    morning_shift(),
+    guide("Ben", "12:00", "17:00"),
+    guide("Ana ", "13:00", "17:00"),
+  ])
   club = `[{"id":"club","adults":6,"children":0,"guides":["Ana"]}]`
   down = `[{"id":"coach","adults":15,"children":0,"guides":["Ben","Ana "]}]`
   up = `[{"id":"coach","adults":15,"children":0,"guides":["Ana ","Ben"]}]`
@@ -593,17 +544,14 @@ test "a guide's name is printed as it's written in the shift that's used" with s
     \{"id":"coach","times":{at_two},"guides":["Ben","Ana "]}],
     "refused":[]}
     """
-  stdout = json.pretty(sheet.replace("\n", "")) + "\n"
-  with_tool(() => {
-    expect run_command("--json", input: json.encode(day)) == CommandResult { stdout }
-  })
+  expect_json(day, sheet)
 }
 
 test "a guide whose shifts overlap isn't given two parties at once" with scenarios {
-  day = hourly_day(
-    [morning_shift(), guide("Ana", "11:00", "13:00")],
-    [tour_at("club", 6, "11:00"), tour_at("choir", 8, "11:00")],
-  )
+  day = museum_day([tour("club", 6, "11:00"), tour("choir", 8, "11:00")], hourly, [
+    morning_shift(),
+    guide("Ana", "11:00", "13:00"),
+  ])
   tables = """
     Hoist plan
     time   way   people  free  below  riders
@@ -624,31 +572,28 @@ test "a guide whose shifts overlap isn't given two parties at once" with scenari
   expect_plan(day, tables)
 }
 
-test "a repeated id is still a mistake" with scenarios {
-  day = hourly_day(
-    [morning_shift(), afternoon_shift()],
-    [tour_at("club", 6, "09:00"), tour_at("club", 8, "13:00")],
-  )
-  with_tool(() => {
-    expect run_command("", input: json.encode(day))
-      == CommandResult { exit_code: 1, stderr: "hoist: two requests have the id club\n" }
-  })
+test "a repeated id is a mistake" with scenarios {
+  day = museum_day([tour("club", 6, "09:00"), tour("club", 8, "13:00")], hourly, [
+    morning_shift(),
+    afternoon_shift(),
+  ])
+  expect_mistake(day, "two requests have the id club")
 }
 
 // The plan from when Ana worked all day, and took every party.
 fn before_the_break(requests: List<Request>) -> Sheet {
-  sheet_of(hourly_day([guide("Ana", "09:00", "17:00")], requests))
+  sheet_of(museum_day(requests, hourly, [guide("Ana", "09:00", "17:00")]))
 }
 
 fn with_the_break(requests: List<Request>) -> Day {
-  hourly_day([morning_shift(), guide("Ben", "09:00", "16:00"), afternoon_shift()], requests)
+  museum_day(requests, hourly, [morning_shift(), guide("Ben", "09:00", "16:00"), afternoon_shift()])
 }
 
 test "a new break changes only the visit that falls in it" with scenarios {
   requests: List<Request> = [
-    tour_at("club", 6, "09:00"),
-    tour_at("choir", 8, "12:00"),
-    tour_at("band", 5, "14:00"),
+    tour("club", 6, "09:00"),
+    tour("choir", 8, "12:00"),
+    tour("band", 5, "14:00"),
   ]
   tables = """
     Hoist plan
@@ -672,12 +617,12 @@ test "a new break changes only the visit that falls in it" with scenarios {
     party  change   was
     choir  revised  down 12:00, up 12:56, back 13:00
     """
-  expect_tables(before_the_break(requests), with_the_break(requests), tables)
+  expect_plan(with_the_break(requests), tables, to_keep: before_the_break(requests))
 }
 
 test "a party that has grown gets its promised guide, in a later shift" with scenarios {
-  club = tour_at("club", 6, "09:00")
-  earlier = before_the_break([club, tour_at("band", 5, "14:00")])
+  club = tour("club", 6, "09:00")
+  earlier = before_the_break([club, tour("band", 5, "14:00")])
   tables = """
     Hoist plan
     time   way   people  free  below  riders
@@ -697,38 +642,16 @@ test "a party that has grown gets its promised guide, in a later shift" with sce
     party  change   was
     band   revised  down 14:00, up 14:56, back 15:00
     """
-  expect_tables(earlier, with_the_break([club, tour_at("band", 7, "14:00")]), tables)
-}
-
-// The cage goes down at 09:00 and up at 10:10. With two trips each way, it also goes at 09:10 and
-// 10:40.
-fn early_day(requests: List<Request>, guides: [Str], trips: Size = 1) -> Day {
-  mine = Mine {
-    ..short_day([]).mine,
-    descents: ["09:00", "09:10"][..trips].map(time => at(time)),
-    ascents: ["10:10", "10:40"][..trips].map(time => at(time)),
-    closing: at("17:00"),
-    visitors_per_guide: 20,
-  }
-
-  Day { mine, guides: guides.map(name => guide(name, "08:00", "17:00")), requests }
-}
-
-fn expect_mistake(day: Day, problem: Str) {
-  with_tool(() => {
-    expect run_command("", input: json.encode(day))
-      == CommandResult { exit_code: 1, stderr: "hoist: {problem}\n" }
-  })
+  expect_plan(with_the_break([club, tour("band", 7, "14:00")]), tables, to_keep: earlier)
 }
 
 test "a crew with children is a mistake" with scenarios {
   scouts = party("scouts", :crew, 1, 17, "09:00", "09:00", stay: 50)
-  expect_mistake(early_day([scouts], []), "request scouts is a crew, and can't have children")
+  expect_mistake(
+    museum_day([scouts], guides: []),
+    "request scouts is a crew, and can't have children",
+  )
 }
-
-fn club_of(adults: Count) -> Request { tour_at("club", adults, "09:00", stay: 50) }
-
-fn choir_of(adults: Count) -> Request { Request { ..club_of(adults), id: "choir" } }
 
 test "a guide whose name is typed in two cases isn't given two parties at once" with scenarios {
   crew = party("pump crew", :crew, 3, 0, "09:00", "09:00", stay: 50)
@@ -751,21 +674,26 @@ test "a guide whose name is typed in two cases isn't given two parties at once" 
     choir  not enough guides are free
            no other time works
     """
-  expect_plan(Day { ..early_day([club_of(5), choir_of(5), crew], []), guides }, tables)
+  expect_plan(
+    museum_day([tour("club", 5), tour("choir", 5), crew], museum("09:00", "10:10"), guides),
+    tables,
+  )
 }
 
 test "two ids that differ only in case are a repeat" with scenarios {
-  requests: List<Request> = [
-    Request { ..club_of(5), id: "club 7" },
-    Request { ..club_of(6), id: "Club 7" },
-  ]
-  expect_mistake(early_day(requests, ["Ana", "Ben"]), `two requests have the id "Club 7"`)
+  requests: List<Request> = [tour("club 7", 5), tour("Club 7", 6)]
+  expect_mistake(museum_day(requests), `two requests have the id "Club 7"`)
 }
 
 test "a party whose id is retyped keeps its promise, and is spelled as the day does"
     with scenarios {
-  earlier = sheet_of(early_day([club_of(12)], ["Ana", "Ben"]))
-  day = early_day([Request { ..club_of(12), id: "Club " }, first(choir_of(12))], ["ana", "Ben"])
+  earlier =
+    sheet_of(museum_day([tour("club", 12)], museum("09:00", "10:10"), staff(["Ana", "Ben"])))
+  day = museum_day(
+    [tour("Club ", 12), urgent(tour("choir", 12))],
+    museum("09:00", "10:10"),
+    staff(["ana", "Ben"]),
+  )
   club = `[{"id":"Club ","adults":12,"children":0,"guides":["ana"]}]`
   at_nine = `{"down":["09:00"],"up":["10:10"],"back":"10:14"}`
   sheet = """
@@ -776,12 +704,13 @@ test "a party whose id is retyped keeps its promise, and is spelled as the day d
     "refused":[\{"id":"choir","reason":"no_seats_down","alternatives":[]}],
     "changes":[]}
     """
-  stdout = json.pretty(sheet.replace("\n", "")) + "\n"
-  expect_keeping(earlier.to_json(), day, CommandResult { stdout }, "--json")
+  expect_json(day, sheet, to_keep: earlier)
 }
 
 test "a party that has got smaller keeps its guide, when another party's has gone" with scenarios {
-  earlier = sheet_of(early_day([club_of(5), choir_of(5)], ["Ana", "Ben"]))
+  earlier = sheet_of(
+    museum_day([tour("club", 5), tour("choir", 5)], museum("09:00", "10:10"), staff(["Ana", "Ben"]))
+  )
   tables = """
     Hoist plan
     time   way   people  free  below  riders
@@ -802,20 +731,24 @@ test "a party that has got smaller keeps its guide, when another party's has gon
     club   dropped  down 09:00, up 10:10, back 10:14
     choir  revised  down 09:00, up 10:10, back 10:14
     """
-  expect_tables(earlier, early_day([club_of(5), choir_of(4)], ["Ben"]), tables)
+  expect_plan(
+    museum_day([tour("club", 5), tour("choir", 4)], museum("09:00", "10:10"), staff(["Ben"])),
+    tables,
+    to_keep: earlier,
+  )
 }
 
 // The plan from when Ana and Ben were the guides, and the day's first request was booked before the
 // others.
 fn booked_in_turn(day: Day) -> Sheet {
-  staffed = Day { ..day, guides: early_day([], ["Ana", "Ben"]).guides }
-  Sheet.new(hoist.replan(staffed, sheet_of(Day { ..staffed, requests: [day.requests[0]] })))
+  staffed = Day { ..day, guides: staff(["Ana", "Ben"]) }
+  Sheet.new(replanned(Day { ..staffed, requests: [day.requests[0]] }, staffed))
 }
 
 test "new guides alone don't move a party into another's cage" with scenarios {
-  club = Request { ..club_of(12), back_by: at("10:30") }
-  choir = first(tour_at("choir", 12, "09:10", stay: 50))
-  day = early_day([club, choir], ["Cleo", "Dan"], trips: 2)
+  club = Request { ..tour("club", 12), back_by: at("10:30") }
+  choir = urgent(tour("choir", 12, "09:10"))
+  day = museum_day([club, choir], museum("09:00 09:10", "10:10 10:40"), staff(["Cleo", "Dan"]))
   tables = """
     Hoist plan
     time   way   people  free  below  riders
@@ -836,14 +769,13 @@ test "new guides alone don't move a party into another's cage" with scenarios {
     club   revised  down 09:00, up 10:10, back 10:14
     choir  revised  down 09:10, up 10:40, back 10:44
     """
-  expect_tables(booked_in_turn(day), day, tables)
+  expect_plan(day, tables, to_keep: booked_in_turn(day))
 }
 
 test "a divided party with new guides takes no more of a cage than it was promised" with scenarios {
-  club = Request { ..tour_at("club", 9, "09:10", stay: 50), back_by: at("10:30") }
-  school = first(party("Oak School", :school, 4, 18, "09:00", "09:10", stay: 50))
-  var day = early_day([club, school], ["Cleo", "Dan"], trips: 2)
-  day.mine.visitors_per_guide = 30
+  club = Request { ..tour("club", 9, "09:10"), back_by: at("10:30") }
+  school = urgent(party("Oak School", :school, 4, 18, "09:00", "09:10", stay: 50))
+  day = museum_day([club, school], museum("09:00 09:10", "10:10 10:40"), staff(["Cleo", "Dan"]))
   tables = """
     Hoist plan
     time   way   people  free  below  riders
@@ -866,12 +798,12 @@ test "a divided party with new guides takes no more of a cage than it was promis
     club        revised  down 09:10, up 10:10, back 10:14
     Oak School  revised  down 09:00 09:10, up 10:10 10:40, back 10:44
     """
-  expect_tables(booked_in_turn(day), day, tables)
+  expect_plan(day, tables, to_keep: booked_in_turn(day))
 }
 
 test "a party that has got smaller uses only promised cages, but not all of them" with scenarios {
-  coach = party("coach", :tour, 24, 0, "09:00", "09:10", stay: 50)
-  var day = early_day([coach], ["Ana", "Ben"], trips: 2)
+  mine = museum("09:00 09:10", "10:10 10:40", visitors_per_guide: 20)
+  var day = museum_day([tour("coach", 24, latest: "09:10")], mine, staff(["Ana", "Ben"]))
   earlier = sheet_of(day)
   day.requests[0].adults = 15
   day.mine.ascents = [at("10:05"), at("10:10"), at("10:40")]
@@ -891,5 +823,5 @@ test "a party that has got smaller uses only promised cages, but not all of them
     party  change  was
     coach  moved   down 09:00 09:10, up 10:10 10:40, back 10:44
     """
-  expect_tables(earlier, day, tables)
+  expect_plan(day, tables, to_keep: earlier)
 }

@@ -1,8 +1,6 @@
 import ./day { Contract, Mine }
 import ../hoist { Plan, Riders, Sheet }
-import ./samples { at, guide, party, small_day, small_mine }
-
-fn replanned(before: Day, after: Day) -> Plan { hoist.replan(after, Sheet.new(hoist.plan(before))) }
+import ./samples { at, guide, party, replanned, small_day, small_mine }
 
 // The grants in the order that they were settled, as in "a 09:00 Ana, b 09:20 Ben".
 fn settled(plan: Plan) -> Text {
