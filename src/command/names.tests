@@ -1,7 +1,7 @@
 // How names are printed, and which spellings are the same name.
 import json
 import server/scenarios { run_command }
-import ../day { Guide, Request }
+import ../day { Contract, Guide, Request }
 import /hoist { Sheet }
 import ../main { expect_json, expect_mistake, expect_plan, morning, morning_plan, with_tool }
 import ../samples { guide, museum, museum_day, party, sheet_of, staff, tour, urgent }
@@ -80,6 +80,39 @@ test "a guide whose name is typed in two cases isn't given two parties at once" 
     """
   day = museum_day([tour("club", 5), tour("choir", 5), crew], museum("09:00", "10:10"), guides)
   expect_plan(day, tables)
+}
+
+test "I, ı and i are one letter in a name, but ß isn't ss" with scenarios {
+  requests: List<Request> = [tour("a", 2), tour("b", 2), tour("c", 2), tour("d", 2)]
+  guides = staff(["Sıla", "SILA", "Sila", "Strauß", "STRAUSS"])
+  tables = """
+    Hoist plan
+    time   way   people  free  below  riders
+    09:00  down       9     9      9  a: 2 adults, guide Sıla
+                                      b: 2 adults, guide Strauß
+                                      c: 2 adults, guide STRAUSS
+    10:10  up         9     9      0  a: 2 adults, guide Sıla
+                                      b: 2 adults, guide Strauß
+                                      c: 2 adults, guide STRAUSS
+
+    Granted
+    party  down   up     back   guides
+    a      09:00  10:10  10:14  Sıla
+    b      09:00  10:10  10:14  Strauß
+    c      09:00  10:10  10:14  STRAUSS
+
+    Refused
+    party  why
+    d      not enough guides are free
+           no other time works
+    """
+  expect_plan(museum_day(requests, museum("09:00", "10:10"), guides), tables)
+}
+
+test "a request has to spell its contract's name exactly" with scenarios {
+  var day = museum_day([Request { ..tour("coach", 5), contract: "salt" }])
+  day.contracts = [Contract { name: "Salt", percent: 60 }]
+  expect_mistake(day, "request coach names an unknown contract, salt")
 }
 
 test "a repeated id is a mistake" with scenarios {

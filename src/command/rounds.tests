@@ -209,3 +209,36 @@ test "under a new limit, promises are kept by priority, and the rest move or are
     """
   expect_plan(day, tables, to_keep: earlier)
 }
+
+test "a new trip between a party's cages moves it, and a slower ride only moves the time back"
+    with scenarios {
+  school = party("Oak School", :school, 4, 20, latest: "09:20", stay: 50)
+  mine = museum("09:00 09:20 09:40", "10:20 10:30 10:40")
+  var day = museum_day([school, tour("club", 5, "09:40")], mine)
+  earlier = sheet_of(day)
+  day.mine.descents = [at("09:00"), at("09:10"), at("09:20"), at("09:40")]
+  day.mine.ride_minutes = 5
+  tables = """
+    Hoist plan
+    time   way   people  free  below  riders
+    09:10  down       7    11      7  Oak School: 1 adult, 5 children, guide Ana
+    09:20  down      18     0     25  Oak School: 3 adults, 15 children
+    09:40  down       6    12     31  club: 5 adults, guide Ben
+    10:20  up        18     0     13  Oak School: 3 adults, 15 children
+    10:30  up         7    11      6  Oak School: 1 adult, 5 children, guide Ana
+    10:40  up         6    12      0  club: 5 adults, guide Ben
+
+    Granted
+    party       down         up           back   guides
+    Oak School  09:10 09:20  10:20 10:30  10:35  Ana
+    club        09:40        10:40        10:45  Ben
+
+    Refused: none
+
+    Changes
+    party       change  was
+    Oak School  moved   down 09:00 09:20, up 10:20 10:30, back 10:34
+    club        moved   down 09:40, up 10:40, back 10:44
+    """
+  expect_plan(day, tables, to_keep: earlier)
+}
