@@ -1,5 +1,6 @@
 import ./src/day { Contract, Count, Mine, Request }
-import ./src/model { random_day }
+import ./src/drawn { day_with_shifts, random_day }
+import ./src/model { at_any_time, could_carry }
 import ./src/samples { at, party, small_day, small_mine }
 
 // A request for the one cage at 09:00, which has ten seats.
@@ -139,4 +140,69 @@ test "a night whose periods are copied from a 24-hour clock is rejected, or plan
 
   // The nights are varied enough to mean something.
   expect rejected > 1000 and harmless > 5
+}
+
+fn check_refusals(planned: Plan) {
+  for refusal in planned.refusals {
+    ahead = planned.grants.filter(grant => grant.request.priority >= refusal.request.priority)
+    expect not could_carry(planned.day, ahead, refusal.request)
+    any_time = at_any_time(refusal.request)
+    expect could_carry(planned.day, planned.grants, any_time) == (refusal.alternatives.size > 0)
+  }
+}
+
+test "nobody is refused, or left with no alternative, while there's room" {
+  set_time_limit(120s)
+  var reasons = Set<Reason>(), divided = 0
+  for seed in 0..5000 {
+    planned = plan(random_day(u64(seed)))
+    check_refusals(planned)
+    for i, grant in planned.grants {
+      expect could_carry(planned.day, planned.grants[..i], grant.request)
+    }
+
+    for refusal in planned.refusals { reasons.add(refusal.reason) }
+    divided += planned.grants.count(grant => grant.visit.down.parts.size > 1)
+  }
+
+  // The days are varied enough to mean something.
+  expect reasons.size == Reason.all.size and divided > 300
+}
+
+test "nor is anyone refused, or left with no alternative, while some shift could take them" {
+  set_time_limit(120s)
+  var unguided = 0
+  for seed in 0..2000 {
+    planned = plan(day_with_shifts(u64(seed)))
+    check_refusals(planned)
+    unguided += planned.refusals.count(refusal => refusal.reason is :no_guide)
+  }
+
+  expect unguided > 1000
+}
+
+test "each request gets exactly one answer" (seed: u64) {
+  day = random_day(seed)
+  planned = plan(day)
+  answered =
+    planned.grants.map(grant => grant.request) + planned.refusals.map(refusal => refusal.request)
+  expect answered.sorted_by(request => request.id) == day.requests
+}
+
+test "a lower priority changes nothing for a higher one" (seed: u64) {
+  day = random_day(seed)
+  higher = Day { ..day, requests: day.requests.filter(request => request.priority > 0) }
+  expect plan(day).grants.filter(grant => grant.request.priority > 0) == plan(higher).grants
+}
+
+test "a party that asks again for an alternative gets it, and displaces nobody" (seed: u64) {
+  day = random_day(seed)
+  planned = plan(day)
+  for refusal in planned.refusals {
+    for alternative in refusal.alternatives {
+      again = Request { ..alternative.request, id: "again", priority: -1 }
+      with_it = plan(Day { ..day, requests: day.requests + [again] })
+      expect with_it.grants == planned.grants + [Grant { request: again, visit: alternative.visit }]
+    }
+  }
 }

@@ -1,6 +1,7 @@
 import ./day { Day, Mine }
+import ./drawn { day_with_shifts, random_day }
 import ../hoist
-import ./model { Way, at_any_time, day_with_shifts, preferred_ways, random_day, try_everything }
+import ./model { Way, at_any_time, preferred_ways, try_everything }
 import ./samples { at, party, small_day, small_mine }
 
 // The times offered to the first party that's refused.

@@ -1,7 +1,7 @@
 import json
 import ./day { Mine }
+import ./drawn { random_day }
 import ../hoist
-import ./model { random_day }
 import ./samples { at, party, small_day, small_mine }
 
 // An event that takes two cages each way with Ana and Ben, and then a crew.

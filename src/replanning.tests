@@ -3,11 +3,12 @@
 import random
 import ./clock { Time }
 import ./day { Day, Guide, Request }
-import ../hoist { Change, ChangeKind, Direction, Granted, Plan, Riders, Sheet }
-import ./model {
-  Load, Way, contested_day, could_carry, day_with_shifts, free_guides, made_valid, person,
-  random_day, random_mine, random_request, respelled, try_everything,
+import ../hoist { Change, ChangeKind, Direction, Granted, Plan, Sheet }
+import ./drawn {
+  book_and_cancel, change_anything, contested_day, day_with_shifts, person, random_day, respelled,
+  tamper,
 }
+import ./model { Load, Way, could_carry, free_guides, try_everything }
 import ./report { read_report, report }
 import ./search { check_choice, check_choice_among }
 import ./sheet { check_alternatives, check_everyone_is_back, check_guides, check_limits }
@@ -16,74 +17,6 @@ import ./visit { Grant, Visit }
 
 fn drawn_day(seed: Int) -> Day {
   if seed % 2 == 0 { random_day(u64(seed)) } else { contested_day(u64(seed)) }
-}
-
-fn book_and_cancel(edit rng: random.Rng, edit day: Day) {
-  day.requests.retain(_ => rng.below(5) > 0)
-  for i in 0..rng.below(4) {
-    day.requests.push(random_request(edit rng, "new{i}-{rng.below(1_000_000)}"))
-  }
-
-  rng.shuffle(edit day.requests)
-  rng.shuffle(edit day.guides)
-}
-
-fn change_anything(edit rng: random.Rng, edit day: Day) {
-  book_and_cancel(edit rng, edit day)
-  for edit request in day.requests {
-    other = random_request(edit rng, request.id)
-    match rng.below(16) {
-      0 | 1 => request.adults += 1
-      2 => request = Request { ..request, adults: other.adults, children: other.children }
-      3 => request = Request { ..request, earliest: other.earliest, latest: other.latest }
-      4 => request.stay_minutes = other.stay_minutes
-      5 => request.back_by = other.back_by
-      6 => request.priority = other.priority
-      7 => request.kind = other.kind
-      else => {}
-    }
-
-    request = made_valid(request)
-  }
-
-  mine = random_mine(edit rng)
-  match rng.below(12) {
-    0 => day.mine.descents = mine.descents
-    1 => day.mine.ascents = mine.ascents
-    2 => day.mine.lower_limits = mine.lower_limits
-    3 => day.mine.emergency_seats = 1
-    4 => day.mine.ride_minutes = mine.ride_minutes
-    5 => day.mine.closing = mine.closing
-    6 => day.mine.visitors_per_guide = mine.visitors_per_guide
-    7 => day.mine.max_wait_minutes = mine.max_wait_minutes
-    8 | 9 => _ = day.guides.pop()
-    10 => for edit guide in day.guides { guide.name = person(guide.name).replace("g0", "new") }
-    else => {}
-  }
-}
-
-// Edits the sheet in ways that leave its trips and grants agreeing.
-fn tamper(edit rng: random.Rng, edit sheet: Sheet) {
-  for edit trip in sheet.trips {
-    for edit riders in trip.parties {
-      match rng.below(10) {
-        0 => riders = Riders { ..riders, adults: riders.children, children: riders.adults }
-        1 => riders.adults += 1
-        else => rng.shuffle(edit riders.guides)
-      }
-    }
-  }
-
-  if rng.below(2) == 0 { return }
-  for edit granted in sheet.granted { granted.guides = without_g1(granted.guides) }
-  for edit trip in sheet.trips {
-    for edit riders in trip.parties { riders.guides = without_g1(riders.guides) }
-  }
-}
-
-// Gives one guide's work to another, who may be busy or with the same party.
-fn without_g1(guides: [Text]) -> List<Text> {
-  guides.map(name => name.replace("g1", "g0").replace("G1", "G0"))
 }
 
 fn line_for(sheet: Sheet, id: Str) -> Granted? { sheet.granted.first_where(line => line.id == id) }
@@ -173,7 +106,7 @@ fn ways_in_promised_cages(
 
 fn narrowed_to(promise: Granted, request: Request) -> Request? {
   down = promise.times.down
-  shared = List.filled_by(model.minutes, minute => minute).filter(minute => {
+  shared = List.filled_by(drawn.minutes, minute => minute).filter(minute => {
     request.earliest.minute <= minute <= request.latest.minute
       and down[0].minute <= minute <= down[down.size - 1].minute
   })
@@ -394,7 +327,7 @@ test "new guides alone change nobody's times, if there are enough of them" {
     day.guides = List.filled_by(earlier.granted.sum(line => line.guides.size), i => Guide {
       name: "new{i}",
       from: Time { minute: 0 },
-      until: Time { minute: model.minutes },
+      until: Time { minute: drawn.minutes },
     })
 
     sheet = Sheet.new(hoist.replan(day, earlier))

@@ -2,8 +2,8 @@
 import json
 import random
 import ./changes { ChangeKind }
+import ./drawn { contested_day, random_day }
 import ../hoist
-import ./model { contested_day, random_day }
 import ./names { Name }
 import ./samples { at }
 import ./search { Reason }

@@ -1,8 +1,7 @@
 import ./day { Count, Day, Guide, LowerLimit }
+import ./drawn { contested_day, day_with_shifts, person, random_day }
 import ../hoist
-import ./model {
-  Way, contested_day, day_with_shifts, person, preferred_ways, random_day, try_everything,
-}
+import ./model { Way, preferred_ways, try_everything }
 import ./samples { at, guide, party, small_day, small_mine }
 import ./visit { Grant }
 

@@ -1,9 +1,7 @@
 import ./day { Mine, Request }
+import ./drawn { contested_day, day_with_shifts, person, random_day }
 import ../hoist
-import ./model {
-  Load, Way, at_any_time, contested_day, day_with_shifts, free_seats, is_within_limits, person,
-  random_day, try_everything,
-}
+import ./model { Load, Way, at_any_time, free_seats, is_within_limits, try_everything }
 import ./report { read_report, report }
 import ./samples { party, small_day, small_mine }
 

@@ -1,6 +1,7 @@
 // Replays plans turn by turn, with the order worked out from README.md and the exhaustive search.
+import ./drawn { contested_day, day_with_shifts, random_day }
 import ../hoist { Plan }
-import ./model { contested_day, day_with_shifts, could_carry, random_day, try_everything }
+import ./model { could_carry, try_everything }
 
 fn share_of(day: Day, request: Request) -> Int {
   own = day.contracts.first_where(contract => contract.name == request.contract)
