@@ -1,5 +1,5 @@
 import ./src/day { Contract, Count, Mine, Request }
-import ./src/drawn { day_with_shifts, random_day }
+import ./src/drawn { drawn_days, random_day }
 import ./src/model { at_any_time, could_carry }
 import ./src/samples { at, party, small_day, small_mine }
 
@@ -142,43 +142,25 @@ test "a night whose periods are copied from a 24-hour clock is rejected, or plan
   expect rejected > 1000 and harmless > 5
 }
 
-fn check_refusals(planned: Plan) {
-  for refusal in planned.refusals {
-    ahead = planned.grants.filter(grant => grant.request.priority >= refusal.request.priority)
-    expect not could_carry(planned.day, ahead, refusal.request)
-    any_time = at_any_time(refusal.request)
-    expect could_carry(planned.day, planned.grants, any_time) == (refusal.alternatives.size > 0)
-  }
-}
-
 test "nobody is refused, or left with no alternative, while there's room" {
   set_time_limit(120s)
-  var reasons = Set<Reason>(), divided = 0
-  for seed in 0..5000 {
-    planned = plan(random_day(u64(seed)))
-    check_refusals(planned)
-    for i, grant in planned.grants {
-      expect could_carry(planned.day, planned.grants[..i], grant.request)
+  var reasons = Map<Reason, Int>(), divided = 0
+  for day in drawn_days(of_each_kind: 5000) {
+    planned = plan(day)
+    for refusal in planned.refusals {
+      ahead = planned.grants.filter(grant => grant.request.priority >= refusal.request.priority)
+      expect not could_carry(day, ahead, refusal.request)
+      any_time = at_any_time(refusal.request)
+      expect could_carry(day, planned.grants, any_time) == (refusal.alternatives.size > 0)
+      reasons.increment(refusal.reason)
     }
 
-    for refusal in planned.refusals { reasons.add(refusal.reason) }
+    for i, grant in planned.grants { expect could_carry(day, planned.grants[..i], grant.request) }
     divided += planned.grants.count(grant => grant.visit.down.parts.size > 1)
   }
 
   // The days are varied enough to mean something.
-  expect reasons.size == Reason.all.size and divided > 300
-}
-
-test "nor is anyone refused, or left with no alternative, while some shift could take them" {
-  set_time_limit(120s)
-  var unguided = 0
-  for seed in 0..2000 {
-    planned = plan(day_with_shifts(u64(seed)))
-    check_refusals(planned)
-    unguided += planned.refusals.count(refusal => refusal.reason is :no_guide)
-  }
-
-  expect unguided > 1000
+  expect reasons.size == Reason.all.size and reasons[:no_guide] > 7500 and divided > 900
 }
 
 test "each request gets exactly one answer" (seed: u64) {

@@ -1,5 +1,5 @@
 import ./day { Day, Mine }
-import ./drawn { day_with_shifts, random_day }
+import ./drawn { drawn_days }
 import ../hoist
 import ./model { Way, at_any_time, preferred_ways, try_everything }
 import ./samples { at, party, small_day, small_mine }
@@ -55,8 +55,8 @@ fn ranked_ways(plan: hoist.Plan, request: Request) -> List<Way> {
 test "the alternatives are the three best of all the times that work" {
   set_time_limit(120s)
   var had_more = 0
-  for seed in 0..7000 {
-    plan = hoist.plan(if seed < 5000 { random_day(u64(seed)) } else { day_with_shifts(u64(seed)) })
+  for day in drawn_days(of_each_kind: 5000) {
+    plan = hoist.plan(day)
     for refusal in plan.refusals {
       ways = ranked_ways(plan, refusal.request)
       expect refusal.alternatives.map(grant => Way.of(grant.visit)) == ways.first_items(3)
@@ -64,5 +64,5 @@ test "the alternatives are the three best of all the times that work" {
     }
   }
 
-  expect had_more > 300
+  expect had_more > 650
 }

@@ -74,6 +74,7 @@ fn random_request(edit rng: random.Rng, id: Str) -> Request {
   })
 }
 
+// A day with a few parties of any size, and one shift for each guide.
 pub fn random_day(seed: u64) -> Day {
   var rng = random.new(seed)
   var guides = List<Guide>(), requests = List<Request>()
@@ -94,7 +95,7 @@ pub fn random_day(seed: u64) -> Day {
 }
 
 // A day on which many small parties of two priorities compete, under any mix of shares.
-pub fn contested_day(seed: u64) -> Day {
+fn contested_day(seed: u64) -> Day {
   var rng = random.new(seed)
   x = [10, 25, 50, 70][rng.below(4)]
   y = if rng.below(3) == 0 { 100 - x } else { 5 + 5 * rng.below(5) }
@@ -127,7 +128,7 @@ pub fn respelled(edit rng: random.Rng, name: Str) -> Text {
 pub fn person(name: Str) -> Text { name.replace(zero_width_space, "").lower_ascii() }
 
 // A day whose guides have up to four shifts each, in any order. They may touch, overlap or repeat.
-pub fn day_with_shifts(seed: u64) -> Day {
+fn day_with_shifts(seed: u64) -> Day {
   var rng = random.new(seed + 2_000_000), guides = List<Guide>()
   for i in 0..1 + rng.below(4) {
     var from = time_in(edit rng, 0, 4)
@@ -146,6 +147,22 @@ pub fn day_with_shifts(seed: u64) -> Day {
   rng.shuffle(edit guides)
   Day { ..if seed % 2 == 0 { random_day(seed) } else { contested_day(seed) }, guides }
 }
+
+pub type DayKind = plain | contested | with_shifts
+
+// Returns as many days of each kind, and the same ones on every run.
+pub fn drawn_days(of_each_kind: Size, except: DayKind? = none) -> List<Day> {
+  DayKind.all.filter(kind => kind != except).flat_map(kind => {
+    List.filled_by(of_each_kind, seed => match kind {
+      :plain => random_day(u64(seed))
+      :contested => contested_day(u64(seed))
+      :with_shifts => day_with_shifts(u64(seed))
+    })
+  })
+}
+
+// For drawing changes. No day is drawn from its seed, so the changes don't echo one.
+pub fn rng_for_changes() -> random.Rng { random.new(1_000_000) }
 
 pub fn book_and_cancel(edit rng: random.Rng, edit day: Day) {
   day.requests.retain(_ => rng.below(5) > 0)

@@ -1,12 +1,10 @@
 // Plans drawn days again after drawn changes, and replays each round with the exhaustive search.
 // The rounds are written from README.md, and go by the printed sheets.
-import random
 import ./clock { Time }
 import ./day { Day, Guide, Request }
 import ../hoist { Change, ChangeKind, Direction, Granted, Plan, Sheet }
 import ./drawn {
-  book_and_cancel, change_anything, contested_day, day_with_shifts, person, random_day, respelled,
-  tamper,
+  book_and_cancel, change_anything, drawn_days, person, respelled, rng_for_changes, tamper,
 }
 import ./model { Load, Way, could_carry, free_guides, try_everything }
 import ./report { read_report, report }
@@ -14,10 +12,6 @@ import ./search { check_choice, check_choice_among }
 import ./sheet { check_alternatives, check_everyone_is_back, check_guides, check_limits }
 import ./turns { Seen, replay }
 import ./visit { Grant, Visit }
-
-fn drawn_day(seed: Int) -> Day {
-  if seed % 2 == 0 { random_day(u64(seed)) } else { contested_day(u64(seed)) }
-}
 
 fn line_for(sheet: Sheet, id: Str) -> Granted? { sheet.granted.first_where(line => line.id == id) }
 
@@ -239,9 +233,9 @@ fn expected_changes(day: Day, earlier: Sheet, sheet: Sheet) -> List<Change> {
 test "each round settles whom it should, the rest take turns, and the sheet is safe and lists the changes" {
   set_time_limit(120s)
   var rounds = Rounds {}, seen = Seen {}, kinds = Map<ChangeKind, Int>()
-  for seed in 0..4500 {
-    var rng = random.new(u64(1_000_000 + seed))
-    var day = if seed < 3000 { drawn_day(seed) } else { day_with_shifts(u64(seed)) }
+  var rng = rng_for_changes()
+  var days = drawn_days(of_each_kind: 1500)
+  for edit day in days {
     var earlier = Sheet.new(hoist.plan(day))
     for _ in 0..2 {
       change_anything(edit rng, edit day)
@@ -273,8 +267,11 @@ test "each round settles whom it should, the rest take turns, and the sheet is s
 
 test "new requests and cancellations alone never change another party's visit" {
   set_time_limit(120s)
-  for seed in 0..4000 {
-    var rng = random.new(u64(1_000_000 + seed)), day = drawn_day(seed)
+  var rng = rng_for_changes()
+
+  // With several shifts, the order that they're listed in can change how a guide's name is spelled.
+  var days = drawn_days(of_each_kind: 2000, except: :with_shifts)
+  for edit day in days {
     earlier = Sheet.new(hoist.plan(day))
     book_and_cancel(edit rng, edit day)
     sheet = Sheet.new(hoist.replan(day, earlier))
@@ -294,9 +291,9 @@ fn uses_only_promised_cages(sheet: Sheet, promise: Granted) -> Bool {
 test "when a guide falls ill and parties get smaller, those who still have their guides keep a visit" {
   set_time_limit(120s)
   var smaller = 0
-  for seed in 0..4000 {
-    var rng = random.new(u64(1_000_000 + seed))
-    var day = if seed < 2000 { drawn_day(seed) } else { day_with_shifts(u64(seed)) }
+  var rng = rng_for_changes()
+  var days = drawn_days(of_each_kind: 2000)
+  for edit day in days {
     earlier = Sheet.new(hoist.plan(day))
     ill = person(day.guides[rng.below(day.guides.size)].name)
     day.guides.retain(guide => person(guide.name) != ill)
@@ -315,13 +312,14 @@ test "when a guide falls ill and parties get smaller, those who still have their
     }
   }
 
-  expect smaller > 1000
+  expect smaller > 1500
 }
 
 test "new guides alone change nobody's times, if there are enough of them" {
   set_time_limit(120s)
-  for seed in 0..4000 {
-    var rng = random.new(u64(1_000_000 + seed)), day = drawn_day(seed)
+  var rng = rng_for_changes()
+  var days = drawn_days(of_each_kind: 2000)
+  for edit day in days {
     earlier = Sheet.new(hoist.plan(day))
     book_and_cancel(edit rng, edit day)
     day.guides = List.filled_by(earlier.granted.sum(line => line.guides.size), i => Guide {
@@ -348,9 +346,9 @@ fn changes_in(plan: Plan) -> List<Change>? {
 
 test "retyping ids and guides changes nobody's visit, whatever else has changed" {
   set_time_limit(120s)
-  for seed in 0..2000 {
-    var rng = random.new(u64(1_000_000 + seed))
-    var day = if seed < 1000 { drawn_day(seed) } else { day_with_shifts(u64(seed)) }
+  var rng = rng_for_changes()
+  var days = drawn_days(of_each_kind: 1000)
+  for edit day in days {
     earlier = Sheet.new(hoist.plan(day))
     if rng.below(4) > 0 { change_anything(edit rng, edit day) }
     plan = hoist.replan(day, earlier)
@@ -394,36 +392,33 @@ fn visits_during(sheet: Sheet, name: Str, from: Time, until: Time) -> List<Grant
 
 test "nobody works in a new break, and one that's away from their parties changes no visit" {
   set_time_limit(120s)
-  var harmless = 0, clashing = 0
-  for seed in 0..4000 {
-    var rng = random.new(u64(1_000_000 + seed))
-    for day in [drawn_day(seed), day_with_shifts(u64(seed))] {
-      earlier = Sheet.new(hoist.plan(day))
-      name = person(day.guides[rng.below(day.guides.size)].name)
-      from = Time { minute: rng.below(20) }
-      until = Time { minute: from.minute + 1 + rng.below(3) }
-      var guides = with_break(day.guides, name, from, until)
-      rng.shuffle(edit guides)
+  var rng = rng_for_changes(), harmless = 0, clashing = 0
+  for day in drawn_days(of_each_kind: 4000) {
+    earlier = Sheet.new(hoist.plan(day))
+    name = person(day.guides[rng.below(day.guides.size)].name)
+    from = Time { minute: rng.below(20) }
+    until = Time { minute: from.minute + 1 + rng.below(3) }
+    var guides = with_break(day.guides, name, from, until)
+    rng.shuffle(edit guides)
 
-      sheet = Sheet.new(hoist.replan(Day { ..day, guides }, earlier))
-      expect visits_during(sheet, name, from, until).is_empty()
-      if visits_during(earlier, name, from, until).is_empty() {
-        expect sheet.changes == [] and expected_changes(day, earlier, sheet).is_empty()
-        harmless += Int(earlier.granted.any(line => line.guides.any(each => person(each) == name)))
-      } else {
-        clashing += 1
-      }
+    sheet = Sheet.new(hoist.replan(Day { ..day, guides }, earlier))
+    expect visits_during(sheet, name, from, until).is_empty()
+    if visits_during(earlier, name, from, until).is_empty() {
+      expect sheet.changes == [] and expected_changes(day, earlier, sheet).is_empty()
+      harmless += Int(earlier.granted.any(line => line.guides.any(each => person(each) == name)))
+    } else {
+      clashing += 1
     }
   }
 
-  expect harmless > 1000 and clashing > 1000
+  expect harmless > 1500 and clashing > 1500
 }
 
 test "a party that changes its request to an alternative gets it, and nobody else's visit changes" {
   set_time_limit(120s)
   var taken = 0
-  for seed in 0..3000 {
-    plan = hoist.plan(if seed < 2000 { drawn_day(seed) } else { day_with_shifts(u64(seed)) })
+  for day in drawn_days(of_each_kind: 1000) {
+    plan = hoist.plan(day)
     for offer in plan.refusals.flat_map(refusal => refusal.alternatives) {
       id = offer.request.id
       requests = plan.day.requests.map(each => if each.id == id { offer.request } else { each })

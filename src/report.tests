@@ -2,7 +2,7 @@
 import json
 import random
 import ./changes { ChangeKind }
-import ./drawn { contested_day, random_day }
+import ./drawn { drawn_days }
 import ../hoist
 import ./names { Name }
 import ./samples { at }
@@ -120,12 +120,10 @@ pub fn read_report(text: Str) -> Sheet {
 
 test "the tables and the JSON both say all that the sheet does" {
   set_time_limit(120s)
-  for seed in 0..1000 {
-    for day in [random_day(u64(seed)), contested_day(u64(seed))] {
-      sheet = Sheet.new(hoist.plan(day))
-      expect read_report(report(sheet)) == sheet
-      expect json.decode<Sheet>(sheet.to_json()) == sheet
-    }
+  for day in drawn_days(of_each_kind: 1000) {
+    sheet = Sheet.new(hoist.plan(day))
+    expect read_report(report(sheet)) == sheet
+    expect json.decode<Sheet>(sheet.to_json()) == sheet
   }
 }
 

@@ -1,5 +1,5 @@
 import ./day { Count, Day, Guide, LowerLimit }
-import ./drawn { contested_day, day_with_shifts, person, random_day }
+import ./drawn { drawn_days, person }
 import ../hoist
 import ./model { Way, preferred_ways, try_everything }
 import ./samples { at, guide, party, small_day, small_mine }
@@ -166,12 +166,10 @@ pub fn check_choice_among(
 test "each party gets the best of all the ways to carry it, and the guides who leave first" {
   set_time_limit(120s)
   var had_a_choice = 0
-  for seed in 0..3000 {
-    for day in [random_day(u64(seed)), contested_day(u64(seed)), day_with_shifts(u64(seed))] {
-      grants = hoist.plan(day).grants
-      for turn, grant in grants {
-        if check_choice(day, grants[..turn], grant) > 1 { had_a_choice += 1 }
-      }
+  for day in drawn_days(of_each_kind: 3000) {
+    grants = hoist.plan(day).grants
+    for turn, grant in grants {
+      if check_choice(day, grants[..turn], grant) > 1 { had_a_choice += 1 }
     }
   }
 

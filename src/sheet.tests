@@ -1,5 +1,5 @@
 import ./day { Mine, Request }
-import ./drawn { contested_day, day_with_shifts, person, random_day }
+import ./drawn { drawn_days, person }
 import ../hoist
 import ./model { Load, Way, at_any_time, free_seats, is_within_limits, try_everything }
 import ./report { read_report, report }
@@ -130,17 +130,15 @@ pub fn check_alternatives(plan: Plan, refused: Refused) {
 test "the sheet brings everyone back, within the limits" {
   set_time_limit(120s)
   var offers = 0
-  for seed in 0..2000 {
-    for day in [random_day(u64(seed)), contested_day(u64(seed)), day_with_shifts(u64(seed))] {
-      plan = hoist.plan(day)
-      sheet = read_report(report(Sheet.new(plan)))
-      check_everyone_is_back(day, sheet)
-      check_limits(day, sheet)
-      check_guides(day, sheet)
-      for granted in sheet.granted { check_party(day, sheet, granted) }
-      for refused in sheet.refused { check_alternatives(plan, refused) }
-      offers += sheet.refused.sum(refused => refused.alternatives.size)
-    }
+  for day in drawn_days(of_each_kind: 2000) {
+    plan = hoist.plan(day)
+    sheet = read_report(report(Sheet.new(plan)))
+    check_everyone_is_back(day, sheet)
+    check_limits(day, sheet)
+    check_guides(day, sheet)
+    for granted in sheet.granted { check_party(day, sheet, granted) }
+    for refused in sheet.refused { check_alternatives(plan, refused) }
+    offers += sheet.refused.sum(refused => refused.alternatives.size)
   }
 
   expect offers > 2000

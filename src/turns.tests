@@ -1,5 +1,5 @@
 // Replays plans turn by turn, with the order worked out from README.md and the exhaustive search.
-import ./drawn { contested_day, day_with_shifts, random_day }
+import ./drawn { drawn_days }
 import ../hoist { Plan }
 import ./model { could_carry, try_everything }
 
@@ -58,13 +58,10 @@ pub fn replay(plan: Plan, edit seen: Seen, first_turn: Size = 0) {
 test "each grant goes to the contract that would then have the fewest people for its share" {
   set_time_limit(120s)
   var seen = Seen {}
-  for seed in 0..3000 {
-    replay(hoist.plan(contested_day(u64(seed))), edit seen)
-    replay(hoist.plan(random_day(u64(seed))), edit seen)
-  }
+  for day in drawn_days(of_each_kind: 3000) { replay(hoist.plan(day), edit seen) }
 
   // The days are varied enough to mean something.
-  expect seen.contested > 3000 and seen.stopped_fitting > 2000
+  expect seen.contested > 4500 and seen.stopped_fitting > 3000
   expect seen.tied > 100 and seen.shareless > 500
 }
 
@@ -94,15 +91,13 @@ test "a refusal gives what stopped its most nearly successful time, at its turn"
     :underground_full,
   ]
   var reasons = Set<Reason>()
-  for seed in 0..2000 {
-    for day in [random_day(u64(seed)), contested_day(u64(seed)), day_with_shifts(u64(seed))] {
-      plan = hoist.plan(day)
-      for refusal in plan.refusals {
-        obstacles =
-          try_everything(day, grants_at_turn(plan, refusal.request), refusal.request).obstacles
-        expect nearest_last.last_where(reason => obstacles.has(reason)) == refusal.reason
-        reasons.add(refusal.reason)
-      }
+  for day in drawn_days(of_each_kind: 2000) {
+    plan = hoist.plan(day)
+    for refusal in plan.refusals {
+      obstacles =
+        try_everything(day, grants_at_turn(plan, refusal.request), refusal.request).obstacles
+      expect nearest_last.last_where(reason => obstacles.has(reason)) == refusal.reason
+      reasons.add(refusal.reason)
     }
   }
 
