@@ -1,213 +1,15 @@
-// Plans drawn days again after drawn changes, and replays each round with the exhaustive search.
-// The rounds are written from README.md, and go by the printed sheets.
+// Plans drawn days again after drawn changes, and checks what happens to their promises.
 import ./clock { Time }
-import ./day { Day, Guide, Request }
-import ../hoist { Change, ChangeKind, Direction, Granted, Plan, Sheet }
+import ./day { Day, Guide }
 import ./drawn {
   book_and_cancel, change_anything, drawn_days, person, respelled, rng_for_changes, tamper,
 }
-import ./model { Load, Way, could_carry, free_guides, try_everything }
+import ../hoist { Change, ChangeKind, Granted, Plan, Sheet }
 import ./report { read_report, report }
-import ./search { check_choice, check_choice_among }
+import ./round_replay { Round, has_same_seats, line_for, replay_rounds }
 import ./sheet { check_alternatives, check_everyone_is_back, check_guides, check_limits }
 import ./turns { Seen, replay }
-import ./visit { Grant, Visit }
-
-fn line_for(sheet: Sheet, id: Str) -> Granted? { sheet.granted.first_where(line => line.id == id) }
-
-fn promise_to(earlier: Sheet, request: Request) -> Granted {
-  line_for(earlier, request.id) else panic("the request is promised")
-}
-
-// A party's people in one cage. The guides are in no special order, and all spelled one way.
-data Seats { at: Time, adults: Int, children: Int, guides: List<Text> }
-
-fn seats_of(sheet: Sheet, id: Str, direction: Direction) -> List<Seats> {
-  sheet.trips.filter(trip => trip.direction == direction).filter_map(trip => {
-    riders = try trip.parties.first_where(each => each.id == id)
-    Seats {
-      at: trip.at,
-      adults: riders.adults,
-      children: riders.children,
-      guides: riders.guides.map(name => person(name)).sorted(),
-    }
-  })
-}
-
-fn has_same_seats(a: Sheet, b: Sheet, id: Str) -> Bool {
-  Direction.all.all(direction => seats_of(a, id, direction) == seats_of(b, id, direction))
-}
-
-fn loads_in(cages: [Seats]) -> List<Load> {
-  cages.map(cage => Load {
-    minute: cage.at.minute,
-    people: cage.adults + cage.children + cage.guides.size,
-  })
-}
-
-fn has_whole_party(cages: [Seats], request: Request) -> Bool {
-  cages.all(cage => cage.adults >= 1)
-    and cages.sum(cage => cage.adults) == request.adults
-    and cages.sum(cage => cage.children) == request.children
-}
-
-// The search's ways have just as many guides as the party needs.
-fn still_stands(day: Day, grants: [Grant], request: Request, earlier: Sheet) -> Bool {
-  down = seats_of(earlier, request.id, :down)
-  up = seats_of(earlier, request.id, :up)
-  way = Way { down: loads_in(down), up: loads_in(up) }
-  guides = promise_to(earlier, request).guides.map(name => person(name))
-  free = free_guides(day, grants, way.first_down(), way.last_up() + day.mine.ride_minutes)
-  has_whole_party(down, request)
-    and has_whole_party(up, request)
-    and try_everything(day, grants, request).ways.has(way)
-    and free.count(guide => guides.has(person(day.guides[guide].name))) == guides.size
-    and (guides.is_empty() or down[0].guides.size >= 1 and up[up.size - 1].guides.size >= 1)
-}
-
-fn has_grown(earlier: Sheet, request: Request) -> Bool {
-  promised = seats_of(earlier, request.id, :down).sum(cage => cage.adults + cage.children)
-  request.adults + request.children > promised
-}
-
-fn fit_in(loads: [Load], promised: [Seats]) -> Bool {
-  loads.all(
-    load => loads_in(promised)
-      .any(cage => cage.minute == load.minute and load.people <= cage.people)
-  )
-}
-
-fn ways_in_promised_cages(
-  day: Day,
-  grants: [Grant],
-  request: Request,
-  earlier: Sheet,
-  only_own_guides: Bool,
-) -> List<Way> {
-  if has_grown(earlier, request) { return [] }
-  down = seats_of(earlier, request.id, :down)
-  up = seats_of(earlier, request.id, :up)
-  own = promise_to(earlier, request).guides.map(name => person(name))
-  try_everything(day, grants, request).ways.filter(way => {
-    needed = way.down.sum(load => load.people) - request.adults - request.children
-    free = free_guides(day, grants, way.first_down(), way.last_up() + day.mine.ride_minutes)
-    fit_in(way.down, down)
-      and fit_in(way.up, up)
-      and (not only_own_guides
-        or free.count(guide => own.has(person(day.guides[guide].name))) >= needed)
-  })
-}
-
-fn narrowed_to(promise: Granted, request: Request) -> Request? {
-  down = promise.times.down
-  shared = List.filled_by(drawn.minutes, minute => minute).filter(minute => {
-    request.earliest.minute <= minute <= request.latest.minute
-      and down[0].minute <= minute <= down[down.size - 1].minute
-  })
-
-  is_hurried = request.back_by is some(time) and time.minute < promise.times.back.minute
-  Request {
-    ..request,
-    earliest: Time { minute: try shared.first() },
-    latest: Time { minute: try shared.last() },
-    back_by: if is_hurried { request.back_by } else { promise.times.back },
-  }
-}
-
-// How many requests each round granted, and how many the last one refused.
-data Rounds {
-  kept: Int = 0,
-  own_guides: Int = 0,
-  any_guides: Int = 0,
-  on_time: Int = 0,
-  elsewhere: Int = 0,
-  refused: Int = 0,
-}
-
-// Returns how many grants the rounds made.
-fn replay_rounds(plan: Plan, earlier: Sheet, edit rounds: Rounds) -> Size {
-  day = plan.day
-  promised = day.requests.filter(request => line_for(earlier, request.id) is not none)
-  in_order = promised.sorted_by(request => (has_grown(earlier, request), -request.priority))
-
-  var turn = 0, unsettled = List<Request>(), last = List<Request>(), refused = 0
-  for request in in_order {
-    if not still_stands(day, plan.grants[..turn], request, earlier) {
-      unsettled.push(request)
-      continue
-    }
-
-    expect plan.grants[turn].request == request
-      and has_same_seats(Sheet.new(plan), earlier, request.id)
-    visit = plan.grants[turn].visit
-    free = free_guides(day, plan.grants[..turn], visit.start(), visit.end(day.mine))
-    expect visit.guides.all(shift => free.has(shift))
-    turn += 1
-    rounds.kept += 1
-  }
-
-  for only_own_guides in [true, false] {
-    for request in replace(edit unsettled, []) {
-      so_far = plan.grants[..turn]
-      ways = ways_in_promised_cages(day, so_far, request, earlier, only_own_guides)
-      if ways.is_empty() {
-        unsettled.push(request)
-        continue
-      }
-
-      expect plan.grants[turn].request == request
-      _ = check_choice_among(
-        ways,
-        day,
-        so_far,
-        plan.grants[turn],
-        promise_to(earlier, request).guides,
-      )
-      turn += 1
-      if only_own_guides { rounds.own_guides += 1 } else { rounds.any_guides += 1 }
-    }
-  }
-
-  for request in unsettled {
-    promise = promise_to(earlier, request)
-    if narrowed_to(promise, request) is some(narrowed)
-        and could_carry(day, plan.grants[..turn], narrowed) {
-      expect plan.grants[turn].request == request
-      _ = check_choice(
-        day,
-        plan.grants[..turn],
-        Grant { ..plan.grants[turn], request: narrowed },
-        promise.guides,
-      )
-      turn += 1
-      rounds.on_time += 1
-    } else {
-      last.push(request)
-    }
-  }
-
-  for request in last {
-    search = try_everything(day, plan.grants[..turn], request)
-    if search.ways.is_empty() {
-      expect plan.refusals[refused].request == request
-      expect search.obstacles.keys().max_by(reason => Int(reason)) == plan.refusals[refused].reason
-      refused += 1
-    } else {
-      expect plan.grants[turn].request == request
-      _ = check_choice(
-        day,
-        plan.grants[..turn],
-        plan.grants[turn],
-        promise_to(earlier, request).guides,
-      )
-      turn += 1
-      rounds.elsewhere += 1
-    }
-  }
-
-  rounds.refused += refused
-  turn
-}
+import ./visit { Visit }
 
 fn expected_changes(day: Day, earlier: Sheet, sheet: Sheet) -> List<Change> {
   var ids: List<Text> = day.requests.map(request => request.id)
@@ -232,7 +34,7 @@ fn expected_changes(day: Day, earlier: Sheet, sheet: Sheet) -> List<Change> {
 
 test "each round settles whom it should, the rest take turns, and the sheet is safe and lists the changes" {
   set_time_limit(120s)
-  var rounds = Rounds {}, seen = Seen {}, kinds = Map<ChangeKind, Int>()
+  var granted_in = Map<Round, Int>(), seen = Seen {}, kinds = Map<ChangeKind, Int>()
   var rng = rng_for_changes()
   var days = drawn_days(of_each_kind: 1500)
   for edit day in days {
@@ -241,7 +43,7 @@ test "each round settles whom it should, the rest take turns, and the sheet is s
       change_anything(edit rng, edit day)
       if rng.below(4) == 0 { tamper(edit rng, edit earlier) }
       plan = hoist.replan(day, Sheet.from_json(earlier.to_json()))
-      replay(plan, edit seen, first_turn: replay_rounds(plan, earlier, edit rounds))
+      replay(plan, edit seen, first_turn: replay_rounds(plan, earlier, edit granted_in))
 
       sheet = read_report(report(Sheet.new(plan)))
       check_everyone_is_back(day, sheet)
@@ -256,12 +58,7 @@ test "each round settles whom it should, the rest take turns, and the sheet is s
   }
 
   // The days are varied enough to mean something.
-  expect rounds.kept > 3000
-    and rounds.own_guides > 300
-    and rounds.any_guides > 300
-    and rounds.on_time > 300
-    and rounds.elsewhere > 300
-    and rounds.refused > 300
+  expect granted_in[:as_it_stands] > 3000 and Round.all.all(round => granted_in[round] > 300)
   expect seen.contested > 300 and ChangeKind.all.all(kind => kinds[kind] > 300)
 }
 

@@ -119,23 +119,13 @@ fn unshared_cages(way: Way, grants: [Grant]) -> Int {
   way.down.count(load => not down.has(load.minute)) + way.up.count(load => not up.has(load.minute))
 }
 
-// Returns how many ways the grant was chosen from.
-pub fn check_choice(day: Day, earlier: [Grant], grant: Grant, preferred: [Text] = []) -> Size {
-  check_choice_among(
-    try_everything(day, earlier, grant.request).ways,
-    day,
-    earlier,
-    grant,
-    preferred,
-  )
-}
-
-pub fn check_choice_among(
+// Checks that the grant is the best of the allowed ways, and returns how many it was chosen from.
+pub fn check_choice(
   allowed: [Way],
   day: Day,
   earlier: [Grant],
   grant: Grant,
-  preferred: [Text],
+  preferred: [Text] = [],
 ) -> Size {
   ways = preferred_ways(allowed)
   best = ways.min_by(
@@ -169,7 +159,8 @@ test "each party gets the best of all the ways to carry it, and the guides who l
   for day in drawn_days(of_each_kind: 3000) {
     grants = hoist.plan(day).grants
     for turn, grant in grants {
-      if check_choice(day, grants[..turn], grant) > 1 { had_a_choice += 1 }
+      ways = try_everything(day, grants[..turn], grant.request).ways
+      if check_choice(ways, day, grants[..turn], grant) > 1 { had_a_choice += 1 }
     }
   }
 
