@@ -7,7 +7,7 @@ import ./src/alternatives { alternatives, differs_only_in_times }
 import ./src/changes { list_changes }
 import ./src/clock
 import ./src/day
-import ./src/fairness { adds_up, are_in_turn, is_rightly_refused }
+import ./src/fairness { is_valid_day, are_in_turn, is_rightly_refused }
 import ./src/keeping { are_honored, lists_what_differs, was_granted }
 import ./src/ledger { Ledger, admits_whatever_is_safe, keeps_within_limits, stays_safe }
 import ./src/names
@@ -77,7 +77,7 @@ pub type Plan {
   pub readonly refusals: List<Refusal>,
   pub readonly changes: List<Change>? = none,  // Only for a day that was planned again.
 }
-  claim adds_up(@day)
+  claim is_valid_day(@day)
   claim is_safe(@day, @grants)
   // No guide is given a party during a break.
   claim every grant in @grants { takes_nobodys_break(@day, grant.visit) }
@@ -129,7 +129,7 @@ spec fn is_offered_any_room(day: Day, grants: [Grant], refusal: Refusal) -> Bool
   }
 }
 
-fn with_alternatives(ledger: Ledger, refused: turns.Refused) -> Refusal {
+fn with_alternatives(ledger: Ledger, refused: turns.RefusedRequest) -> Refusal {
   claim is_offered_any_room(ledger.day, ledger.grants, result)
   claim every grant in result.alternatives { is_safe(ledger.day, ledger.grants + [grant]) }
 
@@ -148,7 +148,7 @@ fn with_alternatives(ledger: Ledger, refused: turns.Refused) -> Refusal {
 }
 
 fn plan_keeping(day: Day, take promises: Promises) -> Plan {
-  proved require adds_up(day)
+  proved require is_valid_day(day)
   claim result.day == day and result.promises == old promises and result.changes is none
 
   var ledger = Ledger.new(day)
@@ -170,11 +170,11 @@ fn plan_keeping(day: Day, take promises: Promises) -> Plan {
   Plan { day, promises, grants: ledger.grants, refusals }
 }
 
-// Fails with a DayError if the day's names or shares don't add up, if a crew has children, or if a
-// lower limit or a hold is written for the wrong morning.
+// Fails with a DayError if the day repeats an id or a contract, names an unknown contract, or has
+// shares over 100%, a crew with children, or a lower limit or a hold on the wrong morning.
 pub fn plan(day: Day) -> Plan fails DayError {
   claim terminates
-  claim succeeds == adds_up(day)
+  claim succeeds == is_valid_day(day)
   claim if succeeds {
     result.day == day and result.promises.is_empty() and result.changes is none
   }
@@ -187,7 +187,7 @@ pub fn plan(day: Day) -> Plan fails DayError {
 // also fails, with a PlanError, if that sheet grants an id twice or disagrees with itself.
 pub fn replan(day: Day, earlier: Sheet) -> Plan fails DayError | PlanError {
   claim terminates
-  claim (fails DayError) == not adds_up(day)
+  claim (fails DayError) == not is_valid_day(day)
   claim if succeeds { result.day == day and result.changes is not none }
 
   // Nobody loses a promise, or gains one, by how their id is typed.

@@ -24,7 +24,7 @@ test "a day with no requests or no trips has an empty plan" {
   expect plan(closed).grants.is_empty() and plan(closed).refusals.size == 1
 }
 
-test "a day that doesn't add up isn't planned" {
+test "a day with a mistake isn't planned" {
   expect granted([rival("a", 1, "x")]) fails :unknown_contract("a", "x")
 }
 

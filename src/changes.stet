@@ -2,7 +2,7 @@
 import json { Json }
 import ./clock { Time }
 import ./day { Day }
-import ./fairness { adds_up }
+import ./fairness { is_valid_day }
 import ./keeping { change_for, is_true_row }
 import ./names { as_read }
 import ./promises { Promise, Promises, Ride }
@@ -16,7 +16,7 @@ pub data Change { id: Text, change: ChangeKind, was: Times? }
 
 pub Change is Json { writes_null = true }
 
-fn times_of(promise: Promise) -> Times {
+fn promised_times(promise: Promise) -> Times {
   Times {
     down: promise.down.parts.map(part => part.at),
     up: promise.up.parts.map(part => part.at),
@@ -24,7 +24,7 @@ fn times_of(promise: Promise) -> Times {
   }
 }
 
-fn ride_of(day: Day, leg: Leg, guides: [Size]) -> Ride {
+fn planned_ride(day: Day, leg: Leg, guides: [Size]) -> Ride {
   claim every ride: Ride { (result == ride) == keeping.is_ride(day, leg, guides, ride) }
 
   Ride { parts: leg.parts, guides: guides.map(guide => as_read(day.guides[guide].name)) }
@@ -39,12 +39,13 @@ fn promise_of(day: Day, visit: Visit) -> Promise {
   }
 
   claim every promise: Promise {
-    (times_of(result) == times_of(promise)) == keeping.has_promised_times(day.mine, visit, promise)
+    (promised_times(result) == promised_times(promise))
+      == keeping.has_promised_times(day.mine, visit, promise)
   }
 
   Promise {
-    down: ride_of(day, visit.down, visit.guides),
-    up: ride_of(day, visit.up, visit.guides_up),
+    down: planned_ride(day, visit.down, visit.guides),
+    up: planned_ride(day, visit.up, visit.guides_up),
     back: Time { minute: visit.end(day.mine) },
   }
 }
@@ -55,13 +56,13 @@ fn kind_of_change(before: Promise?, now: Promise?) -> ChangeKind? {
   if before == now { return none }
   promised = before else return :added
   granted = now else return :dropped
-  if times_of(promised) == times_of(granted) { :revised } else { :moved }
+  if promised_times(promised) == promised_times(granted) { :revised } else { :moved }
 }
 
 // Returns the day's parties in its order, and then the cancelled ones in the order of their
 // promises.
 pub fn list_changes(day: Day, promises: Promises, grants: [Grant]) -> List<Change> {
-  proved require adds_up(day) and grants.all_distinct(grant => grant.request.id)
+  proved require is_valid_day(day) and grants.all_distinct(grant => grant.request.id)
   proved require every grant in grants { day.requests.has(grant.request) }
   claim keeping.lists_what_differs(day, promises, grants, result)
 
@@ -84,7 +85,11 @@ pub fn list_changes(day: Day, promises: Promises, grants: [Grant]) -> List<Chang
     now = visits.get(request.id).map(visit => promise_of(day, visit))
     prove kind_of_change(before, now) == change_for(day, promises, grants, request.id)
     change = kind_of_change(before, now) else continue
-    changes.push(Change { id: request.id, change, was: before.map(promise => times_of(promise)) })
+    changes.push(Change {
+      id: request.id,
+      change,
+      was: before.map(promise => promised_times(promise)),
+    })
   }
 
   ids = Set.of(day.requests.map(request => request.id))
@@ -98,7 +103,7 @@ pub fn list_changes(day: Day, promises: Promises, grants: [Grant]) -> List<Chang
     }
 
     if not ids.has(id) {
-      changes.push(Change { id, change: :cancelled, was: times_of(promise) })
+      changes.push(Change { id, change: :cancelled, was: promised_times(promise) })
     }
   }
 

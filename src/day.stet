@@ -116,7 +116,7 @@ pub fn Mine.limit_at(self, minute: Int) -> Count {
   limit
 }
 
-// A mistake in how the parts of a Day refer to each other.
+// A mistake that rejects a day whose fields all have values of the right types.
 pub type DayError =
   | repeated_contract(Text)
   | repeated_request(Text)
@@ -167,7 +167,7 @@ fn Mine.check_morning(self, list: Str, from: Time, until: Time) fails DayError {
 pub fn Day.contracted_percent(self) -> Int { @contracts.sum(contract => contract.percent) }
 
 pub fn Day.validate(self) fails DayError {
-  claim succeeds == fairness.adds_up(self)
+  claim succeeds == fairness.is_valid_day(self)
 
   if first_repeat(@contracts.map(contract => contract.name)) is some(name) {
     fail DayError.repeated_contract(name)

@@ -18,7 +18,7 @@ spec fn is_on_wrong_morning(mine: Mine, from: Time, until: Time) -> Bool {
 }
 
 // The days that have to be planned. Any other is rejected.
-pub spec fn adds_up(day: Day) -> Bool {
+pub spec fn is_valid_day(day: Day) -> Bool {
   claim if result { day.requests.all_distinct(request => request.id) }
 
   day.contracts.all_distinct(contract => as_read(contract.name))

@@ -4,6 +4,10 @@ import unicode
 
 pub type Name = Text where not as_read(it).is_empty(), "can't be blank"
 
+// A name is compared as the tables print it. They leave out the marks U+200E, U+200F and U+061C,
+// which are unsafe to print, and so would otherwise count as gaps.
+fn as_printed(name: Str) -> Text { unicode.format_table([[name]], []) }
+
 // The tables print a control character as U+FFFD, so one can't be told from another.
 fn is_gap(c: Char) -> Bool { c.is_space() or c.is_unsafe_to_print() or c == '\u{fffd}' }
 
@@ -21,7 +25,7 @@ pub fn as_read(name: Str) -> Text {
   claim terminates
 
   var visible = ""
-  for c in unicode.format_table([[name]], []).chars {
+  for c in as_printed(name).chars {
     if is_gap(c) {
       visible.push(' ')
     } else if not unicode.is_default_ignorable(c) {

@@ -52,7 +52,7 @@ fn boardings_by_party(sheet: Sheet) -> Map<Text, List<Boarding>> {
 }
 
 // Fails unless the trips have the times and the guides that the party's grant has.
-fn ride_of(granted: sheet.Granted, boardings: [Boarding], direction: Direction) -> Ride {
+fn promised_ride(granted: sheet.Granted, boardings: [Boarding], direction: Direction) -> Ride {
   cages = boardings.filter(boarding => boarding.direction == direction)
   times = if direction is :down { granted.times.down } else { granted.times.up }
   if cages.map(cage => cage.at) != times { fail PlanError.cages_disagree(granted.id) }
@@ -94,8 +94,8 @@ pub fn promises_in(earlier: Sheet, day: Day) -> Promises fails PlanError {
     own = boardings.swap_remove(granted.id) else fail PlanError.cages_disagree(granted.id)
     id = spellings.get(as_read(granted.id)) else granted.id
     promises[id] = Promise {
-      down: ride_of(granted, own, :down),
-      up: ride_of(granted, own, :up),
+      down: promised_ride(granted, own, :down),
+      up: promised_ride(granted, own, :up),
       back: granted.times.back,
     }
   }

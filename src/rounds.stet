@@ -1,7 +1,7 @@
 // Settles the promised requests, in five rounds, before any other request has its turn.
 import ./clock { Time }
 import ./day { Day, Request, Timetable }
-import ./fairness { adds_up, could_add }
+import ./fairness { is_valid_day, could_add }
 import ./keeping { are_honored, could_keep, goes_before, is_honored, is_ride, round_for }
 import ./ledger { Ledger, admits_whatever_is_safe, is_full_by_the_rules }
 import ./names { as_read }
@@ -9,7 +9,7 @@ import ./promises { Promise, Promises, Ride }
 import ./safety
 import ./search { Terms }
 import ./split { Cage }
-import ./turns { Refused, answers, are_justified }
+import ./turns { RefusedRequest, answers, are_justified }
 import ./vetting { can_book }
 import ./visit { Grant, Leg, Visit }
 
@@ -35,7 +35,7 @@ fn has_grown(promises: Promises, request: Request) -> Bool {
 
 // Returns the promised requests, in the order that each round takes them.
 fn promised_requests(day: Day, promises: Promises) -> List<Request> {
-  proved require adds_up(day)
+  proved require is_valid_day(day)
   claim are_accounted(day, promises, [], [], result) and are_in_order(day, promises, result)
 
   var requests = day.requests.filter(request => promises.has(request.id))
@@ -366,13 +366,13 @@ fn move_or_refuse(
   promises: Promises,
   roster: Roster,
   waiting: [Request],
-) -> List<Refused> {
+) -> List<RefusedRequest> {
   proved require are_accounted(ledger.day, promises, ledger.grants, [], waiting)
   claim ledger.day == old ledger.day and (old ledger.grants).is_prefix_of(ledger.grants)
   claim are_accounted(ledger.day, promises, ledger.grants, result.map(each => each.request), [])
   claim every each in result { not could_add(ledger.day, ledger.grants, each.request) }
 
-  var refused = List<Refused>()
+  var refused = List<RefusedRequest>()
   for i, request in waiting {
     invariant are_accounted(
       ledger.day,
@@ -386,7 +386,7 @@ fn move_or_refuse(
     proof is_full_by_the_rules(ledger, request)
     terms = Terms { preferred: promised_guides(roster, promises[request.id]) }
     visit = search.best_visit(ledger, request, terms) catch reason {
-      refused.push(Refused { request, reason })
+      refused.push(RefusedRequest { request, reason })
       continue
     }
 
@@ -403,8 +403,8 @@ fn move_or_refuse(
 }
 
 // Grants or refuses each promised request, and returns the refused ones.
-pub fn settle(edit ledger: Ledger, promises: Promises) -> List<Refused> {
-  proved require adds_up(ledger.day) and ledger.grants.is_empty()
+pub fn settle(edit ledger: Ledger, promises: Promises) -> List<RefusedRequest> {
+  proved require is_valid_day(ledger.day) and ledger.grants.is_empty()
   claim ledger.day == old ledger.day
   claim every round in 1..=3 { are_honored(ledger.day, promises, ledger.grants, round) }
   claim are_justified(ledger.day, promises, ledger.grants, result)

@@ -40,7 +40,7 @@ pub data Sheet {
 
 pub Sheet is Json
 
-fn times_of(day: Day, grant: Grant) -> Times {
+fn planned_times(day: Day, grant: Grant) -> Times {
   Times {
     down: grant.visit.down.parts.map(part => part.at),
     up: grant.visit.up.parts.map(part => part.at),
@@ -160,7 +160,7 @@ pub fn Sheet.new(plan: Plan) -> Sheet {
 
   var granted = plan.grants.map(grant => Granted {
     id: grant.request.id,
-    times: times_of(plan.day, grant),
+    times: planned_times(plan.day, grant),
     guides: guide_names(plan.day, grant.visit.guides),
   })
 
@@ -169,7 +169,7 @@ pub fn Sheet.new(plan: Plan) -> Sheet {
   refused = plan.refusals.map(refusal => Refused {
     id: refusal.request.id,
     reason: refusal.reason,
-    alternatives: refusal.alternatives.map(grant => times_of(plan.day, grant)),
+    alternatives: refusal.alternatives.map(grant => planned_times(plan.day, grant)),
   })
 
   Sheet { trips: trips_of(plan), granted, refused, changes: plan.changes }

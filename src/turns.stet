@@ -2,7 +2,7 @@
 // by contracted share.
 import ./day { Day, Request }
 import ./fairness {
-  adds_up, are_in_turn, could_add, is_bidding, is_due, is_rightly_refused, share_used,
+  is_valid_day, are_in_turn, could_add, is_bidding, is_due, is_rightly_refused, share_used,
 }
 import ./ledger { Ledger, is_full_by_the_rules }
 import ./promises { Promises }
@@ -37,7 +37,7 @@ fn Bid.goes_before(self, other: Bid) -> Bool {
 // Requests without a contract have the last queue, and the share that the contracts leave. Promised
 // requests are in none, but those that were granted count towards their share.
 fn queues_for(day: Day, promises: Promises, grants: [Grant], positions: [Size]) -> List<Queue> {
-  proved require adds_up(day)
+  proved require is_valid_day(day)
   proved require positions.size > 0 and is_group(day, positions, priority_at(day, positions[0]))
   claim are_queues(result, day, priority_at(day, positions[0]))
   claim every queue in result { queue.is_up_to_date(day, grants) }
@@ -98,9 +98,9 @@ fn people_granted(grants: [Grant], request: Request) -> Int {
   })
 }
 
-pub data Refused { request: Request, reason: Reason }
+pub data RefusedRequest { request: Request, reason: Reason }
 
-pub spec fn answers(grants: [Grant], refused: [Refused], request: Request) -> Int {
+pub spec fn answers(grants: [Grant], refused: [RefusedRequest], request: Request) -> Int {
   grants.count(grant => grant.request == request) + refused.count(each => each.request == request)
 }
 
@@ -110,7 +110,7 @@ pub spec fn are_justified(
   day: Day,
   promises: Promises,
   grants: [Grant],
-  refused: [Refused],
+  refused: [RefusedRequest],
 ) -> Bool {
   are_in_turn(day, promises, grants)
     and grants.all(grant => day.requests.has(grant.request))
@@ -130,8 +130,8 @@ fn fits(ledger: Ledger, request: Request) -> Bool {
 
 // Refuses requests until the first one left is one that fits. Doing that before the contracts are
 // compared keeps a hopeless request from costing its contract a turn.
-fn Queue.refuse_hopeless(edit self, ledger: Ledger, edit refused: List<Refused>) {
-  proved require adds_up(ledger.day) and is_ascending(@waiting.items())
+fn Queue.refuse_hopeless(edit self, ledger: Ledger, edit refused: List<RefusedRequest>) {
+  proved require is_valid_day(ledger.day) and is_ascending(@waiting.items())
   proved require every position in @waiting.items() { position < ledger.day.requests.size }
   proved require @remembers_its_first(ledger.day)
   spec before = (old @waiting).items()
@@ -166,7 +166,7 @@ fn Queue.refuse_hopeless(edit self, ledger: Ledger, edit refused: List<Refused>)
     request = ledger.day.requests[position]
     proof is_full_by_the_rules(ledger, request)
     visit = search.best_visit(ledger, request) catch reason {
-      refused.push(Refused { request, reason })
+      refused.push(RefusedRequest { request, reason })
       @drop_first()
       continue
     }
@@ -207,10 +207,12 @@ fn share_among(
   edit ledger: Ledger,
   promises: Promises,
   equals: [Size],
-  edit refused: List<Refused>,
+  edit refused: List<RefusedRequest>,
 ) {
   spec priority = priority_at((old ledger).day, equals.first() else 0)
-  proved require adds_up(ledger.day) and equals.size > 0 and is_group(ledger.day, equals, priority)
+  proved require is_valid_day(ledger.day)
+    and equals.size > 0
+    and is_group(ledger.day, equals, priority)
   proved require are_justified(ledger.day, promises, ledger.grants, refused)
   proved require every grant in ledger.grants {
     promises.has(grant.request.id) or grant.request.priority > priority
@@ -320,8 +322,9 @@ fn by_priority(day: Day) -> List<List<Size>> {
 }
 
 // Grants or refuses each of the day's requests that wasn't promised.
-pub fn share_out(edit ledger: Ledger, promises: Promises, edit refused: List<Refused>) {
-  proved require adds_up(ledger.day) and are_justified(ledger.day, promises, ledger.grants, refused)
+pub fn share_out(edit ledger: Ledger, promises: Promises, edit refused: List<RefusedRequest>) {
+  proved require is_valid_day(ledger.day)
+    and are_justified(ledger.day, promises, ledger.grants, refused)
   proved require every grant in ledger.grants { promises.has(grant.request.id) }
   proved require every request in ledger.day.requests {
     answers(ledger.grants, refused, request) == Int(promises.has(request.id))

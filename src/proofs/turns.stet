@@ -78,7 +78,7 @@ spec fn are_answered(
   day: Day,
   promises: Promises,
   grants: [Grant],
-  refused: [Refused],
+  refused: [RefusedRequest],
   queues: [Queue],
   priority: Int,
 ) -> Bool {
@@ -179,7 +179,7 @@ spec fn Bid.is_unbeaten(self, day: Day, queues: [Queue]) -> Bool {
 }
 
 proof fn holders_are_contracts(day: Day, a: Size, b: Size) {
-  require adds_up(day) and a < day.requests.size and b < day.requests.size
+  require is_valid_day(day) and a < day.requests.size and b < day.requests.size
   claim (holder_of(day, day.requests[a]) == holder_of(day, day.requests[b]))
     == (day.requests[a].contract == day.requests[b].contract)
   claim percent_of(day, holder_of(day, day.requests[a])) == fairness.share_of(day, day.requests[a])
@@ -189,14 +189,14 @@ proof fn holders_are_contracts(day: Day, a: Size, b: Size) {
 proof fn firsts_are_bidding(
   ledger: Ledger,
   promises: Promises,
-  refused: [Refused],
+  refused: [RefusedRequest],
   queues: [Queue],
   priority: Int,
   position: Size,
 ) {
   spec day = ledger.day
 
-  require adds_up(day)
+  require is_valid_day(day)
     and are_queues(queues, day, priority)
     and queues.all(queue => queue.first_fits(ledger))
   require are_justified(day, promises, ledger.grants, refused)
@@ -210,14 +210,14 @@ proof fn firsts_are_bidding(
 proof fn winner_is_due(
   ledger: Ledger,
   promises: Promises,
-  refused: [Refused],
+  refused: [RefusedRequest],
   queues: [Queue],
   priority: Int,
   bid: Bid,
 ) {
   spec day = ledger.day
 
-  require adds_up(day) and are_queues(queues, day, priority)
+  require is_valid_day(day) and are_queues(queues, day, priority)
   require queues.all(queue => queue.first_fits(ledger) and queue.is_up_to_date(day, ledger.grants))
   require are_justified(day, promises, ledger.grants, refused)
     and are_answered(day, promises, ledger.grants, refused, queues, priority)
@@ -246,7 +246,7 @@ proof fn stay_justified(
   day: Day,
   promises: Promises,
   grants: [Grant],
-  refused: [Refused],
+  refused: [RefusedRequest],
   grant: Grant,
 ) {
   require are_justified(day, promises, grants, refused)
@@ -271,7 +271,7 @@ proof fn only_winner_uses_share(
   bid: Bid,
   visit: Visit,
 ) {
-  require adds_up(day) and are_queues(queues, day, priority) and bid.is_from(day, queues)
+  require is_valid_day(day) and are_queues(queues, day, priority) and bid.is_from(day, queues)
   require queues.all(queue => queue.is_up_to_date(day, grants))
 
   spec grant = Grant { request: day.requests[bid.position], visit }
