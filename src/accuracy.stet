@@ -17,8 +17,8 @@ pub spec fn leg_of(grant: Grant, direction: Direction) -> Leg {
 
 // The party's guides in the order that they board.
 pub spec fn boarding_order(day: Day, grant: Grant, direction: Direction) -> [Text] {
-  guides = if direction is :down { grant.visit.guides } else { grant.visit.guides_up }
-  guides.map(guide => if guide < day.guides.size { day.guides[guide].name } else { "" })
+  shifts = if direction is :down { grant.visit.guides } else { grant.visit.guides_up }
+  shifts.map(shift => if shift < day.guides.size { day.guides[shift].name } else { "" })
 }
 
 // The entry has the party's part on this trip, and the guides who board after those in earlier

@@ -24,10 +24,10 @@ fn promised_times(promise: Promise) -> Times {
   }
 }
 
-fn planned_ride(day: Day, leg: Leg, guides: [Size]) -> Ride {
-  claim every ride: Ride { (result == ride) == keeping.is_ride(day, leg, guides, ride) }
+fn planned_ride(day: Day, leg: Leg, shifts: [Size]) -> Ride {
+  claim every ride: Ride { (result == ride) == keeping.is_ride(day, leg, shifts, ride) }
 
-  Ride { parts: leg.parts, guides: guides.map(guide => as_read(day.guides[guide].name)) }
+  Ride { parts: leg.parts, guides: shifts.map(shift => as_read(day.guides[shift].name)) }
 }
 
 // What the party is now told.

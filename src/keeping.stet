@@ -17,9 +17,9 @@ pub spec fn was_granted(earlier: Sheet, id: Text) -> Bool {
 }
 
 // The leg has the ride's cages, with the same adults, children and named guides in each.
-pub spec fn is_ride(day: Day, leg: Leg, guides: [Size], ride: Ride) -> Bool {
-  leg.parts == ride.parts and guides.size == ride.guides.size and every i, guide in guides {
-    guide < day.guides.size and as_read(day.guides[guide].name) == ride.guides[i]
+pub spec fn is_ride(day: Day, leg: Leg, shifts: [Size], ride: Ride) -> Bool {
+  leg.parts == ride.parts and shifts.size == ride.guides.size and every i, shift in shifts {
+    shift < day.guides.size and as_read(day.guides[shift].name) == ride.guides[i]
   }
 }
 

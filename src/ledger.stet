@@ -3,7 +3,7 @@
 import ./clock { Time, timeline_minutes }
 import ./day { Day, Mine, Request }
 import ./fairness { could_add }
-import ./names { as_read }
+import ./roster { Roster }
 import ./safety {
   are_compatible, departed_by, guide_of, is_guided, is_round_trip, riders_on, underground,
 }
@@ -15,13 +15,12 @@ pub type Ledger {
   pub readonly grants: List<Grant>,
   pub readonly descents: List<Cage>,
   pub readonly ascents: List<Cage>,
-  // Who works each of the day's shifts, as a number, since names are slow to compare.
-  pub readonly people: List<Size>,
+  pub readonly roster: Roster,
   room: List<Int>,  // How many more people may be underground, in each minute.
   // Each grant's start and end, which are quicker to scan than the grants.
   spans: List<(Int, Int)>,
 }
-  claim are_people_of(@people, @day)
+  claim @roster.is_for(@day)
   claim @spans.size == @grants.size and every i, grant in @grants {
     @spans[i] == (grant.visit.start(), grant.visit.end(@day.mine))
   }
@@ -42,15 +41,6 @@ pub type Ledger {
   claim safety.everyone_returns(@day.mine, @grants)
   claim safety.everyone_is_on_time(@day.mine, @grants)
   claim safety.every_party_is_guided(@day, @grants)
-
-// Two shifts have the same number just if they're the same guide's.
-spec fn are_people_of(people: [Size], day: Day) -> Bool {
-  people.size == day.guides.size and every shift, person in people {
-    person < people.size and every other in 0..people.size {
-      (people[other] == person) == (guide_of(day, other) == guide_of(day, shift))
-    }
-  }
-}
 
 pub spec fn follows(cages: [Cage], timetable: [Time]) -> Bool {
   cages.size == timetable.size and every trip, cage in cages { cage.at == timetable[trip] }
@@ -80,16 +70,6 @@ pub spec fn Ledger.is_full_for(self, request: Request) -> Bool {
   every visit: Visit { not @admits(request, visit) }
 }
 
-// A guide's number is the position of their last shift in the list.
-fn people_of(day: Day) -> List<Size> {
-  claim are_people_of(result, day)
-
-  names = day.guides.map(guide => as_read(guide.name))
-  var numbers = Map<Text, Size>()
-  for position, name in names { numbers[name] = position }
-  names.map(name => numbers[name])
-}
-
 pub fn Ledger.new(day: Day) -> Ledger {
   claim result.day == day and result.grants.is_empty()
 
@@ -98,7 +78,7 @@ pub fn Ledger.new(day: Day) -> Ledger {
     grants: [],
     descents: day.mine.descents.map(at => Cage { at, free: day.mine.assignable_seats(at) }),
     ascents: day.mine.ascents.map(at => Cage { at, free: day.mine.assignable_seats(at) }),
-    people: people_of(day),
+    roster: Roster.new(day),
     room: List.filled_by(timeline_minutes, minute => Int(day.mine.limit_at(minute))),
     spans: [],
   }
@@ -194,14 +174,14 @@ pub fn Ledger.has_room_for(self, request: Request, visit: Visit) -> Bool {
   true
 }
 
-// Marks the people who work these shifts.
-fn mark(edit is_busy: List<Bool>, people: [Size], shifts: [Size]) {
+// Marks the numbers of the guides who work these shifts.
+fn mark(edit is_busy: List<Bool>, numbers: [Size], shifts: [Size]) {
   claim is_busy.size == old is_busy.size
-  claim every person, busy in is_busy {
-    busy == ((old is_busy)[person] or shifts.any(shift => people.get(shift) == person))
+  claim every number, busy in is_busy {
+    busy == ((old is_busy)[number] or shifts.any(shift => numbers.get(shift) == number))
   }
 
-  for shift in shifts { is_busy[people[shift]] = true }
+  for shift in shifts { is_busy[numbers[shift]] = true }
 }
 
 // The shift lasts from `start` to `end`, and its guide has no party then, in any of their shifts.
@@ -225,22 +205,23 @@ pub spec fn Ledger.are_free(self, shifts: [Size], start: Int, end: Int) -> Bool 
 pub fn Ledger.free_shifts(self, start: Int, end: Int) -> List<Size> {
   claim every shift: Size { result.has(shift) == @is_free(shift, start, end) }
 
-  var is_busy = List.filled(@people.size, false)
+  numbers = @roster.guide_numbers
+  var is_busy = List.filled(numbers.size, false)
   for i, grant in @grants {
-    invariant every shift, person in @people {
-      is_busy[person] == any done in @grants[..i] {
+    invariant every shift, number in numbers {
+      is_busy[number] == any done in @grants[..i] {
         done.visit.overlaps(@day.mine, start, end)
           and safety.is_with(@day, done.visit, guide_of(@day, shift))
       }
     }
 
     (leaves, returns) = @spans[i]
-    if leaves < end and start < returns { mark(edit is_busy, @people, grant.visit.guides) }
+    if leaves < end and start < returns { mark(edit is_busy, numbers, grant.visit.guides) }
   }
 
   var free = List<Size>()
-  for i, shift in @day.guides {
-    if not is_busy[@people[i]] and shift.covers(start, end) { free.push(i) }
+  for shift, entry in @day.guides {
+    if not is_busy[numbers[shift]] and entry.covers(start, end) { free.push(shift) }
   }
 
   free

@@ -2,13 +2,13 @@ import ./day { EmergencyHold, LowerLimit }
 import ./samples { at, guide, party, small_day, small_mine }
 
 // Six adults and a guide, who go down at 09:00 and leave the bottom at 09:30.
-fn morning_tour(guide_position: Size) -> Grant {
+fn morning_tour(shift: Size) -> Grant {
   down = Part { at: at("09:00"), adults: 6, children: 0, guides: 1 }
   visit = Visit {
     down: Leg { first_trip: 0, parts: [down] },
     up: Leg { first_trip: 1, parts: [Part { ..down, at: at("09:30") }] },
-    guides: [guide_position],
-    guides_up: [guide_position],
+    guides: [shift],
+    guides_up: [shift],
   }
 
   Grant { request: party("tour", :tour, 6), visit }

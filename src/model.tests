@@ -77,24 +77,22 @@ pub fn is_within_limits(mine: Mine, down: [Load], up: [Load]) -> Bool {
 // no party then.
 fn free_shifts(day: Day, grants: [Grant], start: Int, end: Int) -> List<Size> {
   var free = List<Size>()
-  for position, guide in day.guides {
+  for shift, entry in day.guides {
     is_busy = grants.any(grant => {
       leaves = grant.visit.down.parts[0].at.minute
       returns =
         grant.visit.up.parts[grant.visit.up.parts.size - 1].at.minute + day.mine.ride_minutes
       max(leaves, start) < min(returns, end)
-        and people_in(day, grant.visit.guides).has(person(guide.name))
+        and guides_in(day, grant.visit.guides).has(person(entry.name))
     })
 
-    if not is_busy and guide.from.minute <= start and end <= guide.until.minute {
-      free.push(position)
-    }
+    if not is_busy and entry.from.minute <= start and end <= entry.until.minute { free.push(shift) }
   }
 
   free
 }
 
-fn people_in(day: Day, shifts: [Size]) -> Set<Text> {
+fn guides_in(day: Day, shifts: [Size]) -> Set<Text> {
   Set.of(shifts.map(shift => person(day.guides[shift].name)))
 }
 

@@ -38,7 +38,7 @@ test "a printed plan promises just what was granted" (seed: u64) {
   expect promises.size == plan.grants.size
   for grant in plan.grants {
     promise = promises[grant.request.id]
-    names: List<Text> = grant.visit.guides.map(guide => plan.day.guides[guide].name)
+    names: List<Text> = grant.visit.guides.map(shift => plan.day.guides[shift].name)
     expect promise.down == Ride { parts: grant.visit.down.parts, guides: names }
     expect promise.up == Ride { parts: grant.visit.up.parts, guides: names.reversed() }
     expect promise.back.minute == grant.visit.end(plan.day.mine)

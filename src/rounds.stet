@@ -4,7 +4,6 @@ import ./day { Day, Request, Timetable }
 import ./fairness { is_valid_day, could_add }
 import ./keeping { are_honored, could_keep, goes_before, is_honored, is_ride, round_for }
 import ./ledger { Ledger, admits_whatever_is_safe, is_full_by_the_rules }
-import ./names { as_read }
 import ./promises { Promise, Promises, Ride }
 import ./safety
 import ./search { Terms }
@@ -14,17 +13,6 @@ import ./vetting { can_book }
 import ./visit { Grant, Leg, Visit }
 
 part proofs/rounds
-
-// The positions of each guide's shifts in the day's list, by how their name reads.
-type Roster = Map<Text, List<Size>>
-
-fn roster_of(day: Day) -> Roster {
-  claim is_roster_of(result, day)
-
-  var roster = Roster()
-  for position, guide in day.guides { roster.get_or_insert(as_read(guide.name), []).push(position) }
-  roster
-}
 
 fn has_grown(promises: Promises, request: Request) -> Bool {
   proved require promises.has(request.id)
@@ -69,28 +57,26 @@ fn promised_requests(day: Day, promises: Promises) -> List<Request> {
 }
 
 // Of the guide's shifts that last from `start` to `end`, returns the one that ends first.
-fn covering_shift(day: Day, roster: Roster, name: Text, start: Int, end: Int) -> Size? {
-  proved require is_roster_of(roster, day)
-  claim if result is some(shift) { is_covering(day, shift, name, start, end) }
+fn covering_shift(ledger: Ledger, name: Text, start: Int, end: Int) -> Size? {
+  claim if result is some(shift) { is_covering(ledger.day, shift, name, start, end) }
   claim every shift: Size {
-    if is_covering(day, shift, name, start, end) { result is not none }
+    if is_covering(ledger.day, shift, name, start, end) { result is not none }
   }
 
-  shifts = try roster.get(name)
-  covering = shifts.filter(shift => day.guides[shift].covers(start, end))
-  covering.min_by(shift => day.guides[shift].until.minute)
+  shifts = ledger.roster.shifts_of(name)
+  covering = shifts.filter(shift => ledger.day.guides[shift].covers(start, end))
+  covering.min_by(shift => ledger.day.guides[shift].until.minute)
 }
 
 // Returns a shift for each promised guide who has one that covers the promised cages.
-fn covering_shifts(day: Day, roster: Roster, promise: Promise) -> Map<Text, Size> {
-  proved require is_roster_of(roster, day)
-  claim are_covering(day, promise, result)
+fn covering_shifts(ledger: Ledger, promise: Promise) -> Map<Text, Size> {
+  claim are_covering(ledger.day, promise, result)
 
   start = promise.down.parts[0].at.minute
-  end = promise.up.parts[promise.up.parts.size - 1].at.minute + day.mine.ride_minutes
+  end = promise.up.parts[promise.up.parts.size - 1].at.minute + ledger.day.mine.ride_minutes
   var shifts = Map<Text, Size>()
   for name in promise.down.guides {
-    if covering_shift(day, roster, name, start, end) is some(shift) { shifts[name] = shift }
+    if covering_shift(ledger, name, start, end) is some(shift) { shifts[name] = shift }
   }
 
   shifts
@@ -99,8 +85,8 @@ fn covering_shifts(day: Day, roster: Roster, promise: Promise) -> Map<Text, Size
 // Returns the ride's leg and its guides' shifts, if the day still has its first trip, and each
 // guide has a shift.
 fn on_the_day(ride: Ride, timetable: Timetable, shifts: Map<Text, Size>) -> (Leg, List<Size>)? {
-  claim if result is some((leg, guides)) {
-    leg.parts == ride.parts and are_listed(guides, ride.guides, shifts)
+  claim if result is some((leg, listed)) {
+    leg.parts == ride.parts and are_listed(listed, ride.guides, shifts)
   }
 
   claim every trip, at in timetable {
@@ -115,8 +101,7 @@ fn on_the_day(ride: Ride, timetable: Timetable, shifts: Map<Text, Size>) -> (Leg
 }
 
 // Returns the promised visit, if the party can still have it.
-fn as_it_stands(ledger: Ledger, roster: Roster, request: Request, promise: Promise) -> Visit? {
-  proved require is_roster_of(roster, ledger.day)
+fn as_it_stands(ledger: Ledger, request: Request, promise: Promise) -> Visit? {
   claim if result is some(visit) {
     ledger.admits(request, visit)
       and keeping.is_as_promised(ledger.day, visit, promise)
@@ -132,7 +117,7 @@ fn as_it_stands(ledger: Ledger, roster: Roster, request: Request, promise: Promi
   }
 
   mine = ledger.day.mine
-  shifts = covering_shifts(ledger.day, roster, promise)
+  shifts = covering_shifts(ledger, promise)
   prove every other: Visit {
     if ledger.admits(request, other) and keeping.is_as_promised(ledger.day, other, promise) {
       promise.down.guides.all(name => shifts.has(name))
@@ -140,9 +125,9 @@ fn as_it_stands(ledger: Ledger, roster: Roster, request: Request, promise: Promi
     }
   }
 
-  (down, guides) = try on_the_day(promise.down, mine.descents, shifts)
-  (up, guides_up) = try on_the_day(promise.up, mine.ascents, shifts)
-  visit = Visit { down, up, guides, guides_up }
+  (down, shifts_down) = try on_the_day(promise.down, mine.descents, shifts)
+  (up, shifts_up) = try on_the_day(promise.up, mine.ascents, shifts)
+  visit = Visit { down, up, guides: shifts_down, guides_up: shifts_up }
   prove keeping.is_as_promised(ledger.day, visit, promise)
   prove every other: Visit {
     if ledger.admits(request, other) and keeping.is_as_promised(ledger.day, other, promise) {
@@ -152,7 +137,7 @@ fn as_it_stands(ledger: Ledger, roster: Roster, request: Request, promise: Promi
     any_shifts_will_do(ledger, request, promise, shifts, other, visit)
   }
 
-  if guides.size == mine.guides_needed(request) and can_book(ledger, request, visit) {
+  if visit.guides.size == mine.guides_needed(request) and can_book(ledger, request, visit) {
     visit
   } else {
     none
@@ -160,17 +145,15 @@ fn as_it_stands(ledger: Ledger, roster: Roster, request: Request, promise: Promi
 }
 
 // Returns every shift of every promised guide.
-fn promised_guides(roster: Roster, promise: Promise) -> Set<Size> {
+fn promised_shifts(ledger: Ledger, promise: Promise) -> Set<Size> {
   claim every shift: Size {
     result.has(shift)
-      == promise.down.guides.any(name => roster.get(name) is some(own) and own.has(shift))
+      == (shift < ledger.day.guides.size
+        and promise.down.guides.has(safety.guide_of(ledger.day, shift)))
   }
 
   var shifts = Set<Size>()
-  for name in promise.down.guides {
-    if roster.get(name) is some(own) { shifts.extend(own) }
-  }
-
+  for name in promise.down.guides { shifts.extend(ledger.roster.shifts_of(name)) }
   shifts
 }
 
@@ -190,12 +173,10 @@ fn promised_seats(cages: [Cage], ride: Ride) -> List<Cage> {
 // Returns the best visit that takes no seat that the party wasn't promised.
 fn in_promised_cages(
   ledger: Ledger,
-  roster: Roster,
   request: Request,
   promise: Promise,
   only_own_guides: Bool,
 ) -> Visit? {
-  proved require is_roster_of(roster, ledger.day)
   claim if result is some(visit) {
     fits_promise(ledger, request, promise, only_own_guides, visit)
   }
@@ -207,7 +188,7 @@ fn in_promised_cages(
   terms = Terms {
     descents: promised_seats(ledger.descents, promise.down),
     ascents: promised_seats(ledger.ascents, promise.up),
-    preferred: promised_guides(roster, promise),
+    preferred: promised_shifts(ledger, promise),
     only_preferred: only_own_guides,
   }
 
@@ -222,14 +203,8 @@ table Round    | number: Int {
 }
 
 // Returns the visit that the round gives the party, if it allows any.
-fn kept_visit(
-  ledger: Ledger,
-  promises: Promises,
-  roster: Roster,
-  request: Request,
-  round: Round,
-) -> Visit? {
-  proved require is_roster_of(roster, ledger.day) and promises.has(request.id)
+fn kept_visit(ledger: Ledger, promises: Promises, request: Request, round: Round) -> Visit? {
+  proved require promises.has(request.id)
   claim if result is some(visit) {
     ledger.admits(request, visit)
       and round_for(ledger.day, promises, Grant { request, visit }) <= round.number
@@ -243,20 +218,18 @@ fn kept_visit(
   }
 
   promise = promises[request.id]
-  if round is :as_it_stands { return as_it_stands(ledger, roster, request, promise) }
+  if round is :as_it_stands { return as_it_stands(ledger, request, promise) }
   if has_grown(promises, request) { return none }
-  in_promised_cages(ledger, roster, request, promise, only_own_guides: round is :own_guides)
+  in_promised_cages(ledger, request, promise, only_own_guides: round is :own_guides)
 }
 
 // One of the first three rounds. Returns the requests that are still unsettled.
 fn keep_cages(
   edit ledger: Ledger,
   promises: Promises,
-  roster: Roster,
   waiting: [Request],
   round: Round,
 ) -> List<Request> {
-  proved require is_roster_of(roster, ledger.day)
   proved require are_accounted(ledger.day, promises, ledger.grants, [], waiting)
     and are_in_order(ledger.day, promises, waiting)
   proved require every grant in ledger.grants {
@@ -285,7 +258,7 @@ fn keep_cages(
       is_honored(day, promises, ledger.grants, each, round.number)
     }
 
-    if kept_visit(ledger, promises, roster, request, round) is some(visit) {
+    if kept_visit(ledger, promises, request, round) is some(visit) {
       proof all_stay_honored(
         day,
         promises,
@@ -327,21 +300,16 @@ fn within_promise(request: Request, promise: Promise) -> Request? {
 }
 
 // Returns the best visit that's within both the request's times and the promised ones.
-fn at_promised_times(ledger: Ledger, roster: Roster, request: Request, promise: Promise) -> Visit? {
+fn at_promised_times(ledger: Ledger, request: Request, promise: Promise) -> Visit? {
   claim if result is some(visit) { ledger.admits(request, visit) }
 
   narrowed = try within_promise(request, promise)
-  terms = Terms { preferred: promised_guides(roster, promise) }
+  terms = Terms { preferred: promised_shifts(ledger, promise) }
   search.best_visit(ledger, narrowed, terms) catch _ { none }
 }
 
 // The fourth round. Returns the requests that are still unsettled.
-fn keep_times(
-  edit ledger: Ledger,
-  promises: Promises,
-  roster: Roster,
-  waiting: [Request],
-) -> List<Request> {
+fn keep_times(edit ledger: Ledger, promises: Promises, waiting: [Request]) -> List<Request> {
   proved require are_accounted(ledger.day, promises, ledger.grants, [], waiting)
   claim ledger.day == old ledger.day and (old ledger.grants).is_prefix_of(ledger.grants)
   claim are_accounted(ledger.day, promises, ledger.grants, [], result)
@@ -350,7 +318,7 @@ fn keep_times(
   for i, request in waiting {
     invariant are_accounted(ledger.day, promises, ledger.grants, unsettled, waiting[i..])
 
-    if at_promised_times(ledger, roster, request, promises[request.id]) is some(visit) {
+    if at_promised_times(ledger, request, promises[request.id]) is some(visit) {
       ledger.book(Grant { request, visit })
     } else {
       unsettled.push(request)
@@ -364,7 +332,6 @@ fn keep_times(
 fn move_or_refuse(
   edit ledger: Ledger,
   promises: Promises,
-  roster: Roster,
   waiting: [Request],
 ) -> List<RefusedRequest> {
   proved require are_accounted(ledger.day, promises, ledger.grants, [], waiting)
@@ -384,7 +351,7 @@ fn move_or_refuse(
     invariant every each in refused { not could_add(ledger.day, ledger.grants, each.request) }
 
     proof is_full_by_the_rules(ledger, request)
-    terms = Terms { preferred: promised_guides(roster, promises[request.id]) }
+    terms = Terms { preferred: promised_shifts(ledger, promises[request.id]) }
     visit = search.best_visit(ledger, request, terms) catch reason {
       refused.push(RefusedRequest { request, reason })
       continue
@@ -414,17 +381,14 @@ pub fn settle(edit ledger: Ledger, promises: Promises) -> List<RefusedRequest> {
   }
 
   promised = promised_requests(ledger.day, promises)
-  if promised.is_empty() { return [] }  // This saves reading every guide's name again.
-
-  roster = roster_of(ledger.day)
-  changed = keep_cages(edit ledger, promises, roster, promised, :as_it_stands)
+  changed = keep_cages(edit ledger, promises, promised, :as_it_stands)
   spec after_first = copy ledger.grants
-  unguided = keep_cages(edit ledger, promises, roster, changed, :own_guides)
+  unguided = keep_cages(edit ledger, promises, changed, :own_guides)
   spec after_second = copy ledger.grants
-  unseated = keep_cages(edit ledger, promises, roster, unguided, :any_guides)
+  unseated = keep_cages(edit ledger, promises, unguided, :any_guides)
   spec after_third = copy ledger.grants
-  displaced = keep_times(edit ledger, promises, roster, unseated)
-  refused = move_or_refuse(edit ledger, promises, roster, displaced)
+  displaced = keep_times(edit ledger, promises, unseated)
+  refused = move_or_refuse(edit ledger, promises, displaced)
 
   // No later grant makes room for what one of the first three rounds couldn't give.
   proof keeping.outlast(ledger.day, promises, after_first, ledger.grants, 1)

@@ -6,7 +6,7 @@ import ./samples { at, guide, party, replanned, small_day, small_mine }
 fn settled(plan: Plan) -> Text {
   plan.grants
     .map(grant => {
-      guides = grant.visit.guides.map(guide => " {plan.day.guides[guide].name}").join("")
+      guides = grant.visit.guides.map(shift => " {plan.day.guides[shift].name}").join("")
       "{grant.request.id} {grant.visit.down.first().at}{guides}"
     })
     .join(", ")

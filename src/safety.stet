@@ -64,13 +64,13 @@ pub spec fn is_guided(day: Day, request: Request, visit: Visit) -> Bool {
         and visit.down.parts[0].guides >= 1
         and visit.up.parts[visit.up.parts.size - 1].guides >= 1)
     and visit.guides_up.size == visit.guides.size
-    and (every guide in visit.guides_up { visit.guides.has(guide) })
+    and (every shift in visit.guides_up { visit.guides.has(shift) })
     and visit.guides.all_distinct(shift => guide_of(day, shift))
-    and every guide in visit.guides {
-      visit.guides_up.has(guide)
-        and guide < day.guides.size
-        and day.guides[guide].from.minute <= start_of(visit)
-        and end_of(day.mine, visit) <= day.guides[guide].until.minute
+    and every shift in visit.guides {
+      visit.guides_up.has(shift)
+        and shift < day.guides.size
+        and day.guides[shift].from.minute <= start_of(visit)
+        and end_of(day.mine, visit) <= day.guides[shift].until.minute
     }
 }
 
@@ -130,11 +130,11 @@ pub spec fn is_clear_of_next_morning(mine: Mine, visit: Visit, from: Time, until
 // Each of the visit's guides has some shift in every minute that the party is away.
 pub spec fn takes_nobodys_break(day: Day, visit: Visit) -> Bool {
   opaque
-  every guide in visit.guides {
+  every shift in visit.guides {
     every minute in start_of(visit)..end_of(day.mine, visit) {
-      any shift in day.guides {
-        as_read(shift.name) == guide_of(day, guide)
-          and shift.from.minute <= minute < shift.until.minute
+      any entry in day.guides {
+        as_read(entry.name) == guide_of(day, shift)
+          and entry.from.minute <= minute < entry.until.minute
       }
     }
   }

@@ -6,6 +6,7 @@
 import ./clock { timeline_minutes }
 import ./day { Day, Mine, Request }
 import ./ledger { Ledger, follows, is_seated }
+import ./roster { has_everyone }
 import ./safety { departed_by, guide_of, is_round_trip, riders, underground }
 import ./split { Cage, Party, fewest_riders, is_packed, riders_in, seats_in }
 import ./visit { Direction, Leg, Part, Visit }
@@ -203,27 +204,6 @@ fn leg_up(cages: [Cage], party: Party, from: Int, until: Int) -> Leg {
   fail reason
 }
 
-// Returns each guide's first shift among these, until there are `count`.
-fn one_each(ledger: Ledger, shifts: [Size], count: Size) -> List<Size> {
-  proved require every shift in shifts { shift < ledger.day.guides.size }
-  claim result.size <= count and result.all(shift => shifts.has(shift))
-  claim result.all_distinct(shift => guide_of(ledger.day, shift))
-  claim result.size == count or has_everyone(ledger.day, result, shifts)
-
-  var chosen = List<Size>(), is_chosen = List.filled(ledger.people.size, false)
-  for shift in shifts {
-    invariant every each, person in ledger.people {
-      is_chosen[person]
-        == chosen.any(other => guide_of(ledger.day, other) == guide_of(ledger.day, each))
-    }
-
-    if chosen.size == count { break }
-    if not replace(edit is_chosen[ledger.people[shift]], true) { chosen.push(shift) }
-  }
-
-  chosen
-}
-
 // Takes the preferred shifts, and then those that end first, to leave the others for later parties.
 fn choose_guides(ledger: Ledger, count: Size, start: Int, end: Int, terms: Terms) -> List<Size> {
   claim if succeeds {
@@ -242,17 +222,18 @@ fn choose_guides(ledger: Ledger, count: Size, start: Int, end: Int, terms: Terms
   if terms.only_preferred { shifts.retain(shift => terms.preferred.has(shift)) }
   shifts.sort_by(shift => ledger.day.guides[shift].until.minute)
   if not terms.preferred.is_empty() { shifts.sort_by(shift => not terms.preferred.has(shift)) }
-  guides = one_each(ledger, shifts, count)
+  chosen = ledger.roster.one_each(shifts, count)
+  prove every shift in shifts { ledger.is_free(shift, start, end) }
   prove every rival: Visit {
-    if ledger.are_free(rival.guides, start, end) and terms.allow(rival) and guides.size < count {
-      rival.guides.size <= guides.size
+    if ledger.are_free(rival.guides, start, end) and terms.allow(rival) and chosen.size < count {
+      rival.guides.size <= chosen.size
     }
   } by {
-    no_more_than(ledger.day, rival.guides, guides)
+    no_more_than(ledger.day, rival.guides, chosen)
   }
 
-  if guides.size < count { fail Reason.no_guide }
-  guides
+  if chosen.size < count { fail Reason.no_guide }
+  chosen
 }
 
 // Returns the visit whose last cage down is the trip `last`. Its first guide down is the last one
@@ -303,8 +284,8 @@ fn attempt(ledger: Ledger, request: Request, party: Party, last: Size, terms: Te
     could_lend_guides(rival, ledger, request, down.first().at.minute, end)
   }
 
-  guides = choose_guides(ledger, party.guides, down.first().at.minute, end, terms)
-  var visit = Visit { down, up, guides, guides_up: guides.reversed() }
+  shifts = choose_guides(ledger, party.guides, down.first().at.minute, end, terms)
+  var visit = Visit { down, up, guides: shifts, guides_up: shifts.reversed() }
   prove is_round_trip(mine, request, visit)
   proof clashes_with_nobody(visit, ledger)
   prove every rival: Visit {

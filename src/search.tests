@@ -141,7 +141,7 @@ pub fn check_choice(
   free = model.free_guides(day, earlier, grant.visit.start(), grant.visit.end(day.mine))
   promised = preferred.map(name => person(name))
   ranked = free.sorted_by(
-    guide => (not promised.has(person(day.guides[guide].name)), day.guides[guide].until.minute)
+    shift => (not promised.has(person(day.guides[shift].name)), day.guides[shift].until.minute)
   )
   needed = if grant.request.kind is :crew {
     0

@@ -48,8 +48,8 @@ fn planned_times(day: Day, grant: Grant) -> Times {
   }
 }
 
-fn guide_names(day: Day, guides: [Size]) -> List<Text> {
-  guides.map(guide => day.guides[guide].name)
+fn guide_names(day: Day, shifts: [Size]) -> List<Text> {
+  shifts.map(shift => day.guides[shift].name)
 }
 
 fn empty_trip(day: Day, at: Time, direction: Direction) -> Trip {

@@ -41,24 +41,14 @@ fn are_free(ledger: Ledger, shifts: [Size], start: Int, end: Int) -> Bool {
   claim result == ledger.are_free(shifts, start, end)
 
   free = Set.of(ledger.free_shifts(start, end))
-  var people = Set<Size>()
-  for i, shift in shifts {
-    invariant ledger.are_free(shifts[..i], start, end)
-    invariant every person: Size {
-      people.has(person) == shifts[..i].any(each => ledger.people.get(each) == person)
-    }
-
-    if not free.has(shift) or not people.add(ledger.people[shift]) { return false }
-  }
-
-  true
+  shifts.all(shift => free.has(shift)) and ledger.roster.one_each(shifts, shifts.size) == shifts
 }
 
 fn are_the_same(down: [Size], up: [Size]) -> Bool {
   claim result
     == (up.size == down.size
-      and up.all(guide => down.has(guide))
-      and down.all(guide => up.has(guide)))
+      and up.all(shift => down.has(shift))
+      and down.all(shift => up.has(shift)))
 
   up.size == down.size and Set.of(up) == Set.of(down)
 }

@@ -26,7 +26,7 @@ pub fn Leg.departed(self, minute: Int) -> Int {
   @parts.sum(part => if part.at.minute <= minute { part.riders() } else { 0 })
 }
 
-// `guides` has the position of each guide's shift in the day's list, in the order that they go
+// `guides` has each guide's shift, as a position in the day's list, in the order that they go
 // down. `guides_up` has the same ones, in the order that they come up.
 pub data Visit { down: Leg, up: Leg, guides: List<Size>, guides_up: List<Size> }
 

@@ -26,17 +26,6 @@ spec fn are_in_order(day: Day, promises: Promises, requests: [Request]) -> Bool 
   }
 }
 
-spec fn is_roster_of(roster: Roster, day: Day) -> Bool {
-  (every shift in 0..day.guides.size {
-    roster.get(safety.guide_of(day, shift)) is some(own) and own.has(shift)
-  })
-    and every name, own in roster {
-      every shift in own {
-        shift < day.guides.size and safety.guide_of(day, shift) == name
-      }
-    }
-}
-
 proof fn all_stay_honored(
   day: Day,
   promises: Promises,
@@ -77,8 +66,8 @@ proof fn all_are_honored(
 }
 
 // These are the shifts that were picked for the guides with these names.
-spec fn are_listed(guides: [Size], names: [Text], shifts: Map<Text, Size>) -> Bool {
-  guides.size == names.size and every i, name in names { shifts.get(name) == guides[i] }
+spec fn are_listed(listed: [Size], names: [Text], shifts: Map<Text, Size>) -> Bool {
+  listed.size == names.size and every i, name in names { shifts.get(name) == listed[i] }
 }
 
 // The shift is that guide's, and lasts from `start` to `end`.

@@ -144,13 +144,6 @@ spec fn is_rival(rival: Visit, ledger: Ledger, request: Request, terms: Terms, l
   ledger.admits(request, rival) and terms.allow(rival) and end_of(rival.down) == last + 1
 }
 
-// Whoever works one of the `shifts` also works one of the `chosen`.
-spec fn has_everyone(day: Day, chosen: [Size], shifts: [Size]) -> Bool {
-  every shift in shifts {
-    chosen.any(each => guide_of(day, each) == guide_of(day, shift))
-  }
-}
-
 proof fn no_more_than(day: Day, shifts: [Size], chosen: [Size]) {
   require shifts.all_distinct(shift => guide_of(day, shift)) and has_everyone(day, chosen, shifts)
   claim shifts.size <= chosen.size
