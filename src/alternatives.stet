@@ -3,7 +3,7 @@ import ./clock { Time, timeline_minutes }
 import ./day { Request }
 import ./ledger { Ledger }
 import ./safety
-import ./search
+import ./search { Terms }
 import ./visit { Grant, Visit }
 
 const max_alternatives = 3
@@ -48,7 +48,7 @@ pub fn alternatives(ledger: Ledger, request: Request) -> List<Grant> {
     }
   }
 
-  var visits = search.all_visits(ledger, any_time) catch _ { return [] }
+  var visits = search.all_visits(ledger, any_time, Terms.any_seats(ledger)) catch _ { return [] }
   visits.dedup_by(visit => visit.start())
   visits.sort_by(visit => inconvenience(ledger, request, visit))
   prove every visit in visits {

@@ -65,11 +65,6 @@ pub spec fn Ledger.admits(self, request: Request, visit: Visit) -> Bool {
     and every grant in @grants { are_compatible(@day, visit, grant.visit) }
 }
 
-// There's no way at all to add the request.
-pub spec fn Ledger.is_full_for(self, request: Request) -> Bool {
-  every visit: Visit { not @admits(request, visit) }
-}
-
 pub fn Ledger.new(day: Day) -> Ledger {
   claim result.day == day and result.grants.is_empty()
 
@@ -133,8 +128,9 @@ pub proof fn admits_whatever_is_safe(ledger: Ledger, grant: Grant) {
   prove (ledger.grants + [grant])[ledger.grants.size] == grant
 }
 
-pub proof fn is_full_by_the_rules(ledger: Ledger, request: Request) {
-  claim ledger.is_full_for(request) == not could_add(ledger.day, ledger.grants, request)
+pub proof fn admits_just_what_is_safe(ledger: Ledger, request: Request) {
+  claim could_add(ledger.day, ledger.grants, request)
+    == any visit: Visit { ledger.admits(request, visit) }
 
   prove every visit: Visit {
     ledger.admits(request, visit)

@@ -3,10 +3,10 @@ import ./clock { Time }
 import ./day { Day, Request, Timetable }
 import ./fairness { is_valid_day, could_add }
 import ./keeping { are_honored, could_keep, goes_before, is_honored, is_ride, round_for }
-import ./ledger { Ledger, admits_whatever_is_safe, is_full_by_the_rules }
+import ./ledger { Ledger, admits_whatever_is_safe, admits_just_what_is_safe }
 import ./promises { Promise, Promises, Ride }
 import ./safety
-import ./search { Terms }
+import ./search { ShiftChoice, Terms }
 import ./split { Cage }
 import ./turns { RefusedRequest, answers, are_justified }
 import ./vetting { can_book }
@@ -185,14 +185,11 @@ fn in_promised_cages(
     if fits_promise(ledger, request, promise, only_own_guides, visit) { result is not none }
   }
 
-  terms = Terms {
-    descents: promised_seats(ledger.descents, promise.down),
-    ascents: promised_seats(ledger.ascents, promise.up),
-    preferred: promised_shifts(ledger, promise),
-    only_preferred: only_own_guides,
-  }
-
-  search.best_visit(ledger, request, terms) catch _ { none }
+  descents = promised_seats(ledger.descents, promise.down)
+  ascents = promised_seats(ledger.ascents, promise.up)
+  own = promised_shifts(ledger, promise)
+  shifts: ShiftChoice = if only_own_guides { :only(own) } else { :preferably(own) }
+  search.best_visit(ledger, request, Terms { descents, ascents, shifts }) catch _ { none }
 }
 
 // The rounds that keep a party in its promised cages.
@@ -304,7 +301,7 @@ fn at_promised_times(ledger: Ledger, request: Request, promise: Promise) -> Visi
   claim if result is some(visit) { ledger.admits(request, visit) }
 
   narrowed = try within_promise(request, promise)
-  terms = Terms { preferred: promised_shifts(ledger, promise) }
+  terms = Terms.any_seats(ledger, :preferably(promised_shifts(ledger, promise)))
   search.best_visit(ledger, narrowed, terms) catch _ { none }
 }
 
@@ -350,8 +347,8 @@ fn move_or_refuse(
     )
     invariant every each in refused { not could_add(ledger.day, ledger.grants, each.request) }
 
-    proof is_full_by_the_rules(ledger, request)
-    terms = Terms { preferred: promised_shifts(ledger, promises[request.id]) }
+    proof admits_just_what_is_safe(ledger, request)
+    terms = Terms.any_seats(ledger, :preferably(promised_shifts(ledger, promises[request.id])))
     visit = search.best_visit(ledger, request, terms) catch reason {
       refused.push(RefusedRequest { request, reason })
       continue

@@ -23,20 +23,19 @@ pub table Reason   | message: Str {
   underground_full | "too many people would be underground"
 }
 
-// What a party is held to, besides its request. By default it may have any free seat or guide.
-pub data Terms {
-  // The seats that it may have on each trip, in place of all that are free.
-  descents: List<Cage>? = none,
-  ascents: List<Cage>? = none,
-  preferred: Set<Size> = Set(),  // These shifts are used first, if they're free.
-  only_preferred: Bool = false,
+// Which of the free shifts a party may have.
+pub type ShiftChoice = any_free | preferably(Set<Size>) | only(Set<Size>)
+
+spec fn ShiftChoice.allows(self, shifts: [Size]) -> Bool {
+  if self is :only(allowed) { shifts.all(shift => allowed.has(shift)) }
 }
 
-fn Terms.cages(self, ledger: Ledger, direction: Direction) -> [Cage] {
-  match direction {
-    :down => if @descents is some(cages) { cages } else { ledger.descents }
-    :up => if @ascents is some(cages) { cages } else { ledger.ascents }
-  }
+// What a party is held to, besides its request: the seats that it may have on each trip, and the
+// shifts.
+pub data Terms { descents: [Cage], ascents: [Cage], shifts: ShiftChoice }
+
+pub fn Terms.any_seats(ledger: Ledger, take shifts: ShiftChoice = :any_free) -> Terms {
+  Terms { descents: ledger.descents, ascents: ledger.ascents, shifts }
 }
 
 pub spec fn is_part_of(cages: [Cage], whole: [Cage]) -> Bool {
@@ -46,18 +45,13 @@ pub spec fn is_part_of(cages: [Cage], whole: [Cage]) -> Bool {
 
 // The terms offer no seat that isn't free.
 pub spec fn Terms.fit(self, ledger: Ledger) -> Bool {
-  (if @descents is some(cages) { is_part_of(cages, ledger.descents) })
-    and if @ascents is some(cages) { is_part_of(cages, ledger.ascents) }
-}
-
-spec fn Terms.allow_shifts(self, shifts: [Size]) -> Bool {
-  if @only_preferred { shifts.all(shift => @preferred.has(shift)) }
+  is_part_of(@descents, ledger.descents) and is_part_of(@ascents, ledger.ascents)
 }
 
 pub spec fn Terms.allow(self, visit: Visit) -> Bool {
-  (if @descents is some(cages) { is_seated(visit.down, cages) })
-    and (if @ascents is some(cages) { is_seated(visit.up, cages) })
-    and @allow_shifts(visit.guides)
+  is_seated(visit.down, @descents)
+    and is_seated(visit.up, @ascents)
+    and @shifts.allows(visit.guides)
 }
 
 // There's no way at all to add the request on these terms.
@@ -205,27 +199,38 @@ fn leg_up(cages: [Cage], party: Party, from: Int, until: Int) -> Leg {
 }
 
 // Takes the preferred shifts, and then those that end first, to leave the others for later parties.
-fn choose_guides(ledger: Ledger, count: Size, start: Int, end: Int, terms: Terms) -> List<Size> {
+fn choose_guides(
+  ledger: Ledger,
+  count: Size,
+  start: Int,
+  end: Int,
+  choice: ShiftChoice,
+) -> List<Size> {
   claim if succeeds {
-    result.size == count and ledger.are_free(result, start, end) and terms.allow_shifts(result)
+    result.size == count and ledger.are_free(result, start, end) and choice.allows(result)
   }
 
   claim every rival: Visit {
     if ledger.are_free(rival.guides, start, end)
-        and terms.allow(rival)
+        and choice.allows(rival.guides)
         and rival.guides.size >= count {
       succeeds
     }
   }
 
   var shifts = ledger.free_shifts(start, end)
-  if terms.only_preferred { shifts.retain(shift => terms.preferred.has(shift)) }
+  if choice is :only(allowed) { shifts.retain(shift => allowed.has(shift)) }
   shifts.sort_by(shift => ledger.day.guides[shift].until.minute)
-  if not terms.preferred.is_empty() { shifts.sort_by(shift => not terms.preferred.has(shift)) }
+  if choice is :preferably(preferred) and not preferred.is_empty() {
+    shifts.sort_by(shift => not preferred.has(shift))
+  }
+
   chosen = ledger.roster.one_each(shifts, count)
   prove every shift in shifts { ledger.is_free(shift, start, end) }
   prove every rival: Visit {
-    if ledger.are_free(rival.guides, start, end) and terms.allow(rival) and chosen.size < count {
+    if ledger.are_free(rival.guides, start, end)
+        and choice.allows(rival.guides)
+        and chosen.size < count {
       rival.guides.size <= chosen.size
     }
   } by {
@@ -251,8 +256,8 @@ fn attempt(ledger: Ledger, request: Request, party: Party, last: Size, terms: Te
   }
 
   mine = ledger.day.mine
-  descents = terms.cages(ledger, :down)
-  ascents = terms.cages(ledger, :up)
+  descents = terms.descents
+  ascents = terms.ascents
   last_down = descents[last].at.minute
   stay_ends = last_down + mine.ride_minutes + request.stay_minutes
   back_by = min(mine.closing.minute, (request.back_by else mine.closing).minute)
@@ -284,7 +289,7 @@ fn attempt(ledger: Ledger, request: Request, party: Party, last: Size, terms: Te
     could_lend_guides(rival, ledger, request, down.first().at.minute, end)
   }
 
-  shifts = choose_guides(ledger, party.guides, down.first().at.minute, end, terms)
+  shifts = choose_guides(ledger, party.guides, down.first().at.minute, end, terms.shifts)
   var visit = Visit { down, up, guides: shifts, guides_up: shifts.reversed() }
   prove is_round_trip(mine, request, visit)
   proof clashes_with_nobody(visit, ledger)
@@ -313,7 +318,7 @@ fn attempt(ledger: Ledger, request: Request, party: Party, last: Size, terms: Te
 
 // Returns a visit for each time that works, in order of time. If there's none, it fails with the
 // reason of the attempt that got furthest.
-pub fn all_visits(ledger: Ledger, request: Request, terms: Terms = Terms {}) -> List<Visit> {
+pub fn all_visits(ledger: Ledger, request: Request, terms: Terms) -> List<Visit> {
   proved require terms.fit(ledger)
   claim if succeeds {
     result.size >= 1 and result.all(visit => ledger.admits(request, visit) and terms.allow(visit))
@@ -359,7 +364,7 @@ fn cost(ledger: Ledger, visit: Visit) -> (Int, Int, Int) {
 }
 
 // Returns the earliest of the best visits.
-pub fn best_visit(ledger: Ledger, request: Request, terms: Terms = Terms {}) -> Visit {
+pub fn best_visit(ledger: Ledger, request: Request, terms: Terms) -> Visit {
   proved require terms.fit(ledger)
   claim if succeeds { ledger.admits(request, result) and terms.allow(result) }
   claim if fails { terms.rule_out(ledger, request) }

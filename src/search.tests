@@ -5,11 +5,15 @@ import ./model { Way, preferred_ways, try_everything }
 import ./samples { at, guide, party, small_day, small_mine }
 import ./visit { Grant }
 
+pub fn best_free_visit(ledger: Ledger, request: Request) -> Visit {
+  best_visit(ledger, request, Terms.any_seats(ledger))
+}
+
 // Books each request in turn, and says how the last one rides, as in "7@09:00 / 7@09:30".
 fn last_answer(day: Day) -> Text {
   var ledger = Ledger.new(day), answer = ""
   for request in day.requests {
-    visit = best_visit(ledger, request) catch reason { return reason.name }
+    visit = best_free_visit(ledger, request) catch reason { return reason.name }
     answer = "{loads(visit.down)} / {loads(visit.up)}"
     ledger.book(Grant { request, visit })
   }
@@ -98,7 +102,7 @@ test "a lack of guides doesn't hide what would stop the party before that" {
 
 test "the guide who leaves first is used first" {
   day = Day { ..small_day(), guides: [guide("Ana"), guide("Ben", until: "10:00")] }
-  expect best_visit(Ledger.new(day), party("a", :tour, 4)).guides == [1]
+  expect best_free_visit(Ledger.new(day), party("a", :tour, 4)).guides == [1]
 }
 
 test "a guide whose shifts overlap is one of a party's guides, in the shift that ends first" {
@@ -108,7 +112,7 @@ test "a guide whose shifts overlap is one of a party's guides, in the shift that
   expect last_answer(day) == "no_guide"
 
   ledger = Ledger.new(Day { ..day, guides: ana + [guide("Ben")] })
-  expect best_visit(ledger, day.requests[0]).guides == [1, 3]
+  expect best_free_visit(ledger, day.requests[0]).guides == [1, 3]
 }
 
 // How many of the way's cages carry nobody else.
@@ -167,18 +171,21 @@ test "each party gets the best of all the ways to carry it, and the guides who l
   expect had_a_choice > 3000
 }
 
+fn visit_preferring(ledger: Ledger, shifts: [Size]) -> Visit {
+  best_visit(ledger, party("a", :tour, 4), Terms.any_seats(ledger, :preferably(Set.of(shifts))))
+}
+
 test "a preferred guide is used if free, and doesn't change the party's times" {
   guides: List<Guide> = [guide("Ana"), guide("Ben", until: "10:00"), guide("Cleo", from: "09:20")]
   ledger = Ledger.new(Day { ..small_day(), guides })
-  expect best_visit(ledger, party("a", :tour, 4), Terms { preferred: Set.of([0, 2]) }).guides == [0]
-  expect best_visit(ledger, party("a", :tour, 4), Terms { preferred: Set.of([0, 1]) }).guides == [1]
-  expect best_visit(ledger, party("a", :tour, 4), Terms { preferred: Set.of([2]) })
-    == best_visit(ledger, party("a", :tour, 4))
+  expect visit_preferring(ledger, [0, 2]).guides == [0]
+  expect visit_preferring(ledger, [0, 1]).guides == [1]
+  expect visit_preferring(ledger, [2]) == best_free_visit(ledger, party("a", :tour, 4))
 }
 
 test "a party that may have only some guides goes when one of them is free, or not at all" {
   ledger = Ledger.new(Day { ..small_day(), guides: [guide("Ana"), guide("Ben", from: "09:20")] })
-  terms = Terms { preferred: Set.of([1]), only_preferred: true }
+  terms = Terms.any_seats(ledger, :only(Set.of([1])))
   visit = best_visit(ledger, party("a", :tour, 4), terms)
   expect visit.guides == [1] and loads(visit.down) == "5@09:20"
   expect best_visit(ledger, party("a", :tour, 4, latest: "09:00"), terms) fails :no_guide
@@ -191,11 +198,9 @@ fn only(cages: [Cage], seats: [Count]) -> List<Cage> {
 
 test "a party takes only the seats that it's offered" {
   ledger = Ledger.new(small_day())
-  terms = Terms {
-    descents: only(ledger.descents, [0, 4, 3]),
-    ascents: only(ledger.ascents, [9, 9, 9, 0, 6]),
-  }
-
+  descents = only(ledger.descents, [0, 4, 3])
+  ascents = only(ledger.ascents, [9, 9, 9, 0, 6])
+  terms = Terms { descents, ascents, shifts: :any_free }
   visit = best_visit(ledger, party("a", :tour, 5), terms)
   expect loads(visit.down) == "3@09:20 3@09:40" and loads(visit.up) == "6@10:30"
   expect best_visit(ledger, party("a", :tour, 6), terms) fails :no_ride_up

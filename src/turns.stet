@@ -4,9 +4,9 @@ import ./day { Day, Request }
 import ./fairness {
   is_valid_day, are_in_turn, could_add, is_bidding, is_due, is_rightly_refused, share_used,
 }
-import ./ledger { Ledger, is_full_by_the_rules }
+import ./ledger { Ledger, admits_just_what_is_safe }
 import ./promises { Promises }
-import ./search { Reason }
+import ./search { Reason, Terms }
 import ./visit { Grant, Visit }
 
 part proofs/turns
@@ -122,9 +122,10 @@ pub spec fn are_justified(
 }
 
 fn fits(ledger: Ledger, request: Request) -> Bool {
-  claim result == not ledger.is_full_for(request)
+  claim result == could_add(ledger.day, ledger.grants, request)
 
-  _ = search.all_visits(ledger, request) catch _ { return false }
+  proof admits_just_what_is_safe(ledger, request)
+  _ = search.all_visits(ledger, request, Terms.any_seats(ledger)) catch _ { return false }
   true
 }
 
@@ -164,8 +165,8 @@ fn Queue.refuse_hopeless(edit self, ledger: Ledger, edit refused: List<RefusedRe
     }
 
     request = ledger.day.requests[position]
-    proof is_full_by_the_rules(ledger, request)
-    visit = search.best_visit(ledger, request) catch reason {
+    proof admits_just_what_is_safe(ledger, request)
+    visit = search.best_visit(ledger, request, Terms.any_seats(ledger)) catch reason {
       refused.push(RefusedRequest { request, reason })
       @drop_first()
       continue
@@ -282,8 +283,13 @@ fn share_among(
     request = copy ledger.day.requests[bid.position]
 
     // The queues' first requests all fit, so the panic below is never reached.
-    prove not ledger.is_full_for(request) by { is_full_by_the_rules(ledger, request) }
-    visit = search.best_visit(ledger, request) catch _ { panic("a request that bids fits") }
+    prove any visit: Visit { ledger.admits(request, visit) } by {
+      admits_just_what_is_safe(ledger, request)
+    }
+
+    visit = search.best_visit(ledger, request, Terms.any_seats(ledger)) catch _ {
+      panic("a request that bids fits")
+    }
 
     // The winner wasn't promised, so this is its first answer.
     prove not promises.has(request.id) and holder_of(day, request) == bid.holder

@@ -1,6 +1,6 @@
 import ./day { Day, EmergencyHold, LowerLimit }
 import ./samples { at, guide, party, small_day, small_mine }
-import ./search { best_visit }
+import ./search { best_free_visit }
 import ./visit { Grant, Part }
 
 // A school that goes down at 09:00 and 09:20 with Ana and Ben, comes up at 09:50 and 10:10, and is
@@ -22,7 +22,9 @@ fn tight_day() -> Day {
   Day { mine, guides: [guide("Ana", "09:00", "10:15"), guide("Ben")], requests: [school] }
 }
 
-fn planned() -> Visit { best_visit(Ledger.new(tight_day()), tight_day().requests[0]) }
+fn planned() -> Visit {
+  best_free_visit(Ledger.new(tight_day()), tight_day().requests[0])
+}
 
 fn allows(day: Day, visit: Visit) -> Bool { can_book(Ledger.new(day), day.requests[0], visit) }
 
@@ -78,7 +80,7 @@ test "a visit can't be booked without an adult in each cage, or with the wrong g
 test "a visit can't be booked with a guide who has another party" {
   var ledger = Ledger.new(small_day())
   couple = party("couple", :tour, 2)
-  visit = best_visit(ledger, couple)
+  visit = best_free_visit(ledger, couple)
   ledger.book(Grant { request: party("other", :tour, 2), visit })
   expect not can_book(ledger, couple, visit)
   expect can_book(ledger, couple, Visit { ..visit, guides: [1], guides_up: [1] })

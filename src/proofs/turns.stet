@@ -148,10 +148,11 @@ spec fn comes_first(day: Day, a: Size, b: Size) -> Bool {
 }
 
 proof fn fits_if_narrowed_does(ledger: Ledger, narrowed: Request, request: Request) {
-  require is_narrowed(narrowed, request) and not ledger.is_full_for(narrowed)
+  require is_narrowed(narrowed, request) and could_add(ledger.day, ledger.grants, narrowed)
   claim could_add(ledger.day, ledger.grants, request)
 
-  is_full_by_the_rules(ledger, request)
+  admits_just_what_is_safe(ledger, narrowed)
+  admits_just_what_is_safe(ledger, request)
 }
 
 // It's the bid of its holder's first request.
