@@ -1,148 +1,19 @@
 // Settles the promised requests, in five rounds, before any other request has its turn.
 import ./clock { Time }
-import ./day { Day, Request, Timetable }
+import ./day { Day, Request }
 import ./fairness { is_valid_day, could_add }
-import ./keeping { are_honored, could_keep, goes_before, is_honored, is_ride, round_for }
+import ./keeping { are_honored, could_keep, is_honored, round_for }
 import ./ledger { Ledger, admits_whatever_is_safe, admits_just_what_is_safe }
+import ./precedence { are_in_order, has_grown, promised_requests }
 import ./promises { Promise, Promises, Ride }
 import ./safety
 import ./search { ShiftChoice, Terms }
 import ./split { Cage }
+import ./standing { as_it_stands }
 import ./turns { RefusedRequest, answers, are_justified }
-import ./vetting { can_book }
-import ./visit { Grant, Leg, Visit }
+import ./visit { Grant, Visit }
 
 part proofs/rounds
-
-fn has_grown(promises: Promises, request: Request) -> Bool {
-  proved require promises.has(request.id)
-  claim result == keeping.is_larger(promises, request)
-
-  request.people() > promises[request.id].down.parts.sum(part => part.adults + part.children)
-}
-
-// Returns the promised requests, in the order that each round takes them.
-fn promised_requests(day: Day, promises: Promises) -> List<Request> {
-  proved require is_valid_day(day)
-  claim are_accounted(day, promises, [], [], result) and are_in_order(day, promises, result)
-
-  var requests = day.requests.filter(request => promises.has(request.id))
-  prove every request in day.requests { day.requests.count(each => each == request) == 1 }
-  prove every request in day.requests {
-    requests.count(each => each == request) == Int(promises.has(request.id))
-  }
-
-  prove every position, request in day.requests { day.requests.find(request) == position }
-  prove every j in 0..requests.size {
-    every i in 0..j {
-      (day.requests.find(requests[i]) else 0) < (day.requests.find(requests[j]) else 0)
-    }
-  }
-
-  requests.sort_with((a, b) => a.priority > b.priority)
-  prove every j in 0..requests.size {
-    every i in 0..j { keeping.ranks_above(day, requests[i], requests[j]) }
-  }
-
-  no_larger = requests.filter(request => not has_grown(promises, request))
-  larger = requests.filter(request => has_grown(promises, request))
-  prove no_larger == requests.filter(request => not keeping.is_larger(promises, request))
-  prove larger == requests.filter(request => keeping.is_larger(promises, request))
-  proof divides_in_order(day, promises, requests)
-  prove every request in day.requests {
-    requests.count(each => each == request) == Int(promises.has(request.id))
-  }
-
-  no_larger + larger
-}
-
-// Of the guide's shifts that last from `start` to `end`, returns the one that ends first.
-fn covering_shift(ledger: Ledger, name: Text, start: Int, end: Int) -> Size? {
-  claim if result is some(shift) { is_covering(ledger.day, shift, name, start, end) }
-  claim every shift: Size {
-    if is_covering(ledger.day, shift, name, start, end) { result is not none }
-  }
-
-  shifts = ledger.roster.shifts_of(name)
-  covering = shifts.filter(shift => ledger.day.guides[shift].covers(start, end))
-  covering.min_by(shift => ledger.day.guides[shift].until.minute)
-}
-
-// Returns a shift for each promised guide who has one that covers the promised cages.
-fn covering_shifts(ledger: Ledger, promise: Promise) -> Map<Text, Size> {
-  claim are_covering(ledger.day, promise, result)
-
-  start = promise.down.parts[0].at.minute
-  end = promise.up.parts[promise.up.parts.size - 1].at.minute + ledger.day.mine.ride_minutes
-  var shifts = Map<Text, Size>()
-  for name in promise.down.guides {
-    if covering_shift(ledger, name, start, end) is some(shift) { shifts[name] = shift }
-  }
-
-  shifts
-}
-
-// Returns the ride's leg and its guides' shifts, if the day still has its first trip, and each
-// guide has a shift.
-fn on_the_day(ride: Ride, timetable: Timetable, shifts: Map<Text, Size>) -> (Leg, List<Size>)? {
-  claim if result is some((leg, listed)) {
-    leg.parts == ride.parts and are_listed(listed, ride.guides, shifts)
-  }
-
-  claim every trip, at in timetable {
-    if at == ride.parts[0].at and ride.guides.all(name => shifts.has(name)) {
-      result is some((leg, _)) and leg.first_trip == trip
-    }
-  }
-
-  first_trip = try timetable.find(ride.parts[0].at)
-  if not ride.guides.all(name => shifts.has(name)) { return none }
-  (Leg { first_trip, parts: ride.parts }, ride.guides.map(name => shifts[name]))
-}
-
-// Returns the promised visit, if the party can still have it.
-fn as_it_stands(ledger: Ledger, request: Request, promise: Promise) -> Visit? {
-  claim if result is some(visit) {
-    ledger.admits(request, visit)
-      and keeping.is_as_promised(ledger.day, visit, promise)
-      and keeping.has_no_spare_guide(ledger.day.mine, request, visit)
-  }
-
-  claim every visit: Visit {
-    if ledger.admits(request, visit)
-        and keeping.is_as_promised(ledger.day, visit, promise)
-        and keeping.has_no_spare_guide(ledger.day.mine, request, visit) {
-      result is not none
-    }
-  }
-
-  mine = ledger.day.mine
-  shifts = covering_shifts(ledger, promise)
-  prove every other: Visit {
-    if ledger.admits(request, other) and keeping.is_as_promised(ledger.day, other, promise) {
-      promise.down.guides.all(name => shifts.has(name))
-        and promise.up.guides.all(name => shifts.has(name))
-    }
-  }
-
-  (down, shifts_down) = try on_the_day(promise.down, mine.descents, shifts)
-  (up, shifts_up) = try on_the_day(promise.up, mine.ascents, shifts)
-  visit = Visit { down, up, guides: shifts_down, guides_up: shifts_up }
-  prove keeping.is_as_promised(ledger.day, visit, promise)
-  prove every other: Visit {
-    if ledger.admits(request, other) and keeping.is_as_promised(ledger.day, other, promise) {
-      ledger.admits(request, visit)
-    }
-  } by {
-    any_shifts_will_do(ledger, request, promise, shifts, other, visit)
-  }
-
-  if visit.guides.size == mine.guides_needed(request) and can_book(ledger, request, visit) {
-    visit
-  } else {
-    none
-  }
-}
 
 // Returns every shift of every promised guide.
 fn promised_shifts(ledger: Ledger, promise: Promise) -> Set<Size> {

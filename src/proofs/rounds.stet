@@ -20,12 +20,6 @@ spec fn are_accounted(
     }
 }
 
-spec fn are_in_order(day: Day, promises: Promises, requests: [Request]) -> Bool {
-  every j in 0..requests.size {
-    every i in 0..j { goes_before(day, promises, requests[i], requests[j]) }
-  }
-}
-
 proof fn all_stay_honored(
   day: Day,
   promises: Promises,
@@ -62,82 +56,6 @@ proof fn all_are_honored(
     if promises.has(request.id) { is_honored(day, promises, grants, request, round) }
   } by {
     if not unsettled.has(request) { prove grants.any(grant => grant.request == request) }
-  }
-}
-
-// These are the shifts that were picked for the guides with these names.
-spec fn are_listed(listed: [Size], names: [Text], shifts: Map<Text, Size>) -> Bool {
-  listed.size == names.size and every i, name in names { shifts.get(name) == listed[i] }
-}
-
-// The shift is that guide's, and lasts from `start` to `end`.
-spec fn is_covering(day: Day, shift: Size, name: Text, start: Int, end: Int) -> Bool {
-  shift < day.guides.size
-    and safety.guide_of(day, shift) == name
-    and day.guides[shift].from.minute <= start
-    and end <= day.guides[shift].until.minute
-}
-
-// Each shift covers the promised cages, and no promised guide who has such a shift is left out.
-spec fn are_covering(day: Day, promise: Promise, shifts: Map<Text, Size>) -> Bool {
-  start = promise.down.parts[0].at.minute
-  end = promise.up.parts[promise.up.parts.size - 1].at.minute + day.mine.ride_minutes
-  (every name, shift in shifts { is_covering(day, shift, name, start, end) })
-    and every name in promise.down.guides {
-      every shift: Size {
-        if is_covering(day, shift, name, start, end) { shifts.has(name) }
-      }
-    }
-}
-
-// A guide is busy in all of their shifts or in none, so it doesn't matter which covering one is
-// tried.
-proof fn any_shifts_will_do(
-  ledger: Ledger,
-  request: Request,
-  promise: Promise,
-  shifts: Map<Text, Size>,
-  other: Visit,
-  visit: Visit,
-) {
-  require ledger.admits(request, other) and keeping.is_as_promised(ledger.day, other, promise)
-  require are_covering(ledger.day, promise, shifts)
-    and visit.down == other.down
-    and visit.up == other.up
-  require are_listed(visit.guides, promise.down.guides, shifts)
-    and are_listed(visit.guides_up, promise.up.guides, shifts)
-  claim ledger.admits(request, visit)
-
-  day = ledger.day
-  prove every i, shift in visit.guides {
-    safety.guide_of(day, shift) == safety.guide_of(day, other.guides[i])
-  }
-
-  prove every shift in visit.guides_up { visit.guides.has(shift) }
-  prove every shift in visit.guides { visit.guides_up.has(shift) }
-  prove safety.is_guided(day, request, visit)
-  prove every grant in ledger.grants { safety.are_compatible(day, visit, grant.visit) }
-}
-
-// Setting aside the parties that have grown loses nobody, and leaves both lists in order.
-proof fn divides_in_order(day: Day, promises: Promises, requests: [Request]) {
-  require every j in 0..requests.size {
-    every i in 0..j { keeping.ranks_above(day, requests[i], requests[j]) }
-  }
-
-  spec no_larger = requests.filter(request => not keeping.is_larger(promises, request))
-  spec larger = requests.filter(request => keeping.is_larger(promises, request))
-  claim are_in_order(day, promises, no_larger) and are_in_order(day, promises, larger)
-  claim every request: Request {
-    no_larger.count(each => each == request) + larger.count(each => each == request)
-      == requests.count(each => each == request)
-  }
-
-  decreases requests.size
-
-  if requests.size > 0 {
-    divides_in_order(day, promises, requests[..requests.size - 1])
-    prove requests == requests[..requests.size - 1] + [requests[requests.size - 1]]
   }
 }
 
