@@ -12,7 +12,7 @@ import ./src/keeping { are_honored, lists_what_differs, was_granted }
 import ./src/ledger { Ledger, admits_whatever_is_safe, keeps_within_limits, stays_safe }
 import ./src/names
 import ./src/promises { promises_in }
-import ./src/rounds
+import ./src/rounds { Round }
 import ./src/safety {
   is_clear_of_next_morning, is_safe, leaves_no_child_unguided, takes_nobodys_break,
 }
@@ -116,10 +116,11 @@ pub type Plan {
     }
   }
   // A promise that the day still allows as it stands, alongside those kept before it, is kept.
-  claim are_honored(@day, @promises, @grants, 1)
+  claim are_honored(@day, @promises, @grants, :as_it_stands)
   // A party that hasn't grown keeps to its promised cages if it can at its turn: first with just
   // its promised guides, and then with any.
-  claim are_honored(@day, @promises, @grants, 2) and are_honored(@day, @promises, @grants, 3)
+  claim are_honored(@day, @promises, @grants, :own_guides)
+    and are_honored(@day, @promises, @grants, :any_guides)
   claim if @changes is some(rows) { lists_what_differs(@day, @promises, @grants, rows) }
 
 // A party is only left with no alternative if it couldn't be added at any time of the day.
@@ -155,7 +156,9 @@ fn plan_keeping(day: Day, take promises: Promises) -> Plan {
   var refused = rounds.settle(edit ledger, promises)
   spec settled = copy ledger.grants
   turns.share_out(edit ledger, promises, edit refused)
-  prove every round in 1..=3 { are_honored(day, promises, ledger.grants, round) } by {
+  prove every round: Round {
+    if round.keeps_cages { are_honored(day, promises, ledger.grants, round) }
+  } by {
     keeping.outlast(day, promises, settled, ledger.grants, round)
   }
 

@@ -5,6 +5,7 @@ import ./clock { Time }
 import ./day { Day, Mine, Request }
 import ./names { as_read }
 import ./promises { Promise, Promises, Ride }
+import ./rounds { Round }
 import ./safety { guide_of, is_safe, riders }
 import ./sheet { Sheet, Times }
 import ./visit { Grant, Leg, Visit }
@@ -59,16 +60,21 @@ pub spec fn has_only_promised_guides(day: Day, visit: Visit, promise: Promise) -
   every shift in visit.guides { promise.down.guides.has(guide_of(day, shift)) }
 }
 
-// How closely the grant keeps its promise, as the first of README.md's rounds that allows it. It's
-// 4 if none of the first three does.
-pub spec fn round_for(day: Day, promises: Promises, grant: Grant) -> Int {
-  promise = promises.get(grant.request.id) else return 4
-  if is_kept(day, promises, grant) { return 1 }
+// How closely the grant keeps its promise, as the first round that allows it. It's none unless
+// that's one of the rounds that keep a party in its promised cages.
+pub spec fn round_for(day: Day, promises: Promises, grant: Grant) -> Round? {
+  promise = promises.get(grant.request.id) else return none
+  if is_kept(day, promises, grant) { return :as_it_stands }
   if is_larger(promises, grant.request) or not is_in_promised_cages(grant.visit, promise) {
-    return 4
+    return none
   }
 
-  if has_only_promised_guides(day, grant.visit, promise) { 2 } else { 3 }
+  if has_only_promised_guides(day, grant.visit, promise) { :own_guides } else { :any_guides }
+}
+
+// The grant keeps its promise at least as closely as the round does.
+pub spec fn is_allowed_by(day: Day, promises: Promises, grant: Grant, round: Round) -> Bool {
+  round_for(day, promises, grant) is some(own) and own.number <= round.number
 }
 
 // Higher priorities go first, and then the order listed in the day.
@@ -89,11 +95,11 @@ pub spec fn could_keep(
   promises: Promises,
   grants: [Grant],
   request: Request,
-  round: Int,
+  round: Round,
 ) -> Bool {
   opaque
   any visit: Visit {
-    round_for(day, promises, Grant { request, visit }) <= round
+    is_allowed_by(day, promises, Grant { request, visit }, round)
       and is_safe(day, grants + [Grant { request, visit }])
   }
 }
@@ -104,11 +110,12 @@ pub spec fn kept_before(
   promises: Promises,
   grants: [Grant],
   request: Request,
-  round: Int,
+  round: Round,
 ) -> [Grant] {
   grants.filter(grant => {
-    own = round_for(day, promises, grant)
-    own < round or own == round and goes_before(day, promises, grant.request, request)
+    round_for(day, promises, grant) is some(own)
+      and (own.number < round.number
+        or own == round and goes_before(day, promises, grant.request, request))
   })
 }
 
@@ -119,15 +126,15 @@ pub spec fn is_honored(
   promises: Promises,
   grants: [Grant],
   request: Request,
-  round: Int,
+  round: Round,
 ) -> Bool {
   opaque
   if could_keep(day, promises, kept_before(day, promises, grants, request, round), request, round) {
-    grants.any(grant => grant.request == request and round_for(day, promises, grant) <= round)
+    grants.any(grant => grant.request == request and is_allowed_by(day, promises, grant, round))
   }
 }
 
-pub spec fn are_honored(day: Day, promises: Promises, grants: [Grant], round: Int) -> Bool {
+pub spec fn are_honored(day: Day, promises: Promises, grants: [Grant], round: Round) -> Bool {
   every request in day.requests {
     if promises.has(request.id) { is_honored(day, promises, grants, request, round) }
   }

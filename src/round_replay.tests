@@ -8,7 +8,7 @@ import ./model { Load, Way, free_guides, try_everything }
 import ./search { check_choice }
 import ./visit { Grant }
 
-pub type Round = as_it_stands | own_guides | any_guides | promised_times | any_time
+pub type Round = as_it_stands | own_guides | any_guides | own_times | any_time
 
 pub fn line_for(sheet: Sheet, id: Str) -> Granted? {
   sheet.granted.first_where(line => line.id == id)
@@ -131,7 +131,7 @@ fn ways_in(round: Round, day: Day, grants: [Grant], request: Request, earlier: S
       own_guides_free(day, grants, promise_to(earlier, request), way) >= needed
     })
     :any_guides => ways_in_promised_cages(day, grants, request, earlier)
-    :promised_times => {
+    :own_times => {
       narrowed = narrowed_to(promise_to(earlier, request), request) else return []
       try_everything(day, grants, narrowed).ways
     }

@@ -1,19 +1,28 @@
 // Settles the promised requests, in five rounds, before any other request has its turn.
 import ./clock { Time }
 import ./day { Day, Request }
-import ./fairness { is_valid_day, could_add }
-import ./keeping { are_honored, could_keep, is_honored, round_for }
-import ./ledger { Ledger, admits_whatever_is_safe, admits_just_what_is_safe }
+import ./fairness { could_add, is_valid_day }
+import ./keeping { are_honored, could_keep, is_allowed_by, is_honored, round_for }
+import ./ledger { Ledger, admits_just_what_is_safe, admits_whatever_is_safe }
 import ./precedence { are_in_order, has_grown, promised_requests }
 import ./promises { Promise, Promises, Ride }
 import ./safety
-import ./search { ShiftChoice, Terms }
+import ./search { Reason, ShiftChoice, Terms }
 import ./split { Cage }
 import ./standing { as_it_stands }
 import ./turns { RefusedRequest, answers, are_justified }
 import ./visit { Grant, Visit }
 
 part proofs/rounds
+
+// The rounds that README.md describes. Each is for the parties that are still unsettled.
+pub table Round | number: Int | keeps_cages: Bool {
+  as_it_stands  | 1           | true   // The promised visit, unchanged.
+  own_guides    | 2           | true   // Only promised seats, and only promised guides.
+  any_guides    | 3           | true   // Only promised seats.
+  own_times     | 4           | false  // Any seats within the promised times.
+  any_time      | 5           | false  // Any seats within the request's times, or else a refusal.
+}
 
 // Returns every shift of every promised guide.
 fn promised_shifts(ledger: Ledger, promise: Promise) -> Set<Size> {
@@ -46,115 +55,16 @@ fn in_promised_cages(
   ledger: Ledger,
   request: Request,
   promise: Promise,
-  only_own_guides: Bool,
+  take shifts: ShiftChoice,
 ) -> Visit? {
-  claim if result is some(visit) {
-    fits_promise(ledger, request, promise, only_own_guides, visit)
-  }
-
+  claim if result is some(visit) { fits_promise(ledger, request, promise, old shifts, visit) }
   claim every visit: Visit {
-    if fits_promise(ledger, request, promise, only_own_guides, visit) { result is not none }
+    if fits_promise(ledger, request, promise, old shifts, visit) { result is not none }
   }
 
   descents = promised_seats(ledger.descents, promise.down)
   ascents = promised_seats(ledger.ascents, promise.up)
-  own = promised_shifts(ledger, promise)
-  shifts: ShiftChoice = if only_own_guides { :only(own) } else { :preferably(own) }
   search.best_visit(ledger, request, Terms { descents, ascents, shifts }) catch _ { none }
-}
-
-// The rounds that keep a party in its promised cages.
-table Round    | number: Int {
-  as_it_stands | 1
-  own_guides   | 2
-  any_guides   | 3
-}
-
-// Returns the visit that the round gives the party, if it allows any.
-fn kept_visit(ledger: Ledger, promises: Promises, request: Request, round: Round) -> Visit? {
-  proved require promises.has(request.id)
-  claim if result is some(visit) {
-    ledger.admits(request, visit)
-      and round_for(ledger.day, promises, Grant { request, visit }) <= round.number
-  }
-
-  claim every visit: Visit {
-    if ledger.admits(request, visit)
-        and round_for(ledger.day, promises, Grant { request, visit }) <= round.number {
-      result is not none
-    }
-  }
-
-  promise = promises[request.id]
-  if round is :as_it_stands { return as_it_stands(ledger, request, promise) }
-  if has_grown(promises, request) { return none }
-  in_promised_cages(ledger, request, promise, only_own_guides: round is :own_guides)
-}
-
-// One of the first three rounds. Returns the requests that are still unsettled.
-fn keep_cages(
-  edit ledger: Ledger,
-  promises: Promises,
-  waiting: [Request],
-  round: Round,
-) -> List<Request> {
-  proved require are_accounted(ledger.day, promises, ledger.grants, [], waiting)
-    and are_in_order(ledger.day, promises, waiting)
-  proved require every grant in ledger.grants {
-    round_for(ledger.day, promises, grant) < round.number
-  }
-
-  claim ledger.day == old ledger.day and (old ledger.grants).is_prefix_of(ledger.grants)
-  claim are_accounted(ledger.day, promises, ledger.grants, [], result)
-    and are_in_order(ledger.day, promises, result)
-  claim every grant in ledger.grants { round_for(ledger.day, promises, grant) <= round.number }
-  claim are_honored(ledger.day, promises, ledger.grants, round.number)
-
-  spec day = copy ledger.day
-  var unsettled = List<Request>()
-  for i, request in waiting {
-    invariant ledger.day == day and (old ledger.grants).is_prefix_of(ledger.grants)
-    invariant are_accounted(day, promises, ledger.grants, unsettled, waiting[i..])
-    invariant are_in_order(day, promises, unsettled)
-      and unsettled.all(each => waiting[..i].has(each))
-    invariant every grant in ledger.grants {
-      round_for(day, promises, grant) < round.number
-        or round_for(day, promises, grant) == round.number and waiting[..i].has(grant.request)
-    }
-
-    invariant every each in unsettled {
-      is_honored(day, promises, ledger.grants, each, round.number)
-    }
-
-    if kept_visit(ledger, promises, request, round) is some(visit) {
-      proof all_stay_honored(
-        day,
-        promises,
-        ledger.grants,
-        Grant { request, visit },
-        unsettled,
-        round.number,
-      )
-      ledger.book(Grant { request, visit })
-    } else {
-      prove keeping.kept_before(day, promises, ledger.grants, request, round.number)
-        == ledger.grants
-      prove every visit: Visit {
-        if safety.is_safe(day, ledger.grants + [Grant { request, visit }]) {
-          ledger.admits(request, visit)
-        }
-      } by {
-        admits_whatever_is_safe(ledger, Grant { request, visit })
-      }
-
-      prove not could_keep(day, promises, ledger.grants, request, round.number)
-      prove is_honored(day, promises, ledger.grants, request, round.number)
-      unsettled.push(request)
-    }
-  }
-
-  proof all_are_honored(day, promises, ledger.grants, unsettled, round.number)
-  unsettled
 }
 
 // Narrows the request to the promised times. It's none if they have no time down in common.
@@ -176,92 +86,110 @@ fn at_promised_times(ledger: Ledger, request: Request, promise: Promise) -> Visi
   search.best_visit(ledger, narrowed, terms) catch _ { none }
 }
 
-// The fourth round. Returns the requests that are still unsettled.
-fn keep_times(edit ledger: Ledger, promises: Promises, waiting: [Request]) -> List<Request> {
-  proved require are_accounted(ledger.day, promises, ledger.grants, [], waiting)
-  claim ledger.day == old ledger.day and (old ledger.grants).is_prefix_of(ledger.grants)
-  claim are_accounted(ledger.day, promises, ledger.grants, [], result)
+// Returns the best visit within the request's times, or else fails with the reason to refuse it.
+fn at_any_time(ledger: Ledger, request: Request, promise: Promise) -> Visit fails Reason {
+  claim if succeeds { ledger.admits(request, result) }
+  claim if fails { not could_add(ledger.day, ledger.grants, request) }
 
-  var unsettled = List<Request>()
-  for i, request in waiting {
-    invariant are_accounted(ledger.day, promises, ledger.grants, unsettled, waiting[i..])
-
-    if at_promised_times(ledger, request, promises[request.id]) is some(visit) {
-      ledger.book(Grant { request, visit })
-    } else {
-      unsettled.push(request)
-    }
-  }
-
-  unsettled
+  proof admits_just_what_is_safe(ledger, request)
+  terms = Terms.any_seats(ledger, :preferably(promised_shifts(ledger, promise)))
+  search.best_visit(ledger, request, terms)
 }
 
-// The last round.
-fn move_or_refuse(
+// Returns the visit that the round gives the party, or none if it has to wait for the next round.
+// It fails if the party is refused, which only happens in the last.
+fn visit_in(round: Round, ledger: Ledger, promises: Promises, request: Request) -> Visit?
+    fails Reason {
+  proved require promises.has(request.id)
+  claim if fails {
+    round is :any_time and not could_add(ledger.day, ledger.grants, request)
+  }
+
+  claim if succeeds and result is some(visit) {
+    ledger.admits(request, visit)
+      and if round.keeps_cages {
+        is_allowed_by(ledger.day, promises, Grant { request, visit }, round)
+      }
+  }
+
+  claim if succeeds and result is none {
+    round is not :any_time and if round.keeps_cages { has_no_way(ledger, promises, request, round) }
+  }
+
+  promise = promises[request.id]
+  match round {
+    :as_it_stands => as_it_stands(ledger, request, promise)
+    :own_guides | :any_guides if has_grown(promises, request) => none
+    :own_guides =>
+      in_promised_cages(ledger, request, promise, :only(promised_shifts(ledger, promise)))
+    :any_guides =>
+      in_promised_cages(ledger, request, promise, :preferably(promised_shifts(ledger, promise)))
+    :own_times => at_promised_times(ledger, request, promise)
+    :any_time => at_any_time(ledger, request, promise)
+  }
+}
+
+// Gives each waiting party its turn in the round, and returns those that are still unsettled.
+fn run(
+  round: Round,
   edit ledger: Ledger,
   promises: Promises,
   waiting: [Request],
-) -> List<RefusedRequest> {
-  proved require are_accounted(ledger.day, promises, ledger.grants, [], waiting)
-  claim ledger.day == old ledger.day and (old ledger.grants).is_prefix_of(ledger.grants)
-  claim are_accounted(ledger.day, promises, ledger.grants, result.map(each => each.request), [])
-  claim every each in result { not could_add(ledger.day, ledger.grants, each.request) }
+  edit refused: List<RefusedRequest>,
+) -> List<Request> {
+  proved require is_after(round.number - 1, ledger.day, promises, ledger.grants, refused, waiting)
+  claim ledger.day == old ledger.day
+  claim is_after(round.number, ledger.day, promises, ledger.grants, refused, result)
 
-  var refused = List<RefusedRequest>()
-  for i, request in waiting {
-    invariant are_accounted(
-      ledger.day,
-      promises,
-      ledger.grants,
-      refused.map(each => each.request),
-      waiting[i..],
-    )
-    invariant every each in refused { not could_add(ledger.day, ledger.grants, each.request) }
+  spec day = copy ledger.day
+  var unsettled = List<Request>()
+  for turn, request in waiting {
+    invariant ledger.day == day and (old ledger.grants).is_prefix_of(ledger.grants)
+    invariant are_accounted(day, promises, ledger.grants, refused, unsettled, waiting[turn..])
+    invariant is_partway(round, day, promises, ledger.grants, refused, unsettled, waiting[..turn])
 
-    proof admits_just_what_is_safe(ledger, request)
-    terms = Terms.any_seats(ledger, :preferably(promised_shifts(ledger, promises[request.id])))
-    visit = search.best_visit(ledger, request, terms) catch reason {
+    offer = visit_in(round, ledger, promises, request) catch reason {
       refused.push(RefusedRequest { request, reason })
       continue
     }
 
-    prove every each in refused {
-      not could_add(ledger.day, ledger.grants + [Grant { request, visit }], each.request)
-    } by {
-      fairness.never_fits_again(ledger.day, ledger.grants, Grant { request, visit }, each.request)
+    if offer is some(visit) {
+      grant = Grant { request, visit }
+      proof stay_hopeless(day, ledger.grants, grant, refused)
+      proof all_stay_honored(day, promises, ledger.grants, grant, unsettled, round)
+      ledger.book(grant)
+    } else {
+      proof is_fairly_passed_over(ledger, promises, waiting[..turn], request, round)
+      unsettled.push(request)
     }
-
-    ledger.book(Grant { request, visit })
   }
 
-  refused
+  proof all_are_honored(day, promises, ledger.grants, refused, unsettled, round)
+  proof earlier_rounds_last(day, promises, old ledger.grants, ledger.grants, round.number - 1)
+  unsettled
 }
 
 // Grants or refuses each promised request, and returns the refused ones.
 pub fn settle(edit ledger: Ledger, promises: Promises) -> List<RefusedRequest> {
   proved require is_valid_day(ledger.day) and ledger.grants.is_empty()
   claim ledger.day == old ledger.day
-  claim every round in 1..=3 { are_honored(ledger.day, promises, ledger.grants, round) }
+  claim every round: Round {
+    if round.keeps_cages { are_honored(ledger.day, promises, ledger.grants, round) }
+  }
+
   claim are_justified(ledger.day, promises, ledger.grants, result)
   claim every grant in ledger.grants { promises.has(grant.request.id) }
   claim every request in ledger.day.requests {
     answers(ledger.grants, result, request) == Int(promises.has(request.id))
   }
 
-  promised = promised_requests(ledger.day, promises)
-  changed = keep_cages(edit ledger, promises, promised, :as_it_stands)
-  spec after_first = copy ledger.grants
-  unguided = keep_cages(edit ledger, promises, changed, :own_guides)
-  spec after_second = copy ledger.grants
-  unseated = keep_cages(edit ledger, promises, unguided, :any_guides)
-  spec after_third = copy ledger.grants
-  displaced = keep_times(edit ledger, promises, unseated)
-  refused = move_or_refuse(edit ledger, promises, displaced)
+  var waiting = promised_requests(ledger.day, promises), refused = List<RefusedRequest>()
+  for done, round in Round.all {
+    invariant ledger.day == old ledger.day
+    invariant is_after(done, ledger.day, promises, ledger.grants, refused, waiting)
 
-  // No later grant makes room for what one of the first three rounds couldn't give.
-  proof keeping.outlast(ledger.day, promises, after_first, ledger.grants, 1)
-  proof keeping.outlast(ledger.day, promises, after_second, ledger.grants, 2)
-  proof keeping.outlast(ledger.day, promises, after_third, ledger.grants, 3)
+    waiting = run(round, edit ledger, promises, waiting, edit refused)
+  }
 
   prove every each in refused {
     ledger.grants.filter(grant => fairness.may_crowd_out(promises, grant.request, each.request))

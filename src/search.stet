@@ -26,7 +26,7 @@ pub table Reason   | message: Str {
 // Which of the free shifts a party may have.
 pub type ShiftChoice = any_free | preferably(Set<Size>) | only(Set<Size>)
 
-spec fn ShiftChoice.allows(self, shifts: [Size]) -> Bool {
+pub spec fn ShiftChoice.allows(self, shifts: [Size]) -> Bool {
   if self is :only(allowed) { shifts.all(shift => allowed.has(shift)) }
 }
 

@@ -7,7 +7,7 @@ pub proof fn stays_honored(
   grants: [Grant],
   extra: Grant,
   request: Request,
-  round: Int,
+  round: Round,
 ) {
   require is_honored(day, promises, grants, request, round)
   claim is_honored(day, promises, grants + [extra], request, round)
@@ -26,7 +26,7 @@ pub proof fn stays_honored(
   }
 }
 
-pub proof fn outlast(day: Day, promises: Promises, grants: [Grant], later: [Grant], round: Int) {
+pub proof fn outlast(day: Day, promises: Promises, grants: [Grant], later: [Grant], round: Round) {
   require are_honored(day, promises, grants, round) and grants.is_prefix_of(later)
   claim are_honored(day, promises, later, round)
   decreases later.size
