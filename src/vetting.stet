@@ -59,6 +59,18 @@ fn has_its_guides(ledger: Ledger, request: Request, visit: Visit) -> Bool {
       and every grant in ledger.grants { safety.are_compatible(ledger.day, visit, grant.visit) })
 
   mine = ledger.day.mine
+
+  // Without these steps, the proof only passes after a long search.
+  prove (visit.guides.size >= mine.guides_needed(request))
+    == (request.kind is :crew or visit.guides.size * mine.visitors_per_guide >= request.people())
+  prove every grant in ledger.grants {
+    safety.are_compatible(ledger.day, visit, grant.visit)
+      == (not grant.visit.overlaps(mine, visit.start(), visit.end(mine))
+        or every shift in visit.guides {
+          not safety.is_with(ledger.day, grant.visit, safety.guide_of(ledger.day, shift))
+        })
+  }
+
   is_led = visit.down.first().guides >= 1 and visit.up.last().guides >= 1
   (is_led or not request.kind.is_guided)
     and visit.guides.size >= mine.guides_needed(request)
