@@ -218,13 +218,11 @@ fn choose_guides(
     }
   }
 
+  if count == 0 { return [] }
   var shifts = ledger.free_shifts(start, end)
   if choice is :only(allowed) { shifts.retain(shift => allowed.has(shift)) }
   shifts.sort_by(shift => ledger.day.guides[shift].until.minute)
-  if choice is :preferably(preferred) and not preferred.is_empty() {
-    shifts.sort_by(shift => not preferred.has(shift))
-  }
-
+  if choice is :preferably(preferred) { shifts.sort_by(shift => not preferred.has(shift)) }
   chosen = ledger.roster.one_each(shifts, count)
   prove every shift in shifts { ledger.is_free(shift, start, end) }
   prove every rival: Visit {
