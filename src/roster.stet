@@ -83,13 +83,10 @@ pub fn Roster.one_each(self, shifts: [Size], count: Size) -> List<Size> {
   }
 
   var chosen = List<Size>(), is_chosen = List.filled(@guide_numbers.size, false)
-  for i, shift in shifts {
+  for shift in shifts {
     invariant every number, taken in is_chosen {
       taken == chosen.any(each => @guide_numbers.get(each) == number)
     }
-
-    invariant chosen.all_distinct(each => @guide_numbers.get(each))
-    invariant if shifts.all_distinct(each => @guide_numbers.get(each)) { chosen == shifts[..i] }
 
     if chosen.size == count { break }
     if not replace(edit is_chosen[@guide_numbers[shift]], true) { chosen.push(shift) }

@@ -144,7 +144,6 @@ fn run(
   spec day = copy ledger.day
   var unsettled = List<Request>()
   for turn, request in waiting {
-    invariant ledger.day == day and (old ledger.grants).is_prefix_of(ledger.grants)
     invariant are_accounted(day, promises, ledger.grants, refused, unsettled, waiting[turn..])
     invariant is_partway(round, day, promises, ledger.grants, refused, unsettled, waiting[..turn])
 

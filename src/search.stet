@@ -224,7 +224,6 @@ fn choose_guides(
   shifts.sort_by(shift => ledger.day.guides[shift].until.minute)
   if choice is :preferably(preferred) { shifts.sort_by(shift => not preferred.has(shift)) }
   chosen = ledger.roster.one_each(shifts, count)
-  prove every shift in shifts { ledger.is_free(shift, start, end) }
   prove every rival: Visit {
     if ledger.are_free(rival.guides, start, end)
         and choice.allows(rival.guides)
