@@ -40,7 +40,8 @@ These are the rules that neither SPEC.md nor README.md gives.
 - A ride up may end at the very minute of closing, and a guide may leave again in the minute that
   their last party is back.
 - A period on the wrong morning is only reported if the day has no other mistake. The message names
-  the first such lower limit, or else the first such hold.
+  the first such lower limit, or else the first such hold. A day with no descents isn't checked in
+  this way, and nor are guides' shifts or requests' times.
 
 ### Planning
 - A share isn't a cap, so seats that a contract doesn't ask for go to others. It's counted in people
@@ -60,25 +61,33 @@ These are the rules that neither SPEC.md nor README.md gives.
   least to most nearly, they're no descent, no seats down, too few adults, no ride up, no guide and
   too many underground.
 - A refused party gets up to three alternatives: those that meet its `back_by` first, and then the
-  nearest to its times, and then the earliest. No two start with the same cage.
+  nearest to its times, and then the earliest. Each is for the same party and stay, and no two start
+  with the same cage.
 
 ### Printing
-- If a ride up and a ride down leave in the same minute, the sheet lists the ride up first.
-- A guide's name counts as beginning with a double quote even if extra spaces or invisible
-  characters come first.
+- If a ride up and a ride down leave in the same minute, the sheet lists the ride up first. Within a
+  cage, and among refusals, parties are in the order settled. Changes is in the day's order, and
+  then has the cancelled parties in the order of the earlier grants.
+- A guide's name is spelled as in the shift that's used. An id is spelled as the day does, and a
+  cancelled one as the plan to keep does.
+- The tables put a guide's name in double quotes, and double each one inside it, if it has a comma
+  or its first visible character is a double quote: `"Smith, Ben", "Roe, ""Doc"" Jo"`. The JSON and
+  the library give names as they were written.
 
 ### Planning again
-- A plan to keep may list its trips, and a party's guides, in any order, but a grant's times have to
-  be in order. A party's trips and its grant agree if they spell its id alike, and have the same
-  times, and the same guides each way.
-- A plan to keep is rejected if it has an unknown field, a number of adults or children that no
-  request could have, a grant with no cage down or none up, or two ids that are the same name.
+- A plan to keep is rejected if it isn't in the form that `--json` prints, or has a number of adults
+  or children that no request could have, a grant with no cage down or none up, or two ids that are
+  the same name. So is one whose trips and grant for a party don't spell its id alike, and have the
+  same times, and the same guides each way.
+- Its trips and a party's guides may be in any order, but a grant's times have to be in order. Its
+  totals, refusals and changes have no effect, and it may have trips or guides that the day no
+  longer has.
 - Nothing checks that the plan to keep is for the same date. If `--keep` is given twice, the last
   one counts.
 - A party was promised the people whom the plan to keep sends down. If its promised visit breaks a
   safety rule, as one that was edited by hand may, that's no mistake, and it goes on to round 2.
 - If `ride_minutes` changes, a party keeps its cages, even if it's then back later than promised.
-- A party that's planned in round 2 or 3 is divided afresh.
+- A visit that's kept in round 1 stays divided as it was. In any later round it's divided afresh.
 - A promised guide is matched by the rule on names. The shifts of a party's promised guides are
   chosen in the same way as any others, in round 1 too. From round 3 on, a party's times are chosen
   first, and never so as to get a promised guide.

@@ -29,7 +29,7 @@ mv out plan.json
 expect_exit 0 "$PROGRAM" --keep plan.json "$examples/morning.json"
 { cat "$examples/morning.txt"; printf '\nChanges: none\n'; } | diff - out
 
-# README.md's way to take up an alternative.
+# The city tour takes up its alternative.
 sed '/"city tour"/{n;s/09:45/11:30/g;}' "$examples/morning.json" > day.json
 expect_exit 0 "$PROGRAM" --keep plan.json day.json
 expect_text out 'city tour   11:30        12:50        12:54'
