@@ -138,8 +138,11 @@ fn run(
   edit refused: List<RefusedRequest>,
 ) -> List<Request> {
   proved require is_after(round.number - 1, ledger.day, promises, ledger.grants, refused, waiting)
-  claim ledger.day == old ledger.day
+  claim ledger.day == old ledger.day and (old ledger.grants).is_prefix_of(ledger.grants)
   claim is_after(round.number, ledger.day, promises, ledger.grants, refused, result)
+  claim if round.keeps_cages {
+    every grant in ledger.grants { is_allowed_by(ledger.day, promises, grant, round) }
+  }
 
   spec day = copy ledger.day
   var unsettled = List<Request>()
