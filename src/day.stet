@@ -116,7 +116,7 @@ pub fn Mine.limit_at(self, minute: Int) -> Count {
   limit
 }
 
-// A mistake that rejects a day whose fields all have values of the right types.
+// Why a day is rejected, even though each of its fields could be read.
 pub type DayError =
   | repeated_contract(Text)
   | repeated_request(Text)
